@@ -12,9 +12,14 @@ pub type Rows = List<Row>
     every i in 1..it.size { it[i - 1].kg_per_hour <= it[i].kg_per_hour },
     "can't burn less at a higher weight"
 
+// These follow from the ranges in units.stet, and leave room for the longest flight's fuel.
+type KilogramTime = Int where hour / 1_000_000 <= it <= hour
+pub type Time = Int where 0 <= it <= 250_000 * hour
+type Weight = Int where 0 <= it <= 1_000_000_000_000
+
 // The table, worked out for each kilogram. `lasts[w]` is the time that it takes to burn down from
 // w + 1 kg to w kg, and `totals[w]` is the sum of the times below w.
-pub type Burn { lasts: List<Int>, totals: List<Int> }
+pub type Burn { lasts: List<KilogramTime>, totals: List<Int> }
   claim @lasts.size > 0 and @totals.size == @lasts.size + 1
   claim every w in 0..@lasts.size { @lasts[w] > 0 and @totals[w + 1] == @totals[w] + @lasts[w] }
   claim every w in 0..@lasts.size {
@@ -34,7 +39,7 @@ fn time_between(light: Row, heavy: Row, weight: Int) -> Int {
 
 // Weights below the first row burn at its rate, which can only overstate the fuel.
 pub fn Burn.new(rows: Rows) -> Burn {
-  var lasts = List.filled(rows[0].weight_kg, hour / rows[0].kg_per_hour)
+  var lasts: List<KilogramTime> = List.filled(rows[0].weight_kg, hour / rows[0].kg_per_hour)
   for i in 1..rows.size {
     invariant lasts.size > 0 and lasts[lasts.size - 1] >= hour / rows[i - 1].kg_per_hour
     invariant is_falling(lasts)
@@ -63,23 +68,25 @@ pub fn Burn.new(rows: Rows) -> Burn {
 
 // Above the table, the last row's rate stands in. That understates the fuel, but a flight up there
 // is over its takeoff weight anyway, and this only decides which other limits it surely breaks.
-fn Burn.total(self, weight: Int) -> Int {
-  require weight >= 0
+fn Burn.total(self, weight: Size) -> i128 {
   claim result == @exact_total(weight)
 
   top = @lasts.size
-  if weight <= top { @totals[weight] } else { @totals[top] + (weight - top) * @lasts[top - 1] }
+  if weight <= top { @totals[weight] } else { @totals[top] + i128(weight - top) * @lasts[top - 1] }
 }
 
 // The least fuel that lasts for `time`, for an aircraft that weighs `end_weight` once it's burned.
-pub fn Burn.fuel_for(self, end_weight: Int, time: Int) -> Int {
-  require end_weight >= 0, time >= 0
+pub fn Burn.fuel_for(self, end_weight: Weight, time: Time) -> Int {
+  claim never panics
+  claim terminates
+  claim result <= time / 3_600 + 1
   claim @is_least_fuel(result, end_weight, time)
 
   var too_little = -1, enough = time / @lasts[@lasts.size - 1] + 1
   proof at_least_the_top_rate(self, end_weight, enough)
   while enough - too_little > 1 {
     invariant -1 <= too_little < enough and @endurance(end_weight, enough) >= time
+    invariant enough <= time / 3_600 + 1
     invariant too_little == -1 or @endurance(end_weight, too_little) < time
 
     fuel = too_little + (enough - too_little) / 2

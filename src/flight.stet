@@ -1,6 +1,6 @@
 // The fuel for one flight, and the limits that it breaks.
-import ./burn { Burn }
-import ./units { hour }
+import ./burn { Burn, Time }
+import ./units { Kg, Miles, hour }
 import ./variant { Variant }
 
 pub table Limit    | label: Str {
@@ -22,15 +22,11 @@ pub fn Aircraft.new(variant: Variant) -> Aircraft { Aircraft { variant, burn: Bu
 // `fuel` is all that's in the tanks at the gate.
 pub data Flight { zero_fuel_weight: Int, landing_weight: Int, takeoff_weight: Int, fuel: Int }
 
-fn flying_time(variant: Variant, miles: Int) -> Int {
-  require miles >= 0
-
+fn flying_time(variant: Variant, miles: Miles) -> Time {
   (miles * hour).ceil_div(variant.cruise_kt)
 }
 
-fn reserve_time(variant: Variant, miles: Int) -> Int {
-  require miles >= 0
-
+fn reserve_time(variant: Variant, miles: Miles) -> Time {
   reserves = variant.reserves
   reserves.minutes * (hour / 60)
     + flying_time(variant, reserves.alternate_nm)
@@ -39,8 +35,9 @@ fn reserve_time(variant: Variant, miles: Int) -> Int {
 
 // Works backward from the end of the flight, so the reserves are aboard before any fuel is added
 // for the trip, and the trip pays for carrying them. `miles` is in still air.
-pub fn Aircraft.plan(self, payload: Int, miles: Int) -> Flight {
-  require payload >= 0, miles >= 0
+pub fn Aircraft.plan(self, payload: Kg, miles: Miles) -> Flight {
+  claim never panics
+  claim terminates
 
   zero_fuel_weight = @variant.empty_kg + payload
   last_weight = zero_fuel_weight + @variant.reserves.fixed_kg
@@ -82,9 +79,7 @@ pub spec fn Flight.is_within(self, variant: Variant, runways: RunwayWeights) -> 
 }
 
 // The flight lands with its reserves, and the fuel that it burns before then covers the distance.
-pub proof fn reserves_are_never_spent(aircraft: Aircraft, payload: Int, miles: Int) {
-  require payload >= 0, miles >= 0
-
+pub proof fn reserves_are_never_spent(aircraft: Aircraft, payload: Kg, miles: Miles) {
   spec variant = aircraft.variant
   spec reserves = variant.reserves
   spec flight = aircraft.plan(payload, miles)
@@ -104,12 +99,12 @@ pub proof fn reserves_are_never_spent(aircraft: Aircraft, payload: Int, miles: I
 
 pub proof fn lighter_and_shorter_is_easier(
   aircraft: Aircraft,
-  light: Int,
-  near: Int,
-  heavy: Int,
-  far: Int,
+  light: Kg,
+  near: Miles,
+  heavy: Kg,
+  far: Miles,
 ) {
-  require 0 <= light <= heavy, 0 <= near <= far
+  require light <= heavy, near <= far
 
   spec easy = aircraft.plan(light, near)
   spec hard = aircraft.plan(heavy, far)

@@ -17,3 +17,45 @@ pub fn steady() -> Variant {
     burn: [Row { weight_kg: 72_000, kg_per_hour: 2_000 }],
   }
 }
+
+type Share = Int where 0 <= it <= 40
+
+// The proportions of a small aircraft. Any of its limits may be the one that matters, or may tie.
+pub data Sketch {
+  payload: Share,
+  landing: Share,
+  takeoff: Share,
+  tank: Share,
+  first_row: Share,
+  burn_rises: (Share, Share),
+  reserves: (Share, Share, Share, Share),
+  allowances: (Share, Share),
+}
+
+pub fn Sketch.variant(self) -> Variant {
+  max_landing_kg = 1_100 + 10 * @landing
+  max_takeoff_kg = 1_200 + 15 * @takeoff
+  Variant {
+    name: "Sketch",
+    empty_kg: 1_000,
+    max_zero_fuel_kg: 1_000 + 10 * @payload,
+    max_landing_kg,
+    max_takeoff_kg,
+    tank_kg: 100 + 10 * @tank,
+    seats: 4,
+    cruise_kt: 130,
+    taxi_kg: @allowances.0 / 4,
+    climb_kg: @allowances.1 / 4,
+    reserves: Reserves {
+      fixed_kg: @reserves.0,
+      minutes: @reserves.1 / 2,
+      alternate_nm: @reserves.2 / 2,
+      trip_percent: @reserves.3,
+    },
+    burn: [
+      Row { weight_kg: 900 + 5 * @first_row, kg_per_hour: 100 },
+      Row { weight_kg: 1_150, kg_per_hour: 100 + @burn_rises.0 },
+      Row { weight_kg: max_takeoff_kg, kg_per_hour: 100 + @burn_rises.0 + 3 * @burn_rises.1 },
+    ],
+  }
+}
