@@ -1,0 +1,105 @@
+// The boundary of payload against still-air distance, as a chain of edges that meet at corners.
+import ./allowance { Allowance, allowance }
+import ./flight { Aircraft, Limit, RunwayWeights }
+import ./units { Kg, max_miles }
+
+// The miles in `start..end`, at each of which all of `limits` hold the payload down.
+pub data Edge { limits: List<Limit>, start: Size, end: Size }
+
+pub data Point { miles: Int, payload: Kg }
+
+// `allowances` has an item for each whole mile from 0, and ends with the first that can't be flown.
+pub type Envelope { pub readonly allowances: List<Allowance>, pub readonly edges: List<Edge> }
+
+pub type NoEnvelope = grounded(List<Limit>) | endless
+
+pub fn Envelope.new(aircraft: Aircraft) -> Envelope {
+  claim if succeeds {
+    follows(result.allowances, aircraft) and are_edges(result.edges, result.allowances)
+  }
+
+  var allowances = List<Allowance>()
+  for miles in 0..max_miles + 1 {
+    invariant allowances.size == miles and follows(allowances, aircraft)
+
+    allowances.push(allowance(aircraft, RunwayWeights {}, miles))
+    if allowances[miles].payload is not none { continue }
+    if miles == 0 { fail NoEnvelope.grounded(allowances[0].limits) }
+    return Envelope { edges: find_edges(allowances), allowances }
+  }
+
+  fail NoEnvelope.endless
+}
+
+// An edge goes on while some limit has applied all along it, so a tie at a corner isn't an edge.
+fn find_edges(allowances: [Allowance]) -> List<Edge> {
+  proved require every each in allowances { not each.limits.is_empty() }
+  claim are_edges(result, allowances)
+
+  var edges = List<Edge>(), start = 0
+  while start < allowances.size {
+    invariant 0 <= start <= allowances.size and cover(edges, start)
+    invariant every edge in edges { is_edge(edge, allowances) }
+
+    edge = edge_from(allowances, start)
+    start = edge.end
+    edges.push(edge)
+  }
+
+  edges
+}
+
+fn edge_from(allowances: [Allowance], start: Size) -> Edge {
+  require start < allowances.size
+  proved require not allowances[start].limits.is_empty()
+  claim result.start == start and is_edge(result, allowances)
+
+  var edge = Edge { limits: allowances[start].limits, start, end: start + 1 }
+  while edge.end < allowances.size {
+    invariant edge.start == start and is_edge(edge, allowances)
+
+    shared = edge.limits.filter(limit => allowances[edge.end].limits.has(limit))
+    if shared.is_empty() { break }
+    edge = Edge { limits: shared, start, end: edge.end + 1 }
+  }
+
+  edge
+}
+
+// The longest flight, which is made with no payload.
+pub fn Envelope.ferry_miles(self) -> Int { @allowances.size - 2 }
+
+// Past the last mile that can be flown, the boundary drops straight to zero.
+pub fn Envelope.point(self, miles: Int) -> Point {
+  payload = @allowances[miles].payload else return Point { miles: miles - 1, payload: 0 }
+  Point { miles, payload }
+}
+
+// Where an edge gives way to the next, or meets the axis.
+pub fn Envelope.corner(self, edge: Edge) -> Point { @point(edge.end - 1) }
+
+spec fn follows(allowances: [Allowance], aircraft: Aircraft) -> Bool {
+  allowances.size <= max_miles + 1 and every miles, each in allowances {
+    each == allowance(aircraft, RunwayWeights {}, miles) and not each.limits.is_empty()
+  }
+}
+
+spec fn is_edge(edge: Edge, allowances: [Allowance]) -> Bool {
+  edge.start < edge.end <= allowances.size
+    and not edge.limits.is_empty()
+    and every miles in edge.start..edge.end {
+      every limit in edge.limits { allowances[miles].limits.has(limit) }
+    }
+}
+
+// The edges follow one another from 0 to `end`, with no gap or overlap.
+spec fn cover(edges: [Edge], end: Int) -> Bool {
+  if edges.size == 0 { return end == 0 }
+  edges[0].start == 0
+    and edges[edges.size - 1].end == end
+    and every i in 1..edges.size { edges[i].start == edges[i - 1].end }
+}
+
+spec fn are_edges(edges: [Edge], allowances: [Allowance]) -> Bool {
+  cover(edges, allowances.size) and every edge in edges { is_edge(edge, allowances) }
+}
