@@ -1,6 +1,7 @@
 // What a sales engineer says about one variant of an aircraft.
 import json { Json }
 import ./burn
+import ./runway
 import ./units { Kg, Knots, Miles, Name, PositiveKg }
 
 type Minutes = Int where 0 <= it <= 100_000
@@ -28,6 +29,8 @@ pub data Variant is Json {
   climb_kg: Kg = 0,  // What the climb burns beyond cruising the same distance.
   reserves: Reserves,
   burn: burn.Rows,
+  takeoff_runway: runway.Rows? = none,
+  landing_runway: runway.Rows? = none,
 }
   where burn[burn.size - 1].weight_kg >= max_takeoff_kg,
     "needs a burn table that reaches max_takeoff_kg"

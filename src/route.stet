@@ -1,0 +1,125 @@
+// A customer's route, and how many passengers a variant can carry on it.
+import json { Json }
+import ./allowance { Allowance, allowance }
+import ./flight { Aircraft, RunwayWeights }
+import ./runway { Meters }
+import ./units { Knots, Miles, Name, PositiveKg }
+import ./variant { Passengers, Variant }
+
+type Wind = Int where -5_000 <= it <= 5_000
+
+pub data Route is Json {
+  name: Name,
+  distance_nm: Miles,
+  headwind_kt: Wind = 0,  // A tailwind is negative.
+  departure_runway_m: Meters? = none,
+  arrival_runway_m: Meters? = none,
+  passengers: Passengers? = none,  // None asks for every seat.
+}
+
+pub table RouteError  | message: Str {
+  headwind_too_strong | "the headwind is too strong for its cruise speed"
+  no_takeoff_table    | "departure_runway_m needs a takeoff_runway table"
+  no_landing_table    | "arrival_runway_m needs a landing_runway table"
+}
+
+pub data Verdict {
+  still_air_miles: Miles,
+  allowance: Allowance,
+  passengers: Int,  // All that it could carry, which may be more than are wanted.
+  wanted: Int,
+  lacks_seats: Bool,
+  lacks_payload: Bool,
+}
+
+// The distance in calm air that takes as long as the route does in its wind, rounded up.
+fn still_air_miles(route: Route, speed: Knots) -> Miles {
+  claim if succeeds {
+    covers_route(result, route, speed) and not covers_route(result - 1, route, speed)
+  }
+
+  ground_speed = speed - route.headwind_kt
+  if ground_speed <= 0 { fail RouteError.headwind_too_strong }
+  Miles.of((route.distance_nm * speed).ceil_div(ground_speed))
+    else fail RouteError.headwind_too_strong
+}
+
+// A runway with no table to read it by is refused, since ignoring it could oversell the route.
+fn runway_weights(route: Route, variant: Variant) -> RunwayWeights {
+  var weights = RunwayWeights {}
+  if route.departure_runway_m is some(length) {
+    rows = variant.takeoff_runway else fail RouteError.no_takeoff_table
+    weights.takeoff = runway.allowed_weight(rows, length)
+  }
+
+  if route.arrival_runway_m is some(length) {
+    rows = variant.landing_runway else fail RouteError.no_landing_table
+    weights.landing = runway.allowed_weight(rows, length)
+  }
+
+  weights
+}
+
+pub fn assess(route: Route, aircraft: Aircraft, passenger_kg: PositiveKg) -> Verdict {
+  claim if succeeds {
+    covers_route(result.still_air_miles, route, aircraft.variant.cruise_kt)
+  }
+
+  claim if succeeds {
+    runway_weights(route, aircraft.variant) returns runways
+      and is_fair(result, aircraft, runways, passenger_kg)
+  }
+
+  claim if succeeds {
+    result.wanted == (route.passengers else aircraft.variant.seats)
+  }
+
+  variant = aircraft.variant
+  miles = still_air_miles(route, variant.cruise_kt)
+  allowed = allowance(aircraft, runway_weights(route, variant), miles)
+  liftable = (allowed.payload else 0) / passenger_kg
+  passengers = min(liftable, variant.seats)
+  wanted = route.passengers else variant.seats
+  is_short = passengers < wanted
+  Verdict {
+    still_air_miles: miles,
+    passengers,
+    wanted,
+    lacks_seats: is_short and passengers == variant.seats,
+    lacks_payload: allowed.payload is none or (is_short and passengers == liftable),
+    allowance: allowed,
+  }
+}
+
+pub fn Verdict.falls_short(self) -> Bool { @lacks_seats or @lacks_payload }
+
+// What stops the route, in words. It's empty if the route is served.
+pub fn Verdict.stopped_by(self) -> Text {
+  var labels = List<Str>()
+  if @lacks_payload { labels = @allowance.limits.map(limit => limit.label) }
+  if @lacks_seats { labels.push("seats") }
+  labels.join(" + ")
+}
+
+// Flying `miles` through the air takes at least as long as the route does over the ground.
+spec fn covers_route(miles: Int, route: Route, speed: Int) -> Bool {
+  speed > route.headwind_kt and miles * (speed - route.headwind_kt) >= route.distance_nm * speed
+}
+
+spec fn is_fair(
+  verdict: Verdict,
+  aircraft: Aircraft,
+  runways: RunwayWeights,
+  passenger_kg: Int,
+) -> Bool {
+  seats = aircraft.variant.seats
+  count = verdict.passengers
+  if verdict.allowance != allowance(aircraft, runways, verdict.still_air_miles) { return false }
+  payload = verdict.allowance.payload else return count == 0 and verdict.lacks_payload
+  is_next_too_heavy = (count + 1) * passenger_kg > payload
+  0 <= count <= seats
+    and count * passenger_kg <= payload
+    and (count == seats or is_next_too_heavy)
+    and verdict.lacks_seats == (count < verdict.wanted and count == seats)
+    and verdict.lacks_payload == (count < verdict.wanted and is_next_too_heavy)
+}

@@ -1,0 +1,117 @@
+import ./burn
+import ./samples { Sketch, steady }
+
+fn with_runways() -> Variant {
+  Variant {
+    ..steady(),
+    takeoff_runway: [
+      runway.Row { length_m: 1_500, weight_kg: 62_000 },
+      runway.Row { length_m: 2_500, weight_kg: 72_000 },
+    ],
+    landing_runway: [
+      runway.Row { length_m: 1_200, weight_kg: 54_000 },
+      runway.Row { length_m: 1_700, weight_kg: 64_000 },
+    ],
+  }
+}
+
+fn route(distance_nm: Miles) -> Route { Route { name: "A to B", distance_nm } }
+
+fn outcome(route: Route) -> (Int, Text) {
+  verdict = assess(route, Aircraft(with_runways()), 100)
+  expect verdict.falls_short() == not verdict.stopped_by().is_empty()
+  (verdict.passengers, verdict.stopped_by())
+}
+
+test "passengers are rounded down, and never outnumber the seats" {
+  expect outcome(route(500)) == (180, "")
+  expect outcome(route(2_400)) == (180, "")
+  expect outcome(route(2_401)) == (179, "takeoff weight")  // There's payload for 179.95.
+}
+
+test "a route is measured against the passengers that it asks for" {
+  expect outcome(Route { ..route(3_000), passengers: 150 }) == (150, "")
+  expect outcome(Route { ..route(3_000), passengers: 151 }) == (150, "takeoff weight")
+  expect outcome(Route { ..route(500), passengers: 181 }) == (180, "seats")
+  expect outcome(Route { ..route(2_400), passengers: 181 }) == (180, "takeoff weight + seats")
+}
+
+test "wind changes the distance through the air, which is rounded up" {
+  expect still_air_miles(Route { ..route(2_100), headwind_kt: 50 }, 400) == 2_400
+  expect still_air_miles(Route { ..route(2_101), headwind_kt: 50 }, 400) == 2_402
+  expect still_air_miles(Route { ..route(2_700), headwind_kt: -50 }, 400) == 2_400
+  expect outcome(Route { ..route(2_400), headwind_kt: 80 }) == (150, "takeoff weight")
+  expect outcome(Route { ..route(10), headwind_kt: 400 }) fails RouteError.headwind_too_strong
+  expect outcome(Route { ..route(1_000), headwind_kt: 399 }) fails RouteError.headwind_too_strong
+}
+
+test "a runway is named only where it's what stops the route" {
+  expect outcome(Route { ..route(3_000), departure_runway_m: 2_000 }) == (100, "departure runway")
+  expect outcome(Route { ..route(3_000), departure_runway_m: 2_500 }) == (150, "takeoff weight")
+  expect outcome(Route { ..route(500), departure_runway_m: 2_000 }) == (180, "")
+  expect outcome(Route { ..route(500), arrival_runway_m: 1_300 }) == (140, "arrival runway")
+  expect outcome(Route { ..route(3_500), arrival_runway_m: 1_300 }) == (125, "takeoff weight")
+  expect outcome(Route { ..route(500), departure_runway_m: 1_499 }) == (0, "departure runway")
+}
+
+test "a route that can't be flown falls short, even if it asks for nobody" {
+  expect outcome(Route { ..route(3_601), passengers: 0 }) == (0, "tank size")
+  expect outcome(route(7_000)) == (0, "takeoff weight + tank size")
+}
+
+test "a runway needs a table" {
+  expect runway_weights(
+    Route { ..route(1), departure_runway_m: 900 },
+    steady(),
+  ) fails RouteError.no_takeoff_table
+  expect runway_weights(
+    Route { ..route(1), arrival_runway_m: 900 },
+    steady(),
+  ) fails RouteError.no_landing_table
+}
+
+type Hop = Int where 0 <= it <= 400
+type Cap = Int where 1_100 <= it <= 1_600
+
+test "lifting the named limits helps, and lifting all the others doesn't" (
+  sketch: Sketch,
+  miles: Hop,
+  takeoff: Cap,
+  landing: Cap,
+) {
+  variant = Variant {
+    ..sketch.variant(),
+    takeoff_runway: [runway.Row { length_m: 500, weight_kg: takeoff }],
+    landing_runway: [runway.Row { length_m: 500, weight_kg: landing }],
+  }
+
+  trip = Route { ..route(miles), departure_runway_m: 500, arrival_runway_m: 500 }
+  before = assess(trip, Aircraft(variant), 90).allowance
+  var helped = copy variant, unhelped = copy variant
+  for limit in flight.Limit.all {
+    if before.limits.has(limit) { lift(edit helped, limit) } else { lift(edit unhelped, limit) }
+  }
+
+  expect assess(trip, Aircraft(unhelped), 90).allowance.payload == before.payload
+
+  // Once a certified weight is raised, a runway that allowed it may become the limit.
+  after = assess(trip, Aircraft(helped), 90).allowance
+  expect (after.payload else -1) > (before.payload else -1)
+    or (takeoff >= variant.max_takeoff_kg and after.limits.has(:departure_runway))
+    or (landing >= variant.max_landing_kg and after.limits.has(:arrival_runway))
+}
+
+fn lift(edit variant: Variant, limit: flight.Limit) {
+  ample = 5_000
+  match limit {
+    :zero_fuel_weight => variant.max_zero_fuel_kg = ample
+    :landing_weight => variant.max_landing_kg = ample
+    :takeoff_weight => {
+      variant.burn.push(burn.Row { ..variant.burn[variant.burn.size - 1], weight_kg: ample })
+      variant.max_takeoff_kg = ample
+    }
+    :tank_size => variant.tank_kg = ample
+    :departure_runway => variant.takeoff_runway = [runway.Row { length_m: 500, weight_kg: ample }]
+    :arrival_runway => variant.landing_runway = [runway.Row { length_m: 500, weight_kg: ample }]
+  }
+}
