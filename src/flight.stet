@@ -12,6 +12,8 @@ pub table Limit    | label: Str {
   arrival_runway   | "arrival runway"
 }
 
+pub fn describe(limits: [Limit]) -> Text { limits.map(limit => limit.label).join(" + ") }
+
 // The most that an aircraft may weigh on a route's runways. None is a runway that's long enough.
 pub data RunwayWeights { takeoff: Int? = none, landing: Int? = none }
 

@@ -101,6 +101,11 @@ pub fn Verdict.stopped_by(self) -> Text {
   labels.join(" + ")
 }
 
+pub fn Verdict.outcome(self) -> Text {
+  if not @falls_short() { return "served" }
+  if @allowance.payload is none { "no flight: {@stopped_by()}" } else { "short: {@stopped_by()}" }
+}
+
 // Flying `miles` through the air takes at least as long as the route does over the ground.
 spec fn covers_route(miles: Int, route: Route, speed: Int) -> Bool {
   speed > route.headwind_kt and miles * (speed - route.headwind_kt) >= route.distance_nm * speed

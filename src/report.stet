@@ -1,0 +1,51 @@
+// A study's figures as plain text.
+import unicode
+import ./flight
+import ./route { Route, Verdict }
+import ./study { Performance, Study }
+
+pub fn report(study: Study) -> Text {
+  var sections: List<Text> = ["{study.title}\n"]
+  for performance in study.performances {
+    sections.push(
+      "{performance.variant.name}, {performance.variant.seats.with_noun("seat", "seats")}\n{edge_table(performance)}"
+    )
+    if not study.routes.is_empty() {
+      sections.push(route_table(study.routes, performance.verdicts))
+    }
+  }
+
+  sections.join("\n")
+}
+
+fn edge_table(performance: Performance) -> Text {
+  var rows: List<List<Text>> = [["Limit", "Up to nm", "Payload kg"]]
+  for edge in performance.envelope.edges {
+    corner = performance.envelope.corner(edge)
+    rows.push([
+      flight.describe(edge.limits),
+      corner.miles.with_commas(),
+      corner.payload.with_commas(),
+    ])
+  }
+
+  unicode.format_table(rows, [:left, :right, :right])
+}
+
+fn route_table(routes: [Route], verdicts: [Verdict]) -> Text {
+  var rows: List<List<Text>> = [
+    ["Route", "Still-air nm", "Payload kg", "Passengers", "Wanted", "Result"],
+  ]
+  for at, verdict in verdicts {
+    rows.push([
+      routes[at].name,
+      verdict.still_air_miles.with_commas(),
+      verdict.allowance.payload.map(payload => payload.with_commas()) else "-",
+      verdict.passengers.with_commas(),
+      verdict.wanted.with_commas(),
+      verdict.outcome(),
+    ])
+  }
+
+  unicode.format_table(rows, [:left, :right, :right, :right, :right, :left])
+}

@@ -1,0 +1,60 @@
+// Reads a study, and works out all that the report and the chart show.
+import json { Json }
+import unicode
+import ./envelope { Envelope }
+import ./flight { Aircraft }
+import ./route { Route, Verdict }
+import ./units { Name, PositiveKg, max_miles }
+import ./variant { Variant }
+
+type Variants = List<Variant>
+  where it.size > 0, "needs at least one variant",
+    Set.of(it.map(each => unicode.name_key(each.name))).size == it.size,
+    "can't have two variants with the same name"
+
+data Input is Json {
+  title: Name = "Payload and range",
+  passenger_kg: PositiveKg,  // With baggage.
+  variants: Variants,
+  routes: List<Route> = [],
+}
+
+// `verdicts` has one item for each of the study's routes, in order.
+pub data Performance { variant: Variant, envelope: Envelope, verdicts: List<Verdict> }
+
+pub data Study {
+  title: Text,
+  passenger_kg: PositiveKg,
+  routes: List<Route>,
+  performances: List<Performance>,
+}
+
+pub data BadStudy { message: Text }
+
+pub fn Study.read(source: [u8]) -> Study {
+  input = json.decode_strict<Input>(source) catch e { fail BadStudy { message: "{e}" } }
+  performances = input.variants.map(each => performance(each, input))
+  Study { title: input.title, passenger_kg: input.passenger_kg, routes: input.routes, performances }
+}
+
+fn performance(variant: Variant, input: Input) -> Performance {
+  aircraft = Aircraft(variant)
+  traced = Envelope(aircraft) catch e {
+    fail BadStudy {
+      message: match e {
+        :grounded(limits) =>
+          "{variant.name} can't carry its own reserves, even empty: {flight.describe(limits)}"
+        :endless =>
+          "{variant.name} would fly {max_miles.with_commas()} nm or more, so check its burn table"
+      },
+    }
+  }
+
+  verdicts = input.routes.map(each => {
+    route.assess(each, aircraft, input.passenger_kg) catch e {
+      fail BadStudy { message: "{variant.name} on {each.name}: {e.message}" }
+    }
+  })
+
+  Performance { variant, envelope: traced, verdicts }
+}
