@@ -1,12 +1,15 @@
-// payload-range report STUDY
+// payload-range chart STUDY [-o FILE]
+// payload-range report STUDY [-o FILE]
 import cli
 import io
 import system
+import ./chart
 import ./report
 import ./study { Study }
 
 // Shows how much an aircraft can carry over each distance, and which routes it can serve.
 type Command =
+  | chart(Files)   // draw the envelopes and the routes as SVG
   | report(Files)  // list the corners and the routes as text
 
 data Files {
@@ -54,6 +57,7 @@ fn run(files: Files, render: fn(Study) -> Text) -> u8 {
 fn main() -> u8 {
   command = cli.read<Command>("payload-range") catch e { return cli.report(e) }
   match command {
+    :chart(files) => run(files, study => chart.chart(study))
     :report(files) => run(files, study => report.report(study))
   }
 }

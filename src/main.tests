@@ -49,6 +49,15 @@ test "the report is printed or saved" with scenarios {
   })
 }
 
+test "the chart is printed or saved" with scenarios {
+  with_tool(() => {
+    svg = run_command("chart study.json").stdout
+    expect svg.starts_with("<svg ") and svg.contains(">Steady</text>") and svg.ends_with("</svg>\n")
+    expect run_command("chart study.json --out out.svg") == CommandResult {}
+    expect read_file("out.svg") == svg
+  })
+}
+
 test "a file that can't be used is reported" with scenarios {
   with_tool(() => {
     expect run_command("report x") == refusal(2, `"x": no such file or folder`)
