@@ -4,6 +4,7 @@ import ./curves
 import ./draw { Font, xy }
 import ./frame { Axis, Frame }
 import ./study { Study }
+import ./tables { Table }
 
 const margin = 32.0
 const min_width = 1_320.0
@@ -11,12 +12,22 @@ const plot_height = 640.0
 
 pub fn chart(study: Study) -> Text {
   title_font = Font { size: 24.0, is_bold: true }
-  width = max(min_width, title_font.width(study.title) + 2.0 * margin)
+  var below: List<Table> = [tables.edges(study)]
+  if not study.routes.is_empty() { below.push(tables.routes(study)) }
+  var width = max(min_width, title_font.width(study.title) + 2.0 * margin)
+  for each in below { width = max(width, each.width() + 2.0 * margin) }
+
   var svg = draw.text(xy(margin, 40.0), study.title, title_font)
   frame = frame_for(study, add_legend(edit svg, study, width), width)
   svg.add(frame.axes(study.passenger_kg))
   svg.add(plot(study, frame))
-  draw.document(study.title, width, frame.bottom + 70.0, svg)
+  var y = frame.bottom + 70.0
+  for each in below {
+    svg.add(each.svg(xy(margin, y), width - 2.0 * margin))
+    y += each.height() + 20.0
+  }
+
+  draw.document(study.title, width, y, svg)
 }
 
 // Returns where the legend ends, since it wraps onto as many lines as it needs.
