@@ -3,6 +3,7 @@ import markup
 import ./curves
 import ./draw { Font, xy }
 import ./frame { Axis, Frame }
+import ./labels { Board }
 import ./study { Study }
 import ./tables { Table }
 
@@ -65,12 +66,22 @@ fn frame_for(study: Study, top: F64, width: F64) -> Frame {
 
 fn plot(study: Study, frame: Frame) -> Html {
   var shades: Html = "", boundaries: Html = ""
+  var board = Board(xy(frame.left + 2.0, frame.top - 8.0), xy(frame.right, frame.bottom))
   opacity = 0.12 / F64(study.performances.size)
   for index, performance in study.performances {
     pen = curves.pen_for(index)
     shades.add(curves.shade(performance.envelope, pen, opacity, frame))
-    boundaries.add(curves.boundary(performance.envelope, pen, frame))
+    boundaries.add(curves.boundary(performance.envelope, pen, frame, edit board))
   }
 
-  "{shades}{boundaries}"
+  // The labels that matter most get the first choice of room.
+  for index, performance in study.performances {
+    curves.label_edges(performance.envelope, curves.pen_for(index), frame, edit board)
+  }
+
+  for index, performance in study.performances {
+    curves.label_corners(performance.envelope, curves.pen_for(index), frame, edit board)
+  }
+
+  "{shades}{board.svg(boundaries)}"
 }

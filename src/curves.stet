@@ -1,8 +1,10 @@
-// Draws a variant's envelope.
+// Draws a variant's envelope, and labels its edges and corners.
 import markup
-import ./draw { Pen, Xy }
+import ./draw { Font, Pen, Xy }
 import ./envelope { Edge, Envelope, Point }
+import ./flight
 import ./frame { Frame }
+import ./labels { Board, Label, Spot }
 
 // These stay apart for color-blind readers, and are dark enough for text.
 const colors: List<Text> = ["#0b66b2", "#c4500a", "#0a7d5c", "#9a3f8f", "#7a6400", "#4a5568"]
@@ -45,13 +47,86 @@ pub fn shade(envelope: Envelope, pen: Pen, opacity: F64, frame: Frame) -> Html {
   draw.tint(points, pen.color, opacity)
 }
 
-pub fn boundary(envelope: Envelope, pen: Pen, frame: Frame) -> Html {
-  var svg = draw.line(outline(envelope, frame), pen)
+pub fn boundary(envelope: Envelope, pen: Pen, frame: Frame, edit board: Board) -> Html {
+  points = outline(envelope, frame)
+  board.mark_line(points, :curve)
+  var svg = draw.line(points, pen)
   for edge in envelope.edges {
     at = place(envelope.corner(edge), frame)
     diamond = [at.moved(-5.0, 0.0), at.moved(0.0, -5.0), at.moved(5.0, 0.0), at.moved(0.0, 5.0)]
     svg.add(draw.tint(diamond, pen.color, 1.0))
+    board.mark_dot(at, 4.0)
   }
 
   svg
+}
+
+// The point that's `share` of the way along a line, by length.
+fn along(points: [Xy], share: F64) -> Xy {
+  var left = share * length(points)
+  for i in 1..points.size {
+    step = points[i - 1].distance(points[i])
+    if left < step { return points[i - 1].toward(points[i], left / step) }
+    left -= step
+  }
+
+  points[points.size - 1]
+}
+
+fn length(points: [Xy]) -> F64 {
+  var total = 0.0
+  for i in 1..points.size { total += points[i - 1].distance(points[i]) }
+  total
+}
+
+// Spots that lie along an edge, best in the middle and on the outside.
+fn spots_along(points: [Xy], label: Label) -> List<Spot> {
+  var spots = List<Spot>()
+  half = label.width() / 2.0 / length(points)
+  for twentieth in 1..20 {
+    share = F64(twentieth) / 20.0
+    if share - half < 0.0 or share + half > 1.0 { continue }
+    (from, to) = (along(points, share - half), along(points, share + half))
+    turn = (to.y - from.y).atan2(to.x - from.x)
+    for (lift, cost) in [(12.0, 0.0), (-12.0, 8.0)] {
+      spots.push(Spot {
+        center: from.toward(to, 0.5).moved(lift * turn.sin(), -lift * turn.cos()),
+        degrees: turn.to_degrees(),
+        cost: cost + 30.0 * (share - 0.5).abs(),
+      })
+    }
+  }
+
+  spots
+}
+
+pub fn label_edges(envelope: Envelope, pen: Pen, frame: Frame, edit board: Board) {
+  for edge in envelope.edges {
+    label = Label {
+      lines: [flight.describe(edge.limits)],
+      font: Font { size: 13.0, color: pen.color, is_bold: true },
+    }
+
+    points = trace_edge(envelope, edge, frame)
+    if board.place(label, spots_along(points, label)) is not none { continue }
+
+    // Away from its edge, a name could be taken for a neighbor's, so it always gets a line.
+    _ = board.place(
+      label,
+      label.spots_around(along(points, 0.5)).filter(spot => spot.subject is not none),
+    )
+  }
+}
+
+pub fn label_corners(envelope: Envelope, pen: Pen, frame: Frame, edit board: Board) {
+  for edge in envelope.edges {
+    corner = envelope.corner(edge)
+    var label = Label {
+      lines: ["{corner.miles.with_commas()} nm"],
+      font: Font { size: 10.5, color: pen.color },
+    }
+
+    if corner.payload > 0 { label.lines.push("{corner.payload.with_commas()} kg") }
+    _ = board.place(label, label.spots_around(place(corner, frame)))
+  }
 }

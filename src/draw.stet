@@ -57,6 +57,15 @@ pub fn text(at: Xy, words: Str, font: Font, anchor: Anchor = :start, degrees: F6
     """
 }
 
+// Keeps text readable where a line passes behind it.
+pub fn with_halo(words: Html) -> Html {
+  """
+    <g stroke="{paper}" stroke-width="3" stroke-opacity="0.85" paint-order="stroke">
+    {words}</g>
+
+    """
+}
+
 // An estimate for Helvetica and Arial, since an SVG can't measure its own text.
 pub fn Font.width(self, words: Str) -> F64 {
   var ems = 0.0

@@ -1,0 +1,20 @@
+const example: [u8] = embed "../examples/kestrel.json"
+
+// The plot's labels are the only text with a halo.
+fn plot_labels(study: Study) -> List<Text> {
+  svg = chart(study)
+  group = (svg.cut_text("paint-order").1 else panic("no labels")).cut_text("</g>").0
+  group.lines()
+    .filter_map(line => line.strip_suffix("</text>"))
+    .map(line => copy (line.cut_last('>').1 else ""))
+}
+
+test "the plot names every edge and corner of the example" {
+  labels = plot_labels(Study.read(example))
+  for limit in ["zero-fuel weight", "takeoff weight", "tank size"] {
+    expect labels.count(label => label == limit) >= 3
+  }
+
+  expect labels.has("landing weight") and labels.has("3,120 nm") and labels.has("12,903 kg")
+  expect labels.count(label => label.ends_with(" nm")) == 10
+}
