@@ -1,9 +1,10 @@
 // Lays out the whole picture.
 import markup
 import ./curves
-import ./draw { Font, xy }
+import ./draw { Font, Xy, xy }
 import ./frame { Axis, Frame }
 import ./labels { Board }
+import ./markers
 import ./study { Study }
 import ./tables { Table }
 
@@ -44,7 +45,21 @@ fn add_legend(edit svg: Html, study: Study, width: F64) -> F64 {
     at.x += size + 28.0
   }
 
-  at.y + 26.0
+  if study.routes.is_empty() { return at.y + 26.0 }
+  svg.add(route_key(xy(margin, at.y + 25.0)))
+  at.y + 56.0
+}
+
+fn route_key(at: Xy) -> Html {
+  font = Font { color: draw.muted }
+  Html.join([
+    markers.dot(at.moved(6.0, 0.0), 4.2, draw.muted, false),
+    draw.text(at.moved(18.0, 0.0), "route served, with the passengers it could carry", font),
+    markers.dot(at.moved(306.0, 0.0), 4.2, draw.muted, true),
+    draw.text(at.moved(318.0, 0.0), "route falls short, with the limit that stops it", font),
+    markers.wind_arrow(at.moved(576.0, 0.0), at.moved(600.0, 0.0)),
+    draw.text(at.moved(608.0, 0.0), "wind, from the distance over the ground", font),
+  ])
 }
 
 fn frame_for(study: Study, top: F64, width: F64) -> Frame {
@@ -52,6 +67,16 @@ fn frame_for(study: Study, top: F64, width: F64) -> Frame {
   for performance in study.performances {
     farthest = max(farthest, performance.envelope.ferry_miles())
     heaviest = max(heaviest, performance.envelope.point(0).payload)
+  }
+
+  // The axis stretches for a route that's out of range, but not so far as to squash the envelopes.
+  stretch_limit = farthest + farthest / 3
+  for performance in study.performances {
+    for verdict in performance.verdicts {
+      if verdict.still_air_miles <= stretch_limit {
+        farthest = max(farthest, verdict.still_air_miles)
+      }
+    }
   }
 
   Frame {
@@ -65,23 +90,37 @@ fn frame_for(study: Study, top: F64, width: F64) -> Frame {
 }
 
 fn plot(study: Study, frame: Frame) -> Html {
-  var shades: Html = "", boundaries: Html = ""
   var board = Board(xy(frame.left + 2.0, frame.top - 8.0), xy(frame.right, frame.bottom))
+  var behind: Html = "", in_front: Html = ""
   opacity = 0.12 / F64(study.performances.size)
   for index, performance in study.performances {
     pen = curves.pen_for(index)
-    shades.add(curves.shade(performance.envelope, pen, opacity, frame))
-    boundaries.add(curves.boundary(performance.envelope, pen, frame, edit board))
+    behind.add(curves.shade(performance.envelope, pen, opacity, frame))
+    in_front.add(curves.boundary(performance.envelope, pen, frame, edit board))
   }
+
+  clusters = markers.clusters(study, frame)
+  stems = markers.stems(study, clusters, frame)
+  for stem in stems { behind.add(stem.svg(frame, edit board)) }
+  for cluster in clusters { in_front.add(markers.cluster_svg(cluster, edit board)) }
 
   // The labels that matter most get the first choice of room.
   for index, performance in study.performances {
     curves.label_edges(performance.envelope, curves.pen_for(index), frame, edit board)
   }
 
+  for cluster in clusters {
+    markers.label_cluster(cluster, edit board, falls_short: true)
+  }
+
+  for cluster in clusters {
+    markers.label_cluster(cluster, edit board, falls_short: false)
+  }
+
+  for stem in stems { stem.label(frame, edit board) }
   for index, performance in study.performances {
     curves.label_corners(performance.envelope, curves.pen_for(index), frame, edit board)
   }
 
-  "{shades}{board.svg(boundaries)}"
+  "{behind}{board.svg(in_front)}"
 }

@@ -18,3 +18,20 @@ test "the plot names every edge and corner of the example" {
   expect labels.has("landing weight") and labels.has("3,120 nm") and labels.has("12,903 kg")
   expect labels.count(label => label.ends_with(" nm")) == 10
 }
+
+test "the plot names each route of the example, and what stops it" {
+  study = Study.read(example)
+  labels = plot_labels(study)
+  for route in study.routes { expect labels.has(route.name) }
+  for performance in study.performances {
+    for verdict in performance.verdicts.filter(verdict => verdict.falls_short()) {
+      count = if verdict.allowance.payload is none {
+        "no flight"
+      } else {
+        "{verdict.passengers} of {verdict.wanted}"
+      }
+
+      expect labels.join("\n").contains("{count}\n{verdict.stopped_by()}\n")
+    }
+  }
+}

@@ -1,0 +1,148 @@
+// Puts the routes on the plot. Each is a stem at its still-air distance, with a marker for each
+// variant at the weight of the passengers that it could carry.
+import markup
+import ./curves
+import ./draw { Font, Pen, Xy, xy }
+import ./frame { Frame }
+import ./labels { Board, Label, Spot }
+import ./route { Verdict }
+import ./study { Study }
+
+// Stems or markers that are closer than this many pixels are drawn as one.
+const closeness = 5.0
+
+const stem_pen = Pen { color: "#98a2af" }
+const name_font = Font { size: 12.5 }
+
+pub data Marker { route: Size, color: Text, at: Xy, falls_short: Bool, caption: List<Text> }
+pub data Stem { route: Size, name: Text, top: Xy, ground_x: F64 }
+
+fn caption(verdict: Verdict) -> List<Text> {
+  count = verdict.passengers.with_commas()
+  if not verdict.falls_short() { return [count] }
+  if verdict.allowance.payload is none { return ["no flight", verdict.stopped_by()] }
+  ["{count} of {verdict.wanted.with_commas()}", verdict.stopped_by()]
+}
+
+// A route that's far beyond every envelope stands at the end of the axis, and its name says so.
+fn place(miles: Int, payload: Int, frame: Frame) -> Xy {
+  frame.at(min(miles, frame.miles.end), payload)
+}
+
+// Returns the markers in groups that share a route and a place.
+pub fn clusters(study: Study, frame: Frame) -> List<List<Marker>> {
+  var all = List<List<Marker>>()
+  for route in 0..study.routes.size {
+    var groups = List<List<Marker>>()
+    for index, performance in study.performances {
+      verdict = performance.verdicts[route]
+      at = place(verdict.still_air_miles, verdict.passengers * study.passenger_kg, frame)
+      marker = Marker {
+        route,
+        color: curves.pen_for(index).color,
+        at,
+        falls_short: verdict.falls_short(),
+        caption: caption(verdict),
+      }
+
+      if groups.find_where(group => group[0].at.distance(at) < closeness) is some(near) {
+        groups[near].push(marker)
+      } else {
+        groups.push([marker])
+      }
+    }
+
+    all.append(groups)
+  }
+
+  all
+}
+
+// Wind costs a slow variant more than a fast one, so a route may have several stems.
+pub fn stems(study: Study, clusters: [List<Marker>], frame: Frame) -> List<Stem> {
+  var all = List<Stem>()
+  for cluster in clusters {
+    Marker { route, at, .. } = cluster[0]
+    if edit all.last_where(stem => stem.route == route and (stem.top.x - at.x).abs() < closeness)
+        is some(stem) {
+      stem.top.y = min(stem.top.y, at.y)
+      continue
+    }
+
+    var name: Text = study.routes[route].name
+    if at.x >= frame.right { name += " (off the scale)" }
+    beside_name = max(frame.bottom - name_font.width(name) - 60.0, frame.top)
+    ground_x = place(study.routes[route].distance_nm, 0, frame).x
+    all.push(Stem { route, name, top: xy(at.x, min(at.y, beside_name)), ground_x })
+  }
+
+  all
+}
+
+pub fn wind_arrow(from: Xy, to: Xy) -> Html {
+  back = if to.x > from.x { -6.0 } else { 6.0 }
+  shaft =
+    draw.line([from.moved(0.0, -3.0), from.moved(0.0, 3.0), from, to], Pen { color: draw.muted })
+  "{shaft}{draw.tint([to, to.moved(back, -3.0), to.moved(back, 3.0)], draw.muted, 1.0)}"
+}
+
+pub fn Stem.svg(self, frame: Frame, edit board: Board) -> Html {
+  line = [xy(@top.x, frame.bottom), @top]
+  board.mark_line(line, :guide)
+  var svg = draw.line(line, stem_pen)
+  if (@top.x - @ground_x).abs() > 7.0 {
+    y = frame.bottom - 34.0 - 7.0 * F64(@route % 3)  // Staggered, so that neighbors stay apart.
+    board.mark_line([xy(@ground_x, y), xy(@top.x, y)], :curve)
+    svg.add(wind_arrow(xy(@ground_x, y), xy(@top.x, y)))
+  }
+
+  svg
+}
+
+pub fn Stem.label(self, frame: Frame, edit board: Board) {
+  label = Label { lines: [@name], font: name_font }
+  var spots = List<Spot>()
+  for lift in 56..400 by 20 {
+    y = frame.bottom - F64(lift) - label.width() / 2.0
+    if y < @top.y { break }
+    for (side, cost) in [(-10.0, 0.0), (10.0, 5.0)] {
+      spots.push(Spot {
+        center: xy(@top.x + side, y),
+        degrees: -90.0,
+        cost: cost + F64(lift) / 4.0,
+      })
+    }
+  }
+
+  _ = board.place(label, spots)
+}
+
+pub fn dot(at: Xy, radius: F64, color: Str, falls_short: Bool) -> Html {
+  draw.circle(at, radius, if falls_short { draw.paper } else { color }, Pen { color, width: 1.8 })
+}
+
+// Markers in one place are drawn as rings, one inside another.
+pub fn cluster_svg(cluster: [Marker], edit board: Board) -> Html {
+  var svg: Html = ""
+  for index, marker in cluster {
+    radius = 4.2 + 3.0 * F64(cluster.size - 1 - index)
+    board.mark_dot(cluster[0].at, radius + 1.0)
+    svg.add(dot(cluster[0].at, radius, marker.color, marker.falls_short))
+  }
+
+  svg
+}
+
+// A caption that several of the markers share is written once, in black.
+pub fn label_cluster(cluster: [Marker], edit board: Board, falls_short: Bool) {
+  for words, sharers in cluster
+      .filter(marker => marker.falls_short == falls_short)
+      .group_by(marker => marker.caption) {
+    label = Label {
+      lines: words,
+      font: Font { size: 11.5, color: if sharers.size == 1 { sharers[0].color } else { draw.ink } },
+    }
+
+    _ = board.place(label, label.spots_around(cluster[0].at))
+  }
+}
