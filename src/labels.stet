@@ -109,12 +109,31 @@ fn Board.cost_at(self, at: Xy) -> F64 {
   @cells[index].cost
 }
 
+// The line from a label's subject to the nearest part of its area, if it needs one.
+fn leader(spot: Spot, area: [Xy]) -> (Xy, Xy)? {
+  subject = try spot.subject
+  (subject, try area.min_by(at => at.distance(subject)))
+}
+
+// A line may pass behind a label or a marker, but it's worth a long detour not to.
+fn Board.leader_cost(self, line: (Xy, Xy)?) -> F64 {
+  (from, to) = line else return 0.0
+  length = from.distance(to)
+  var cost = 0.0
+  for step in 10..whole(length) by 2 {
+    cost += min(@cost_at(from.toward(to, F64(step) / length)), 12.0)
+  }
+
+  cost
+}
+
 // Writes the label at the cheapest spot, and returns that. If none is free, the label is left out.
 pub fn Board.place(edit self, label: Label, spots: [Spot]) -> Spot? {
   var best: Spot? = none, lowest = F64.infinity()
   for spot in spots {
     if spot.cost + @cost_at(spot.center) >= lowest { continue }
-    cost = spot.cost + samples(spot, label.width(), label.height()).sum(at => @cost_at(at))
+    area = samples(spot, label.width(), label.height())
+    cost = spot.cost + area.sum(at => @cost_at(at)) + @leader_cost(leader(spot, area))
     if cost < lowest {
       best = spot
       lowest = cost
@@ -128,9 +147,9 @@ pub fn Board.place(edit self, label: Label, spots: [Spot]) -> Spot? {
 fn Board.write(edit self, label: Label, spot: Spot) {
   area = samples(spot, label.width(), label.height())
   for at in area { @mark(at, :solid) }
-  if spot.subject is some(subject) and area.min_by(at => at.distance(subject)) is some(nearest) {
-    @mark_line([subject, nearest], :curve)
-    @leaders.add(draw.line([subject, nearest], Pen { color: label.font.color, width: 0.7 }))
+  if leader(spot, area) is some((from, to)) {
+    @mark_line([from, to], :curve)
+    @leaders.add(draw.line([from, to], Pen { color: label.font.color, width: 0.7 }))
   }
 
   turn = spot.degrees.to_radians()

@@ -30,3 +30,11 @@ test "labels stay on the plot and off each other" (subjects: List<(u8, u8)>) {
 
   expect centers.is_empty() == subjects.is_empty()
 }
+
+test "a label's line goes around a marker when it can" {
+  var plot = board()
+  subject = xy(100.0, 100.0)
+  plot.mark_dot(xy(130.0, 100.0), 8.0)
+  below = Spot { center: xy(100.0, 180.0), cost: 20.0, subject }
+  expect plot.place(label, [Spot { center: xy(200.0, 100.0), subject }, below]) == below
+}
