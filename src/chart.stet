@@ -10,6 +10,7 @@ import ./tables { Table }
 
 const margin = 32.0
 const min_width = 1_320.0
+const max_plot_width = 1_800.0  // The tables may make the page wider than this.
 const plot_height = 640.0
 
 pub fn chart(study: Study) -> Text {
@@ -82,7 +83,7 @@ fn frame_for(study: Study, top: F64, width: F64) -> Frame {
   Frame {
     left: margin + 78.0,
     top,
-    right: width - margin - 64.0,
+    right: min(width, max_plot_width) - margin - 64.0,
     bottom: top + plot_height,
     miles: Axis(farthest),
     payload: Axis(heaviest),
@@ -109,6 +110,7 @@ fn plot(study: Study, frame: Frame) -> Html {
     curves.label_edges(performance.envelope, curves.pen_for(index), frame, edit board)
   }
 
+  for stem in stems { stem.label(frame, edit board) }
   for cluster in clusters {
     markers.label_cluster(cluster, edit board, falls_short: true)
   }
@@ -117,9 +119,15 @@ fn plot(study: Study, frame: Frame) -> Html {
     markers.label_cluster(cluster, edit board, falls_short: false)
   }
 
-  for stem in stems { stem.label(frame, edit board) }
   for index, performance in study.performances {
     curves.label_corners(performance.envelope, curves.pen_for(index), frame, edit board)
+  }
+
+  if board.is_crowded {
+    note = "Not every label fits on the plot. The tables below have them all."
+    behind.add(
+      draw.text(xy(frame.right, frame.bottom + 42.0), note, Font { color: draw.muted }, :end)
+    )
   }
 
   "{behind}{board.svg(in_front)}"

@@ -35,3 +35,17 @@ test "the plot names each route of the example, and what stops it" {
     }
   }
 }
+
+test "a crowded plot says so, and the table still has every route that falls short" {
+  var study = Study.read(example)
+  expect not chart(study).contains("Not every label fits")
+
+  study.routes = List.filled(60, study.routes[6])
+  for edit performance in study.performances {
+    performance.verdicts = List.filled(60, performance.verdicts[6])
+  }
+
+  svg = chart(study)
+  expect svg.contains("Not every label fits")
+  expect svg.count(">no flight: tank size<") == 120 and svg.count(">short: tank size<") == 60
+}

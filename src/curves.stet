@@ -24,7 +24,7 @@ fn place(point: Point, frame: Frame) -> Xy { frame.at(point.miles, point.payload
 // Points along an edge, from the corner before it to its own.
 fn trace_edge(envelope: Envelope, edge: Edge, frame: Frame) -> List<Xy> {
   last = edge.end - 1
-  stride = frame.miles.end / 200 + 1
+  stride = frame.miles.end / 40 + 1
   var points = List<Xy>()
   for miles in max(edge.start - 1, 0)..last by stride {
     points.push(place(envelope.point(miles), frame))
@@ -108,13 +108,12 @@ pub fn label_edges(envelope: Envelope, pen: Pen, frame: Frame, edit board: Board
     }
 
     points = trace_edge(envelope, edge, frame)
-    if board.place(label, spots_along(points, label)) is not none { continue }
 
     // Away from its edge, a name could be taken for a neighbor's, so it always gets a line.
-    _ = board.place(
-      label,
-      label.spots_around(along(points, 0.5)).filter(spot => spot.subject is not none),
-    )
+    away = label.spots_around(along(points, 0.5))
+      .filter(spot => spot.subject is not none)
+      .map(spot => Spot { ..spot, cost: spot.cost + 200.0 })
+    _ = board.place(label, spots_along(points, label) + away)
   }
 }
 

@@ -46,6 +46,7 @@ pub type Board {
   cells: List<Obstacle>,
   leaders: Html,
   words: Html,
+  pub readonly is_crowded: Bool = false,  // Whether any label was left out.
 }
 
 pub fn Board.new(top_left: Xy, bottom_right: Xy) -> Board {
@@ -140,7 +141,7 @@ pub fn Board.place(edit self, label: Label, spots: [Spot]) -> Spot? {
     }
   }
 
-  @write(label, try best)
+  if best is some(spot) { @write(label, spot) } else { @is_crowded = true }
   best
 }
 

@@ -124,8 +124,9 @@ pub fn dot(at: Xy, radius: F64, color: Str, falls_short: Bool) -> Html {
 // Markers in one place are drawn as rings, one inside another.
 pub fn cluster_svg(cluster: [Marker], edit board: Board) -> Html {
   var svg: Html = ""
+  ring = min(3.0, 8.0 / F64(cluster.size))
   for index, marker in cluster {
-    radius = 4.2 + 3.0 * F64(cluster.size - 1 - index)
+    radius = 4.2 + ring * F64(cluster.size - 1 - index)
     board.mark_dot(cluster[0].at, radius + 1.0)
     svg.add(dot(cluster[0].at, radius, marker.color, marker.falls_short))
   }
