@@ -18,9 +18,17 @@ pub fn Envelope.new(aircraft: Aircraft) -> Envelope {
     follows(result.allowances, aircraft) and are_edges(result.edges, result.allowances)
   }
 
+  claim if succeeds {
+    result.allowances.size >= 2 and every miles, each in result.allowances {
+      (each.payload is none) == (miles == result.allowances.size - 1)
+    }
+  }
+
   var allowances = List<Allowance>()
   for miles in 0..max_miles + 1 {
     invariant allowances.size == miles and follows(allowances, aircraft)
+
+    invariant every each in allowances { each.payload is not none }
 
     allowances.push(allowance(aircraft, RunwayWeights {}, miles))
     if allowances[miles].payload is not none { continue }

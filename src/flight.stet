@@ -40,6 +40,8 @@ fn reserve_time(variant: Variant, miles: Miles) -> Time {
 pub fn Aircraft.plan(self, payload: Kg, miles: Miles) -> Flight {
   claim never panics
   claim terminates
+  claim result.zero_fuel_weight == @variant.empty_kg + payload
+  claim result.takeoff_weight == @variant.empty_kg + payload + result.fuel - @variant.taxi_kg
 
   zero_fuel_weight = @variant.empty_kg + payload
   last_weight = zero_fuel_weight + @variant.reserves.fixed_kg
@@ -80,7 +82,7 @@ pub spec fn Flight.is_within(self, variant: Variant, runways: RunwayWeights) -> 
     and @fuel <= variant.tank_kg
 }
 
-// The flight lands with its reserves, and the fuel that it burns before then covers the distance.
+// The fuel that's burned before landing covers the distance, and what's left covers the reserves.
 pub proof fn reserves_are_never_spent(aircraft: Aircraft, payload: Kg, miles: Miles) {
   spec variant = aircraft.variant
   spec reserves = variant.reserves
