@@ -94,7 +94,7 @@ test "a mistake in the study is refused, with its place" with scenarios {
     expect_refused(
       `"fixed_kg": 2000`,
       `"fixed_kg": 21000`,
-      `Steady can't carry its own reserves, even empty: tank size`,
+      `Steady can't fly at all, even with no payload: tank size`,
     )
     expect_refused(
       `"kg_per_hour": 2000`,
@@ -110,6 +110,17 @@ test "a mistake in the study is refused, with its place" with scenarios {
       `"headwind_kt": 80`,
       `"headwind_kt": 400`,
       `Steady on Windy: the headwind is too strong for its cruise speed`,
+    )
+  })
+}
+
+test "two variants can't share a name" with scenarios {
+  variant = steady.cut_text(`"variants": [`).1?.cut_text("],\n \"routes").0 else panic("no variant")
+  with_tool(() => {
+    expect_refused(
+      variant,
+      "{variant}, {variant.replace("Steady", "STEADY")}",
+      `"variants": can't have two variants with the same name`,
     )
   })
 }

@@ -43,7 +43,7 @@ fn performance(variant: Variant, input: Input) -> Performance {
     fail BadStudy {
       message: match e {
         :grounded(limits) =>
-          "{variant.name} can't carry its own reserves, even empty: {flight.describe(limits)}"
+          "{variant.name} can't fly at all, even with no payload: {flight.describe(limits)}"
         :endless =>
           "{variant.name} would fly {max_miles.with_commas()} nm or more, so check its burn table"
       },

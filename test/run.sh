@@ -23,6 +23,10 @@ example=$(dirname "$0")/../examples/kestrel.json
 expect_exit 0 "$PROGRAM" report "$example"
 expect_text out 'short: departure runway'
 
+expect_exit 0 "$PROGRAM" chart "$example" -o chart.svg
+expect_text chart.svg '>short: departure runway<'
+expect_text chart.svg '</svg>'
+
 expect_exit 2 "$PROGRAM" report missing
 expect_text err 'no such file or folder'
 

@@ -1,0 +1,31 @@
+#!/bin/sh
+# Runs both commands on the heaviest, farthest-flying variants that a study may have, with
+# thousands of routes.
+set -eu
+
+{
+  echo '{"passenger_kg": 100, "variants": ['
+  for n in 1 2 3 4; do
+    [ "$n" = 1 ] || echo ,
+    cat <<END
+{"name": "Giant $n", "empty_kg": $n, "max_zero_fuel_kg": 900000, "max_landing_kg": 1000000,
+ "max_takeoff_kg": 1000000, "tank_kg": 999990, "seats": 100000, "cruise_kt": 5000, "reserves": {},
+ "burn": [{"weight_kg": 1, "kg_per_hour": 50000}, {"weight_kg": 1000000, "kg_per_hour": 50010}]}
+END
+  done
+  echo '], "routes": [{"name": "Farthest", "distance_nm": 100000}'
+  n=0
+  while [ "$n" -lt 5000 ]; do
+    echo ", {\"name\": \"Route $n\", \"distance_nm\": $((n * 19)), \"headwind_kt\": $((n % 200 - 100))}"
+    n=$((n + 1))
+  done
+  echo ']}'
+} > study.json
+
+"$PROGRAM" report study.json > report.txt
+[ "$(grep -c '^Route [0-9].*short: ' report.txt)" = 20000 ]
+[ "$(grep -c '^Farthest.*no flight: ' report.txt)" = 4 ]
+
+"$PROGRAM" chart study.json -o chart.svg
+[ "$(grep -c '>short: ' chart.svg)" = 20000 ]
+[ "$(tail -n 1 chart.svg)" = '</svg>' ]
