@@ -15,3 +15,16 @@ The spec is a short brief. These are the readings that the program takes, for th
 4. Passenger counts are whole numbers, always rounded down, and never more than the seats.
 5. We don't undersell: one more kilogram than the allowed payload would break a limit.
 6. Every edge, and every route that falls short, is labeled with the limit that actually stops it.
+
+## Other rules
+- Rounding is always against the aircraft: fuel and still-air distance go up to a whole kilogram or mile, and payload and runway weights go down. So a corner is the last whole mile at which its limit applies.
+- Tables are read in straight lines between their rows. Below the first row of a burn table, that row's rate applies.
+- A burn table can't burn less at a higher weight, and a runway table can't allow less on a longer runway.
+- A runway that's shorter than its table's first row can't be used. One that's longer than the last row allows that row's weight.
+- A runway that allows the certified weight is never named as a limit.
+- Wind applies to the trip, and so to `trip_percent`, but not to `alternate_nm`.
+- A route that can't be flown even empty falls short, even if it asks for no passengers.
+- A study is refused whole if it has an unknown field, two variants of one name (ignoring case), a variant that can't fly even empty, or a headwind that a variant can't make way against.
+- Weights go up to 1,000,000 kg, speeds to 5,000 kt and still-air distances to 100,000 nm. A variant that could fly that far is refused, since its burn table must be wrong.
+- The distance axis stretches to a third past the longest ferry range for a route. One that's past the end of the axis stands there, marked "off the scale".
+- The output never replaces the study.
