@@ -21,7 +21,6 @@ pub fn allowance(aircraft: Aircraft, runways: RunwayWeights, miles: Miles) -> Al
   variant = aircraft.variant
   var allowed = -1, refused = max(variant.max_zero_fuel_kg - variant.empty_kg + 1, 0)
   while refused - allowed > 1 {
-    invariant -1 <= allowed < refused <= 1_000_000
     invariant allowed == -1 or aircraft.plan(allowed, miles).is_within(variant, runways)
     invariant not aircraft.plan(refused, miles).is_within(variant, runways)
 

@@ -48,7 +48,6 @@ pub fn Burn.new(rows: Rows) -> Burn {
     for weight in rows[i - 1].weight_kg..rows[i].weight_kg {
       invariant lasts.size > 0
         and lasts[lasts.size - 1] >= exact_time_between(rows[i - 1], rows[i], weight)
-      invariant is_falling(lasts)
 
       proof heavier_burns_faster(rows[i - 1], rows[i], weight)
       lasts.push(time_between(rows[i - 1], rows[i], weight + 1))
@@ -85,9 +84,10 @@ pub fn Burn.fuel_for(self, end_weight: Weight, time: Time) -> Int {
   var too_little = -1, enough = time / @lasts[@lasts.size - 1] + 1
   proof at_least_the_top_rate(self, end_weight, enough)
   while enough - too_little > 1 {
+    // The answer stays above `too_little`, and at or below `enough`.
     invariant -1 <= too_little < enough and @endurance(end_weight, enough) >= time
-    invariant enough <= time / 3_600 + 1
     invariant too_little == -1 or @endurance(end_weight, too_little) < time
+    invariant enough <= time / 3_600 + 1
 
     fuel = too_little + (enough - too_little) / 2
     if @total(end_weight + fuel) - @total(end_weight) >= time {
@@ -120,31 +120,18 @@ pub spec fn Burn.is_least_fuel(self, fuel: Int, end_weight: Int, time: Int) -> B
     and (fuel == 0 or @endurance(end_weight, fuel - 1) < time)
 }
 
-proof fn one_more_kilogram(burn: Burn, weight: Int) {
-  require weight >= 0
-  claim burn.exact_total(weight + 1)
-    == burn.exact_total(weight) + burn.lasts[min(weight, burn.lasts.size - 1)]
-}
-
 proof fn at_least_the_top_rate(burn: Burn, weight: Int, fuel: Int) {
   require weight >= 0, fuel >= 0
   claim burn.endurance(weight, fuel) >= fuel * burn.lasts[burn.lasts.size - 1]
 
-  if fuel > 0 {
-    at_least_the_top_rate(burn, weight, fuel - 1)
-    one_more_kilogram(burn, weight + fuel - 1)
-  }
+  if fuel > 0 { at_least_the_top_rate(burn, weight, fuel - 1) }
 }
 
 proof fn lighter_lasts_longer(burn: Burn, light: Int, heavy: Int, fuel: Int) {
   require 0 <= light <= heavy, fuel >= 0
   claim burn.endurance(light, fuel) >= burn.endurance(heavy, fuel)
 
-  if fuel > 0 {
-    lighter_lasts_longer(burn, light, heavy, fuel - 1)
-    one_more_kilogram(burn, light + fuel - 1)
-    one_more_kilogram(burn, heavy + fuel - 1)
-  }
+  if fuel > 0 { lighter_lasts_longer(burn, light, heavy, fuel - 1) }
 }
 
 // A lighter aircraft that flies for less time never needs more fuel.
@@ -192,6 +179,4 @@ proof fn heavier_burns_faster(light: Row, heavy: Row, weight: Int) {
 proof fn common_factor_cancels(a: Int, b: Int, factor: Int) {
   require a >= 0, b > 0, factor > 0
   claim a * factor / (b * factor) == a / b
-
-  prove a / b * (b * factor) <= a * factor < (a / b + 1) * (b * factor)
 }

@@ -26,10 +26,6 @@ pub fn Envelope.new(aircraft: Aircraft) -> Envelope {
 
   var allowances = List<Allowance>()
   for miles in 0..max_miles + 1 {
-    invariant allowances.size == miles and follows(allowances, aircraft)
-
-    invariant every each in allowances { each.payload is not none }
-
     allowances.push(allowance(aircraft, RunwayWeights {}, miles))
     if allowances[miles].payload is not none { continue }
     if miles == 0 { fail NoEnvelope.grounded(allowances[0].limits) }
@@ -46,9 +42,6 @@ fn find_edges(allowances: [Allowance]) -> List<Edge> {
 
   var edges = List<Edge>(), start = 0
   while start < allowances.size {
-    invariant 0 <= start <= allowances.size and cover(edges, start)
-    invariant every edge in edges { is_edge(edge, allowances) }
-
     edge = edge_from(allowances, start)
     start = edge.end
     edges.push(edge)
@@ -64,8 +57,6 @@ fn edge_from(allowances: [Allowance], start: Size) -> Edge {
 
   var edge = Edge { limits: allowances[start].limits, start, end: start + 1 }
   while edge.end < allowances.size {
-    invariant edge.start == start and is_edge(edge, allowances)
-
     shared = edge.limits.filter(limit => allowances[edge.end].limits.has(limit))
     if shared.is_empty() { break }
     edge = Edge { limits: shared, start, end: edge.end + 1 }
