@@ -31,6 +31,7 @@ fn time_between(light: Row, heavy: Row, weight: Int) -> Int {
   require light.weight_kg < heavy.weight_kg, light.weight_kg <= weight <= heavy.weight_kg
   require light.kg_per_hour <= heavy.kg_per_hour
   claim result == exact_time_between(light, heavy, weight)
+  claim is_time_between(result, light, heavy, weight)
 
   span = heavy.weight_kg - light.weight_kg
   rise = heavy.kg_per_hour - light.kg_per_hour
@@ -39,15 +40,26 @@ fn time_between(light: Row, heavy: Row, weight: Int) -> Int {
 
 // Weights below the first row burn at its rate, which can only overstate the fuel.
 pub fn Burn.new(rows: Rows) -> Burn {
+  claim result.follows(rows)
+
   var lasts: List<KilogramTime> = List.filled(rows[0].weight_kg, hour / rows[0].kg_per_hour)
   for i in 1..rows.size {
     invariant lasts.size > 0 and lasts[lasts.size - 1] >= hour / rows[i - 1].kg_per_hour
     invariant is_falling(lasts)
+    invariant lasts.size == rows[i - 1].weight_kg
+    invariant every w in 0..rows[0].weight_kg { lasts[w] == hour / rows[0].kg_per_hour }
+    invariant every j in 1..i { fits_rows(lasts, rows[j - 1], rows[j]) }
 
     proof heavier_burns_faster(rows[i - 1], rows[i], rows[i - 1].weight_kg)
     for weight in rows[i - 1].weight_kg..rows[i].weight_kg {
       invariant lasts.size > 0
         and lasts[lasts.size - 1] >= exact_time_between(rows[i - 1], rows[i], weight)
+      invariant lasts.size == weight
+      invariant every w in 0..rows[0].weight_kg { lasts[w] == hour / rows[0].kg_per_hour }
+      invariant every j in 1..i { fits_rows(lasts, rows[j - 1], rows[j]) }
+      invariant every w in rows[i - 1].weight_kg..weight {
+        is_time_between(lasts[w], rows[i - 1], rows[i], w + 1)
+      }
 
       proof heavier_burns_faster(rows[i - 1], rows[i], weight)
       lasts.push(time_between(rows[i - 1], rows[i], weight + 1))
@@ -98,6 +110,32 @@ pub fn Burn.fuel_for(self, end_weight: Weight, time: Time) -> Int {
   }
 
   enough
+}
+
+// Each kilogram up to the last row burns at the rate that the rows give for its heavier end.
+pub spec fn Burn.follows(self, rows: [Row]) -> Bool {
+  opaque
+  rows.size > 0
+    and @lasts.size == rows[rows.size - 1].weight_kg
+    and rows[0].weight_kg <= @lasts.size
+    and (every w in 0..rows[0].weight_kg { @lasts[w] == hour / rows[0].kg_per_hour })
+    and every i in 1..rows.size { fits_rows(@lasts, rows[i - 1], rows[i]) }
+}
+
+spec fn fits_rows(lasts: [Int], light: Row, heavy: Row) -> Bool {
+  heavy.weight_kg <= lasts.size and every w in light.weight_kg..heavy.weight_kg {
+    is_time_between(lasts[w], light, heavy, w + 1)
+  }
+}
+
+// The rate at `weight` is the mean of the two rows' rates, weighted by how near each row is. At
+// that rate, `time` burns at most a kilogram, and a microsecond more would burn over one.
+spec fn is_time_between(time: Int, light: Row, heavy: Row, weight: Int) -> Bool {
+  opaque
+  span = heavy.weight_kg - light.weight_kg
+  weighted_rates =
+    light.kg_per_hour * (heavy.weight_kg - weight) + heavy.kg_per_hour * (weight - light.weight_kg)
+  time * weighted_rates <= hour * span < (time + 1) * weighted_rates
 }
 
 spec fn Burn.exact_total(self, weight: Int) -> Int {

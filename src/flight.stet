@@ -18,8 +18,13 @@ pub fn describe(limits: [Limit]) -> Text { limits.map(limit => limit.label).join
 pub data RunwayWeights { takeoff: Int? = none, landing: Int? = none }
 
 pub type Aircraft { pub readonly variant: Variant, pub readonly burn: Burn }
+  claim @burn.follows(@variant.burn)
 
-pub fn Aircraft.new(variant: Variant) -> Aircraft { Aircraft { variant, burn: Burn(variant.burn) } }
+pub fn Aircraft.new(variant: Variant) -> Aircraft {
+  claim result.variant == variant
+
+  Aircraft { variant, burn: Burn(variant.burn) }
+}
 
 // `fuel` is all that's in the tanks at the gate.
 pub data Flight { zero_fuel_weight: Int, landing_weight: Int, takeoff_weight: Int, fuel: Int }
