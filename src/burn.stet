@@ -172,22 +172,14 @@ proof fn lighter_lasts_longer(burn: Burn, light: Int, heavy: Int, fuel: Int) {
   if fuel > 0 { lighter_lasts_longer(burn, light, heavy, fuel - 1) }
 }
 
-// A lighter aircraft that flies for less time never needs more fuel.
-pub proof fn less_needs_less(
-  burn: Burn,
-  light: Int,
-  short: Int,
-  less: Int,
-  heavy: Int,
-  long: Int,
-  more: Int,
-) {
-  require 0 <= light <= heavy, short <= long
-  require burn.is_least_fuel(less, light, short), burn.is_least_fuel(more, heavy, long)
-  claim less <= more
+// No less fuel than `least` lasts for `time`, at this weight or at a heavier one.
+pub proof fn least_is_least(burn: Burn, light: Int, time: Int, least: Int, heavy: Int, fuel: Int) {
+  require 0 <= light <= heavy, fuel >= 0
+  require burn.is_least_fuel(least, light, time), burn.endurance(heavy, fuel) >= time
+  claim least <= fuel
 
-  lighter_lasts_longer(burn, light, heavy, more)
-  if less > more { at_least_the_top_rate(burn, light + more, less - 1 - more) }
+  lighter_lasts_longer(burn, light, heavy, fuel)
+  if least > fuel { at_least_the_top_rate(burn, light + fuel, least - 1 - fuel) }
 }
 
 spec fn is_falling(times: [Int]) -> Bool {

@@ -106,6 +106,50 @@ pub proof fn reserves_are_never_spent(aircraft: Aircraft, payload: Kg, miles: Mi
       + miles * hour / variant.cruise_kt * reserves.trip_percent / 100
 }
 
+// However else a flight were fueled, to land with its reserves it would have to be at least as
+// heavy as the plan. So a load that the plan refuses can't be flown some other way.
+pub proof fn no_fuel_is_spare(
+  aircraft: Aircraft,
+  payload: Kg,
+  miles: Miles,
+  held_back: Size,
+  burned: Size,
+) {
+  spec variant = aircraft.variant
+  spec reserves = variant.reserves
+  spec last_weight = variant.empty_kg + payload + reserves.fixed_kg
+  spec landing_weight = last_weight + held_back
+  spec trip_time = (miles * hour).ceil_div(variant.cruise_kt)
+
+  require aircraft.burn.endurance(landing_weight, burned) >= trip_time
+  require aircraft.burn.endurance(last_weight, held_back)
+    >= reserves.minutes * hour / 60
+      + (reserves.alternate_nm * hour).ceil_div(variant.cruise_kt)
+      + (trip_time * reserves.trip_percent).ceil_div(100)
+
+  spec flight = aircraft.plan(payload, miles)
+  claim flight.landing_weight <= landing_weight
+  claim flight.takeoff_weight <= landing_weight + burned + variant.climb_kg
+  claim flight.fuel <= reserves.fixed_kg + held_back + burned + variant.climb_kg + variant.taxi_kg
+
+  burn.least_is_least(
+    aircraft.burn,
+    last_weight,
+    reserve_time(variant, miles),
+    flight.landing_weight - last_weight,
+    last_weight,
+    held_back,
+  )
+  burn.least_is_least(
+    aircraft.burn,
+    flight.landing_weight,
+    trip_time,
+    flight.takeoff_weight - flight.landing_weight - variant.climb_kg,
+    landing_weight,
+    burned,
+  )
+}
+
 pub proof fn lighter_and_shorter_is_easier(
   aircraft: Aircraft,
   light: Kg,
@@ -125,22 +169,20 @@ pub proof fn lighter_and_shorter_is_easier(
   spec variant = aircraft.variant
   spec easy_last = easy.zero_fuel_weight + variant.reserves.fixed_kg
   spec hard_last = hard.zero_fuel_weight + variant.reserves.fixed_kg
-  burn.less_needs_less(
+  burn.least_is_least(
     aircraft.burn,
     easy_last,
     reserve_time(variant, near),
     easy.landing_weight - easy_last,
     hard_last,
-    reserve_time(variant, far),
     hard.landing_weight - hard_last,
   )
-  burn.less_needs_less(
+  burn.least_is_least(
     aircraft.burn,
     easy.landing_weight,
     flying_time(variant, near),
     easy.takeoff_weight - easy.landing_weight - variant.climb_kg,
     hard.landing_weight,
-    flying_time(variant, far),
     hard.takeoff_weight - hard.landing_weight - variant.climb_kg,
   )
 }
