@@ -46,6 +46,12 @@ fn still_air_miles(route: Route, speed: Knots) -> Miles {
 
 // A runway with no table to read it by is refused, since ignoring it could oversell the route.
 fn runway_weights(route: Route, variant: Variant) -> RunwayWeights {
+  claim succeeds == has_tables(variant, route)
+  claim if succeeds {
+    is_runway_weight(result.takeoff, variant.takeoff_runway, route.departure_runway_m)
+      and is_runway_weight(result.landing, variant.landing_runway, route.arrival_runway_m)
+  }
+
   var weights = RunwayWeights {}
   if route.departure_runway_m is some(length) {
     rows = variant.takeoff_runway else fail RouteError.no_takeoff_table
@@ -109,6 +115,16 @@ pub fn Verdict.outcome(self) -> Text {
 // Flying `miles` through the air takes at least as long as the route does over the ground.
 spec fn covers_route(miles: Int, route: Route, speed: Int) -> Bool {
   speed > route.headwind_kt and miles * (speed - route.headwind_kt) >= route.distance_nm * speed
+}
+
+spec fn has_tables(variant: Variant, route: Route) -> Bool {
+  (route.departure_runway_m is none or variant.takeoff_runway is not none)
+    and (route.arrival_runway_m is none or variant.landing_runway is not none)
+}
+
+spec fn is_runway_weight(weight: Int?, rows: runway.Rows?, length: Meters?) -> Bool {
+  meters = length else return weight is none
+  weight is some(kg) and rows is some(known) and runway.is_allowed_weight(kg, known, meters)
 }
 
 spec fn is_fair(
