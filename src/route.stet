@@ -1,9 +1,9 @@
 // A customer's route, and how many passengers a variant can carry on it.
 import json { Json }
 import ./allowance { Allowance, allowance }
-import ./flight { Aircraft, RunwayWeights }
+import ./flight { Aircraft, Limit, RunwayWeights }
 import ./runway { Meters }
-import ./units { Knots, Miles, Name, PositiveKg }
+import ./units { Kg, Knots, Miles, Name, PositiveKg, max_miles }
 import ./variant { Passengers, Variant }
 
 type Wind = Int where -5_000 <= it <= 5_000
@@ -23,17 +23,20 @@ pub table RouteError  | message: Str {
   no_landing_table    | "arrival_runway_m needs a landing_runway table"
 }
 
-pub data Verdict {
-  still_air_miles: Miles,
-  allowance: Allowance,
-  passengers: Int,  // All that it could carry, which may be more than are wanted.
-  wanted: Int,
+pub type Verdict {
+  pub readonly still_air_miles: Miles,
+  pub readonly allowance: Allowance,
+  pub readonly passengers: Int,  // All that it could carry, which may be more than are wanted.
+  pub readonly wanted: Int,
   lacks_seats: Bool,
   lacks_payload: Bool,
 }
+  claim (@lacks_seats or @lacks_payload) == (@allowance.payload is none or @passengers < @wanted)
+  claim not @allowance.limits.is_empty()
 
 // The distance in calm air that takes as long as the route does in its wind, rounded up.
 fn still_air_miles(route: Route, speed: Knots) -> Miles {
+  claim succeeds == covers_route(max_miles, route, speed)
   claim if succeeds {
     covers_route(result, route, speed) and not covers_route(result - 1, route, speed)
   }
@@ -67,8 +70,13 @@ fn runway_weights(route: Route, variant: Variant) -> RunwayWeights {
 }
 
 pub fn assess(route: Route, aircraft: Aircraft, passenger_kg: PositiveKg) -> Verdict {
+  claim succeeds
+    == (covers_route(max_miles, route, aircraft.variant.cruise_kt)
+      and has_tables(aircraft.variant, route))
+
   claim if succeeds {
     covers_route(result.still_air_miles, route, aircraft.variant.cruise_kt)
+      and not covers_route(result.still_air_miles - 1, route, aircraft.variant.cruise_kt)
   }
 
   claim if succeeds {
@@ -97,19 +105,94 @@ pub fn assess(route: Route, aircraft: Aircraft, passenger_kg: PositiveKg) -> Ver
   }
 }
 
-pub fn Verdict.falls_short(self) -> Bool { @lacks_seats or @lacks_payload }
+pub fn Verdict.falls_short(self) -> Bool {
+  claim result == (@allowance.payload is none or @passengers < @wanted)
 
-// What stops the route, in words. It's empty if the route is served.
-pub fn Verdict.stopped_by(self) -> Text {
+  @lacks_seats or @lacks_payload
+}
+
+// The name of each thing that stops the route.
+fn Verdict.obstacles(self) -> List<Str> {
+  claim every limit: Limit {
+    result.has(limit.label) == (@lacks_payload and @allowance.limits.has(limit))
+  }
+
+  claim result.has("seats") == @lacks_seats
+  claim result.size
+    == (if @lacks_payload { @allowance.limits.size } else { 0 })
+      + (if @lacks_seats { 1 } else { 0 })
+
   var labels = List<Str>()
   if @lacks_payload { labels = @allowance.limits.map(limit => limit.label) }
   if @lacks_seats { labels.push("seats") }
-  labels.join(" + ")
+  labels
+}
+
+// What stops the route, in words. It's empty if the route is served.
+pub fn Verdict.stopped_by(self) -> Text {
+  claim result == @obstacles().join(" + ")
+  claim result.is_empty() == not @falls_short()
+
+  @obstacles().join(" + ")
 }
 
 pub fn Verdict.outcome(self) -> Text {
+  claim (result == "served") == not @falls_short()
+  claim if @allowance.payload is none { result == "no flight: " + @stopped_by() }
+  claim if @allowance.payload is not none and @passengers < @wanted {
+    result == "short: " + @stopped_by()
+  }
+
   if not @falls_short() { return "served" }
   if @allowance.payload is none { "no flight: {@stopped_by()}" } else { "short: {@stopped_by()}" }
+}
+
+// Some number of passengers can be flown exactly when it's no more than the verdict's.
+pub proof fn passengers_are_just_those_that_can_fly(
+  route: Route,
+  aircraft: Aircraft,
+  passenger_kg: PositiveKg,
+  count: Passengers,
+  load: Kg,
+) {
+  require load == count * passenger_kg
+  require assess(route, aircraft, passenger_kg) returns _
+
+  spec verdict = assess(route, aircraft, passenger_kg)
+  spec runways = runway_weights(route, aircraft.variant)
+  spec can_fly = count <= aircraft.variant.seats
+    and aircraft.plan(load, verdict.still_air_miles).is_within(aircraft.variant, runways)
+  claim can_fly == (verdict.allowance.payload is not none and count <= verdict.passengers)
+  claim if count == verdict.wanted { verdict.falls_short() == not can_fly }
+
+  allowance.allows_just_what_can_fly(aircraft, runways, verdict.still_air_miles, load)
+}
+
+// Nothing is blamed that the customer's own load wouldn't run into.
+pub proof fn what_is_named_stops_the_route(
+  route: Route,
+  aircraft: Aircraft,
+  passenger_kg: PositiveKg,
+  load: Kg,
+  limit: Limit,
+) {
+  spec wanted = route.passengers else aircraft.variant.seats
+
+  require load == wanted * passenger_kg
+  require assess(route, aircraft, passenger_kg) returns _
+
+  spec verdict = assess(route, aircraft, passenger_kg)
+  spec runways = runway_weights(route, aircraft.variant)
+  spec miles = verdict.still_air_miles
+  claim if verdict.obstacles().has("seats") { wanted > aircraft.variant.seats }
+  claim if verdict.obstacles().has(limit.label) {
+    aircraft.plan(load, miles).breaks(limit, aircraft.variant, runways)
+  }
+
+  if verdict.lacks_payload {
+    refused = verdict.allowance.lightest_refused()
+    flight.lighter_and_shorter_is_easier(aircraft, refused, miles, load, miles)
+  }
 }
 
 // Flying `miles` through the air takes at least as long as the route does over the ground.
@@ -136,11 +219,11 @@ spec fn is_fair(
   seats = aircraft.variant.seats
   count = verdict.passengers
   if verdict.allowance != allowance(aircraft, runways, verdict.still_air_miles) { return false }
+  if verdict.lacks_seats != (count < verdict.wanted and count == seats) { return false }
   payload = verdict.allowance.payload else return count == 0 and verdict.lacks_payload
   is_next_too_heavy = (count + 1) * passenger_kg > payload
   0 <= count <= seats
     and count * passenger_kg <= payload
     and (count == seats or is_next_too_heavy)
-    and verdict.lacks_seats == (count < verdict.wanted and count == seats)
     and verdict.lacks_payload == (count < verdict.wanted and is_next_too_heavy)
 }

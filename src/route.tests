@@ -59,6 +59,26 @@ test "a route that can't be flown falls short, even if it asks for nobody" {
   expect outcome(route(7_000)) == (0, "takeoff weight + tank size")
 }
 
+fn in_words(route: Route) -> Text { assess(route, Aircraft(with_runways()), 100).outcome() }
+
+test "an outcome tells a route that's served from one that's short or can't be flown" {
+  expect in_words(route(2_400)) == "served"
+  expect in_words(Route { ..route(3_600), passengers: 0 }) == "served"
+  expect in_words(Route { ..route(2_000), passengers: 181 }) == "short: seats"
+  expect in_words(Route { ..route(2_400), passengers: 181 }) == "short: takeoff weight + seats"
+  expect in_words(Route { ..route(3_601), passengers: 0 }) == "no flight: tank size"
+  expect in_words(Route { ..route(500), departure_runway_m: 1, arrival_runway_m: 1 })
+    == "no flight: departure runway + arrival runway"
+}
+
+test "only the tightest limit is named, though the wanted load breaks others too" {
+  trip = Route { ..route(3_000), departure_runway_m: 2_000 }
+  flight = Aircraft(steady()).plan(18_000, 3_000)
+  expect flight.broken_limits(steady(), runway_weights(trip, with_runways()))
+    == [:takeoff_weight, :departure_runway]
+  expect in_words(trip) == "short: departure runway"
+}
+
 test "a runway needs a table" {
   expect runway_weights(
     Route { ..route(1), departure_runway_m: 900 },
