@@ -1,5 +1,8 @@
-// Aircraft for the tests.
+// Aircraft and studies for the tests.
+import json
 import ./burn { Row }
+import ./route { Route }
+import ./study { Study }
 import ./variant { Reserves, Variant }
 
 // This burns 5 kg a mile at any weight, so its figures can be checked by hand.
@@ -58,4 +61,17 @@ pub fn Sketch.variant(self) -> Variant {
       Row { weight_kg: max_takeoff_kg, kg_per_hour: 100 + @burn_rises.0 + 3 * @burn_rises.1 },
     ],
   }
+}
+
+// This goes through JSON, as a user's study does.
+pub fn study_of(
+  variants: List<Variant>,
+  routes: List<Route>,
+  passenger_kg: Int = 100,
+  title: Str = "Sample",
+) -> Study {
+  Study.read("""
+    \{"title": {json.encode(title)}, "passenger_kg": {passenger_kg},
+     "variants": {json.encode(variants)}, "routes": {json.encode(routes)}}
+    """)
 }

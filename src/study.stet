@@ -32,12 +32,18 @@ pub data Study {
 pub data BadStudy { message: Text }
 
 pub fn Study.read(source: [u8]) -> Study {
+  claim if succeeds {
+    json.decode_strict<Input>(source) returns input and result.answers(input)
+  }
+
   input = json.decode_strict<Input>(source) catch e { fail BadStudy { message: "{e}" } }
   performances = input.variants.map(each => performance(each, input))
   Study { title: input.title, passenger_kg: input.passenger_kg, routes: input.routes, performances }
 }
 
 fn performance(variant: Variant, input: Input) -> Performance {
+  claim if succeeds { result.is_for(variant, input.routes, input.passenger_kg) }
+
   aircraft = Aircraft(variant)
   traced = Envelope(aircraft) catch e {
     fail BadStudy {
@@ -57,4 +63,29 @@ fn performance(variant: Variant, input: Input) -> Performance {
   })
 
   Performance { variant, envelope: traced, verdicts }
+}
+
+// Every variant and route of the input is there, in order.
+spec fn Study.answers(self, input: Input) -> Bool {
+  @title == input.title
+    and @passenger_kg == input.passenger_kg
+    and @routes == input.routes
+    and @performances.size == input.variants.size
+    and every at, each in @performances { each.is_for(input.variants[at], @routes, @passenger_kg) }
+}
+
+spec fn Performance.is_for(
+  self,
+  variant: Variant,
+  routes: [Route],
+  passenger_kg: PositiveKg,
+) -> Bool {
+  @variant == variant
+    and Aircraft(variant) returns _
+    and envelope.follows(@envelope.allowances, Aircraft(variant))
+    and @verdicts.size == routes.size
+    and every at, each in routes {
+      route.assess(each, Aircraft(variant), passenger_kg) returns verdict
+        and @verdicts[at] == verdict
+    }
 }
