@@ -1,3 +1,9 @@
+import ./picture { Picture, Scales, Shape, rounding }
+import ./route { Route }
+import ./samples { Sketch, steady, study_of }
+import ./study { Performance }
+import ./variant { Variant }
+
 const example: [u8] = embed "../examples/kestrel.json"
 
 // The plot's labels are the only text with a halo.
@@ -48,4 +54,118 @@ test "a crowded plot says so, and the table still has every route that falls sho
   svg = chart(study)
   expect svg.contains("Not every label fits")
   expect svg.count(">no flight: tank size<") == 120 and svg.count(">short: tank size<") == 60
+}
+
+fn is_at(found: Xy, wanted: Xy) -> Bool {
+  (found.x - wanted.x).abs() <= rounding and (found.y - wanted.y).abs() <= rounding
+}
+
+fn expect_corners(picture: Picture, variant: Str, corners: [(Int, Int)]) {
+  scales = picture.scales()
+  color = picture.color_of(variant)
+  diamonds = picture.solids.filter(solid => solid.color == color)
+  expect diamonds.size == corners.size
+  for at, (miles, payload) in corners {
+    expect miles <= scales.miles.end and payload <= scales.payload.end
+    expect is_at(diamonds[at].center(), scales.at(miles, payload))
+  }
+}
+
+// A variant's markers, in the order of the routes.
+fn markers_of(picture: Picture, variant: Str) -> List<picture.Circle> {
+  color = picture.color_of(variant)
+  picture.circles.filter(circle => circle.color == color)
+}
+
+test "corners and markers can be read off the axes" {
+  routes: List<Route> = [
+    Route { name: "Near", distance_nm: 500, passengers: 150 },
+    Route { name: "Windy", distance_nm: 2_400, headwind_kt: 80 },
+    Route { name: "Far", distance_nm: 4_200 },
+  ]
+  picture = Picture.read(chart(study_of([steady()], routes, 90)))
+  expect_corners(picture, "Steady", [(2_000, 20_000), (3_600, 12_000), (3_600, 0)])
+  expect picture.words.any(each => each.text == "Passengers at 90 kg each")
+
+  scales = picture.scales()
+  found = markers_of(picture, "Steady")
+  expect found.map(marker => marker.is_hollow) == [false, true, true]
+  for at, (miles, passengers) in [(500, 180), (3_000, 166), (4_200, 0)] {
+    expect is_at(found[at].at, scales.at(miles, passengers * 90))
+    expect (found[at].at.y - scales.passengers.pixel(passengers)).abs() <= rounding
+  }
+}
+
+test "the key has a filled marker for a route that's served, and a hollow one for one that isn't" {
+  picture = Picture.read(chart(Study.read(example)))
+  for (start, is_hollow) in [("route served", false), ("route falls short", true)] {
+    key = picture.words.first_where(each => each.text.starts_with(start)) else panic("no key")
+    beside = picture.circles.filter(circle => circle.at.distance(key.at) < 20.0)
+    expect beside.map(circle => circle.is_hollow) == [is_hollow]
+  }
+}
+
+// A marker that nearly meets an earlier variant's is drawn inside it, so that both can be seen.
+fn expect_markers(picture: Picture, study: Study) {
+  scales = picture.scales()
+  found = study.performances.map(each => markers_of(picture, each.variant.name))
+  for index, performance in study.performances {
+    expect found[index].size == study.routes.size
+    for route, verdict in performance.verdicts {
+      marker = found[index][route]
+      is_short = verdict.allowance.payload is none or verdict.passengers < verdict.wanted
+      expect marker.is_hollow == is_short
+
+      miles = min(verdict.still_air_miles, scales.miles.end)
+      place = scales.at(miles, verdict.passengers * study.passenger_kg)
+      expect (place.y - scales.passengers.pixel(verdict.passengers)).abs() <= 2.0 * rounding
+
+      around = found[..index].map(earlier => earlier[route]).filter(other => other.at == marker.at)
+      expect around.all(other => other.radius > marker.radius)
+      if around.is_empty() {
+        expect is_at(marker.at, place)
+      } else {
+        expect marker.at.distance(place) <= 5.0 + rounding
+      }
+    }
+  }
+}
+
+fn expect_true_to_its_axes(study: Study) {
+  picture = Picture.read(chart(study))
+  for Performance { variant, envelope, .. } in study.performances {
+    corners = envelope.edges.map(edge => envelope.corner(edge))
+    expect_corners(picture, variant.name, corners.map(each => (each.miles, Int(each.payload))))
+  }
+
+  expect_markers(picture, study)
+}
+
+test "the example is true to its axes" { expect_true_to_its_axes(Study.read(example)) }
+
+type Hop = Int where 0 <= it <= 900
+type Breeze = Int where -60 <= it <= 60
+type Party = Int where 0 <= it <= 5
+type Build = Int where 1 <= it <= 500
+type Trips = List<(Hop, Breeze, Party?)> where it.size <= 4
+
+test "any study is true to its axes" (
+  sketches: (Sketch, Sketch),
+  trips: Trips,
+  passenger_kg: Build,
+) {
+  variants: List<Variant> = [
+    Variant { ..sketches.0.variant(), name: "First" },
+    Variant { ..sketches.1.variant(), name: "Second", cruise_kt: 150 },
+  ]
+  routes = trips.map(((distance_nm, headwind_kt, passengers)) => {
+    Route { name: "Trip", distance_nm, headwind_kt, passengers }
+  })
+
+  study = study_of(variants, routes, passenger_kg) catch e {
+    if e.message.contains("can't fly at all") { return }
+    fail e
+  }
+
+  expect_true_to_its_axes(study)
 }

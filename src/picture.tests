@@ -1,0 +1,140 @@
+// Reads a finished SVG as a person would. Its scales come from the numbers on its axes, and its
+// colors from the legend, so none of the chart's own arithmetic is used to judge it.
+import ./draw { Xy, xy }
+
+// Positions are written to a tenth of a pixel, and so are the ticks that they're measured against.
+pub const rounding = 0.2
+
+pub data Shape { points: List<Xy>, color: Text }
+pub data Circle { at: Xy, radius: F64, color: Text, is_hollow: Bool }
+pub data Words { at: Xy, text: Text, anchor: Text, color: Text }
+
+// Each list is in the order that it's painted.
+pub data Picture {
+  lines: List<Shape> = [],
+  solids: List<Shape> = [],
+  circles: List<Circle> = [],
+  words: List<Words> = [],
+  labels: List<Words> = [],  // The words on the plot itself, which have a halo.
+}
+
+fn attribute(element: Str, name: Str) -> Text {
+  (element.cut_text(" {name}=\"").1 else panic("no {name}")).cut('"').0
+}
+
+fn number(text: Str) -> F64 { text.to_float() else panic("{text} isn't a number") }
+
+fn pair(text: Str, separator: Str) -> Xy {
+  (x, y) = text.cut_text(separator)
+  xy(number(x), number(y else panic("{text} isn't a pair")))
+}
+
+fn shape(element: Str, paint: Str) -> Shape {
+  points = attribute(element, "points").words().map(each => pair(each, ","))
+  Shape { points, color: attribute(element, paint) }
+}
+
+fn circle(element: Str) -> Circle {
+  (fill, color) = (attribute(element, "fill"), attribute(element, "stroke"))
+  expect fill == color or fill == "#ffffff"
+  Circle {
+    at: xy(number(attribute(element, "cx")), number(attribute(element, "cy"))),
+    radius: number(attribute(element, "r")),
+    is_hollow: fill != color,
+    color,
+  }
+}
+
+fn words(element: Str) -> Words {
+  Words {
+    at: pair(attribute(element, "transform").trim_prefix("translate(").cut(')').0, " "),
+    text: (element.cut('>').1 else panic("no text")).trim_suffix("</text>"),
+    anchor: attribute(element, "text-anchor"),
+    color: attribute(element, "fill"),
+  }
+}
+
+pub fn Picture.read(svg: Str) -> Picture {
+  var picture = Picture {}, has_halo = false
+  for element in svg.lines() {
+    match element.cut(' ').0 {
+      "<polyline" => picture.lines.push(shape(element, "stroke"))
+      "<polygon" => if attribute(element, "fill-opacity") == "1.000" {
+        picture.solids.push(shape(element, "fill"))
+      }
+      "<circle" => picture.circles.push(circle(element))
+      "<text" if has_halo => picture.labels.push(words(element))
+      "<text" => picture.words.push(words(element))
+      "<g" => has_halo = true
+      "</g>" => has_halo = false
+      else => {}
+    }
+  }
+
+  picture
+}
+
+// The legend comes first.
+pub fn Picture.color_of(self, variant: Str) -> Text {
+  (@words.first_where(each => each.text == variant) else panic("no {variant}")).color
+}
+
+// An axis, by its first tick, which is 0, and its last.
+pub data Scale { origin: F64, far: F64, end: Int }
+
+pub fn Scale.pixel(self, value: Int) -> F64 {
+  if value == 0 { @origin } else { @origin + (@far - @origin) * F64(value) / F64(@end) }
+}
+
+pub data Scales { miles: Scale, payload: Scale, passengers: Scale }
+
+pub fn Scales.at(self, miles: Int, payload: Int) -> Xy {
+  xy(@miles.pixel(miles), @payload.pixel(payload))
+}
+
+// Each number has to be at the end of a line of its own, and in proportion to the others.
+fn Picture.scale(self, anchor: Str, across: fn(Xy) -> F64) -> Scale {
+  var ticks = List<(Int, F64)>()
+  for each in @words.filter(each => each.anchor == anchor) {
+    value = each.text.replace(",", "").to_int() else continue
+    expect @lines.any(line => {
+      line.points.all(at => across(at) == across(each.at))
+        and line.points.any(at => at.distance(each.at) < 20.0)
+    })
+
+    ticks.push((value, across(each.at)))
+  }
+
+  (end, far) = ticks[ticks.size - 1]
+  scale = Scale { origin: ticks[0].1, far, end }
+  for (value, pixel) in ticks { expect (scale.pixel(value) - pixel).abs() <= rounding }
+  scale
+}
+
+// Numbers are centered below the plot, end at its left side, and start at its right.
+pub fn Picture.scales(self) -> Scales {
+  Scales {
+    miles: @scale("middle", at => at.x),
+    payload: @scale("end", at => at.y),
+    passengers: @scale("start", at => at.y),
+  }
+}
+
+// How far a point is from the nearest part of a line.
+pub fn Shape.distance(self, point: Xy) -> F64 {
+  var nearest = @points[0].distance(point)
+  for i in 1..@points.size {
+    (from, to) = (@points[i - 1], @points[i])
+    if from == to { continue }
+    ahead = (point.x - from.x) * (to.x - from.x) + (point.y - from.y) * (to.y - from.y)
+    share = (ahead / from.distance(to).powi(2)).clamp(0.0, 1.0)
+    nearest = min(nearest, from.toward(to, share).distance(point))
+  }
+
+  nearest
+}
+
+pub fn Shape.center(self) -> Xy {
+  count = F64(@points.size)
+  xy(@points.sum(at => at.x) / count, @points.sum(at => at.y) / count)
+}
