@@ -1,3 +1,5 @@
+import ./burn { Row }
+import ./envelope { Envelope }
 import ./picture { Picture, Scales, Shape, rounding }
 import ./route { Route }
 import ./samples { Sketch, steady, study_of }
@@ -131,17 +133,58 @@ fn expect_markers(picture: Picture, study: Study) {
   }
 }
 
+// The line passes within a pixel of the allowed payload at every mile, and only bends on it.
+fn expect_boundary(picture: Picture, variant: Str, envelope: Envelope) {
+  scales = picture.scales()
+  color = picture.color_of(variant)
+  exact = envelope.allowances.filter_map(each => each.payload)
+  var points = List.filled_by(exact.size, miles => scales.at(miles, exact[miles]))
+  points.push(scales.at(exact.size - 1, 0))
+
+  line = picture.lines.first_where(each => each.color == color and is_at(each.points[0], points[0]))
+    else panic("no boundary")
+  expect is_at(line.points[line.points.size - 1], points[points.size - 1])
+  for bend in line.points { expect points.any(point => is_at(bend, point)) }
+  for point in points { expect line.distance(point) <= 1.0 }
+}
+
 fn expect_true_to_its_axes(study: Study) {
   picture = Picture.read(chart(study))
   for Performance { variant, envelope, .. } in study.performances {
     corners = envelope.edges.map(edge => envelope.corner(edge))
     expect_corners(picture, variant.name, corners.map(each => (each.miles, Int(each.payload))))
+    expect_boundary(picture, variant.name, envelope)
   }
 
   expect_markers(picture, study)
 }
 
 test "the example is true to its axes" { expect_true_to_its_axes(Study.read(example)) }
+
+test "the line follows a sheer drop in the middle of an edge" {
+  // Where the burn doesn't change with weight, leaving payload behind gains no range on full tanks.
+  burn: List<Row> = [
+    Row { weight_kg: 40_000, kg_per_hour: 1_500 },
+    Row { weight_kg: 47_000, kg_per_hour: 2_000 },
+    Row { weight_kg: 72_000, kg_per_hour: 2_000 },
+  ]
+  expect_true_to_its_axes(study_of([Variant { ..steady(), burn }], []))
+}
+
+test "the line follows a light aircraft's rounded payloads" {
+  sketch = Sketch {
+    payload: 1,
+    landing: 0,
+    takeoff: 0,
+    tank: 1,
+    first_row: 19,
+    burn_rises: (15, 0),
+    reserves: (0, 0, 0, 0),
+    allowances: (0, 0),
+  }
+
+  expect_true_to_its_axes(study_of([sketch.variant()], []))
+}
 
 type Hop = Int where 0 <= it <= 900
 type Breeze = Int where -60 <= it <= 60

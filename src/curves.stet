@@ -10,6 +10,8 @@ import ./labels { Board, Label, Spot }
 const colors: List<Text> = ["#0b66b2", "#c4500a", "#0a7d5c", "#9a3f8f", "#7a6400", "#4a5568"]
 const dashes: List<Text> = ["none", "9 4", "2 4", "10 4 2 4"]
 
+const max_stray = 0.5  // How many pixels a line may be from the boundary that it shows.
+
 // Dashes tell variants apart once the colors run out.
 pub fn pen_for(variant: Int) -> Pen {
   Pen {
@@ -23,16 +25,34 @@ fn place(point: Point, frame: Frame) -> Xy { frame.at(point.miles, point.payload
 
 // Points along an edge, from the corner before it to its own.
 fn trace_edge(envelope: Envelope, edge: Edge, frame: Frame) -> List<Xy> {
-  last = edge.end - 1
-  stride = frame.miles.end / 40 + 1
-  var points = List<Xy>()
-  for miles in max(edge.start - 1, 0)..last by stride {
-    points.push(place(envelope.point(miles), frame))
+  corner = envelope.corner(edge)
+  first = max(edge.start - 1, 0)
+  exact = List.filled_by(corner.miles + 1 - first, i => place(envelope.point(first + i), frame))
+  var points: List<Xy> = [exact[0]]
+  if exact.size > 1 { add_bends(edit points, exact) }
+  points.push(place(corner, frame))
+  points.dedup()
+  points
+}
+
+// Adds enough of `exact`, after its first point, for the line to stay close to all of it. Evenly
+// spaced points wouldn't do, since an edge may drop sheer between one mile and the next.
+fn add_bends(edit points: List<Xy>, exact: [Xy]) {
+  (from, to) = (exact[0], exact[exact.size - 1])
+  length = from.distance(to)
+  is_straight = exact.all(at => {
+    ((at.x - from.x) * (to.y - from.y) - (at.y - from.y) * (to.x - from.x)).abs()
+      <= max_stray * length
+  })
+
+  if is_straight {
+    points.push(to)
+    return
   }
 
-  if last > envelope.ferry_miles() { points.push(place(envelope.point(last - 1), frame)) }
-  points.push(place(envelope.corner(edge), frame))
-  points
+  middle = exact.size / 2
+  add_bends(edit points, exact[..middle + 1])
+  add_bends(edit points, exact[middle..])
 }
 
 fn outline(envelope: Envelope, frame: Frame) -> List<Xy> {
