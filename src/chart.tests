@@ -136,13 +136,12 @@ fn expect_markers(picture: Picture, study: Study) {
 // The line passes within a pixel of the allowed payload at every mile, and only bends on it.
 fn expect_boundary(picture: Picture, variant: Str, envelope: Envelope) {
   scales = picture.scales()
-  color = picture.color_of(variant)
   exact = envelope.allowances.filter_map(each => each.payload)
   var points = List.filled_by(exact.size, miles => scales.at(miles, exact[miles]))
   points.push(scales.at(exact.size - 1, 0))
 
-  line = picture.lines.first_where(each => each.color == color and is_at(each.points[0], points[0]))
-    else panic("no boundary")
+  line = picture.boundary_of(variant)
+  expect is_at(line.points[0], points[0])
   expect is_at(line.points[line.points.size - 1], points[points.size - 1])
   for bend in line.points { expect points.any(point => is_at(bend, point)) }
   for point in points { expect line.distance(point) <= 1.0 }
@@ -169,6 +168,12 @@ test "the line follows a sheer drop in the middle of an edge" {
     Row { weight_kg: 72_000, kg_per_hour: 2_000 },
   ]
   expect_true_to_its_axes(study_of([Variant { ..steady(), burn }], []))
+}
+
+test "a variant with no room for payload is a line along the axis" {
+  flat = Variant { ..steady(), name: "Flat", max_zero_fuel_kg: 40_000 }
+  here = Route { name: "Here", distance_nm: 0 }
+  expect_true_to_its_axes(study_of([steady(), flat], [here, here]))
 }
 
 test "the line follows a light aircraft's rounded payloads" {

@@ -5,7 +5,7 @@ import ./draw { Xy, xy }
 // Positions are written to a tenth of a pixel, and so are the ticks that they're measured against.
 pub const rounding = 0.2
 
-pub data Shape { points: List<Xy>, color: Text }
+pub data Shape { points: List<Xy>, color: Text, width: F64 }
 pub data Circle { at: Xy, radius: F64, color: Text, is_hollow: Bool }
 pub data Words { at: Xy, text: Text, anchor: Text, color: Text }
 
@@ -31,7 +31,8 @@ fn pair(text: Str, separator: Str) -> Xy {
 
 fn shape(element: Str, paint: Str) -> Shape {
   points = attribute(element, "points").words().map(each => pair(each, ","))
-  Shape { points, color: attribute(element, paint) }
+  width = if paint == "stroke" { number(attribute(element, "stroke-width")) } else { 0.0 }
+  Shape { points, color: attribute(element, paint), width }
 }
 
 fn circle(element: Str) -> Circle {
@@ -77,6 +78,14 @@ pub fn Picture.read(svg: Str) -> Picture {
 // The legend comes first.
 pub fn Picture.color_of(self, variant: Str) -> Text {
   (@words.first_where(each => each.text == variant) else panic("no {variant}")).color
+}
+
+// The one other line that's drawn as the variant's is in the legend.
+pub fn Picture.boundary_of(self, variant: Str) -> Shape {
+  color = @color_of(variant)
+  lines = @lines.filter(line => line.color == color)
+  [_, boundary] = lines.filter(line => line.width == lines[0].width) else panic("no one boundary")
+  boundary
 }
 
 // An axis, by its first tick, which is 0, and its last.
