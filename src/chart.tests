@@ -4,6 +4,7 @@ import ./picture { Picture, Scales, Shape, rounding }
 import ./route { Route }
 import ./samples { Sketch, steady, study_of }
 import ./study { Performance }
+import ./units { Miles }
 import ./variant { Variant }
 
 const example: [u8] = embed "../examples/kestrel.json"
@@ -189,6 +190,30 @@ test "the line follows a light aircraft's rounded payloads" {
   }
 
   expect_true_to_its_axes(study_of([sketch.variant()], []))
+}
+
+fn route_to(distance_nm: Miles) -> Route { Route { name: "To {distance_nm}", distance_nm } }
+
+test "the distance axis stretches a third past the longest ferry range for a route, and no more" {
+  for (miles, end) in [(3_600, 4_000), (4_800, 5_000), (4_801, 4_000)] {
+    picture = Picture.read(chart(study_of([steady()], [route_to(miles)])))
+    expect picture.scales().miles.end == end
+  }
+}
+
+test "a route is marked as off the scale just when it's past the last tick" {
+  for miles in [5_000, 5_001] {
+    labels = plot_labels(study_of([steady()], [route_to(4_800), route_to(miles)]))
+    expect labels.has("To 4800")
+    expect labels.has(if miles > 5_000 { "To {miles} (off the scale)" } else { "To {miles}" })
+  }
+}
+
+test "a stem that variants share is marked if it's off the scale for any of them" {
+  slow = Variant { ..steady(), name: "Slow", cruise_kt: 200 }
+  windy = Route { name: "Windy", distance_nm: 3_745, headwind_kt: 100 }  // 4,994 or 7,490 nm.
+  labels = plot_labels(study_of([steady(), slow], [route_to(4_800), windy]))
+  expect labels.has("Windy (off the scale)")
 }
 
 type Hop = Int where 0 <= it <= 900

@@ -14,7 +14,15 @@ const closeness = 5.0
 const stem_pen = Pen { color: "#98a2af" }
 const name_font = Font { size: 12.5 }
 
-pub data Marker { route: Size, color: Text, at: Xy, falls_short: Bool, caption: List<Text> }
+pub data Marker {
+  route: Size,
+  color: Text,
+  at: Xy,
+  is_off_scale: Bool,
+  falls_short: Bool,
+  caption: List<Text>,
+}
+
 pub data Stem { route: Size, name: Text, top: Xy, ground_x: F64 }
 
 fn caption(verdict: Verdict) -> List<Text> {
@@ -41,6 +49,7 @@ pub fn clusters(study: Study, frame: Frame) -> List<List<Marker>> {
         route,
         color: curves.pen_for(index).color,
         at,
+        is_off_scale: verdict.still_air_miles > frame.miles.end,
         falls_short: verdict.falls_short(),
         caption: caption(verdict),
       }
@@ -63,17 +72,20 @@ pub fn stems(study: Study, clusters: [List<Marker>], frame: Frame) -> List<Stem>
   var all = List<Stem>()
   for cluster in clusters {
     Marker { route, at, .. } = cluster[0]
+    var name: Text = study.routes[route].name
+    is_off_scale = cluster.any(marker => marker.is_off_scale)
+    if is_off_scale { name += " (off the scale)" }
+    beside_name = max(frame.bottom - name_font.width(name) - 60.0, frame.top)
+    top = xy(at.x, min(at.y, beside_name))
     if edit all.last_where(stem => stem.route == route and (stem.top.x - at.x).abs() < closeness)
         is some(stem) {
-      stem.top.y = min(stem.top.y, at.y)
+      stem.top.y = min(stem.top.y, top.y)
+      if is_off_scale { stem.name = name }
       continue
     }
 
-    var name: Text = study.routes[route].name
-    if at.x >= frame.right { name += " (off the scale)" }
-    beside_name = max(frame.bottom - name_font.width(name) - 60.0, frame.top)
     ground_x = place(study.routes[route].distance_nm, 0, frame).x
-    all.push(Stem { route, name, top: xy(at.x, min(at.y, beside_name)), ground_x })
+    all.push(Stem { route, name, top, ground_x })
   }
 
   all

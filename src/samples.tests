@@ -64,14 +64,9 @@ pub fn Sketch.variant(self) -> Variant {
 }
 
 // This goes through JSON, as a user's study does.
-pub fn study_of(
-  variants: List<Variant>,
-  routes: List<Route>,
-  passenger_kg: Int = 100,
-  title: Str = "Sample",
-) -> Study {
+pub fn study_of(variants: List<Variant>, routes: List<Route>, passenger_kg: Int = 100) -> Study {
   Study.read("""
-    \{"title": {json.encode(title)}, "passenger_kg": {passenger_kg},
+    \{"title": "Sample", "passenger_kg": {passenger_kg},
      "variants": {json.encode(variants)}, "routes": {json.encode(routes)}}
     """)
 }
