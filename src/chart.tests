@@ -148,6 +148,57 @@ fn expect_boundary(picture: Picture, variant: Str, envelope: Envelope) {
   for point in points { expect line.distance(point) <= 1.0 }
 }
 
+fn expect_edge_labels(picture: Picture, variant: Str, envelope: Envelope) {
+  scales = picture.scales()
+  color = picture.color_of(variant)
+  for edge in envelope.edges {
+    var stretch = Shape { points: [], color, width: 0.0 }
+    for miles in max(edge.start - 1, 0)..edge.end {
+      point = envelope.point(miles)
+      stretch.points.push(scales.at(point.miles, point.payload))
+    }
+
+    name = edge.limits.map(limit => limit.label).join(" + ")
+    expect picture.labels
+      .filter(label => label.text == name and label.color == color)
+      .any(label => {
+        stretch.distance(label.at) <= 20.0
+          or picture.led_from(label).any(start => stretch.distance(start) <= 1.0)
+      })
+
+    corner = envelope.corner(edge)
+    var figures: List<Text> = ["{corner.miles.with_commas()} nm"]
+    if corner.payload > 0 { figures.push("{corner.payload.with_commas()} kg") }
+    expect picture.says(figures, scales.at(corner.miles, corner.payload), [color])
+  }
+}
+
+fn expect_route_labels(picture: Picture, performance: Performance) {
+  colors: List<Text> = [picture.color_of(performance.variant.name), draw.ink]
+  for at, marker in markers_of(picture, performance.variant.name) {
+    verdict = performance.verdicts[at]
+    caption: List<Text> = if verdict.allowance.payload is none {
+      ["no flight", verdict.stopped_by()]
+    } else if verdict.passengers < verdict.wanted {
+      ["{verdict.passengers} of {verdict.wanted}", verdict.stopped_by()]
+    } else {
+      ["{verdict.passengers}"]
+    }
+
+    expect picture.says(caption, marker.at, colors)
+  }
+}
+
+fn expect_route_table(picture: Picture, study: Study) {
+  for performance in study.performances {
+    for at, verdict in performance.verdicts {
+      [figures, outcome] = picture.cell(study.routes[at].name, performance.variant.name)
+        else panic("a cell has two lines")
+      expect figures.starts_with("{verdict.passengers} passenger") and outcome == verdict.outcome()
+    }
+  }
+}
+
 fn expect_true_to_its_axes(study: Study) {
   picture = Picture.read(chart(study))
   for Performance { variant, envelope, .. } in study.performances {
@@ -157,6 +208,12 @@ fn expect_true_to_its_axes(study: Study) {
   }
 
   expect_markers(picture, study)
+  expect_route_table(picture, study)
+  if picture.words.any(each => each.text.starts_with("Not every label fits")) { return }
+  for performance in study.performances {
+    expect_edge_labels(picture, performance.variant.name, performance.envelope)
+    expect_route_labels(picture, performance)
+  }
 }
 
 test "the example is true to its axes" { expect_true_to_its_axes(Study.read(example)) }
@@ -231,9 +288,10 @@ test "any study is true to its axes" (
     Variant { ..sketches.0.variant(), name: "First" },
     Variant { ..sketches.1.variant(), name: "Second", cruise_kt: 150 },
   ]
-  routes = trips.map(((distance_nm, headwind_kt, passengers)) => {
-    Route { name: "Trip", distance_nm, headwind_kt, passengers }
-  })
+  var routes = List<Route>()
+  for at, (distance_nm, headwind_kt, passengers) in trips {
+    routes.push(Route { name: "Trip {at}", distance_nm, headwind_kt, passengers })
+  }
 
   study = study_of(variants, routes, passenger_kg) catch e {
     if e.message.contains("can't fly at all") { return }

@@ -147,3 +147,37 @@ pub fn Shape.center(self) -> Xy {
   count = F64(@points.size)
   xy(@points.sum(at => at.x) / count, @points.sum(at => at.y) / count)
 }
+
+// Allows for about half of the words' width, and a small gap.
+pub fn Words.is_beside(self, point: Xy) -> Bool {
+  (@at.x - point.x).abs() <= 18.0 + 3.6 * F64(@text.size) and (@at.y - point.y).abs() <= 36.0
+}
+
+// Where the lines start that lead to a label.
+pub fn Picture.led_from(self, label: Words) -> List<Xy> {
+  @lines
+    .filter(line => line.color == label.color and line.width < 1.0)
+    .filter(line => label.is_beside(line.points[1]))
+    .map(line => line.points[0])
+}
+
+// Whether the plot says `lines` about a point, in one of `colors`.
+pub fn Picture.says(self, lines: [Text], point: Xy, colors: [Text]) -> Bool {
+  for at in 0..@labels.size + 1 - lines.size {
+    found = @labels[at..at + lines.size]
+    if found.map(label => label.text) != lines or not colors.has(found[0].color) { continue }
+    for label in found {
+      if label.is_beside(point) { return true }
+      if @led_from(label).any(start => start.distance(point) < 1.0) { return true }
+    }
+  }
+
+  false
+}
+
+// The lines in the last table's cell that's level with `row` and under `column`.
+pub fn Picture.cell(self, row: Str, column: Str) -> List<Text> {
+  y = (@words.last_where(each => each.text == row) else panic("no {row}")).at.y
+  x = (@words.last_where(each => each.text == column) else panic("no {column}")).at.x
+  @words.filter(each => each.at.x == x and 0.0 <= each.at.y - y < 20.0).map(each => each.text)
+}
