@@ -30,23 +30,34 @@ fn complain(failure: Failure, message: Str) -> u8 {
   io.report(failure.exit_code, "payload-range: {system.unquoted_line(message)}")
 }
 
-fn overwrites_study(files: Files) -> Bool {
-  files.study.path() is some(study)
-    and files.out is some(out)
-    and io.is_same_file(study, out.path())
+// `file` is none if the study came through a pipe.
+data Source { bytes: List<u8>, file: io.Stat? }
+
+// Standard input may be a file too, as in `report - < study.json`.
+fn read_source(path: Path?) -> Source {
+  if path is some(named) {
+    return Source { bytes: io.reader(named).read_all(), file: io.stat(named) }
+  }
+
+  redirected = io.open_stdin() else return Source { bytes: io.read_stdin(), file: none }
+  Source { bytes: redirected.read_all(), file: redirected.stat() }
+}
+
+fn overwrites(source: Source, out: cli.File?) -> Bool {
+  source.file is some(study)
+    and out is some(named)
+    and io.stat(named.path()) is some(existing)
+    and existing.is_same_file(study)
 }
 
 fn run(files: Files, render: fn(Study) -> Text) -> u8 {
-  source = io.reader_or_stdin(files.study.path()).read_all() catch e {
-    return complain(:bad_file, "{e}")
-  }
-
-  is_overwritten = overwrites_study(files) catch e { return complain(:bad_file, "{e}") }
+  source = read_source(files.study.path()) catch e { return complain(:bad_file, "{e}") }
+  is_overwritten = overwrites(source, files.out) catch e { return complain(:bad_file, "{e}") }
   if is_overwritten {
     return complain(:bad_file, "--out would overwrite the study")
   }
 
-  output = render(Study.read(source)) catch e { return complain(:bad_study, e.message) }
+  output = render(Study.read(source.bytes)) catch e { return complain(:bad_study, e.message) }
   io.save_or_print(files.out?.path(), add => add(output)) catch e {
     return complain(:lost_output, "{e}")
   }

@@ -27,6 +27,23 @@ expect_exit 0 "$PROGRAM" chart "$example" -o chart.svg
 expect_text chart.svg '>short: departure runway<'
 expect_text chart.svg '</svg>'
 
+# The study is safe under any name, and when it's standard input.
+cp "$example" study.json
+ln -s study.json link.json
+ln study.json twin.json
+for name in study.json link.json twin.json; do
+  for study in study.json link.json -; do
+    expect_exit 2 "$PROGRAM" report "$study" -o "$name" < study.json
+    expect_text err 'would overwrite the study'
+    cmp "$example" "$name"
+  done
+done
+
+expect_exit 0 "$PROGRAM" chart - -o chart.svg < study.json
+expect_text chart.svg '>short: departure runway<'
+cat study.json | expect_exit 0 "$PROGRAM" report -
+expect_text out 'short: departure runway'
+
 expect_exit 2 "$PROGRAM" report missing
 expect_text err 'no such file or folder'
 
