@@ -99,6 +99,36 @@ test "corners and markers can be read off the axes" {
   }
 }
 
+test "a route's name is on its stem, and its wind arrow leads there from the distance over the ground" {
+  routes: List<Route> = [
+    Route { name: "Calm", distance_nm: 500 },
+    Route { name: "Tailwind", distance_nm: 1_800, headwind_kt: -80 },
+    Route { name: "Headwind", distance_nm: 2_400, headwind_kt: 80 },
+  ]
+  picture = Picture.read(chart(study_of([steady()], routes)))
+  scales = picture.scales()
+  for at, marker in markers_of(picture, "Steady") {
+    foot = scales.at([500, 1_500, 3_000][at], 0)
+    expect picture.lines.any(line => is_at(line.points[0], foot) and line.points[1] == marker.at)
+    expect picture.labels.any(label => {
+      label.text == routes[at].name and (label.at.x - foot.x).abs() <= 12.0
+    })
+  }
+
+  // The first arrow is the key's.
+  heads = picture.solids.filter(solid => solid.color == draw.muted)
+  expect heads.size == 3
+  for at, (ground, air) in [(1_800, 1_500), (2_400, 3_000)] {
+    tip = heads[at + 1].points[0]
+    tail = xy(scales.miles.pixel(ground), tip.y)
+    expect is_at(tip, xy(scales.miles.pixel(air), tip.y))
+    expect heads[at + 1].center().distance(tail) < tip.distance(tail)
+    expect picture.lines.any(line => {
+      line.points.last_items(2) is [from, to] and is_at(from, tail) and to == tip
+    })
+  }
+}
+
 test "the key has a filled marker for a route that's served, and a hollow one for one that isn't" {
   picture = Picture.read(chart(Study.read(example)))
   for (start, is_hollow) in [("route served", false), ("route falls short", true)] {
