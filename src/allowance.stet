@@ -21,6 +21,7 @@ pub fn allowance(aircraft: Aircraft, runways: RunwayWeights, miles: Miles) -> Al
   variant = aircraft.variant
   var allowed = -1, refused = max(variant.max_zero_fuel_kg - variant.empty_kg + 1, 0)
   while refused - allowed > 1 {
+    // The answer stays between a load that can fly and one that can't.
     invariant allowed == -1 or aircraft.plan(allowed, miles).is_within(variant, runways)
     invariant not aircraft.plan(refused, miles).is_within(variant, runways)
 

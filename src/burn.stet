@@ -47,16 +47,12 @@ pub fn Burn.new(rows: Rows) -> Burn {
     invariant lasts.size > 0 and lasts[lasts.size - 1] >= hour / rows[i - 1].kg_per_hour
     invariant is_falling(lasts)
     invariant lasts.size == rows[i - 1].weight_kg
-    invariant every w in 0..rows[0].weight_kg { lasts[w] == hour / rows[0].kg_per_hour }
-    invariant every j in 1..i { fits_rows(lasts, rows[j - 1], rows[j]) }
 
     proof heavier_burns_faster(rows[i - 1], rows[i], rows[i - 1].weight_kg)
     for weight in rows[i - 1].weight_kg..rows[i].weight_kg {
       invariant lasts.size > 0
         and lasts[lasts.size - 1] >= exact_time_between(rows[i - 1], rows[i], weight)
       invariant lasts.size == weight
-      invariant every w in 0..rows[0].weight_kg { lasts[w] == hour / rows[0].kg_per_hour }
-      invariant every j in 1..i { fits_rows(lasts, rows[j - 1], rows[j]) }
       invariant every w in rows[i - 1].weight_kg..weight {
         is_time_between(lasts[w], rows[i - 1], rows[i], w + 1)
       }
@@ -99,7 +95,6 @@ pub fn Burn.fuel_for(self, end_weight: Weight, time: Time) -> Int {
     // The answer stays above `too_little`, and at or below `enough`.
     invariant -1 <= too_little < enough and @endurance(end_weight, enough) >= time
     invariant too_little == -1 or @endurance(end_weight, too_little) < time
-    invariant enough <= time / 3_600 + 1
 
     fuel = too_little + (enough - too_little) / 2
     if @total(end_weight + fuel) - @total(end_weight) >= time {

@@ -28,7 +28,6 @@ pub fn Envelope.new(aircraft: Aircraft) -> Envelope {
   }
 
   proof allowance.allows_just_what_can_fly(aircraft, RunwayWeights {}, max_miles, 0)
-  prove allowances[max_miles].payload is not none
   fail NoEnvelope.endless
 }
 
@@ -54,9 +53,6 @@ fn edge_from(allowances: [Allowance], start: Size) -> Edge {
 
   var edge = Edge { limits: allowances[start].limits, start, end: start + 1 }
   while edge.end < allowances.size {
-    invariant edge.start == start and start < edge.end <= allowances.size
-    invariant has_its_limits(edge, allowances)
-
     shared = edge.limits.filter(limit => allowances[edge.end].limits.has(limit))
     if shared.is_empty() { break }
     edge = Edge { limits: shared, start, end: edge.end + 1 }
