@@ -7,6 +7,7 @@ The spec is a short brief. These are the readings that the program takes, for th
 - **How does a runway limit weight?** Each variant has tables of runway length against weight. There's no model of height or heat, so a route gives a length that's already corrected for them.
 - **When does a route fall short?** When a variant carries fewer passengers than the route asks for. A route that gives no number asks for every seat.
 - **What if more than one limit stops a route?** All of them are named, since lifting just one would gain nothing. That happens in a tie, and on a route that can't be flown even empty.
+- **Should a route also name the limits that it would meet next?** It names only the tightest. If a runway allows 100 passengers, the takeoff weight 150 and the customer wants 180, the label is "departure runway", though a longer runway alone wouldn't serve the route.
 
 ## Rules that must always hold
 1. No load that we promise breaks a weight limit, the tanks or a runway's limit.
@@ -26,5 +27,7 @@ The spec is a short brief. These are the readings that the program takes, for th
 - A route that can't be flown even empty falls short, even if it asks for no passengers.
 - A study is refused whole if it has an unknown field, two variants of one name (ignoring case), a variant that can't fly even empty, or a headwind that a variant can't make way against.
 - Weights go up to 1,000,000 kg, speeds to 5,000 kt and still-air distances to 100,000 nm. A variant that could fly that far is refused, since its burn table must be wrong.
-- The distance axis stretches to a third past the longest ferry range for a route. One that's past the end of the axis stands there, marked "off the scale".
-- The output never replaces the study.
+- The distance axis stretches to a third past the longest ferry range for a route. One that's past the end of the axis stands there, marked "off the scale". Variants that share a stem share that mark.
+- A variant's line is drawn within a pixel of its boundary, so a sheer drop or a light aircraft's whole-kilogram steps show as they are.
+- A route's markers that are within 5 pixels of an earlier variant's are drawn as rings at that one's place. Their captions have the exact counts.
+- `-o` never replaces the study, whether it's named by a link or read from standard input.

@@ -62,24 +62,46 @@ edge and route, even when the plot is too crowded for all its labels.
 
 These are proved of the calculation, for every study that's accepted:
 
+- Each variant and route in the study gets its own figures, in order, at the study's passenger
+  weight.
+- A variant burns fuel at the rates in its own table, read in straight lines between the rows. Each
+  kilogram is priced at its heavier end, and below the first row at that row's rate.
+- Reserve fuel is never spent. The fuel that's burned before landing covers the distance, and what's
+  left covers every part of the reserves. No smaller amount of fuel would do both. Times are counted
+  in whole microseconds.
+- A runway allows the weight that's read from its own table, rounded down: nothing if it's shorter
+  than the first row, and never more than the last. A longer runway never allows less.
 - A load can be flown within the weight limits, the tanks and the runways' weights exactly when it's
   no more than the allowed payload.
-- Reserve fuel is never spent. The fuel that's burned before landing covers the distance, and what's
-  left covers every part of the reserves.
 - Allowed payload never rises with distance.
 - A route's passengers are the most whole passengers that fit both the allowed payload and the
-  seats, at a still-air distance that's never less than its wind calls for.
-- The limits that are found for a route are exactly those that one more kilogram would break, or
-  that the empty aircraft breaks if there's no flight. An edge's limits are among those at every
-  mile of it, and the edges cover the whole boundary.
+  seats, at the first whole still-air mile that covers its wind.
+- A route is called "served" exactly when it can be flown with the passengers that it asks for.
+  Otherwise it's "short" or "no flight", followed by what stops it, which is never blank.
+- If payload stops a route, the limits named are exactly those that one more kilogram would break,
+  or that the empty aircraft breaks if there's no flight. The load that was asked for breaks them
+  too, if it's within 1,000,000 kg. Seats are named exactly when they're all filled and more are
+  wanted.
+- The edges cover the whole boundary. Each has just the limits that apply all along it, and ends
+  only where none of them goes on. A corner is at its edge's last mile, with the payload that's
+  allowed there, and the last one is at the ferry range with none.
+
+The proofs start from the decoded JSON, and stop at the figures and a route's outcome in words.
+Above a burn table's last row, its rate stands in. No flight that heavy is allowed, so that only
+affects which limits are named.
 
 These are only tested:
 
-- Reading the study, and which studies are refused.
-- Reading between the rows of the burn and runway tables, which the proofs take as given. Fuel is
-  compared with Breguet's range equation, and with a model that flies each flight forward.
+- Reading the study, which studies are refused, and that `-o` never replaces it.
+- That the fuel figures match physics. They're compared with Breguet's range equation, and with a
+  model that flies each flight forward.
 - That each limit goes by the right name. A test checks that lifting the named limits gains payload,
   and that lifting all the others gains none.
-- Turning the results into corners, labels, the report and the SVG.
+- The report, which is compared with figures that were worked out by hand.
+- The SVG. Tests read finished charts, of chosen and generated studies, by the numbers on their three
+  axes. They check each corner and marker, that a marker is hollow just when its route falls short,
+  that the line is within a pixel of the boundary at every mile, and that each cell of the route
+  table is in its place. Unless the plot is crowded, they check that edges, corners and markers have
+  their labels nearby or on a line. Stems and wind arrows are checked on chosen studies.
 
 The numbers' ranges and the order of each table are checked when the study is read.
