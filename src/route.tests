@@ -79,6 +79,14 @@ test "only the tightest limit is named, though the wanted load breaks others too
   expect in_words(trip) == "short: departure runway"
 }
 
+test "limits that stop the same passenger are both named, though one is tighter by some kilograms" {
+  // The takeoff weight allows 14,995 kg and the runway 14,985, so each has room for 149 passengers.
+  trip = Route { ..route(3_001), passengers: 150 }
+  expect outcome(trip) == (149, "takeoff weight")
+  expect outcome(Route { ..trip, departure_runway_m: 2_499 })
+    == (149, "takeoff weight + departure runway")
+}
+
 test "a runway needs a table" {
   expect runway_weights(
     Route { ..route(1), departure_runway_m: 900 },
