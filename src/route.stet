@@ -195,6 +195,30 @@ pub proof fn what_is_named_stops_the_route(
   }
 }
 
+// Nothing else is in the way of the next passenger, so lifting what's named always gains one.
+pub proof fn what_is_named_is_all_that_stops_one_more(
+  route: Route,
+  aircraft: Aircraft,
+  passenger_kg: PositiveKg,
+  load: Kg,
+  limit: Limit,
+) {
+  require assess(route, aircraft, passenger_kg) returns _
+
+  spec verdict = assess(route, aircraft, passenger_kg)
+
+  require verdict.allowance.payload is not none and verdict.passengers < verdict.wanted
+  require load == (verdict.passengers + 1) * passenger_kg
+
+  spec runways = runway_weights(route, aircraft.variant)
+  spec miles = verdict.still_air_miles
+  claim verdict.obstacles().has("seats") == (verdict.passengers + 1 > aircraft.variant.seats)
+  claim verdict.obstacles().has(limit.label)
+    == aircraft.plan(load, miles).breaks(limit, aircraft.variant, runways)
+
+  allowance.allows_just_what_can_fly(aircraft, runways, miles, load)
+}
+
 // Flying `miles` through the air takes at least as long as the route does over the ground.
 spec fn covers_route(miles: Int, route: Route, speed: Int) -> Bool {
   speed > route.headwind_kt and miles * (speed - route.headwind_kt) >= route.distance_nm * speed
