@@ -6,7 +6,7 @@ The spec is a short brief. These are the readings that the program takes, for th
 - **What are reserves made of?** Any mix of a fixed weight of fuel, minutes of flying, a distance to an alternate airport and a percentage of the trip's *time*. All but the first are priced at the cruise burn. A percentage of the trip's *fuel*, as some regulators ask for, would be slightly more.
 - **How does a runway limit weight?** Each variant has tables of runway length against weight. There's no model of height or heat, so a route gives a length that's already corrected for them.
 - **When does a route fall short?** When a variant carries fewer passengers than the route asks for. A route that gives no number asks for every seat.
-- **What if more than one limit stops a route?** All of them are named, since lifting just one would gain nothing. That happens in a tie, and on a route that can't be flown even empty.
+- **What if more than one limit stops a route?** All of them are named, since lifting just one would gain nothing. That happens when they stop the same passenger, and on a route that can't be flown even empty.
 - **Should a route also name the limits that it would meet next?** It names only the tightest. If a runway allows 100 passengers, the takeoff weight 150 and the customer wants 180, the label is "departure runway", though a longer runway alone wouldn't serve the route.
 
 ## Rules that must always hold

@@ -78,10 +78,9 @@ These are proved of the calculation, for every study that's accepted:
   seats, at the first whole still-air mile that covers its wind.
 - A route is called "served" exactly when it can be flown with the passengers that it asks for.
   Otherwise it's "short" or "no flight", followed by what stops it, which is never blank.
-- If payload stops a route, the limits named are exactly those that one more kilogram would break,
+- If a route falls short, the limits named are exactly those that one more passenger would break,
   or that the empty aircraft breaks if there's no flight. The load that was asked for breaks them
-  too, if it's within 1,000,000 kg. Seats are named exactly when they're all filled and more are
-  wanted.
+  too. Seats are named exactly when they're all filled and more are wanted.
 - The edges cover the whole boundary. Each has just the limits that apply all along it, and ends
   only where none of them goes on. A corner is at its edge's last mile, with the payload that's
   allowed there, and the last one is at the ferry range with none.

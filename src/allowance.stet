@@ -1,10 +1,10 @@
 // The most payload that an aircraft can take over one distance, and what keeps it from more.
 import ./flight { Aircraft, Limit, RunwayWeights }
-import ./units { Kg, Miles }
+import ./units { Kg, Load, Miles }
 
 // `payload` is none if even the empty aircraft can't make the flight. `limits` are those that the
 // lightest refused load would break.
-pub data Allowance { payload: Kg?, limits: List<Limit> }
+pub data Allowance { payload: Load?, limits: List<Limit> }
 
 pub fn allowance(aircraft: Aircraft, runways: RunwayWeights, miles: Miles) -> Allowance {
   claim if result.payload is some(payload) {
@@ -48,7 +48,7 @@ pub proof fn allows_just_what_can_fly(
   aircraft: Aircraft,
   runways: RunwayWeights,
   miles: Miles,
-  load: Kg,
+  load: Load,
 ) {
   spec refused = allowance(aircraft, runways, miles).lightest_refused()
   claim aircraft.plan(load, miles).is_within(aircraft.variant, runways) == (load < refused)

@@ -1,6 +1,6 @@
 // The fuel for one flight, and the limits that it breaks.
 import ./burn { Burn, Time }
-import ./units { Kg, Miles, hour }
+import ./units { Load, Miles, hour }
 import ./variant { Variant }
 
 pub table Limit    | label: Str {
@@ -42,7 +42,7 @@ fn reserve_time(variant: Variant, miles: Miles) -> Time {
 
 // Works backward from the end of the flight, so the reserves are aboard before any fuel is added
 // for the trip, and the trip pays for carrying them. `miles` is in still air.
-pub fn Aircraft.plan(self, payload: Kg, miles: Miles) -> Flight {
+pub fn Aircraft.plan(self, payload: Load, miles: Miles) -> Flight {
   claim never panics
   claim terminates
   claim result.zero_fuel_weight == @variant.empty_kg + payload
@@ -88,7 +88,7 @@ pub spec fn Flight.is_within(self, variant: Variant, runways: RunwayWeights) -> 
 }
 
 // The fuel that's burned before landing covers the distance, and what's left covers the reserves.
-pub proof fn reserves_are_never_spent(aircraft: Aircraft, payload: Kg, miles: Miles) {
+pub proof fn reserves_are_never_spent(aircraft: Aircraft, payload: Load, miles: Miles) {
   spec variant = aircraft.variant
   spec reserves = variant.reserves
   spec flight = aircraft.plan(payload, miles)
@@ -110,7 +110,7 @@ pub proof fn reserves_are_never_spent(aircraft: Aircraft, payload: Kg, miles: Mi
 // heavy as the plan. So a load that the plan refuses can't be flown some other way.
 pub proof fn no_fuel_is_spare(
   aircraft: Aircraft,
-  payload: Kg,
+  payload: Load,
   miles: Miles,
   held_back: Size,
   burned: Size,
@@ -152,9 +152,9 @@ pub proof fn no_fuel_is_spare(
 
 pub proof fn lighter_and_shorter_is_easier(
   aircraft: Aircraft,
-  light: Kg,
+  light: Load,
   near: Miles,
-  heavy: Kg,
+  heavy: Load,
   far: Miles,
 ) {
   require light <= heavy, near <= far

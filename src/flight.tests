@@ -18,7 +18,7 @@ test "climb fuel is lifted, and taxi fuel only fills the tanks" {
     }
 }
 
-fn broken(payload: Kg, miles: Miles, runways: RunwayWeights = RunwayWeights {}) -> List<Limit> {
+fn broken(payload: Load, miles: Miles, runways: RunwayWeights = RunwayWeights {}) -> List<Limit> {
   Aircraft(steady()).plan(payload, miles).broken_limits(steady(), runways)
 }
 

@@ -3,7 +3,7 @@ import json { Json }
 import ./allowance { Allowance, allowance }
 import ./flight { Aircraft, Limit, RunwayWeights }
 import ./runway { Meters }
-import ./units { Kg, Knots, Miles, Name, PositiveKg, max_miles }
+import ./units { Knots, Load, Miles, Name, PositiveKg, max_miles }
 import ./variant { Passengers, Variant }
 
 type Wind = Int where -5_000 <= it <= 5_000
@@ -29,10 +29,10 @@ pub type Verdict {
   pub readonly passengers: Int,  // All that it could carry, which may be more than are wanted.
   pub readonly wanted: Int,
   lacks_seats: Bool,
-  lacks_payload: Bool,
+  limits: List<Limit>,  // Those that stop the next passenger who's wanted, or else the flight.
 }
-  claim (@lacks_seats or @lacks_payload) == (@allowance.payload is none or @passengers < @wanted)
-  claim not @allowance.limits.is_empty()
+  claim (@lacks_seats or not @limits.is_empty())
+    == (@allowance.payload is none or @passengers < @wanted)
 
 // The distance in calm air that takes as long as the route does in its wind, rounded up.
 fn still_air_miles(route: Route, speed: Knots) -> Miles {
@@ -90,17 +90,26 @@ pub fn assess(route: Route, aircraft: Aircraft, passenger_kg: PositiveKg) -> Ver
 
   variant = aircraft.variant
   miles = still_air_miles(route, variant.cruise_kt)
-  allowed = allowance(aircraft, runway_weights(route, variant), miles)
-  liftable = (allowed.payload else 0) / passenger_kg
-  passengers = min(liftable, variant.seats)
+  runways = runway_weights(route, variant)
+  allowed = allowance(aircraft, runways, miles)
+  passengers = min((allowed.payload else 0) / passenger_kg, variant.seats)
   wanted = route.passengers else variant.seats
   is_short = passengers < wanted
+  var limits = List<Limit>()
+  if allowed.payload is none {
+    limits = allowed.limits
+  } else if is_short {
+    one_more = (passengers + 1) * passenger_kg
+    proof allowance.allows_just_what_can_fly(aircraft, runways, miles, one_more)
+    limits = aircraft.plan(one_more, miles).broken_limits(variant, runways)
+  }
+
   Verdict {
     still_air_miles: miles,
     passengers,
     wanted,
     lacks_seats: is_short and passengers == variant.seats,
-    lacks_payload: allowed.payload is none or (is_short and passengers == liftable),
+    limits,
     allowance: allowed,
   }
 }
@@ -108,22 +117,16 @@ pub fn assess(route: Route, aircraft: Aircraft, passenger_kg: PositiveKg) -> Ver
 pub fn Verdict.falls_short(self) -> Bool {
   claim result == (@allowance.payload is none or @passengers < @wanted)
 
-  @lacks_seats or @lacks_payload
+  @lacks_seats or not @limits.is_empty()
 }
 
 // The name of each thing that stops the route.
 fn Verdict.obstacles(self) -> List<Str> {
-  claim every limit: Limit {
-    result.has(limit.label) == (@lacks_payload and @allowance.limits.has(limit))
-  }
-
+  claim every limit: Limit { result.has(limit.label) == @limits.has(limit) }
   claim result.has("seats") == @lacks_seats
-  claim result.size
-    == (if @lacks_payload { @allowance.limits.size } else { 0 })
-      + (if @lacks_seats { 1 } else { 0 })
+  claim result.size == @limits.size + (if @lacks_seats { 1 } else { 0 })
 
-  var labels = List<Str>()
-  if @lacks_payload { labels = @allowance.limits.map(limit => limit.label) }
+  var labels: List<Str> = @limits.map(limit => limit.label)
   if @lacks_seats { labels.push("seats") }
   labels
 }
@@ -153,7 +156,7 @@ pub proof fn passengers_are_just_those_that_can_fly(
   aircraft: Aircraft,
   passenger_kg: PositiveKg,
   count: Passengers,
-  load: Kg,
+  load: Load,
 ) {
   require load == count * passenger_kg
   require assess(route, aircraft, passenger_kg) returns _
@@ -173,7 +176,7 @@ pub proof fn what_is_named_stops_the_route(
   route: Route,
   aircraft: Aircraft,
   passenger_kg: PositiveKg,
-  load: Kg,
+  load: Load,
   limit: Limit,
 ) {
   spec wanted = route.passengers else aircraft.variant.seats
@@ -189,18 +192,23 @@ pub proof fn what_is_named_stops_the_route(
     aircraft.plan(load, miles).breaks(limit, aircraft.variant, runways)
   }
 
-  if verdict.lacks_payload {
-    refused = verdict.allowance.lightest_refused()
+  if not verdict.limits.is_empty() {
+    refused = if verdict.allowance.payload is none {
+      0
+    } else {
+      (verdict.passengers + 1) * passenger_kg
+    }
+
     flight.lighter_and_shorter_is_easier(aircraft, refused, miles, load, miles)
   }
 }
 
-// Nothing else is in the way of the next passenger, so lifting what's named always gains one.
+// Nothing but what's named is in the way of the next passenger.
 pub proof fn what_is_named_is_all_that_stops_one_more(
   route: Route,
   aircraft: Aircraft,
   passenger_kg: PositiveKg,
-  load: Kg,
+  load: Load,
   limit: Limit,
 ) {
   require assess(route, aircraft, passenger_kg) returns _
@@ -238,16 +246,22 @@ spec fn is_fair(
   verdict: Verdict,
   aircraft: Aircraft,
   runways: RunwayWeights,
-  passenger_kg: Int,
+  passenger_kg: PositiveKg,
 ) -> Bool {
   seats = aircraft.variant.seats
   count = verdict.passengers
   if verdict.allowance != allowance(aircraft, runways, verdict.still_air_miles) { return false }
   if verdict.lacks_seats != (count < verdict.wanted and count == seats) { return false }
-  payload = verdict.allowance.payload else return count == 0 and verdict.lacks_payload
-  is_next_too_heavy = (count + 1) * passenger_kg > payload
+  payload =
+    verdict.allowance.payload else return count == 0 and verdict.limits == verdict.allowance.limits
+  one_more = (count + 1) * passenger_kg
   0 <= count <= seats
     and count * passenger_kg <= payload
-    and (count == seats or is_next_too_heavy)
-    and verdict.lacks_payload == (count < verdict.wanted and is_next_too_heavy)
+    and (count == seats or one_more > payload)
+    and every limit: Limit {
+      verdict.limits.has(limit)
+        == (count < verdict.wanted
+          and aircraft.plan(one_more, verdict.still_air_miles)
+            .breaks(limit, aircraft.variant, runways))
+    }
 }
