@@ -69,6 +69,14 @@ test "a file that can't be used is reported" with scenarios {
   })
 }
 
+test "a study that comes through a pipe isn't replaced" with scenarios {
+  with_tool(() => {
+    expect run_command("report - -o study.json", input: steady)
+      == refusal(2, "--out would overwrite the study")
+    expect read_file("study.json") == steady
+  })
+}
+
 fn expect_refused(before: Str, after: Str, message: Str) {
   expect run_command("report -", input: steady.replace(before, after)) == refusal(1, message)
 }
