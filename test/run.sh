@@ -27,17 +27,32 @@ expect_exit 0 "$PROGRAM" chart "$example" -o chart.svg
 expect_text chart.svg '>short: departure runway<'
 expect_text chart.svg '</svg>'
 
-# The study is safe under any name, and when it's standard input.
+# Runs a check for each way that study.json can reach the program, which gets $study to name it by.
+for_each_source() {
+  for study in study.json link.json - /dev/stdin; do "$@" < study.json; done
+  for study in - /dev/stdin; do cat study.json | "$@"; done
+}
+
 cp "$example" study.json
 ln -s study.json link.json
 ln study.json twin.json
-for name in study.json link.json twin.json; do
-  for study in study.json link.json -; do
-    expect_exit 2 "$PROGRAM" report "$study" -o "$name" < study.json
-    expect_text err 'would overwrite the study'
-    cmp "$example" "$name"
-  done
-done
+
+expect_study_is_kept() {
+  expect_exit 2 "$PROGRAM" report "$study" -o "$1"
+  expect_text err 'would overwrite the study'
+  cmp "$example" "$1"
+}
+
+for name in study.json link.json twin.json; do for_each_source expect_study_is_kept "$name"; done
+
+# Any other file is replaced, even one that's as long as the study.
+expect_other_is_replaced() {
+  tr K X < study.json > other.json
+  expect_exit 0 "$PROGRAM" report "$study" -o other.json
+  expect_text other.json 'short: departure runway'
+}
+
+for_each_source expect_other_is_replaced
 
 expect_exit 0 "$PROGRAM" chart - -o chart.svg < study.json
 expect_text chart.svg '>short: departure runway<'
