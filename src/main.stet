@@ -44,10 +44,13 @@ fn read_source(path: Path?) -> Source {
 }
 
 fn overwrites(source: Source, out: cli.File?) -> Bool {
-  source.file is some(study)
-    and out is some(named)
-    and io.stat(named.path()) is some(existing)
-    and existing.is_same_file(study)
+  path = (out else return false).path()
+  existing = io.stat(path) else return false
+  if existing.kind is not :file { return false }
+  if source.file is some(study) and study.kind is :file { return existing.is_same_file(study) }
+
+  // A pipe doesn't say which file it came from, so only the contents can tell.
+  existing.size == source.bytes.size and io.read(path) == source.bytes
 }
 
 fn run(files: Files, render: fn(Study) -> Text) -> u8 {
