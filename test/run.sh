@@ -54,6 +54,10 @@ expect_other_is_replaced() {
 
 for_each_source expect_other_is_replaced
 
+# Output that can't be written is exit code 3.
+ln -s loop loop
+expect_exit 3 "$PROGRAM" report study.json -o loop
+
 expect_exit 0 "$PROGRAM" chart - -o chart.svg < study.json
 expect_text chart.svg '>short: departure runway<'
 cat study.json | expect_exit 0 "$PROGRAM" report -
