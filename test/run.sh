@@ -56,7 +56,10 @@ for_each_source expect_other_is_replaced
 
 # Output that can't be written is exit code 3.
 ln -s loop loop
-expect_exit 3 "$PROGRAM" report study.json -o loop
+expect_lost_output() { expect_exit 3 "$PROGRAM" report "$study" -o "$1"; }
+for out in loop . missing/out study.json/out "$(printf '%0300d' 0)"; do
+  for_each_source expect_lost_output "$out"
+done
 
 expect_exit 0 "$PROGRAM" chart - -o chart.svg < study.json
 expect_text chart.svg '>short: departure runway<'
