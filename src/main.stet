@@ -55,7 +55,7 @@ fn overwrites(source: Source, out: cli.File?) -> Bool {
 
 fn run(files: Files, render: fn(Study) -> Text) -> u8 {
   source = read_source(files.study.path()) catch e { return complain(:bad_file, "{e}") }
-  is_overwritten = overwrites(source, files.out) catch e { return complain(:bad_file, "{e}") }
+  is_overwritten = overwrites(source, files.out) catch e { return complain(:lost_output, "{e}") }
   if is_overwritten {
     return complain(:bad_file, "--out would overwrite the study")
   }
