@@ -129,6 +129,16 @@ test "a route's name is on its stem, and its wind arrow leads there from the dis
   }
 }
 
+test "a tailwind's arrow starts at the distance over the ground, though that's past the ferry range" {
+  home = Route { name: "Home", distance_nm: 4_200, headwind_kt: -80 }  // 3,500 nm in still air.
+  picture = Picture.read(chart(study_of([steady()], [home])))
+  tip = picture.solids.filter(solid => solid.color == draw.muted)[1].points[0]
+  tail = xy(picture.scales().miles.pixel(4_200), tip.y)
+  expect picture.lines.any(line => {
+    line.points.last_items(2) is [from, to] and is_at(from, tail) and to == tip
+  })
+}
+
 test "the key has a filled marker for a route that's served, and a hollow one for one that isn't" {
   picture = Picture.read(chart(Study.read(example)))
   for (start, is_hollow) in [("route served", false), ("route falls short", true)] {
