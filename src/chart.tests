@@ -132,11 +132,8 @@ test "a route's name is on its stem, and its wind arrow leads there from the dis
 test "a tailwind's arrow starts at the distance over the ground, though that's past the ferry range" {
   home = Route { name: "Home", distance_nm: 4_200, headwind_kt: -80 }  // 3,500 nm in still air.
   picture = Picture.read(chart(study_of([steady()], [home])))
-  tip = picture.solids.filter(solid => solid.color == draw.muted)[1].points[0]
-  tail = xy(picture.scales().miles.pixel(4_200), tip.y)
-  expect picture.lines.any(line => {
-    line.points.last_items(2) is [from, to] and is_at(from, tail) and to == tip
-  })
+  [(tail, _)] = picture.arrows() else panic("no one arrow")
+  expect (tail.x - picture.scales().miles.pixel(4_200)).abs() <= rounding
 }
 
 test "the key has a filled marker for a route that's served, and a hollow one for one that isn't" {
@@ -229,6 +226,29 @@ fn expect_route_labels(picture: Picture, performance: Performance) {
   }
 }
 
+// Each arrow leads from some route's distance over the ground to one of its markers' distances. A
+// route that the axis has room for has an arrow, unless the wind hardly moves it.
+fn expect_arrows(picture: Picture, study: Study) {
+  if study.routes.is_empty() { return }
+  miles = picture.scales().miles
+  arrows = picture.arrows()
+  var true_arrows = List<(Xy, Xy)>()
+  for performance in study.performances {
+    for at, verdict in performance.verdicts {
+      ground = miles.pixel(study.routes[at].distance_nm)
+      air = miles.pixel(min(verdict.still_air_miles, miles.end))
+      found = arrows.filter(((tail, tip)) => {
+        (tail.x - ground).abs() <= rounding and (tip.x - air).abs() <= 10.0 + rounding
+      })
+
+      if ground <= miles.far and (air - ground).abs() > 18.0 { expect not found.is_empty() }
+      true_arrows.append(found)
+    }
+  }
+
+  for arrow in arrows { expect true_arrows.has(arrow) }
+}
+
 fn expect_route_table(picture: Picture, study: Study) {
   for performance in study.performances {
     for at, verdict in performance.verdicts {
@@ -248,6 +268,7 @@ fn expect_true_to_its_axes(study: Study) {
   }
 
   expect_markers(picture, study)
+  expect_arrows(picture, study)
   expect_route_table(picture, study)
   if picture.words.any(each => each.text.starts_with("Not every label fits")) { return }
   for performance in study.performances {

@@ -1,6 +1,6 @@
 // Reads a finished SVG as a person would. Its scales come from the numbers on its axes, and its
 // colors from the legend, so none of the chart's own arithmetic is used to judge it.
-import ./draw { Xy, xy }
+import ./draw { Xy, muted, xy }
 
 // Positions are written to a tenth of a pixel, and so are the ticks that they're measured against.
 pub const rounding = 0.2
@@ -86,6 +86,15 @@ pub fn Picture.boundary_of(self, variant: Str) -> Shape {
   lines = @lines.filter(line => line.color == color)
   [_, boundary] = lines.filter(line => line.width == lines[0].width) else panic("no one boundary")
   boundary
+}
+
+// Each wind arrow's tail and tip, apart from the key's, which comes first.
+pub fn Picture.arrows(self) -> List<(Xy, Xy)> {
+  @solids.filter(solid => solid.color == muted)[1..].map(head => {
+    shaft = @lines.first_where(line => line.color == muted and line.points.last() == head.points[0])
+      else panic("no shaft")
+    (shaft.points[shaft.points.size - 2], head.points[0])
+  })
 }
 
 // An axis, by its first tick, which is 0, and its last.
