@@ -23,7 +23,8 @@ pub data Marker {
   caption: List<Text>,
 }
 
-pub data Stem { route: Size, name: Text, top: Xy, ground_x: F64 }
+// `ground_x` is none if the distance over the ground is past the end of the axis.
+pub data Stem { route: Size, name: Text, top: Xy, ground_x: F64? }
 
 fn caption(verdict: Verdict) -> List<Text> {
   count = verdict.passengers.with_commas()
@@ -84,7 +85,8 @@ pub fn stems(study: Study, clusters: [List<Marker>], frame: Frame) -> List<Stem>
       continue
     }
 
-    ground_x = place(study.routes[route].distance_nm, 0, frame).x
+    ground = study.routes[route].distance_nm
+    ground_x: F64? = if ground <= frame.miles.end { frame.at(ground, 0).x } else { none }
     all.push(Stem { route, name, top, ground_x })
   }
 
@@ -102,10 +104,10 @@ pub fn Stem.svg(self, frame: Frame, edit board: Board) -> Html {
   line = [xy(@top.x, frame.bottom), @top]
   board.mark_line(line, :guide)
   var svg = draw.line(line, stem_pen)
-  if (@top.x - @ground_x).abs() > 7.0 {
+  if @ground_x is some(ground_x) and (@top.x - ground_x).abs() > 7.0 {
     y = frame.bottom - 34.0 - 7.0 * F64(@route % 3)  // Staggered, so that neighbors stay apart.
-    board.mark_line([xy(@ground_x, y), xy(@top.x, y)], :curve)
-    svg.add(wind_arrow(xy(@ground_x, y), xy(@top.x, y)))
+    board.mark_line([xy(ground_x, y), xy(@top.x, y)], :curve)
+    svg.add(wind_arrow(xy(ground_x, y), xy(@top.x, y)))
   }
 
   svg
