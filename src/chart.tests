@@ -334,6 +334,17 @@ test "a stem that variants share is marked if it's off the scale for any of them
   expect labels.has("Windy (off the scale)")
 }
 
+test "a lone route is named, though its marker is where the name would go" {
+  route = Route { name: "Southampton – Tenerife", distance_nm: 1_500 }
+  expect plot_labels(study_of([Variant { ..steady(), seats: 40 }], [route])).has(route.name)
+}
+
+test "a lone route in the plot's corner is labeled with what stops it" {
+  route = Route { name: "Dublin – Sydney", distance_nm: 9_300 }
+  labels = plot_labels(study_of([Variant { ..steady(), tank_kg: 29_000 }], [route]))
+  expect labels.has("no flight") and labels.has("takeoff weight + tank size")
+}
+
 type Hop = Int where 0 <= it <= 900
 type Breeze = Int where -60 <= it <= 60
 type Party = Int where 0 <= it <= 5
