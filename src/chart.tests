@@ -226,6 +226,20 @@ fn expect_route_labels(picture: Picture, performance: Performance) {
   }
 }
 
+// A name runs along its stem, or has a line to it. A stem may serve markers that are a little off.
+fn expect_route_names(picture: Picture, study: Study, performance: Performance) {
+  miles = picture.scales().miles
+  for at, verdict in performance.verdicts {
+    x = miles.pixel(min(verdict.still_air_miles, miles.end))
+    expect picture.labels
+      .filter(label => label.text.trim_suffix(" (off the scale)") == study.routes[at].name)
+      .any(label => {
+        (label.at.x - x).abs() <= 20.0 + rounding
+          or picture.led_from(label).any(start => (start.x - x).abs() <= 10.0 + rounding)
+      })
+  }
+}
+
 // Each arrow leads from some route's distance over the ground to one of its markers' distances. A
 // route that the axis has room for has an arrow, unless the wind hardly moves it.
 fn expect_arrows(picture: Picture, study: Study) {
@@ -259,6 +273,7 @@ fn expect_route_table(picture: Picture, study: Study) {
   }
 }
 
+// This is for studies of a few variants and routes, which leave room for every label.
 fn expect_true_to_its_axes(study: Study) {
   picture = Picture.read(chart(study))
   for Performance { variant, envelope, .. } in study.performances {
@@ -270,10 +285,11 @@ fn expect_true_to_its_axes(study: Study) {
   expect_markers(picture, study)
   expect_arrows(picture, study)
   expect_route_table(picture, study)
-  if picture.words.any(each => each.text.starts_with("Not every label fits")) { return }
+  expect not picture.words.any(each => each.text.starts_with("Not every label fits"))
   for performance in study.performances {
     expect_edge_labels(picture, performance.variant.name, performance.envelope)
     expect_route_labels(picture, performance)
+    expect_route_names(picture, study, performance)
   }
 }
 
