@@ -30,4 +30,5 @@ The spec is a short brief. These are the readings that the program takes, for th
 - The distance axis stretches to a third past the longest ferry range for a route, in still air or over the ground. One that's past the end of the axis stands there, marked "off the scale". Variants that share a stem share that mark. There's no wind arrow if the distance over the ground is past the end.
 - A variant's line is drawn within a pixel of its boundary, so a sheer drop or a light aircraft's whole-kilogram steps show as they are.
 - A route's markers that are within 5 pixels of an earlier variant's are drawn as rings at that one's place. Their captions have the exact counts.
+- A label with no room beside what it names goes up to 400 pixels away, on a line. Once one hasn't fit even there, the chart says so, and later labels only get the room nearby.
 - `-o` never replaces the study, whether it's named by a link or read from standard input. If the study comes through a pipe, that means any file with just the same contents.

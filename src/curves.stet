@@ -130,10 +130,11 @@ pub fn label_edges(envelope: Envelope, pen: Pen, frame: Frame, edit board: Board
     points = trace_edge(envelope, edge, frame)
 
     // Away from its edge, a name could be taken for a neighbor's, so it always gets a line.
-    away = label.spots_around(along(points, 0.5))
+    middle = along(points, 0.5)
+    away = label.spots_around(middle)
       .filter(spot => spot.subject is not none)
       .map(spot => Spot { ..spot, cost: spot.cost + 200.0 })
-    _ = board.place(label, spots_along(points, label) + away)
+    _ = board.place(label, spots_along(points, label) + away, middle)
   }
 }
 
@@ -146,6 +147,7 @@ pub fn label_corners(envelope: Envelope, pen: Pen, frame: Frame, edit board: Boa
     }
 
     if corner.payload > 0 { label.lines.push("{corner.payload.with_commas()} kg") }
-    _ = board.place(label, label.spots_around(place(corner, frame)))
+    at = place(corner, frame)
+    _ = board.place(label, label.spots_around(at), at)
   }
 }

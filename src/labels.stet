@@ -26,16 +26,30 @@ pub fn Label.spots_around(self, subject: Xy) -> List<Spot> {
   var spots = List<Spot>()
   for reach in [9.0, 13.0, 22.0, 34.0, 50.0, 70.0, 100.0] {
     for degrees in [0.0, 180.0, 315.0, 45.0, 225.0, 135.0, 270.0, 90.0] {
-      way = xy(degrees.to_radians().cos(), degrees.to_radians().sin())
-      center = subject.moved(
-        way.x * reach + way.x.round() * @width() / 2.0,
-        way.y * reach + way.y.round() * @height() / 2.0,
-      )
-      spots.push(Spot { center, cost: reach, subject: if reach > 13.0 { subject } else { none } })
+      spots.push(@spot_from(subject, reach, degrees))
     }
   }
 
   spots
+}
+
+// More and wider rings, which take longer to search.
+fn Label.spots_far_around(self, subject: Xy) -> List<Spot> {
+  var spots = List<Spot>()
+  for reach in 20..=400 by 20 {
+    for degrees in 0..360 by 10 { spots.push(@spot_from(subject, F64(reach), F64(degrees))) }
+  }
+
+  spots
+}
+
+fn Label.spot_from(self, subject: Xy, reach: F64, degrees: F64) -> Spot {
+  way = xy(degrees.to_radians().cos(), degrees.to_radians().sin())
+  center = subject.moved(
+    way.x * reach + way.x.round() * @width() / 2.0,
+    way.y * reach + way.y.round() * @height() / 2.0,
+  )
+  Spot { center, cost: reach, subject: if reach > 13.0 { subject } else { none } }
 }
 
 // A grid that records what's been drawn in each part of the plot, and the labels that it took.
@@ -128,8 +142,7 @@ fn Board.leader_cost(self, line: (Xy, Xy)?) -> F64 {
   cost
 }
 
-// Writes the label at the cheapest spot, and returns that. If none is free, the label is left out.
-pub fn Board.place(edit self, label: Label, spots: [Spot]) -> Spot? {
+fn Board.cheapest(self, label: Label, spots: [Spot]) -> Spot? {
   var best: Spot? = none, lowest = F64.infinity()
   for spot in spots {
     if spot.cost + @cost_at(spot.center) >= lowest { continue }
@@ -139,6 +152,17 @@ pub fn Board.place(edit self, label: Label, spots: [Spot]) -> Spot? {
       best = spot
       lowest = cost
     }
+  }
+
+  best
+}
+
+// Writes the label at the cheapest spot, and returns that. If none is free, it goes farther off,
+// with a line to `subject`. Once even that has failed, the plot is too full for more such lines.
+pub fn Board.place(edit self, label: Label, spots: [Spot], subject: Xy? = none) -> Spot? {
+  var best = @cheapest(label, spots)
+  if best is none and not @is_crowded and subject is some(point) {
+    best = @cheapest(label, label.spots_far_around(point))
   }
 
   if best is some(spot) { @write(label, spot) } else { @is_crowded = true }

@@ -128,7 +128,7 @@ pub fn Stem.label(self, frame: Frame, edit board: Board) {
     }
   }
 
-  _ = board.place(label, spots)
+  _ = board.place(label, spots, xy(@top.x, frame.bottom - 56.0))
 }
 
 pub fn dot(at: Xy, radius: F64, color: Str, falls_short: Bool) -> Html {
@@ -158,6 +158,6 @@ pub fn label_cluster(cluster: [Marker], edit board: Board, falls_short: Bool) {
       font: Font { size: 11.5, color: if sharers.size == 1 { sharers[0].color } else { draw.ink } },
     }
 
-    _ = board.place(label, label.spots_around(cluster[0].at))
+    _ = board.place(label, label.spots_around(cluster[0].at), cluster[0].at)
   }
 }
