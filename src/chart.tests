@@ -361,6 +361,21 @@ test "a lone route in the plot's corner is labeled with what stops it" {
   expect labels.has("no flight") and labels.has("takeoff weight + tank size")
 }
 
+test "a route that's served doesn't hide one that falls short in the same place" {
+  routes: List<Route> = [
+    Route { name: "Charter", distance_nm: 1_000, passengers: 200 },
+    Route { name: "Scheduled", distance_nm: 1_000, passengers: 150 },
+  ]
+  picture = Picture.read(chart(study_of([steady()], routes)))
+  expect markers_of(picture, "Steady").any(marker => marker.is_hollow and picture.shows(marker))
+}
+
+test "five variants that fall short in one place still look hollow" {
+  variants = List.filled_by(5, n => Variant { ..steady(), name: "Model {n}" })
+  picture = Picture.read(chart(study_of(variants, [route_to(3_000)])))
+  expect picture.circles.all(circle => picture.shows(circle))
+}
+
 type Hop = Int where 0 <= it <= 900
 type Breeze = Int where -60 <= it <= 60
 type Party = Int where 0 <= it <= 5

@@ -6,7 +6,7 @@ import ./draw { Xy, muted, xy }
 pub const rounding = 0.2
 
 pub data Shape { points: List<Xy>, color: Text, width: F64 }
-pub data Circle { at: Xy, radius: F64, color: Text, is_hollow: Bool }
+pub data Circle { at: Xy, radius: F64, stroke: F64, color: Text, is_hollow: Bool }
 pub data Words { at: Xy, text: Text, anchor: Text, color: Text }
 
 // Each list is in the order that it's painted.
@@ -41,6 +41,7 @@ fn circle(element: Str) -> Circle {
   Circle {
     at: xy(number(attribute(element, "cx")), number(attribute(element, "cy"))),
     radius: number(attribute(element, "r")),
+    stroke: number(attribute(element, "stroke-width")),
     is_hollow: fill != color,
     color,
   }
@@ -86,6 +87,16 @@ pub fn Picture.boundary_of(self, variant: Str) -> Shape {
   lines = @lines.filter(line => line.color == color)
   [_, boundary] = lines.filter(line => line.width == lines[0].width) else panic("no one boundary")
   boundary
+}
+
+// Whether any of a circle's inside, which is what tells hollow from filled, is left in sight by the
+// circles that are painted after it.
+pub fn Picture.shows(self, circle: Circle) -> Bool {
+  later = @circles[(@circles.find(circle) else panic("no such circle")) + 1..]
+  inside = circle.radius - circle.stroke / 2.0 - 0.5
+  List.filled_by(36, step => F64(10 * step).to_radians())
+    .map(turn => circle.at.moved(inside * turn.cos(), inside * turn.sin()))
+    .any(point => later.all(other => other.at.distance(point) > other.radius + other.stroke / 2.0))
 }
 
 // Each wind arrow's tail and tip, apart from the key's, which comes first.
