@@ -1,11 +1,11 @@
 import ./burn { Row }
 import ./envelope { Envelope }
-import ./picture { Picture, Scales, Shape, rounding }
-import ./route { Route }
+import ./picture { Circle, Picture, Scales, Shape, rounding }
+import ./route { Route, Verdict }
 import ./samples { Sketch, steady, study_of }
 import ./study { Performance }
 import ./units { Miles }
-import ./variant { Variant }
+import ./variant { Reserves, Variant }
 
 const example: [u8] = embed "../examples/kestrel.json"
 
@@ -74,10 +74,10 @@ fn expect_corners(picture: Picture, variant: Str, corners: [(Int, Int)]) {
   }
 }
 
-// A variant's markers, in the order of the routes.
-fn markers_of(picture: Picture, variant: Str) -> List<picture.Circle> {
+// A variant's markers, from left to right.
+fn markers_of(picture: Picture, variant: Str) -> List<Circle> {
   color = picture.color_of(variant)
-  picture.circles.filter(circle => circle.color == color)
+  picture.circles.filter(circle => circle.color == color).sorted_by(circle => circle.at.x)
 }
 
 test "corners and markers can be read off the axes" {
@@ -145,29 +145,35 @@ test "the key has a filled marker for a route that's served, and a hollow one fo
   }
 }
 
-// A marker that nearly meets an earlier variant's is drawn inside it, so that both can be seen.
+fn true_place(scales: Scales, study: Study, verdict: Verdict) -> Xy {
+  scales.at(min(verdict.still_air_miles, scales.miles.end), verdict.passengers * study.passenger_kg)
+}
+
+// The circles that could stand for a verdict. A marker that nearly meets another is drawn with it.
+fn markers_for(picture: Picture, variant: Str, verdict: Verdict, place: Xy) -> List<Circle> {
+  is_short = verdict.allowance.payload is none or verdict.passengers < verdict.wanted
+  markers_of(picture, variant)
+    .filter(marker => marker.is_hollow == is_short and marker.at.distance(place) <= 5.0 + rounding)
+}
+
+// Each verdict has a marker that can be seen, and each marker is at some verdict's very place.
 fn expect_markers(picture: Picture, study: Study) {
   scales = picture.scales()
-  found = study.performances.map(each => markers_of(picture, each.variant.name))
-  for index, performance in study.performances {
-    expect found[index].size == study.routes.size
-    for route, verdict in performance.verdicts {
-      marker = found[index][route]
-      is_short = verdict.allowance.payload is none or verdict.passengers < verdict.wanted
-      expect marker.is_hollow == is_short
-
-      miles = min(verdict.still_air_miles, scales.miles.end)
-      place = scales.at(miles, verdict.passengers * study.passenger_kg)
+  var places = List<Xy>(), accounted_for = List<Circle>()
+  for performance in study.performances {
+    for verdict in performance.verdicts {
+      place = true_place(scales, study, verdict)
       expect (place.y - scales.passengers.pixel(verdict.passengers)).abs() <= 2.0 * rounding
 
-      around = found[..index].map(earlier => earlier[route]).filter(other => other.at == marker.at)
-      expect around.all(other => other.radius > marker.radius)
-      if around.is_empty() {
-        expect is_at(marker.at, place)
-      } else {
-        expect marker.at.distance(place) <= 5.0 + rounding
-      }
+      found = markers_for(picture, performance.variant.name, verdict, place)
+      expect found.any(marker => picture.shows(marker))
+      places.push(place)
+      accounted_for.append(found)
     }
+  }
+
+  for marker in picture.circles.filter(circle => circle.color != draw.muted) {
+    expect accounted_for.has(marker) and places.any(place => is_at(marker.at, place))
   }
 }
 
@@ -210,10 +216,10 @@ fn expect_edge_labels(picture: Picture, variant: Str, envelope: Envelope) {
   }
 }
 
-fn expect_route_labels(picture: Picture, performance: Performance) {
+fn expect_route_labels(picture: Picture, study: Study, performance: Performance) {
   colors: List<Text> = [picture.color_of(performance.variant.name), draw.ink]
-  for at, marker in markers_of(picture, performance.variant.name) {
-    verdict = performance.verdicts[at]
+  scales = picture.scales()
+  for verdict in performance.verdicts {
     caption: List<Text> = if verdict.allowance.payload is none {
       ["no flight", verdict.stopped_by()]
     } else if verdict.passengers < verdict.wanted {
@@ -222,7 +228,12 @@ fn expect_route_labels(picture: Picture, performance: Performance) {
       ["{verdict.passengers}"]
     }
 
-    expect picture.says(caption, marker.at, colors)
+    expect markers_for(
+      picture,
+      performance.variant.name,
+      verdict,
+      true_place(scales, study, verdict),
+    ).any(marker => picture.says(caption, marker.at, colors))
   }
 }
 
@@ -288,7 +299,7 @@ fn expect_true_to_its_axes(study: Study) {
   expect not picture.words.any(each => each.text.starts_with("Not every label fits"))
   for performance in study.performances {
     expect_edge_labels(picture, performance.variant.name, performance.envelope)
-    expect_route_labels(picture, performance)
+    expect_route_labels(picture, study, performance)
     expect_route_names(picture, study, performance)
   }
 }
@@ -402,4 +413,35 @@ test "any study is true to its axes" (
   }
 
   expect_true_to_its_axes(study)
+}
+
+type Seats = Int where 20 <= it <= 26
+type Fleet = List<Seats> where 1 <= it.size <= 8
+type NearHop = Int where 100 <= it <= 112
+type Rivals = List<(NearHop, Seats)> where it.size <= 3
+
+// A passenger is about 4 pixels high and a mile about 3 wide, so the markers are all in a heap.
+fn heap(fleet: Fleet, rivals: Rivals) -> Study {
+  small = Variant {
+    ..steady(),
+    empty_kg: 1_000,
+    max_zero_fuel_kg: 1_400,
+    tank_kg: 400,
+    reserves: Reserves {},
+    burn: [Row { weight_kg: 1_800, kg_per_hour: 450 }],
+    max_takeoff_kg: 1_800,
+  }
+
+  variants =
+    List.filled_by(fleet.size, n => Variant { ..small, name: "Model {n}", seats: fleet[n] })
+  routes = List.filled_by(rivals.size, n => {
+    Route { name: "Trip {n}", distance_nm: rivals[n].0, passengers: rivals[n].1 }
+  })
+
+  study_of(variants, routes, 3)
+}
+
+test "markers in a heap can all be read" (fleet: Fleet, rivals: Rivals) {
+  study = heap(fleet, rivals)
+  expect_markers(Picture.read(chart(study)), study)
 }

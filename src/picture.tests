@@ -92,7 +92,8 @@ pub fn Picture.boundary_of(self, variant: Str) -> Shape {
 // Whether any of a circle's inside, which is what tells hollow from filled, is left in sight by the
 // circles that are painted after it.
 pub fn Picture.shows(self, circle: Circle) -> Bool {
-  later = @circles[(@circles.find(circle) else panic("no such circle")) + 1..]
+  painted = @circles.find_last_where(each => each == circle) else panic("no such circle")
+  later = @circles[painted + 1..]
   inside = circle.radius - circle.stroke / 2.0 - 0.5
   List.filled_by(36, step => F64(10 * step).to_radians())
     .map(turn => circle.at.moved(inside * turn.cos(), inside * turn.sin()))
