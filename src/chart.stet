@@ -103,7 +103,7 @@ fn plot(study: Study, frame: Frame) -> Html {
   clusters = markers.clusters(study, frame)
   stems = markers.stems(study, clusters, frame)
   for stem in stems { behind.add(stem.svg(frame, edit board)) }
-  for cluster in clusters { in_front.add(markers.cluster_svg(cluster, edit board)) }
+  in_front.add(markers.svg(clusters, edit board))
 
   // The labels that matter most get the first choice of room.
   for index, performance in study.performances {

@@ -156,7 +156,7 @@ fn markers_for(picture: Picture, variant: Str, verdict: Verdict, place: Xy) -> L
     .filter(marker => marker.is_hollow == is_short and marker.at.distance(place) <= 5.0 + rounding)
 }
 
-// Each verdict has a marker that can be seen, and each marker is at some verdict's very place.
+// Each verdict has a ring that can be told from the others there, at some verdict's very place.
 fn expect_markers(picture: Picture, study: Study) {
   scales = picture.scales()
   var places = List<Xy>(), accounted_for = List<Circle>()
@@ -174,6 +174,14 @@ fn expect_markers(picture: Picture, study: Study) {
 
   for marker in picture.circles.filter(circle => circle.color != draw.muted) {
     expect accounted_for.has(marker) and places.any(place => is_at(marker.at, place))
+    if not marker.is_hollow { continue }
+
+    // Neighbors may overlap, but a place where a route falls short never looks filled.
+    expect picture.circles.any(center => {
+      center.at == marker.at and center.is_hollow and picture.painted_after(center).all(other => {
+        other.is_hollow or other.at.distance(center.at) >= other.radius + center.radius
+      })
+    })
   }
 }
 

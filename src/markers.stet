@@ -11,6 +11,7 @@ import ./study { Study }
 // Stems or markers that are closer than this many pixels are drawn as one.
 const closeness = 5.0
 
+const ring_spacing = 3.0  // Any closer, and the rings' lines would leave no gap to look hollow.
 const stem_pen = Pen { color: "#98a2af" }
 const name_font = Font { size: 12.5 }
 
@@ -38,14 +39,22 @@ fn place(miles: Int, payload: Int, frame: Frame) -> Xy {
   frame.at(min(miles, frame.miles.end), payload)
 }
 
+// Takes the place of an earlier marker if there's one close by, whichever route it's for.
+fn settle(at: Xy, edit taken: List<Xy>) -> Xy {
+  if taken.first_where(other => other.distance(at) < closeness) is some(near) { return near }
+  taken.push(at)
+  at
+}
+
 // Returns the markers in groups that share a route and a place.
 pub fn clusters(study: Study, frame: Frame) -> List<List<Marker>> {
-  var all = List<List<Marker>>()
+  var all = List<List<Marker>>(), taken = List<Xy>()
   for route in 0..study.routes.size {
     var groups = List<List<Marker>>()
     for index, performance in study.performances {
       verdict = performance.verdicts[route]
-      at = place(verdict.still_air_miles, verdict.passengers * study.passenger_kg, frame)
+      exact = place(verdict.still_air_miles, verdict.passengers * study.passenger_kg, frame)
+      at = settle(exact, edit taken)
       marker = Marker {
         route,
         color: curves.pen_for(index).color,
@@ -55,7 +64,7 @@ pub fn clusters(study: Study, frame: Frame) -> List<List<Marker>> {
         caption: caption(verdict),
       }
 
-      if groups.find_where(group => group[0].at.distance(at) < closeness) is some(near) {
+      if groups.find_where(group => group[0].at == at) is some(near) {
         groups[near].push(marker)
       } else {
         groups.push([marker])
@@ -135,17 +144,31 @@ pub fn dot(at: Xy, radius: F64, color: Str, falls_short: Bool) -> Html {
   draw.circle(at, radius, if falls_short { draw.paper } else { color }, Pen { color, width: 1.8 })
 }
 
-// Markers in one place are drawn as rings, one inside another.
-pub fn cluster_svg(cluster: [Marker], edit board: Board) -> Html {
-  var svg: Html = ""
-  ring = min(3.0, 8.0 / F64(cluster.size))
-  for index, marker in cluster {
-    radius = 4.2 + ring * F64(cluster.size - 1 - index)
-    board.mark_dot(cluster[0].at, radius + 1.0)
-    svg.add(dot(cluster[0].at, radius, marker.color, marker.falls_short))
+data Ring { at: Xy, radius: F64, color: Text, falls_short: Bool }
+
+// Markers in one place are drawn as rings, one around another. Those that look alike share a ring.
+fn rings(clusters: [List<Marker>]) -> List<Ring> {
+  var all = List<Ring>()
+  hollow_first = clusters.flat_map(cluster => cluster).sorted_by(marker => not marker.falls_short)
+  for Marker { at, color, falls_short, .. } in hollow_first {
+    inside = all.filter(ring => ring.at == at)
+    if inside.any(ring => ring.color == color and ring.falls_short == falls_short) { continue }
+    all.push(Ring { at, radius: 4.2 + ring_spacing * F64(inside.size), color, falls_short })
   }
 
-  svg
+  all
+}
+
+// Small rings go on top of large ones, and hollow on top of filled. The hollow ones are innermost,
+// so a place where a route falls short can't be made to look filled.
+pub fn svg(clusters: [List<Marker>], edit board: Board) -> Html {
+  var circles: Html = ""
+  for ring in rings(clusters).sorted_by(ring => (-ring.radius, ring.falls_short)) {
+    board.mark_dot(ring.at, ring.radius + 1.0)
+    circles.add(dot(ring.at, ring.radius, ring.color, ring.falls_short))
+  }
+
+  circles
 }
 
 // A caption that several of the markers share is written once, in black.

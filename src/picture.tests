@@ -89,24 +89,27 @@ pub fn Picture.boundary_of(self, variant: Str) -> Shape {
   boundary
 }
 
-// Whether any of a circle's inside, which is what tells hollow from filled, is left in sight by the
-// circles that are painted after it.
-pub fn Picture.shows(self, circle: Circle) -> Bool {
+pub fn Picture.painted_after(self, circle: Circle) -> List<Circle> {
   painted = @circles.find_last_where(each => each == circle) else panic("no such circle")
-  later = @circles[painted + 1..]
-  inside = circle.radius - circle.stroke / 2.0 - 0.5
-  List.filled_by(36, step => F64(10 * step).to_radians())
-    .map(turn => circle.at.moved(inside * turn.cos(), inside * turn.sin()))
-    .any(point => later.all(other => other.at.distance(point) > other.radius + other.stroke / 2.0))
+  copy @circles[painted + 1..]
+}
+
+// Whether a circle's inside, which tells hollow from filled, is left in sight by those within it.
+pub fn Picture.shows(self, circle: Circle) -> Bool {
+  @painted_after(circle).filter(other => other.at == circle.at).all(other => {
+    other.radius + other.stroke / 2.0 + 1.0 <= circle.radius - circle.stroke / 2.0
+  })
 }
 
 // Each wind arrow's tail and tip, apart from the key's, which comes first.
 pub fn Picture.arrows(self) -> List<(Xy, Xy)> {
-  @solids.filter(solid => solid.color == muted)[1..].map(head => {
-    shaft = @lines.first_where(line => line.color == muted and line.points.last() == head.points[0])
-      else panic("no shaft")
-    (shaft.points[shaft.points.size - 2], head.points[0])
-  })
+  tips = @solids.filter(solid => solid.color == muted).map(head => head.points[0])
+  shafts = @lines
+    .filter(line => line.color == muted)
+    .map(line => (line.points[line.points.size - 2], line.points[line.points.size - 1]))
+    .filter(((_, tip)) => tips.has(tip))
+  expect shafts.size == tips.size
+  copy shafts[1..]
 }
 
 // An axis, by its first tick, which is 0, and its last.
