@@ -345,6 +345,28 @@ test "the line follows a light aircraft's rounded payloads" {
   expect_true_to_its_axes(study_of([sketch.variant()], []))
 }
 
+test "an edge's name doesn't cut across its bends" {
+  stepped = Sketch {
+    payload: 2,
+    landing: 0,
+    takeoff: 1,
+    tank: 9,
+    first_row: 0,
+    burn_rises: (10, 0),
+    reserves: (35, 20, 38, 12),
+    allowances: (0, 0),
+  }
+
+  farther = Variant {
+    ..stepped.variant(),
+    name: "Farther",
+    max_zero_fuel_kg: 1_000,
+    cruise_kt: 150,
+  }
+
+  expect_true_to_its_axes(study_of([stepped.variant(), farther], []))
+}
+
 fn route_to(distance_nm: Miles) -> Route { Route { name: "To {distance_nm}", distance_nm } }
 
 test "the distance axis stretches a third past the longest ferry range for a route, and no more" {
