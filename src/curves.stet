@@ -11,6 +11,7 @@ const colors: List<Text> = ["#0b66b2", "#c4500a", "#0a7d5c", "#9a3f8f", "#7a6400
 const dashes: List<Text> = ["none", "9 4", "2 4", "10 4 2 4"]
 
 const max_stray = 0.5  // How many pixels a line may be from the boundary that it shows.
+const max_bow = 6.0    // How many pixels an edge may bend away from a name that lies along it.
 
 // Dashes tell variants apart once the colors run out.
 pub fn pen_for(variant: Int) -> Pen {
@@ -107,10 +108,12 @@ fn spots_along(points: [Xy], label: Label) -> List<Spot> {
     share = F64(twentieth) / 20.0
     if share - half < 0.0 or share + half > 1.0 { continue }
     (from, to) = (along(points, share - half), along(points, share + half))
+    middle = from.toward(to, 0.5)
+    if middle.distance(along(points, share)) > max_bow { continue }
     turn = (to.y - from.y).atan2(to.x - from.x)
     for (lift, cost) in [(12.0, 0.0), (-12.0, 8.0)] {
       spots.push(Spot {
-        center: from.toward(to, 0.5).moved(lift * turn.sin(), -lift * turn.cos()),
+        center: middle.moved(lift * turn.sin(), -lift * turn.cos()),
         degrees: turn.to_degrees(),
         cost: cost + 30.0 * (share - 0.5).abs(),
       })
