@@ -5,7 +5,7 @@ import ./route { Route, Verdict }
 import ./samples { Sketch, steady, study_of }
 import ./study { Performance }
 import ./units { Miles }
-import ./variant { Reserves, Variant }
+import ./variant { Passengers, Reserves, Variant }
 
 const example: [u8] = embed "../examples/kestrel.json"
 
@@ -412,9 +412,33 @@ test "a route that's served doesn't hide one that falls short in the same place"
 }
 
 test "five variants that fall short in one place still look hollow" {
-  variants = List.filled_by(5, n => Variant { ..steady(), name: "Model {n}" })
-  picture = Picture.read(chart(study_of(variants, [route_to(3_000)])))
+  picture = Picture.read(chart(study_of(seated([180; 5]), [route_to(3_000)])))
   expect picture.circles.all(circle => picture.shows(circle))
+}
+
+test "two routes on one stem say which caption is whose" {
+  routes: List<Route> = [
+    Route { name: "Charter", distance_nm: 1_000, passengers: 200 },
+    Route { name: "Scheduled", distance_nm: 1_000, passengers: 190 },
+  ]
+  labels = plot_labels(study_of([steady()], routes)).join("\n")
+  expect labels.contains("Charter\n180 of 200\n") and labels.contains("Scheduled\n180 of 190\n")
+}
+
+fn seated(seats: [Passengers]) -> List<Variant> {
+  List.filled_by(seats.size, n => Variant { ..steady(), name: "Model {n + 1}", seats: seats[n] })
+}
+
+test "a seventh variant's caption can't be taken for the first's, whose color it has" {
+  study = study_of(seated([180, 160, 140, 120, 100, 80, 60]), [route_to(1_000)])
+  expect plot_labels(study).join("\n").contains("Model 7\n60\n")
+}
+
+test "two pairs of variants in one place don't both get a black caption" {
+  picture = Picture.read(chart(study_of(seated([180, 180, 179, 179]), [route_to(1_000)])))
+  black =
+    picture.labels.filter(label => label.color == draw.ink and label.text.to_int() is not none)
+  expect black.size <= 1
 }
 
 type Hop = Int where 0 <= it <= 900
