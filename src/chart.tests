@@ -224,24 +224,54 @@ fn expect_edge_labels(picture: Picture, variant: Str, envelope: Envelope) {
   }
 }
 
-fn expect_route_labels(picture: Picture, study: Study, performance: Performance) {
-  colors: List<Text> = [picture.color_of(performance.variant.name), draw.ink]
+// A caption has to name its variant if an earlier one has that color, and its route if another's
+// stem is right beside it.
+fn full_caption(picture: Picture, study: Study, index: Size, route: Size) -> List<Text> {
+  performance = study.performances[index]
+  verdict = performance.verdicts[route]
   scales = picture.scales()
-  for verdict in performance.verdicts {
-    caption: List<Text> = if verdict.allowance.payload is none {
-      ["no flight", verdict.stopped_by()]
-    } else if verdict.passengers < verdict.wanted {
-      ["{verdict.passengers} of {verdict.wanted}", verdict.stopped_by()]
-    } else {
-      ["{verdict.passengers}"]
+  x = true_place(scales, study, verdict).x
+  var lines = List<Text>()
+  for other in study.performances {
+    for at, each in other.verdicts {
+      if at != route and (true_place(scales, study, each).x - x).abs() < 9.0 {
+        lines = [study.routes[route].name]
+      }
     }
+  }
 
-    expect markers_for(
-      picture,
-      performance.variant.name,
-      verdict,
-      true_place(scales, study, verdict),
-    ).any(marker => picture.says(caption, marker.at, colors))
+  color = picture.color_of(performance.variant.name)
+  if study.performances[..index].any(earlier => picture.color_of(earlier.variant.name) == color) {
+    lines.push(performance.variant.name)
+  }
+
+  if verdict.allowance.payload is none { return lines + ["no flight", verdict.stopped_by()] }
+  if verdict.passengers >= verdict.wanted { return lines + ["{verdict.passengers}"] }
+  lines + ["{verdict.passengers} of {verdict.wanted}", verdict.stopped_by()]
+}
+
+// Each marker has its caption. One in black is for the rings that have none in their own color, so
+// those have to agree.
+fn expect_captions(picture: Picture, study: Study) {
+  scales = picture.scales()
+  for route in 0..study.routes.size {
+    var in_black = List<(Circle, Int, Text)>()
+    for index, Performance { variant, verdicts, .. } in study.performances {
+      verdict = verdicts[route]
+      caption = full_caption(picture, study, index, route)
+      found = markers_for(picture, variant.name, verdict, true_place(scales, study, verdict))
+      if found.any(marker => picture.says(caption, marker.at, [marker.color])) { continue }
+      expect found.any(marker => picture.says(caption, marker.at, [draw.ink]))
+
+      [marker] = found else continue
+      for (other, passengers, outcome) in in_black {
+        if other.at == marker.at and other.is_hollow == marker.is_hollow {
+          expect passengers == verdict.passengers and outcome == verdict.outcome()
+        }
+      }
+
+      in_black.push((marker, verdict.passengers, verdict.outcome()))
+    }
   }
 }
 
@@ -302,12 +332,12 @@ fn expect_true_to_its_axes(study: Study) {
   }
 
   expect_markers(picture, study)
+  expect_captions(picture, study)
   expect_arrows(picture, study)
   expect_route_table(picture, study)
   expect not picture.words.any(each => each.text.starts_with("Not every label fits"))
   for performance in study.performances {
     expect_edge_labels(picture, performance.variant.name, performance.envelope)
-    expect_route_labels(picture, study, performance)
     expect_route_names(picture, study, performance)
   }
 }
@@ -497,5 +527,7 @@ fn heap(fleet: Fleet, rivals: Rivals) -> Study {
 
 test "markers in a heap can all be read" (fleet: Fleet, rivals: Rivals) {
   study = heap(fleet, rivals)
-  expect_markers(Picture.read(chart(study)), study)
+  picture = Picture.read(chart(study))
+  expect_markers(picture, study)
+  expect_captions(picture, study)
 }
