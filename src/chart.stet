@@ -111,14 +111,7 @@ fn plot(study: Study, frame: Frame) -> Html {
   }
 
   for stem in stems { stem.label(frame, edit board) }
-  for cluster in clusters {
-    markers.label_cluster(cluster, edit board, falls_short: true)
-  }
-
-  for cluster in clusters {
-    markers.label_cluster(cluster, edit board, falls_short: false)
-  }
-
+  markers.label_clusters(study, clusters, edit board)
   for index, performance in study.performances {
     curves.label_corners(performance.envelope, curves.pen_for(index), frame, edit board)
   }

@@ -218,36 +218,40 @@ fn expect_edge_labels(picture: Picture, variant: Str, envelope: Envelope) {
       })
 
     corner = envelope.corner(edge)
-    var figures: List<Text> = ["{corner.miles.with_commas()} nm"]
-    if corner.payload > 0 { figures.push("{corner.payload.with_commas()} kg") }
-    expect picture.says(figures, scales.at(corner.miles, corner.payload), [color])
+    var numbers: List<Text> = ["{corner.miles.with_commas()} nm"]
+    if corner.payload > 0 { numbers.push("{corner.payload.with_commas()} kg") }
+    expect picture.says(numbers, scales.at(corner.miles, corner.payload), [color])
   }
 }
 
-// A caption has to name its variant if an earlier one has that color, and its route if another's
-// stem is right beside it.
-fn full_caption(picture: Picture, study: Study, index: Size, route: Size) -> List<Text> {
-  performance = study.performances[index]
-  verdict = performance.verdicts[route]
+fn figures(verdict: Verdict) -> List<Text> {
+  if verdict.allowance.payload is none { return ["no flight", verdict.stopped_by()] }
+  if verdict.passengers >= verdict.wanted { return ["{verdict.passengers}"] }
+  ["{verdict.passengers} of {verdict.wanted}", verdict.stopped_by()]
+}
+
+// The captions that would do. One has to name its variant if an earlier one has that color, and its
+// route if it's right beside the stem of another, for which the variant's figures differ.
+fn clear_captions(picture: Picture, study: Study, index: Size, route: Size) -> List<List<Text>> {
+  Performance { variant, verdicts, .. } = study.performances[index]
+  var lines = figures(verdicts[route])
+  color = picture.color_of(variant.name)
+  if study.performances[..index].any(earlier => picture.color_of(earlier.variant.name) == color) {
+    lines.insert(0, variant.name)
+  }
+
+  var named = copy lines
+  named.insert(0, study.routes[route].name)
   scales = picture.scales()
-  x = true_place(scales, study, verdict).x
-  var lines = List<Text>()
+  x = true_place(scales, study, verdicts[route]).x
   for other in study.performances {
     for at, each in other.verdicts {
-      if at != route and (true_place(scales, study, each).x - x).abs() < 9.0 {
-        lines = [study.routes[route].name]
-      }
+      is_beside = (true_place(scales, study, each).x - x).abs() < 9.0
+      if is_beside and figures(verdicts[at]) != figures(verdicts[route]) { return [named] }
     }
   }
 
-  color = picture.color_of(performance.variant.name)
-  if study.performances[..index].any(earlier => picture.color_of(earlier.variant.name) == color) {
-    lines.push(performance.variant.name)
-  }
-
-  if verdict.allowance.payload is none { return lines + ["no flight", verdict.stopped_by()] }
-  if verdict.passengers >= verdict.wanted { return lines + ["{verdict.passengers}"] }
-  lines + ["{verdict.passengers} of {verdict.wanted}", verdict.stopped_by()]
+  [named, lines]
 }
 
 // Each marker has its caption. One in black is for the rings that have none in their own color, so
@@ -255,22 +259,25 @@ fn full_caption(picture: Picture, study: Study, index: Size, route: Size) -> Lis
 fn expect_captions(picture: Picture, study: Study) {
   scales = picture.scales()
   for route in 0..study.routes.size {
-    var in_black = List<(Circle, Int, Text)>()
+    var in_black = List<(Circle, List<Text>)>()
     for index, Performance { variant, verdicts, .. } in study.performances {
       verdict = verdicts[route]
-      caption = full_caption(picture, study, index, route)
+      captions = clear_captions(picture, study, index, route)
       found = markers_for(picture, variant.name, verdict, true_place(scales, study, verdict))
-      if found.any(marker => picture.says(caption, marker.at, [marker.color])) { continue }
-      expect found.any(marker => picture.says(caption, marker.at, [draw.ink]))
+      if found.any(marker => captions.any(each => picture.says(each, marker.at, [marker.color]))) {
+        continue
+      }
+
+      expect found.any(marker => captions.any(each => picture.says(each, marker.at, [draw.ink])))
 
       [marker] = found else continue
-      for (other, passengers, outcome) in in_black {
+      for (other, words) in in_black {
         if other.at == marker.at and other.is_hollow == marker.is_hollow {
-          expect passengers == verdict.passengers and outcome == verdict.outcome()
+          expect words == figures(verdict)
         }
       }
 
-      in_black.push((marker, verdict.passengers, verdict.outcome()))
+      in_black.push((marker, figures(verdict)))
     }
   }
 }
@@ -315,9 +322,9 @@ fn expect_arrows(picture: Picture, study: Study) {
 fn expect_route_table(picture: Picture, study: Study) {
   for performance in study.performances {
     for at, verdict in performance.verdicts {
-      [figures, outcome] = picture.cell(study.routes[at].name, performance.variant.name)
+      [count, outcome] = picture.cell(study.routes[at].name, performance.variant.name)
         else panic("a cell has two lines")
-      expect figures.starts_with("{verdict.passengers} passenger") and outcome == verdict.outcome()
+      expect count.starts_with("{verdict.passengers} passenger") and outcome == verdict.outcome()
     }
   }
 }

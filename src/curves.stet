@@ -22,6 +22,8 @@ pub fn pen_for(variant: Int) -> Pen {
   }
 }
 
+pub fn repeats_a_color(variant: Int) -> Bool { variant >= colors.size }
+
 fn place(point: Point, frame: Frame) -> Xy { frame.at(point.miles, point.payload) }
 
 // Points along an edge, from the corner before it to its own.

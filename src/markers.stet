@@ -11,6 +11,9 @@ import ./study { Study }
 // Stems or markers that are closer than this many pixels are drawn as one.
 const closeness = 5.0
 
+// A name stands 10 pixels from its stem, so it could be taken for that of another within this many.
+const stem_room = 20.0
+
 const ring_spacing = 3.0  // Any closer, and the rings' lines would leave no gap to look hollow.
 const stem_pen = Pen { color: "#98a2af" }
 const name_font = Font { size: 12.5 }
@@ -55,13 +58,15 @@ pub fn clusters(study: Study, frame: Frame) -> List<List<Marker>> {
       verdict = performance.verdicts[route]
       exact = place(verdict.still_air_miles, verdict.passengers * study.passenger_kg, frame)
       at = settle(exact, edit taken)
+      var words = caption(verdict)
+      if curves.repeats_a_color(index) { words.insert(0, performance.variant.name) }
       marker = Marker {
         route,
         color: curves.pen_for(index).color,
         at,
         is_off_scale: verdict.still_air_miles > frame.miles.end,
         falls_short: verdict.falls_short(),
-        caption: caption(verdict),
+        caption: words,
       }
 
       if groups.find_where(group => group[0].at == at) is some(near) {
@@ -171,16 +176,44 @@ pub fn svg(clusters: [List<Marker>], edit board: Board) -> Html {
   circles
 }
 
-// A caption that several of the markers share is written once, in black.
-pub fn label_cluster(cluster: [Marker], edit board: Board, falls_short: Bool) {
-  for words, sharers in cluster
-      .filter(marker => marker.falls_short == falls_short)
-      .group_by(marker => marker.caption) {
-    label = Label {
-      lines: words,
-      font: Font { size: 11.5, color: if sharers.size == 1 { sharers[0].color } else { draw.ink } },
-    }
+// The routes that fall short get the first choice of room.
+pub fn label_clusters(study: Study, clusters: [List<Marker>], edit board: Board) {
+  captions = List.filled_by(study.routes.size, route => {
+    study.performances.map(performance => caption(performance.verdicts[route]))
+  })
 
-    _ = board.place(label, label.spots_around(cluster[0].at), cluster[0].at)
+  for falls_short in [true, false] {
+    for cluster in clusters {
+      var markers = cluster.filter(marker => marker.falls_short == falls_short)
+      if markers.is_empty() { continue }
+      Marker { route, at, .. } = cluster[0]
+      is_in_doubt = clusters.any(other => {
+        (other[0].at.x - at.x).abs() < stem_room and captions[other[0].route] != captions[route]
+      })
+
+      if is_in_doubt {
+        for edit marker in markers { marker.caption.insert(0, study.routes[route].name) }
+      }
+
+      label_together(markers, edit board)
+    }
   }
+}
+
+// The caption that most of the markers share is written once, in black. The rest are each in their
+// own color, since a second black one wouldn't say whose it was.
+fn label_together(markers: [Marker], edit board: Board) {
+  groups = markers.group_by(marker => marker.caption).values().sorted_by(group => -group.size)
+  for index, group in groups {
+    if index == 0 and group.size > 1 {
+      group[0].label(draw.ink, edit board)
+    } else {
+      for marker in group { marker.label(marker.color, edit board) }
+    }
+  }
+}
+
+fn Marker.label(self, color: Str, edit board: Board) {
+  label = Label { lines: @caption, font: Font { size: 11.5, color } }
+  _ = board.place(label, label.spots_around(@at), @at)
 }

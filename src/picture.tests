@@ -190,7 +190,11 @@ pub fn Picture.says(self, lines: [Text], point: Xy, colors: [Text]) -> Bool {
   for at in 0..@labels.size + 1 - lines.size {
     found = @labels[at..at + lines.size]
     if found.map(label => label.text) != lines or not colors.has(found[0].color) { continue }
-    for label in found {
+
+    // A label is a block, which is as wide as its longest line.
+    longest = lines.max_by(line => line.size) else panic("no lines")
+    for line in found {
+      label = Words { ..line, text: longest }
       if label.is_beside(point) { return true }
       if @led_from(label).any(start => start.distance(point) < 1.0) { return true }
     }
