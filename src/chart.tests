@@ -439,6 +439,31 @@ test "a lone route in the plot's corner is labeled with what stops it" {
   expect labels.has("no flight") and labels.has("takeoff weight + tank size")
 }
 
+test "four routes that are off the scale all have room for their long captions" {
+  first = Sketch {
+    payload: 1,
+    landing: 0,
+    takeoff: 2,
+    tank: 13,
+    first_row: 0,
+    burn_rises: (5, 0),
+    reserves: (13, 0, 2, 15),
+    allowances: (4, 0),
+  }
+
+  second = Sketch { ..first, payload: 8, burn_rises: (1, 15), allowances: (0, 0) }
+  variants: List<Variant> = [
+    first.variant(),
+    Variant { ..second.variant(), name: "Second", cruise_kt: 150 },
+  ]
+  routes = [(713, 2), (725, 0), (652, 13), (629, 40)].map(((miles, headwind_kt)) => Route {
+    ..route_to(miles),
+    headwind_kt,
+  })
+
+  expect_true_to_its_axes(study_of(variants, routes, 1))
+}
+
 test "a route that's served doesn't hide one that falls short in the same place" {
   routes: List<Route> = [
     Route { name: "Charter", distance_nm: 1_000, passengers: 200 },
