@@ -31,5 +31,5 @@ The spec is a short brief. These are the readings that the program takes, for th
 - A variant's line is drawn within a pixel of its boundary, so a sheer drop or a light aircraft's whole-kilogram steps show as they are.
 - A marker that's within 5 pixels of an earlier one, of any route, is drawn with it as rings, the hollow ones innermost. Markers there of one color and fill share a ring. Neighbors can still overlap, but a place where a route falls short always has a hollow center. Their captions have the exact counts.
 - A caption begins with its route's name if a route with different captions has a stem within 20 pixels, and with its variant's from the seventh on, where colors repeat. One in black is for all of that route's rings there, hollow or filled, that have none in their own color.
-- A label with no room beside what it names goes up to 400 pixels away, on a line. Once one hasn't fit even there, the chart says so, and later labels only get the room nearby.
+- A label with no room beside what it names goes up to 600 pixels away, on a line. Once one hasn't fit even there, the chart says so, and later labels only get the room nearby.
 - `-o` never replaces the study, whether it's named by a link or read from standard input. If the study comes through a pipe, that means any file with just the same contents.

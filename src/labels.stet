@@ -36,7 +36,7 @@ pub fn Label.spots_around(self, subject: Xy) -> List<Spot> {
 // More and wider rings, which take longer to search.
 fn Label.spots_far_around(self, subject: Xy) -> List<Spot> {
   var spots = List<Spot>()
-  for reach in 20..=400 by 20 {
+  for reach in 20..=600 by 20 {
     for degrees in 0..360 by 10 { spots.push(@spot_from(subject, F64(reach), F64(degrees))) }
   }
 
