@@ -7,7 +7,9 @@ The spec is a short brief. These are the readings that the program takes, for th
 - **How does a runway limit weight?** Each variant has tables of runway length against weight. There's no model of height or heat, so a route gives a length that's already corrected for them.
 - **When does a route fall short?** When a variant carries fewer passengers than the route asks for. A route that gives no number asks for every seat.
 - **What if more than one limit stops a route?** All of them are named, since lifting just one would gain nothing. That happens when they stop the same passenger, and on a route that can't be flown even empty.
-- **Should a route also name the limits that it would meet next?** It names only the tightest. If a runway allows 100 passengers, the takeoff weight 150 and the customer wants 180, the label is "departure runway", though a longer runway alone wouldn't serve the route.
+- **Should a route also name the limits that it would meet next?** It names only those that stop its next passenger. If a runway allows 100 passengers, the takeoff weight 150 and the customer wants 180, the label is "departure runway", though a longer runway alone wouldn't serve the route.
+- **Should a runway table have to reach the certified weight, as a burn table does?** It needn't. If it stops short, even a very long runway is held to its last row and named as the limit, though no longer one would help.
+- **Should a burn table be extended past its last row?** That row's rate stands in. No count depends on it, but a route that's over the takeoff weight may not be labeled "tank size" too, where a longer table would show that it is.
 
 ## Rules that must always hold
 1. No load that we promise breaks a weight limit, the tanks or a runway's limit.

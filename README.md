@@ -55,8 +55,10 @@ Each line is a variant's boundary in still air, on long runways, with a diamond 
 route is a stem at the still-air distance that its wind makes it worth. Each variant has a marker on
 the stem, at the weight of the passengers that it could carry. The marker is hollow if the route
 falls short, and is then labeled with what stops it: zero-fuel weight, landing weight, takeoff
-weight, tank size, departure runway, arrival runway or seats. The tables below the plot have every
-edge and route, even when the plot is too crowded for all its labels.
+weight, tank size, departure runway, arrival runway or seats. Markers in one place are drawn as
+rings, and a caption names its route or variant where the stem or the color wouldn't tell. The
+tables below the plot have every edge and route, even when the plot is too crowded for all its
+labels.
 
 ## What's proved, and what's tested
 
@@ -94,13 +96,16 @@ These are only tested:
 - Reading the study, which studies are refused, and that `-o` never replaces it.
 - That the fuel figures match physics. They're compared with Breguet's range equation, and with a
   model that flies each flight forward.
-- That each limit goes by the right name. A test checks that lifting the named limits gains payload,
-  and that lifting all the others gains none.
+- That each limit goes by the right name, and so is compared with the right weight. A test checks
+  that lifting the limits that one more kilogram would break gains payload, and that lifting all the
+  others gains none.
 - The report, which is compared with figures that were worked out by hand.
 - The SVG. Tests read finished charts, of chosen and generated studies, by the numbers on their three
-  axes. They check each corner and marker, that a marker is hollow just when its route falls short,
-  that the line is within a pixel of the boundary at every mile, and that each cell of the route
-  table is in its place. Unless the plot is crowded, they check that edges, corners and markers have
-  their labels nearby or on a line. Stems and wind arrows are checked on chosen studies.
+  axes. They check each corner, marker and wind arrow, that a marker is hollow just when its route
+  falls short, that a filled one never covers the center of such a place, that the line is within a
+  pixel of the boundary at every mile, and that each cell of the route table is in its place. With
+  two variants and up to four routes, every edge, corner, stem and marker has to have its label
+  nearby or on a line. With up to eight variants, each caption has to say whose it is. The stems
+  themselves are checked on chosen studies.
 
 The numbers' ranges and the order of each table are checked when the study is read.
