@@ -223,8 +223,6 @@ pub proof fn what_is_named_is_all_that_stops_one_more(
   claim verdict.obstacles().has("seats") == (verdict.passengers + 1 > aircraft.variant.seats)
   claim verdict.obstacles().has(limit.label)
     == aircraft.plan(load, miles).breaks(limit, aircraft.variant, runways)
-
-  allowance.allows_just_what_can_fly(aircraft, runways, miles, load)
 }
 
 // Flying `miles` through the air takes at least as long as the route does over the ground.
