@@ -1,6 +1,13 @@
 // These tests run the real main on a simulated machine.
+import json
 import tasks
-import server/scenarios { CommandResult, read_file, run_command }
+import server/scenarios { CommandResult, read_file, run_command, write_file }
+import ./burn
+import ./route { Route }
+import ./runway
+import ./samples
+import ./units { PositiveKg }
+import ./variant { Variant }
 
 const steady = """
   \{"passenger_kg": 100,
@@ -140,4 +147,182 @@ test "a damaged study is read or refused, and never hangs" (position: u16, new_b
   _ = tasks.isolated(limits: tasks.Limits { cpu: :total(10s), memory: 1 << 28 }, () => {
     report.report(Study.read(input)).size catch study.BadStudy(_) { 0 }
   })
+}
+
+fn study_text(variants: List<Variant>, routes: List<Route>) -> Text {
+  """
+    \{"passenger_kg": 100, "variants": {json.encode(variants)}, "routes": {json.encode(routes)}}
+    """
+}
+
+fn runway_table(rows: [(runway.Meters, PositiveKg)]) -> runway.Rows {
+  runway.Rows.of(rows.map(((length_m, weight_kg)) => runway.Row { length_m, weight_kg }))
+    else panic("not a table")
+}
+
+// Its tables stop below its certified weights, which are 72,000 and 64,000 kg.
+fn low_tables() -> Variant {
+  Variant {
+    ..samples.steady(),
+    name: "A",
+    takeoff_runway: runway_table([(1_500, 62_000), (2_200, 69_000)]),
+    landing_runway: runway_table([(1_200, 54_000), (1_500, 60_000)]),
+  }
+}
+
+const past_takeoff_table =
+  "departure_runway_m is past the end of takeoff_runway, which stops below max_takeoff_kg"
+
+const past_landing_table =
+  "arrival_runway_m is past the end of landing_runway, which stops below max_landing_kg"
+
+fn expect_both_refuse(source: Str, message: Str) {
+  write_file("out", "as it was")
+  for command in ["report -", "chart -", "report - -o out", "chart - -o out"] {
+    expect run_command(command, input: source) == refusal(1, message)
+    expect read_file("out") == "as it was"
+  }
+}
+
+const example: Str = embed "../examples/kestrel.json"
+
+test "a heavier variant whose takeoff table was forgotten doesn't blame the airport"
+    with scenarios {
+  heavier = example
+    .replace(`"max_takeoff_kg": 79000`, `"max_takeoff_kg": 82000`)
+    .replace(`2560 }`, `2560 }, { "weight_kg": 82000, "kg_per_hour": 2650 }`)
+    .replace(`2600, "headwind_kt": 60`, `2700, "departure_runway_m": 3070`)
+  with_tool(() => expect_both_refuse(heavier, "K-300 on Dublin – Boston: {past_takeoff_table}"))
+}
+
+test "a runway past the end of a low table is refused, even if the route would be served"
+    with scenarios {
+  departs = Variant { ..low_tables(), landing_runway: none }
+  long = Route { name: "Long", distance_nm: 2_400, departure_runway_m: 3_000 }
+  arrives = Variant {
+    ..low_tables(),
+    takeoff_runway: none,
+    landing_runway: runway_table([(1_200, 54_000), (1_700, 63_999)]),
+  }
+
+  hop = Route { name: "Hop", distance_nm: 500, arrival_runway_m: 1_701, passengers: 10 }
+  with_tool(() => {
+    expect_both_refuse(study_text([departs], [long]), "A on Long: {past_takeoff_table}")
+    expect_both_refuse(study_text([arrives], [hop]), "A on Hop: {past_landing_table}")
+  })
+}
+
+test "each variant's table is held to its own certified weight" with scenarios {
+  light = Variant {
+    ..samples.steady(),
+    name: "A",
+    takeoff_runway: runway_table([(1_500, 62_000), (2_500, 72_000)]),
+  }
+
+  heavy = Variant {
+    ..light,
+    name: "Heavy",
+    max_takeoff_kg: 75_000,
+    burn: [burn.Row { weight_kg: 75_000, kg_per_hour: 2_000 }],
+  }
+
+  long = Route { name: "Long", distance_nm: 2_400, departure_runway_m: 2_501 }
+  with_tool(() => {
+    expect_both_refuse(study_text([light, heavy], [long]), "Heavy on Long: {past_takeoff_table}")
+  })
+}
+
+test "the first mistake is reported: by variant, by route, then wind, departure and arrival"
+    with scenarios {
+  both = Route {
+    name: "Both",
+    distance_nm: 500,
+    departure_runway_m: 3_000,
+    arrival_runway_m: 3_000,
+  }
+
+  windy = Route { ..both, name: "Windy", headwind_kt: 400 }
+  inbound = Route { name: "In", distance_nm: 500, arrival_runway_m: 3_000 }
+  outbound = Route { name: "Out", distance_nm: 2_400, departure_runway_m: 2_200 }
+  no_takeoff = Variant { ..low_tables(), name: "B", takeoff_runway: none }
+  no_landing = Variant { ..low_tables(), name: "C", landing_runway: none }
+  cases: List<(List<Variant>, List<Route>, Text)> = [
+    ([low_tables(), no_takeoff], [outbound, inbound], "A on In: {past_landing_table}"),
+    ([low_tables()], [inbound, windy], "A on In: {past_landing_table}"),
+    ([low_tables()], [windy], "A on Windy: the headwind is too strong for its cruise speed"),
+    ([low_tables()], [both], "A on Both: {past_takeoff_table}"),
+    ([no_takeoff], [both], "B on Both: departure_runway_m needs a takeoff_runway table"),
+    ([no_landing], [both], "C on Both: {past_takeoff_table}"),
+  ]
+  with_tool(() => {
+    for (variants, routes, message) in cases {
+      expect_both_refuse(study_text(variants, routes), message)
+    }
+  })
+}
+
+// `rows` are those of the route table. Runways don't change the envelope above it.
+fn expect_routes(variant: Variant, routes: List<Route>, rows: Str) {
+  stdout = """
+    Payload and range
+
+    A, 180 seats
+    Limit             Up to nm  Payload kg
+    zero-fuel weight     2,000      20,000
+    takeoff weight       3,600      12,000
+    tank size            3,600           0
+
+    Route  Still-air nm  Payload kg  Passengers  Wanted  Result
+    {rows}
+
+    """
+  expect run_command("report -", input: study_text([variant], routes)) == CommandResult { stdout }
+}
+
+test "a table may stop low if no route goes past its last row" with scenarios {
+  routes: List<Route> = [
+    Route { name: "Out", distance_nm: 2_400, departure_runway_m: 2_200 },
+    Route { name: "In", distance_nm: 500, arrival_runway_m: 1_500 },
+    Route { name: "Open", distance_nm: 2_400 },
+  ]
+  rows = """
+    Out           2,400      15,000         150     180  short: departure runway
+    In              500      18,000         180     180  served
+    Open          2,400      18,000         180     180  served
+    """
+  with_tool(() => expect_routes(low_tables(), routes, rows))
+}
+
+test "a longer row of the same weight says that more length gains nothing" with scenarios {
+  variant = Variant {
+    ..low_tables(),
+    takeoff_runway: runway_table([(1_500, 62_000), (2_200, 69_000), (5_000, 69_000)]),
+    landing_runway: none,
+  }
+
+  flat = Route { name: "Flat", distance_nm: 2_400, departure_runway_m: 3_000 }
+  row = "Flat          2,400      15,000         150     180  short: departure runway"
+  with_tool(() => expect_routes(variant, [flat], row))
+}
+
+test "a table that reaches the certified weight, or more, serves any longer runway" with scenarios {
+  variant = Variant {
+    ..low_tables(),
+    takeoff_runway: runway_table([(1_500, 62_000), (2_500, 72_000)]),
+    landing_runway: runway_table([(1_200, 54_000), (1_700, 65_000)]),
+  }
+
+  near = Route {
+    name: "Near",
+    distance_nm: 2_400,
+    departure_runway_m: 5_000,
+    arrival_runway_m: 5_000,
+  }
+
+  far = Route { ..near, name: "Far", distance_nm: 3_000 }
+  rows = """
+    Near          2,400      18,000         180     180  served
+    Far           3,000      15,000         150     180  short: takeoff weight
+    """
+  with_tool(() => expect_routes(variant, [near, far], rows))
 }
