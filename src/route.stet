@@ -225,6 +225,22 @@ pub proof fn what_is_named_is_all_that_stops_one_more(
     == aircraft.plan(load, miles).breaks(limit, aircraft.variant, runways)
 }
 
+// No verdict rests on a runway that its table can't speak for.
+pub proof fn no_runway_is_guessed_at(route: Route, aircraft: Aircraft, passenger_kg: PositiveKg) {
+  require assess(route, aircraft, passenger_kg) returns _
+
+  spec variant = aircraft.variant
+  claim if route.departure_runway_m is some(length) {
+    variant.takeoff_runway is some(rows)
+      and rows.any(row => row.length_m >= length or row.weight_kg >= variant.max_takeoff_kg)
+  }
+
+  claim if route.arrival_runway_m is some(length) {
+    variant.landing_runway is some(rows)
+      and rows.any(row => row.length_m >= length or row.weight_kg >= variant.max_landing_kg)
+  }
+}
+
 // Flying `miles` through the air takes at least as long as the route does over the ground.
 spec fn covers_route(miles: Int, route: Route, speed: Int) -> Bool {
   speed > route.headwind_kt and miles * (speed - route.headwind_kt) >= route.distance_nm * speed

@@ -143,3 +143,37 @@ fn lift(edit variant: Variant, limit: flight.Limit) {
     :arrival_runway => variant.landing_runway = [runway.Row { length_m: 500, weight_kg: ample }]
   }
 }
+
+// Rows 100 m apart, whose weights rise through the certified one.
+fn rising_table(certified: PositiveKg, row_count: Size) -> runway.Rows {
+  List.filled_by(row_count, at => runway.Row {
+    length_m: 1_000 + 100 * at,
+    weight_kg: certified + [-9_000, -9_000, -1, 0, 1_000][at],
+  })
+}
+
+fn with_rows(takeoff: Size, landing: Size) -> Aircraft {
+  // The landing weight comes before the zero-fuel weight here, so that it can be the limit.
+  variant = Variant { ..steady(), max_landing_kg: 61_000, seats: 200 }
+  Aircraft(Variant {
+    ..variant,
+    takeoff_runway: rising_table(variant.max_takeoff_kg, takeoff),
+    landing_runway: rising_table(variant.max_landing_kg, landing),
+  })
+}
+
+test "leaving off a table's last rows gets a route refused, or changes nothing" {
+  whole = with_rows(5, 5)
+  cut = with_rows(each(1..5), each(1..5))
+  var lengths: List<Meters?> = [none]
+  for row in rising_table(60_000, 5) { lengths.extend([row.length_m, row.length_m + 1]) }
+  for departure_runway_m in lengths {
+    for arrival_runway_m in lengths {
+      for miles in [500, 2_400] {
+        trip = Route { ..route(miles), departure_runway_m, arrival_runway_m }
+        verdict = assess(trip, cut, 100) catch _ { continue }
+        expect verdict == assess(trip, whole, 100)
+      }
+    }
+  }
+}
