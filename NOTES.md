@@ -8,7 +8,6 @@ The spec is a short brief. These are the readings that the program takes, for th
 - **When does a route fall short?** When a variant carries fewer passengers than the route asks for. A route that gives no number asks for every seat.
 - **What if more than one limit stops a route?** All of them are named, since lifting just one would gain nothing. That happens when they stop the same passenger, and on a route that can't be flown even empty.
 - **Should a route also name the limits that it would meet next?** It names only those that stop its next passenger. If a runway allows 100 passengers, the takeoff weight 150 and the customer wants 180, the label is "departure runway", though a longer runway alone wouldn't serve the route.
-- **Should a runway table have to reach the certified weight, as a burn table does?** It needn't. If it stops short, even a very long runway is held to its last row and named as the limit, though no longer one would help.
 - **Should a burn table be extended past its last row?** That row's rate stands in. No count depends on it, but a route that's over the takeoff weight may not be labeled "tank size" too, where a longer table would show that it is.
 
 ## Rules that must always hold
@@ -18,16 +17,18 @@ The spec is a short brief. These are the readings that the program takes, for th
 4. Passenger counts are whole numbers, always rounded down, and never more than the seats.
 5. We don't undersell: one more kilogram than the allowed payload would break a limit.
 6. Every edge, and every route that falls short, is labeled with the limit that actually stops it.
+7. No figure or label rests on a runway that's longer than its table, unless that table reaches the certified weight.
 
 ## Other rules
 - Rounding is always against the aircraft: fuel and still-air distance go up to a whole kilogram or mile, and payload and runway weights go down. So a corner is the last whole mile at which its limit applies.
 - Tables are read in straight lines between their rows. Below the first row of a burn table, that row's rate applies.
 - A burn table can't burn less at a higher weight, and a runway table can't allow less on a longer runway.
-- A runway that's shorter than its table's first row can't be used. One that's longer than the last row allows that row's weight.
+- A runway that's shorter than its table's first row can't be used.
 - A runway that allows the certified weight is never named as a limit.
 - Wind applies to the trip, and so to `trip_percent`, but not to `alternate_nm`.
 - A route that can't be flown even empty falls short, even if it asks for no passengers.
 - A study is refused whole if it has an unknown field, two variants of one name (ignoring case), a variant that can't fly even empty, or a headwind that a variant can't make way against.
+- Of several mistakes in routes, the first is reported: by variant, then by route, then wind, departure and arrival.
 - Weights go up to 1,000,000 kg, speeds to 5,000 kt and still-air distances to 100,000 nm. A variant that could fly that far is refused, since its burn table must be wrong.
 - The distance axis stretches to a third past the longest ferry range for a route, in still air or over the ground. One that's past the end of the axis stands there, marked "off the scale". Variants that share a stem share that mark. There's no wind arrow if the distance over the ground is past the end.
 - A variant's line is drawn within a pixel of its boundary, so a sheer drop or a light aircraft's whole-kilogram steps show as they are.

@@ -46,8 +46,18 @@ examples/kestrel.json is a full one, for a made-up family of aircraft. This is a
 | **Each of `routes`** | Optional. |
 | `name`, `distance_nm` | The distance is over the ground, one way. |
 | `headwind_kt` | Optional. A tailwind is negative. |
-| `departure_runway_m`, `arrival_runway_m` | Optional. Each needs its table in every variant. |
+| `departure_runway_m`, `arrival_runway_m` | Optional. Each needs a table that covers it in every variant, as below. |
 | `passengers` | Optional. How many the customer wants to carry. The default is every seat. |
+
+A study is refused if a route's runway is longer than the last row of any variant's table, and that
+row allows less than the variant's certified weight: `max_takeoff_kg` for a departure, or
+`max_landing_kg` for an arrival. The table can't say what such a runway allows, so that holds even
+if the route would be served. A table may stop low if no route goes past it, and one that reaches
+the certified weight serves any longer runway.
+
+To have the study accepted, add the missing rows. If you know that more length gains nothing, say so
+with a longer row of the same weight: after `{"length_m": 2200, "weight_kg": 69000}`, add
+`{"length_m": 5000, "weight_kg": 69000}`. The runway is then named when that weight stops a route.
 
 ## Reading the chart
 
@@ -73,6 +83,8 @@ These are proved of the calculation, for every study that's accepted:
   in whole microseconds.
 - A runway allows the weight that's read from its own table, rounded down: nothing if it's shorter
   than the first row, and never more than the last. A longer runway never allows less.
+- No route's figures or label rest on a runway that's longer than its table, unless that table
+  reaches the certified weight.
 - A load can be flown within the weight limits, the tanks and the runways' weights exactly when it's
   no more than the allowed payload.
 - Allowed payload never rises with distance.
@@ -93,7 +105,9 @@ affects which limits are named.
 
 These are only tested:
 
-- Reading the study, which studies are refused, and that `-o` never replaces it.
+- Reading the study, which studies are refused and for which mistake, and that `-o` never replaces
+  it.
+- That leaving off a runway table's last rows gets a route refused, or changes nothing.
 - That the fuel figures match physics. They're compared with Breguet's range equation, and with a
   model that flies each flight forward.
 - That each limit goes by the right name, and so is compared with the right weight. A test checks

@@ -21,6 +21,8 @@ pub table RouteError  | message: Str {
   headwind_too_strong | "the headwind is too strong for its cruise speed"
   no_takeoff_table    | "departure_runway_m needs a takeoff_runway table"
   no_landing_table    | "arrival_runway_m needs a landing_runway table"
+  past_takeoff_table  | "departure_runway_m is past the end of takeoff_runway, which stops below max_takeoff_kg"
+  past_landing_table  | "arrival_runway_m is past the end of landing_runway, which stops below max_landing_kg"
 }
 
 pub type Verdict {
@@ -48,6 +50,7 @@ fn still_air_miles(route: Route, speed: Knots) -> Miles {
 }
 
 // A runway with no table to read it by is refused, since ignoring it could oversell the route.
+// So is one that its table doesn't cover, since the last row could undersell it.
 fn runway_weights(route: Route, variant: Variant) -> RunwayWeights {
   claim succeeds == has_tables(variant, route)
   claim if succeeds {
@@ -58,11 +61,19 @@ fn runway_weights(route: Route, variant: Variant) -> RunwayWeights {
   var weights = RunwayWeights {}
   if route.departure_runway_m is some(length) {
     rows = variant.takeoff_runway else fail RouteError.no_takeoff_table
+    if not runway.covers(rows, length, variant.max_takeoff_kg) {
+      fail RouteError.past_takeoff_table
+    }
+
     weights.takeoff = runway.allowed_weight(rows, length)
   }
 
   if route.arrival_runway_m is some(length) {
     rows = variant.landing_runway else fail RouteError.no_landing_table
+    if not runway.covers(rows, length, variant.max_landing_kg) {
+      fail RouteError.past_landing_table
+    }
+
     weights.landing = runway.allowed_weight(rows, length)
   }
 
@@ -247,8 +258,13 @@ spec fn covers_route(miles: Int, route: Route, speed: Int) -> Bool {
 }
 
 spec fn has_tables(variant: Variant, route: Route) -> Bool {
-  (route.departure_runway_m is none or variant.takeoff_runway is not none)
-    and (route.arrival_runway_m is none or variant.landing_runway is not none)
+  has_table(variant.takeoff_runway, route.departure_runway_m, variant.max_takeoff_kg)
+    and has_table(variant.landing_runway, route.arrival_runway_m, variant.max_landing_kg)
+}
+
+spec fn has_table(rows: runway.Rows?, length: Meters?, certified: PositiveKg) -> Bool {
+  meters = length else return true
+  rows is some(known) and runway.covers(known, meters, certified)
 }
 
 spec fn is_runway_weight(weight: Int?, rows: runway.Rows?, length: Meters?) -> Bool {

@@ -13,6 +13,21 @@ pub type Rows = List<Row>
     every i in 1..it.size { it[i - 1].weight_kg <= it[i].weight_kg },
     "can't allow less on a longer runway"
 
+// Past its last row, a table can only speak for a runway if it has reached the certified weight.
+pub fn covers(rows: Rows, length: Meters, certified: PositiveKg) -> Bool {
+  claim result == rows.any(row => row.length_m >= length or row.weight_kg >= certified)
+
+  prove every at in 0..rows.size {
+    rows[at].length_m <= rows[rows.size - 1].length_m
+      and rows[at].weight_kg <= rows[rows.size - 1].weight_kg
+  } by {
+    rows_rise(rows, at, rows.size - 1)
+  }
+
+  last = rows[rows.size - 1]
+  length <= last.length_m or last.weight_kg >= certified
+}
+
 // The table is never extended: a shorter runway allows nothing, and a longer one allows no more.
 pub fn allowed_weight(rows: Rows, length: Meters) -> Kg {
   claim never panics
