@@ -18,13 +18,13 @@ The spec is a short brief. These are the readings that the program takes, for th
 5. We don't undersell: one more kilogram than the allowed payload would break a limit.
 6. Every edge, and every route that falls short, is labeled with the limit that actually stops it.
 7. No figure or label rests on a runway that's longer than its table, unless that table reaches the certified weight.
+8. A runway that allows the certified weight is never blamed, at either end of a route.
 
 ## Other rules
 - Rounding is always against the aircraft: fuel and still-air distance go up to a whole kilogram or mile, and payload and runway weights go down. So a corner is the last whole mile at which its limit applies.
 - Tables are read in straight lines between their rows. Below the first row of a burn table, that row's rate applies.
 - A burn table can't burn less at a higher weight, and a runway table can't allow less on a longer runway.
 - A runway that's shorter than its table's first row can't be used.
-- A runway that allows the certified weight is never named as a limit.
 - Wind applies to the trip, and so to `trip_percent`, but not to `alternate_nm`.
 - A route that can't be flown even empty falls short, even if it asks for no passengers.
 - A study is refused whole if it has an unknown field, two variants of one name (ignoring case), a variant that can't fly even empty, or a headwind that a variant can't make way against.

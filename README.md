@@ -85,6 +85,7 @@ These are proved of the calculation, for every study that's accepted:
   than the first row, and never more than the last. A longer runway never allows less.
 - No route's figures or label rest on a runway that's longer than its table, unless that table
   reaches the certified weight.
+- A runway that allows the certified weight is never named as what stops a route, at either end.
 - A load can be flown within the weight limits, the tanks and the runways' weights exactly when it's
   no more than the allowed payload.
 - Allowed payload never rises with distance.

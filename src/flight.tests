@@ -35,4 +35,8 @@ test "a runway is blamed only if it allows less than the certified weight" {
   expect broken(20_000, 2_000, RunwayWeights { takeoff: 71_999 }) == [:departure_runway]
   expect broken(20_000, 2_000, RunwayWeights { landing: 61_999 }) == [:arrival_runway]
   expect broken(20_000, 2_001, RunwayWeights { takeoff: 72_000 }) == [:takeoff_weight]
+  expect broken(22_001, 1_000, RunwayWeights { landing: 63_999 })
+    == [:zero_fuel_weight, :landing_weight, :arrival_runway]
+  expect broken(22_001, 1_000, RunwayWeights { landing: 64_000 })
+    == [:zero_fuel_weight, :landing_weight]
 }

@@ -326,3 +326,31 @@ test "a table that reaches the certified weight, or more, serves any longer runw
     """
   with_tool(() => expect_routes(variant, [near, far], rows))
 }
+
+test "an arrival runway that allows just the landing weight isn't blamed" with scenarios {
+  variant = Variant {
+    ..samples.steady(),
+    name: "A",
+    max_landing_kg: 61_000,
+    seats: 200,
+    landing_runway: runway_table([(1_200, 54_000), (1_700, 61_000)]),
+  }
+
+  hop = Route { name: "Hop", distance_nm: 500, arrival_runway_m: 1_700 }
+  stdout = """
+    Payload and range
+
+    A, 200 seats
+    Limit           Up to nm  Payload kg
+    landing weight     2,200      19,000
+    takeoff weight     3,600      12,000
+    tank size          3,600           0
+
+    Route  Still-air nm  Payload kg  Passengers  Wanted  Result
+    Hop             500      19,000         190     200  short: landing weight
+
+    """
+  with_tool(() => {
+    expect run_command("report -", input: study_text([variant], [hop])) == CommandResult { stdout }
+  })
+}

@@ -252,6 +252,25 @@ pub proof fn no_runway_is_guessed_at(route: Route, aircraft: Aircraft, passenger
   }
 }
 
+// An airport is never blamed if its runway allows all that the aircraft is certified to weigh.
+pub proof fn no_ample_runway_is_blamed(route: Route, aircraft: Aircraft, passenger_kg: PositiveKg) {
+  require assess(route, aircraft, passenger_kg) returns _
+
+  spec variant = aircraft.variant
+  spec named = assess(route, aircraft, passenger_kg).obstacles()
+  claim if named.has("departure runway") {
+    route.departure_runway_m is some(length)
+      and variant.takeoff_runway is some(rows)
+      and runway.allowed_weight(rows, length) < variant.max_takeoff_kg
+  }
+
+  claim if named.has("arrival runway") {
+    route.arrival_runway_m is some(length)
+      and variant.landing_runway is some(rows)
+      and runway.allowed_weight(rows, length) < variant.max_landing_kg
+  }
+}
+
 // Flying `miles` through the air takes at least as long as the route does over the ground.
 spec fn covers_route(miles: Int, route: Route, speed: Int) -> Bool {
   speed > route.headwind_kt and miles * (speed - route.headwind_kt) >= route.distance_nm * speed
