@@ -1,14 +1,7 @@
 # Notes
 
 ## Open questions about the spec
-The spec is a short brief. These are the readings that the program takes, for the owner to confirm.
-
-- **What are reserves made of?** Any mix of a fixed weight of fuel, minutes of flying, a distance to an alternate airport and a percentage of the trip's *time*. All but the first are priced at the cruise burn. A percentage of the trip's *fuel*, as some regulators ask for, would be slightly more.
-- **How does a runway limit weight?** Each variant has tables of runway length against weight. There's no model of height or heat, so a route gives a length that's already corrected for them.
-- **When does a route fall short?** When a variant carries fewer passengers than the route asks for. A route that gives no number asks for every seat.
-- **What if more than one limit stops a route?** All of them are named, since lifting just one would gain nothing. That happens when they stop the same passenger, and on a route that can't be flown even empty.
-- **Should a route also name the limits that it would meet next?** It names only those that stop its next passenger. If a runway allows 100 passengers, the takeoff weight 150 and the customer wants 180, the label is "departure runway", though a longer runway alone wouldn't serve the route.
-- **Should a burn table be extended past its last row?** That row's rate stands in. No count depends on it, but a route that's over the takeoff weight may not be labeled "tank size" too, where a longer table would show that it is.
+- **Should a runway that's shorter than its table's first row be refused too?** It can't be used, so the route says "no flight" and names the runway. But if the first row allows far more than the empty aircraft weighs, it may be the table that has run out, and not the runway.
 
 ## Rules that must always hold
 1. No load that we promise breaks a weight limit, the tanks or a runway's limit.
@@ -21,8 +14,13 @@ The spec is a short brief. These are the readings that the program takes, for th
 8. A runway that allows the certified weight is never blamed, at either end of a route.
 
 ## Other rules
+- A percentage reserve is of the trip's time, not its fuel. All reserves but `fixed_kg` are priced at the cruise burn.
+- Runways are read from tables, with no model of height or heat, so a route gives a length that's already corrected for them.
+- A route falls short when a variant carries fewer passengers than it asks for. A route that gives no number asks for every seat.
+- A label names all the limits that stop the next passenger, or the empty flight, and none that would be met later.
 - Rounding is always against the aircraft: fuel and still-air distance go up to a whole kilogram or mile, and payload and runway weights go down. So a corner is the last whole mile at which its limit applies.
 - Tables are read in straight lines between their rows. Below the first row of a burn table, that row's rate applies.
+- Past a burn table's last row, that row's rate stands in. No count depends on it, but a route that's over the takeoff weight may not be labeled "tank size" too.
 - A burn table can't burn less at a higher weight, and a runway table can't allow less on a longer runway.
 - A runway that's shorter than its table's first row can't be used.
 - Wind applies to the trip, and so to `trip_percent`, but not to `alternate_nm`.
