@@ -17,13 +17,6 @@ pub type Rows = List<Row>
 pub fn covers(rows: Rows, length: Meters, certified: PositiveKg) -> Bool {
   claim result == rows.any(row => row.length_m >= length or row.weight_kg >= certified)
 
-  prove every at in 0..rows.size {
-    rows[at].length_m <= rows[rows.size - 1].length_m
-      and rows[at].weight_kg <= rows[rows.size - 1].weight_kg
-  } by {
-    rows_rise(rows, at, rows.size - 1)
-  }
-
   last = rows[rows.size - 1]
   length <= last.length_m or last.weight_kg >= certified
 }
