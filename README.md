@@ -59,6 +59,9 @@ To have the study accepted, add the missing rows. If you know that more length g
 with a longer row of the same weight: after `{"length_m": 2200, "weight_kg": 69000}`, add
 `{"length_m": 5000, "weight_kg": 69000}`. The runway is then named when that weight stops a route.
 
+A table's first row is the shortest runway that the variant may use. A shorter one isn't a mistake
+in the study: the route gets "no flight", and the runway is named.
+
 ## Reading the chart
 
 Each line is a variant's boundary in still air, on long runways, with a diamond at each corner. A
