@@ -326,6 +326,11 @@ fn expect_route_table(picture: Picture, study: Study) {
         else panic("a cell has two lines")
       expect count.starts_with("{verdict.passengers} passenger") and outcome == verdict.outcome()
     }
+
+    if study.routes.is_empty() { continue }
+    served = performance.verdicts.count(verdict => verdict.outcome() == "served")
+    expect picture.total(performance.variant.name)
+      == "Routes served: {served} of {study.routes.size}"
   }
 }
 

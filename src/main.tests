@@ -37,6 +37,7 @@ const steady_report = """
   Windy         3,000      15,000         150     180  short: takeoff weight
   Strip         2,001      12,995         129     180  short: departure runway
   Far           4,000           -           0     180  no flight: tank size
+  Routes served: 1 of 4
 
   """
 
@@ -261,7 +262,7 @@ test "the first mistake is reported: by variant, by route, then wind, departure 
   })
 }
 
-// `rows` are those of the route table. Runways don't change the envelope above it.
+// `rows` are those of the route table, and the count. Runways don't change the envelope above it.
 fn expect_routes(variant: Variant, routes: List<Route>, rows: Str) {
   stdout = """
     Payload and range
@@ -289,6 +290,7 @@ test "a table may stop low if no route goes past its last row" with scenarios {
     Out           2,400      15,000         150     180  short: departure runway
     In              500      18,000         180     180  served
     Open          2,400      18,000         180     180  served
+    Routes served: 2 of 3
     """
   with_tool(() => expect_routes(low_tables(), routes, rows))
 }
@@ -301,8 +303,11 @@ test "a longer row of the same weight says that more length gains nothing" with 
   }
 
   flat = Route { name: "Flat", distance_nm: 2_400, departure_runway_m: 3_000 }
-  row = "Flat          2,400      15,000         150     180  short: departure runway"
-  with_tool(() => expect_routes(variant, [flat], row))
+  rows = """
+    Flat          2,400      15,000         150     180  short: departure runway
+    Routes served: 0 of 1
+    """
+  with_tool(() => expect_routes(variant, [flat], rows))
 }
 
 test "a table that reaches the certified weight, or more, serves any longer runway" with scenarios {
@@ -323,6 +328,7 @@ test "a table that reaches the certified weight, or more, serves any longer runw
   rows = """
     Near          2,400      18,000         180     180  served
     Far           3,000      15,000         150     180  short: takeoff weight
+    Routes served: 1 of 2
     """
   with_tool(() => expect_routes(variant, [near, far], rows))
 }
@@ -348,6 +354,7 @@ test "an arrival runway that allows just the landing weight isn't blamed" with s
 
     Route  Still-air nm  Payload kg  Passengers  Wanted  Result
     Hop             500      19,000         190     200  short: landing weight
+    Routes served: 0 of 1
 
     """
   with_tool(() => {

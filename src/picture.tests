@@ -203,6 +203,12 @@ pub fn Picture.says(self, lines: [Text], point: Xy, colors: [Text]) -> Bool {
   false
 }
 
+// The last table's bottom line under `column`.
+pub fn Picture.total(self, column: Str) -> Text {
+  x = (@words.last_where(each => each.text == column) else panic("no {column}")).at.x
+  (@words.filter(each => each.at.x == x).max_by(each => each.at.y) else panic("no lines")).text
+}
+
 // The lines in the last table's cell that's level with `row` and under `column`.
 pub fn Picture.cell(self, row: Str, column: Str) -> List<Text> {
   y = (@words.last_where(each => each.text == row) else panic("no {row}")).at.y

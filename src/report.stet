@@ -11,7 +11,7 @@ pub fn report(study: Study) -> Text {
       "{performance.variant.name}, {performance.variant.seats.with_noun("seat", "seats")}\n{edge_table(performance)}"
     )
     if not study.routes.is_empty() {
-      sections.push(route_table(study.routes, performance.verdicts))
+      sections.push("{route_table(study.routes, performance.verdicts)}{performance.tally()}\n")
     }
   }
 

@@ -14,6 +14,7 @@ const two_variants = """
   Route  Still-air nm  Payload kg  Passengers  Wanted  Result
   Calm          2,000      20,000         166     140  served
   Windy         2,400      18,000         150     180  short: takeoff weight
+  Routes served: 1 of 2
 
   Thirsty, 150 seats
   Limit             Up to nm  Payload kg
@@ -24,6 +25,7 @@ const two_variants = """
   Route  Still-air nm  Payload kg  Passengers  Wanted  Result
   Calm          2,000      14,000         116     140  short: takeoff weight
   Windy         3,000           -           0     150  no flight: tank size
+  Routes served: 0 of 2
 
   """
 

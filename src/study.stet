@@ -22,6 +22,11 @@ data Input is Json {
 // `verdicts` has one item for each of the study's routes, in order.
 pub data Performance { variant: Variant, envelope: Envelope, verdicts: List<Verdict> }
 
+pub fn Performance.tally(self) -> Text {
+  served = @verdicts.count(verdict => not verdict.falls_short())
+  "Routes served: {served.with_commas()} of {@verdicts.size.with_commas()}"
+}
+
 pub data Study {
   title: Text,
   passenger_kg: PositiveKg,

@@ -15,7 +15,8 @@ const alert_font = Font { color: "#b3261e", is_bold: true }
 data Line { words: Text, font: Font }
 data Cell { main: Line, note: Line }
 
-pub type Table { headings: List<Line>, rows: List<List<Cell>> }
+// `totals` go under the columns after the first. They're short, so they never widen one.
+pub type Table { headings: List<Line>, rows: List<List<Cell>>, totals: List<Line> = [] }
 
 fn bold(words: Str, color: Str = draw.ink) -> Line {
   Line { words, font: Font { size: 13.0, color, is_bold: true } }
@@ -59,7 +60,7 @@ pub fn routes(study: Study) -> Table {
     for at, verdict in performance.verdicts { rows[at].push(verdict_cell(verdict)) }
   }
 
-  Table { headings, rows }
+  Table { headings, rows, totals: study.performances.map(each => bold(each.tally())) }
 }
 
 fn conditions(route: Route) -> Text {
@@ -97,7 +98,12 @@ fn Table.column_widths(self) -> List<F64> {
 }
 
 pub fn Table.width(self) -> F64 { @column_widths().sum() }
-pub fn Table.height(self) -> F64 { heading_height + row_height * F64(@rows.size) }
+
+pub fn Table.height(self) -> F64 {
+  heading_height
+    + row_height * F64(@rows.size)
+    + if @totals.is_empty() { 0.0 } else { heading_height }
+}
 
 // The columns are stretched to fill `width`.
 pub fn Table.svg(self, origin: Xy, width: F64) -> Html {
@@ -118,6 +124,13 @@ pub fn Table.svg(self, origin: Xy, width: F64) -> Html {
       svg.add(draw.text(xy(starts[at], y + 13.0), cell.main.words, cell.main.font))
       svg.add(draw.text(xy(starts[at], y + 29.0), cell.note.words, cell.note.font))
     }
+  }
+
+  if @totals.is_empty() { return svg }
+  y = origin.y + @height() - heading_height
+  svg.add(draw.line([xy(origin.x, y), xy(origin.x + width, y)], Pen { color: draw.faint }))
+  for at, total in @totals {
+    svg.add(draw.text(xy(starts[at + 1], y + 16.0), total.words, total.font))
   }
 
   svg
