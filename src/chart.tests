@@ -1,7 +1,8 @@
 import ./burn { Row }
 import ./envelope { Envelope }
 import ./picture { Circle, Picture, Scales, Shape, rounding }
-import ./route { Route, Verdict }
+import ./leg { Verdict }
+import ./route { Route }
 import ./samples { Sketch, steady, study_of }
 import ./study { Performance }
 import ./units { Miles }

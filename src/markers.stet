@@ -5,7 +5,7 @@ import ./curves
 import ./draw { Font, Pen, Xy, xy }
 import ./frame { Frame }
 import ./labels { Board, Label, Spot }
-import ./route { Verdict }
+import ./leg { Verdict }
 import ./study { Study }
 
 // Stems or markers that are closer than this many pixels are drawn as one.

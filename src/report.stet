@@ -1,7 +1,8 @@
 // A study's figures as plain text.
 import unicode
 import ./flight
-import ./route { Route, Verdict }
+import ./leg { Verdict }
+import ./route { Route }
 import ./study { Performance, Study }
 
 pub fn report(study: Study) -> Text {

@@ -3,7 +3,8 @@ import json { Json }
 import unicode
 import ./envelope { Envelope }
 import ./flight { Aircraft }
-import ./route { Route, Verdict }
+import ./leg { Verdict }
+import ./route { Route }
 import ./units { Name, PositiveKg, max_miles }
 import ./variant { Variant }
 
@@ -62,7 +63,7 @@ fn performance(variant: Variant, input: Input) -> Performance {
   }
 
   verdicts = input.routes.map(each => {
-    route.assess(each, aircraft, input.passenger_kg) catch e {
+    leg.assess(each.leg(), aircraft, input.passenger_kg) catch e {
       fail BadStudy { message: "{variant.name} on {each.name}: {e.message}" }
     }
   })
@@ -90,7 +91,7 @@ spec fn Performance.is_for(
     and envelope.follows(@envelope.allowances, Aircraft(variant))
     and @verdicts.size == routes.size
     and every at, each in routes {
-      route.assess(each, Aircraft(variant), passenger_kg) returns verdict
+      leg.assess(each.leg(), Aircraft(variant), passenger_kg) returns verdict
         and @verdicts[at] == verdict
     }
 }

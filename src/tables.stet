@@ -3,7 +3,8 @@ import markup
 import ./curves
 import ./draw { Font, Pen, Xy, xy }
 import ./flight
-import ./route { Route, Verdict }
+import ./leg { Verdict }
+import ./route { Route }
 import ./study { Study }
 
 const row_height = 42.0

@@ -1,23 +1,21 @@
-// A customer's route, and how many passengers a variant can carry on it.
-import json { Json }
+// One flight of a route, and how many passengers a variant can carry on it.
 import ./allowance { Allowance, allowance }
 import ./flight { Aircraft, Limit, RunwayWeights }
 import ./runway { Meters }
-import ./units { Knots, Load, Miles, Name, PositiveKg, max_miles }
+import ./units { Knots, Load, Miles, PositiveKg, max_miles }
 import ./variant { Passengers, Variant }
 
-type Wind = Int where -5_000 <= it <= 5_000
+pub type Wind = Int where -5_000 <= it <= 5_000  // A tailwind is negative.
 
-pub data Route is Json {
-  name: Name,
+pub data Leg {
   distance_nm: Miles,
-  headwind_kt: Wind = 0,  // A tailwind is negative.
+  headwind_kt: Wind = 0,
   departure_runway_m: Meters? = none,
   arrival_runway_m: Meters? = none,
   passengers: Passengers? = none,  // None asks for every seat.
 }
 
-pub table RouteError  | message: Str {
+pub table LegError    | message: Str {
   headwind_too_strong | "the headwind is too strong for its cruise speed"
   no_takeoff_table    | "departure_runway_m needs a takeoff_runway table"
   no_landing_table    | "arrival_runway_m needs a landing_runway table"
@@ -36,43 +34,38 @@ pub type Verdict {
   claim (@lacks_seats or not @limits.is_empty())
     == (@allowance.payload is none or @passengers < @wanted)
 
-// The distance in calm air that takes as long as the route does in its wind, rounded up.
-fn still_air_miles(route: Route, speed: Knots) -> Miles {
-  claim succeeds == covers_route(max_miles, route, speed)
+// The distance in calm air that takes as long as the leg does in its wind, rounded up.
+fn still_air_miles(leg: Leg, speed: Knots) -> Miles {
+  claim succeeds == covers_leg(max_miles, leg, speed)
   claim if succeeds {
-    covers_route(result, route, speed) and not covers_route(result - 1, route, speed)
+    covers_leg(result, leg, speed) and not covers_leg(result - 1, leg, speed)
   }
 
-  ground_speed = speed - route.headwind_kt
-  if ground_speed <= 0 { fail RouteError.headwind_too_strong }
-  Miles.of((route.distance_nm * speed).ceil_div(ground_speed))
-    else fail RouteError.headwind_too_strong
+  ground_speed = speed - leg.headwind_kt
+  if ground_speed <= 0 { fail LegError.headwind_too_strong }
+  Miles.of((leg.distance_nm * speed).ceil_div(ground_speed)) else fail LegError.headwind_too_strong
 }
 
-// A runway with no table to read it by is refused, since ignoring it could oversell the route.
+// A runway with no table to read it by is refused, since ignoring it could oversell the leg.
 // So is one that its table doesn't cover, since the last row could undersell it.
-fn runway_weights(route: Route, variant: Variant) -> RunwayWeights {
-  claim succeeds == has_tables(variant, route)
+fn runway_weights(leg: Leg, variant: Variant) -> RunwayWeights {
+  claim succeeds == has_tables(variant, leg)
   claim if succeeds {
-    is_runway_weight(result.takeoff, variant.takeoff_runway, route.departure_runway_m)
-      and is_runway_weight(result.landing, variant.landing_runway, route.arrival_runway_m)
+    is_runway_weight(result.takeoff, variant.takeoff_runway, leg.departure_runway_m)
+      and is_runway_weight(result.landing, variant.landing_runway, leg.arrival_runway_m)
   }
 
   var weights = RunwayWeights {}
-  if route.departure_runway_m is some(length) {
-    rows = variant.takeoff_runway else fail RouteError.no_takeoff_table
-    if not runway.covers(rows, length, variant.max_takeoff_kg) {
-      fail RouteError.past_takeoff_table
-    }
+  if leg.departure_runway_m is some(length) {
+    rows = variant.takeoff_runway else fail LegError.no_takeoff_table
+    if not runway.covers(rows, length, variant.max_takeoff_kg) { fail LegError.past_takeoff_table }
 
     weights.takeoff = runway.allowed_weight(rows, length)
   }
 
-  if route.arrival_runway_m is some(length) {
-    rows = variant.landing_runway else fail RouteError.no_landing_table
-    if not runway.covers(rows, length, variant.max_landing_kg) {
-      fail RouteError.past_landing_table
-    }
+  if leg.arrival_runway_m is some(length) {
+    rows = variant.landing_runway else fail LegError.no_landing_table
+    if not runway.covers(rows, length, variant.max_landing_kg) { fail LegError.past_landing_table }
 
     weights.landing = runway.allowed_weight(rows, length)
   }
@@ -80,31 +73,31 @@ fn runway_weights(route: Route, variant: Variant) -> RunwayWeights {
   weights
 }
 
-pub fn assess(route: Route, aircraft: Aircraft, passenger_kg: PositiveKg) -> Verdict {
+pub fn assess(leg: Leg, aircraft: Aircraft, passenger_kg: PositiveKg) -> Verdict {
   claim succeeds
-    == (covers_route(max_miles, route, aircraft.variant.cruise_kt)
-      and has_tables(aircraft.variant, route))
+    == (covers_leg(max_miles, leg, aircraft.variant.cruise_kt)
+      and has_tables(aircraft.variant, leg))
 
   claim if succeeds {
-    covers_route(result.still_air_miles, route, aircraft.variant.cruise_kt)
-      and not covers_route(result.still_air_miles - 1, route, aircraft.variant.cruise_kt)
+    covers_leg(result.still_air_miles, leg, aircraft.variant.cruise_kt)
+      and not covers_leg(result.still_air_miles - 1, leg, aircraft.variant.cruise_kt)
   }
 
   claim if succeeds {
-    runway_weights(route, aircraft.variant) returns runways
+    runway_weights(leg, aircraft.variant) returns runways
       and is_fair(result, aircraft, runways, passenger_kg)
   }
 
   claim if succeeds {
-    result.wanted == (route.passengers else aircraft.variant.seats)
+    result.wanted == (leg.passengers else aircraft.variant.seats)
   }
 
   variant = aircraft.variant
-  miles = still_air_miles(route, variant.cruise_kt)
-  runways = runway_weights(route, variant)
+  miles = still_air_miles(leg, variant.cruise_kt)
+  runways = runway_weights(leg, variant)
   allowed = allowance(aircraft, runways, miles)
   passengers = min((allowed.payload else 0) / passenger_kg, variant.seats)
-  wanted = route.passengers else variant.seats
+  wanted = leg.passengers else variant.seats
   is_short = passengers < wanted
   var limits = List<Limit>()
   if allowed.payload is none {
@@ -131,7 +124,7 @@ pub fn Verdict.falls_short(self) -> Bool {
   @lacks_seats or not @limits.is_empty()
 }
 
-// The name of each thing that stops the route.
+// The name of each thing that stops the leg.
 fn Verdict.obstacles(self) -> List<Str> {
   claim every limit: Limit { result.has(limit.label) == @limits.has(limit) }
   claim result.has("seats") == @lacks_seats
@@ -142,7 +135,7 @@ fn Verdict.obstacles(self) -> List<Str> {
   labels
 }
 
-// What stops the route, in words. It's empty if the route is served.
+// What stops the leg, in words. It's empty if the leg is served.
 pub fn Verdict.stopped_by(self) -> Text {
   claim result == @obstacles().join(" + ")
   claim result.is_empty() == not @falls_short()
@@ -163,17 +156,17 @@ pub fn Verdict.outcome(self) -> Text {
 
 // Some number of passengers can be flown exactly when it's no more than the verdict's.
 pub proof fn passengers_are_just_those_that_can_fly(
-  route: Route,
+  leg: Leg,
   aircraft: Aircraft,
   passenger_kg: PositiveKg,
   count: Passengers,
   load: Load,
 ) {
   require load == count * passenger_kg
-  require assess(route, aircraft, passenger_kg) returns _
+  require assess(leg, aircraft, passenger_kg) returns _
 
-  spec verdict = assess(route, aircraft, passenger_kg)
-  spec runways = runway_weights(route, aircraft.variant)
+  spec verdict = assess(leg, aircraft, passenger_kg)
+  spec runways = runway_weights(leg, aircraft.variant)
   spec can_fly = count <= aircraft.variant.seats
     and aircraft.plan(load, verdict.still_air_miles).is_within(aircraft.variant, runways)
   claim can_fly == (verdict.allowance.payload is not none and count <= verdict.passengers)
@@ -183,20 +176,20 @@ pub proof fn passengers_are_just_those_that_can_fly(
 }
 
 // Nothing is blamed that the customer's own load wouldn't run into.
-pub proof fn what_is_named_stops_the_route(
-  route: Route,
+pub proof fn what_is_named_stops_the_leg(
+  leg: Leg,
   aircraft: Aircraft,
   passenger_kg: PositiveKg,
   load: Load,
   limit: Limit,
 ) {
-  spec wanted = route.passengers else aircraft.variant.seats
+  spec wanted = leg.passengers else aircraft.variant.seats
 
   require load == wanted * passenger_kg
-  require assess(route, aircraft, passenger_kg) returns _
+  require assess(leg, aircraft, passenger_kg) returns _
 
-  spec verdict = assess(route, aircraft, passenger_kg)
-  spec runways = runway_weights(route, aircraft.variant)
+  spec verdict = assess(leg, aircraft, passenger_kg)
+  spec runways = runway_weights(leg, aircraft.variant)
   spec miles = verdict.still_air_miles
   claim if verdict.obstacles().has("seats") { wanted > aircraft.variant.seats }
   claim if verdict.obstacles().has(limit.label) {
@@ -216,20 +209,20 @@ pub proof fn what_is_named_stops_the_route(
 
 // Nothing but what's named is in the way of the next passenger.
 pub proof fn what_is_named_is_all_that_stops_one_more(
-  route: Route,
+  leg: Leg,
   aircraft: Aircraft,
   passenger_kg: PositiveKg,
   load: Load,
   limit: Limit,
 ) {
-  require assess(route, aircraft, passenger_kg) returns _
+  require assess(leg, aircraft, passenger_kg) returns _
 
-  spec verdict = assess(route, aircraft, passenger_kg)
+  spec verdict = assess(leg, aircraft, passenger_kg)
 
   require verdict.allowance.payload is not none and verdict.passengers < verdict.wanted
   require load == (verdict.passengers + 1) * passenger_kg
 
-  spec runways = runway_weights(route, aircraft.variant)
+  spec runways = runway_weights(leg, aircraft.variant)
   spec miles = verdict.still_air_miles
   claim verdict.obstacles().has("seats") == (verdict.passengers + 1 > aircraft.variant.seats)
   claim verdict.obstacles().has(limit.label)
@@ -237,48 +230,48 @@ pub proof fn what_is_named_is_all_that_stops_one_more(
 }
 
 // No verdict rests on a runway that its table can't speak for.
-pub proof fn no_runway_is_guessed_at(route: Route, aircraft: Aircraft, passenger_kg: PositiveKg) {
-  require assess(route, aircraft, passenger_kg) returns _
+pub proof fn no_runway_is_guessed_at(leg: Leg, aircraft: Aircraft, passenger_kg: PositiveKg) {
+  require assess(leg, aircraft, passenger_kg) returns _
 
   spec variant = aircraft.variant
-  claim if route.departure_runway_m is some(length) {
+  claim if leg.departure_runway_m is some(length) {
     variant.takeoff_runway is some(rows)
       and rows.any(row => row.length_m >= length or row.weight_kg >= variant.max_takeoff_kg)
   }
 
-  claim if route.arrival_runway_m is some(length) {
+  claim if leg.arrival_runway_m is some(length) {
     variant.landing_runway is some(rows)
       and rows.any(row => row.length_m >= length or row.weight_kg >= variant.max_landing_kg)
   }
 }
 
 // An airport is never blamed if its runway allows all that the aircraft is certified to weigh.
-pub proof fn no_ample_runway_is_blamed(route: Route, aircraft: Aircraft, passenger_kg: PositiveKg) {
-  require assess(route, aircraft, passenger_kg) returns _
+pub proof fn no_ample_runway_is_blamed(leg: Leg, aircraft: Aircraft, passenger_kg: PositiveKg) {
+  require assess(leg, aircraft, passenger_kg) returns _
 
   spec variant = aircraft.variant
-  spec named = assess(route, aircraft, passenger_kg).obstacles()
+  spec named = assess(leg, aircraft, passenger_kg).obstacles()
   claim if named.has("departure runway") {
-    route.departure_runway_m is some(length)
+    leg.departure_runway_m is some(length)
       and variant.takeoff_runway is some(rows)
       and runway.allowed_weight(rows, length) < variant.max_takeoff_kg
   }
 
   claim if named.has("arrival runway") {
-    route.arrival_runway_m is some(length)
+    leg.arrival_runway_m is some(length)
       and variant.landing_runway is some(rows)
       and runway.allowed_weight(rows, length) < variant.max_landing_kg
   }
 }
 
-// Flying `miles` through the air takes at least as long as the route does over the ground.
-spec fn covers_route(miles: Int, route: Route, speed: Int) -> Bool {
-  speed > route.headwind_kt and miles * (speed - route.headwind_kt) >= route.distance_nm * speed
+// Flying `miles` through the air takes at least as long as the leg does over the ground.
+spec fn covers_leg(miles: Int, leg: Leg, speed: Int) -> Bool {
+  speed > leg.headwind_kt and miles * (speed - leg.headwind_kt) >= leg.distance_nm * speed
 }
 
-spec fn has_tables(variant: Variant, route: Route) -> Bool {
-  has_table(variant.takeoff_runway, route.departure_runway_m, variant.max_takeoff_kg)
-    and has_table(variant.landing_runway, route.arrival_runway_m, variant.max_landing_kg)
+spec fn has_tables(variant: Variant, leg: Leg) -> Bool {
+  has_table(variant.takeoff_runway, leg.departure_runway_m, variant.max_takeoff_kg)
+    and has_table(variant.landing_runway, leg.arrival_runway_m, variant.max_landing_kg)
 }
 
 spec fn has_table(rows: runway.Rows?, length: Meters?, certified: PositiveKg) -> Bool {

@@ -15,64 +15,64 @@ fn with_runways() -> Variant {
   }
 }
 
-fn route(distance_nm: Miles) -> Route { Route { name: "A to B", distance_nm } }
+fn leg(distance_nm: Miles) -> Leg { Leg { distance_nm } }
 
-fn outcome(route: Route) -> (Int, Text) {
-  verdict = assess(route, Aircraft(with_runways()), 100)
+fn outcome(leg: Leg) -> (Int, Text) {
+  verdict = assess(leg, Aircraft(with_runways()), 100)
   expect verdict.falls_short() == not verdict.stopped_by().is_empty()
   (verdict.passengers, verdict.stopped_by())
 }
 
 test "passengers are rounded down, and never outnumber the seats" {
-  expect outcome(route(500)) == (180, "")
-  expect outcome(route(2_400)) == (180, "")
-  expect outcome(route(2_401)) == (179, "takeoff weight")  // There's payload for 179.95.
+  expect outcome(leg(500)) == (180, "")
+  expect outcome(leg(2_400)) == (180, "")
+  expect outcome(leg(2_401)) == (179, "takeoff weight")  // There's payload for 179.95.
 }
 
 test "a route is measured against the passengers that it asks for" {
-  expect outcome(Route { ..route(3_000), passengers: 150 }) == (150, "")
-  expect outcome(Route { ..route(3_000), passengers: 151 }) == (150, "takeoff weight")
-  expect outcome(Route { ..route(500), passengers: 181 }) == (180, "seats")
-  expect outcome(Route { ..route(2_400), passengers: 181 }) == (180, "takeoff weight + seats")
+  expect outcome(Leg { ..leg(3_000), passengers: 150 }) == (150, "")
+  expect outcome(Leg { ..leg(3_000), passengers: 151 }) == (150, "takeoff weight")
+  expect outcome(Leg { ..leg(500), passengers: 181 }) == (180, "seats")
+  expect outcome(Leg { ..leg(2_400), passengers: 181 }) == (180, "takeoff weight + seats")
 }
 
 test "wind changes the distance through the air, which is rounded up" {
-  expect still_air_miles(Route { ..route(2_100), headwind_kt: 50 }, 400) == 2_400
-  expect still_air_miles(Route { ..route(2_101), headwind_kt: 50 }, 400) == 2_402
-  expect still_air_miles(Route { ..route(2_700), headwind_kt: -50 }, 400) == 2_400
-  expect outcome(Route { ..route(2_400), headwind_kt: 80 }) == (150, "takeoff weight")
-  expect outcome(Route { ..route(10), headwind_kt: 400 }) fails RouteError.headwind_too_strong
-  expect outcome(Route { ..route(1_000), headwind_kt: 399 }) fails RouteError.headwind_too_strong
+  expect still_air_miles(Leg { ..leg(2_100), headwind_kt: 50 }, 400) == 2_400
+  expect still_air_miles(Leg { ..leg(2_101), headwind_kt: 50 }, 400) == 2_402
+  expect still_air_miles(Leg { ..leg(2_700), headwind_kt: -50 }, 400) == 2_400
+  expect outcome(Leg { ..leg(2_400), headwind_kt: 80 }) == (150, "takeoff weight")
+  expect outcome(Leg { ..leg(10), headwind_kt: 400 }) fails LegError.headwind_too_strong
+  expect outcome(Leg { ..leg(1_000), headwind_kt: 399 }) fails LegError.headwind_too_strong
 }
 
 test "a runway is named only where it's what stops the route" {
-  expect outcome(Route { ..route(3_000), departure_runway_m: 2_000 }) == (100, "departure runway")
-  expect outcome(Route { ..route(3_000), departure_runway_m: 2_500 }) == (150, "takeoff weight")
-  expect outcome(Route { ..route(500), departure_runway_m: 2_000 }) == (180, "")
-  expect outcome(Route { ..route(500), arrival_runway_m: 1_300 }) == (140, "arrival runway")
-  expect outcome(Route { ..route(3_500), arrival_runway_m: 1_300 }) == (125, "takeoff weight")
-  expect outcome(Route { ..route(500), departure_runway_m: 1_499 }) == (0, "departure runway")
+  expect outcome(Leg { ..leg(3_000), departure_runway_m: 2_000 }) == (100, "departure runway")
+  expect outcome(Leg { ..leg(3_000), departure_runway_m: 2_500 }) == (150, "takeoff weight")
+  expect outcome(Leg { ..leg(500), departure_runway_m: 2_000 }) == (180, "")
+  expect outcome(Leg { ..leg(500), arrival_runway_m: 1_300 }) == (140, "arrival runway")
+  expect outcome(Leg { ..leg(3_500), arrival_runway_m: 1_300 }) == (125, "takeoff weight")
+  expect outcome(Leg { ..leg(500), departure_runway_m: 1_499 }) == (0, "departure runway")
 }
 
 test "a route that can't be flown falls short, even if it asks for nobody" {
-  expect outcome(Route { ..route(3_601), passengers: 0 }) == (0, "tank size")
-  expect outcome(route(7_000)) == (0, "takeoff weight + tank size")
+  expect outcome(Leg { ..leg(3_601), passengers: 0 }) == (0, "tank size")
+  expect outcome(leg(7_000)) == (0, "takeoff weight + tank size")
 }
 
-fn in_words(route: Route) -> Text { assess(route, Aircraft(with_runways()), 100).outcome() }
+fn in_words(leg: Leg) -> Text { assess(leg, Aircraft(with_runways()), 100).outcome() }
 
 test "an outcome tells a route that's served from one that's short or can't be flown" {
-  expect in_words(route(2_400)) == "served"
-  expect in_words(Route { ..route(3_600), passengers: 0 }) == "served"
-  expect in_words(Route { ..route(2_000), passengers: 181 }) == "short: seats"
-  expect in_words(Route { ..route(2_400), passengers: 181 }) == "short: takeoff weight + seats"
-  expect in_words(Route { ..route(3_601), passengers: 0 }) == "no flight: tank size"
-  expect in_words(Route { ..route(500), departure_runway_m: 1, arrival_runway_m: 1 })
+  expect in_words(leg(2_400)) == "served"
+  expect in_words(Leg { ..leg(3_600), passengers: 0 }) == "served"
+  expect in_words(Leg { ..leg(2_000), passengers: 181 }) == "short: seats"
+  expect in_words(Leg { ..leg(2_400), passengers: 181 }) == "short: takeoff weight + seats"
+  expect in_words(Leg { ..leg(3_601), passengers: 0 }) == "no flight: tank size"
+  expect in_words(Leg { ..leg(500), departure_runway_m: 1, arrival_runway_m: 1 })
     == "no flight: departure runway + arrival runway"
 }
 
 test "only the tightest limit is named, though the wanted load breaks others too" {
-  trip = Route { ..route(3_000), departure_runway_m: 2_000 }
+  trip = Leg { ..leg(3_000), departure_runway_m: 2_000 }
   flight = Aircraft(steady()).plan(18_000, 3_000)
   expect flight.broken_limits(steady(), runway_weights(trip, with_runways()))
     == [:takeoff_weight, :departure_runway]
@@ -81,21 +81,21 @@ test "only the tightest limit is named, though the wanted load breaks others too
 
 test "limits that stop the same passenger are both named, though one is tighter by some kilograms" {
   // The takeoff weight allows 14,995 kg and the runway 14,985, so each has room for 149 passengers.
-  trip = Route { ..route(3_001), passengers: 150 }
+  trip = Leg { ..leg(3_001), passengers: 150 }
   expect outcome(trip) == (149, "takeoff weight")
-  expect outcome(Route { ..trip, departure_runway_m: 2_499 })
+  expect outcome(Leg { ..trip, departure_runway_m: 2_499 })
     == (149, "takeoff weight + departure runway")
 }
 
 test "a runway needs a table" {
   expect runway_weights(
-    Route { ..route(1), departure_runway_m: 900 },
+    Leg { ..leg(1), departure_runway_m: 900 },
     steady(),
-  ) fails RouteError.no_takeoff_table
+  ) fails LegError.no_takeoff_table
   expect runway_weights(
-    Route { ..route(1), arrival_runway_m: 900 },
+    Leg { ..leg(1), arrival_runway_m: 900 },
     steady(),
-  ) fails RouteError.no_landing_table
+  ) fails LegError.no_landing_table
 }
 
 type Hop = Int where 0 <= it <= 400
@@ -113,7 +113,7 @@ test "lifting the named limits helps, and lifting all the others doesn't" (
     landing_runway: [runway.Row { length_m: 500, weight_kg: landing }],
   }
 
-  trip = Route { ..route(miles), departure_runway_m: 500, arrival_runway_m: 500 }
+  trip = Leg { ..leg(miles), departure_runway_m: 500, arrival_runway_m: 500 }
   before = assess(trip, Aircraft(variant), 90).allowance
   var helped = copy variant, unhelped = copy variant
   for limit in flight.Limit.all {
@@ -170,7 +170,7 @@ test "leaving off a table's last rows gets a route refused, or changes nothing" 
   for departure_runway_m in lengths {
     for arrival_runway_m in lengths {
       for miles in [500, 2_400] {
-        trip = Route { ..route(miles), departure_runway_m, arrival_runway_m }
+        trip = Leg { ..leg(miles), departure_runway_m, arrival_runway_m }
         verdict = assess(trip, cut, 100) catch _ { continue }
         expect verdict == assess(trip, whole, 100)
       }
