@@ -73,8 +73,8 @@ fn frame_for(study: Study, top: F64, width: F64) -> Frame {
   // The axis stretches for a route that's out of range, but not so far as to squash the envelopes.
   stretch_limit = farthest + farthest / 3
   for performance in study.performances {
-    for at, verdict in performance.verdicts {
-      for miles in [verdict.still_air_miles, study.routes[at].distance_nm] {
+    for at, service in performance.services {
+      for miles in [service.figures().still_air_miles, study.routes[at].distance_nm] {
         if miles <= stretch_limit { farthest = max(farthest, miles) }
       }
     }

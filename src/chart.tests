@@ -4,6 +4,7 @@ import ./picture { Circle, Picture, Scales, Shape, rounding }
 import ./leg { Verdict }
 import ./route { Route }
 import ./samples { Sketch, steady, study_of }
+import ./service { Service }
 import ./study { Performance }
 import ./units { Miles }
 import ./variant { Passengers, Reserves, Variant }
@@ -34,14 +35,15 @@ test "the plot names each route of the example, and what stops it" {
   labels = plot_labels(study)
   for route in study.routes { expect labels.has(route.name) }
   for performance in study.performances {
-    for verdict in performance.verdicts.filter(verdict => verdict.falls_short()) {
+    for service in performance.services.filter(service => service.falls_short()) {
+      verdict = service.figures()
       count = if verdict.allowance.payload is none {
         "no flight"
       } else {
         "{verdict.passengers} of {verdict.wanted}"
       }
 
-      expect labels.join("\n").contains("{count}\n{verdict.stopped_by()}\n")
+      expect labels.join("\n").contains("{count}\n{service.stopped_by()}\n")
     }
   }
 }
@@ -52,7 +54,7 @@ test "a crowded plot says so, and the table still has every route that falls sho
 
   study.routes = List.filled(60, study.routes[6])
   for edit performance in study.performances {
-    performance.verdicts = List.filled(60, performance.verdicts[6])
+    performance.services = List.filled(60, performance.services[6])
   }
 
   svg = chart(study)
@@ -146,6 +148,9 @@ test "the key has a filled marker for a route that's served, and a hollow one fo
   }
 }
 
+// The verdict on each route's tightest leg.
+fn Performance.verdicts(self) -> List<Verdict> { @services.map(service => service.figures()) }
+
 fn true_place(scales: Scales, study: Study, verdict: Verdict) -> Xy {
   scales.at(min(verdict.still_air_miles, scales.miles.end), verdict.passengers * study.passenger_kg)
 }
@@ -162,7 +167,7 @@ fn expect_markers(picture: Picture, study: Study) {
   scales = picture.scales()
   var places = List<Xy>(), accounted_for = List<Circle>()
   for performance in study.performances {
-    for verdict in performance.verdicts {
+    for verdict in performance.verdicts() {
       place = true_place(scales, study, verdict)
       expect (place.y - scales.passengers.pixel(verdict.passengers)).abs() <= 2.0 * rounding
 
@@ -225,17 +230,18 @@ fn expect_edge_labels(picture: Picture, variant: Str, envelope: Envelope) {
   }
 }
 
-fn figures(verdict: Verdict) -> List<Text> {
-  if verdict.allowance.payload is none { return ["no flight", verdict.stopped_by()] }
+fn figures(service: Service) -> List<Text> {
+  verdict = service.figures()
+  if verdict.allowance.payload is none { return ["no flight", service.stopped_by()] }
   if verdict.passengers >= verdict.wanted { return ["{verdict.passengers}"] }
-  ["{verdict.passengers} of {verdict.wanted}", verdict.stopped_by()]
+  ["{verdict.passengers} of {verdict.wanted}", service.stopped_by()]
 }
 
 // The captions that would do. One has to name its variant if an earlier one has that color, and its
 // route if it's right beside the stem of another, for which the variant's figures differ.
 fn clear_captions(picture: Picture, study: Study, index: Size, route: Size) -> List<List<Text>> {
-  Performance { variant, verdicts, .. } = study.performances[index]
-  var lines = figures(verdicts[route])
+  Performance { variant, services, .. } = study.performances[index]
+  var lines = figures(services[route])
   color = picture.color_of(variant.name)
   if study.performances[..index].any(earlier => picture.color_of(earlier.variant.name) == color) {
     lines.insert(0, variant.name)
@@ -244,11 +250,11 @@ fn clear_captions(picture: Picture, study: Study, index: Size, route: Size) -> L
   var named = copy lines
   named.insert(0, study.routes[route].name)
   scales = picture.scales()
-  x = true_place(scales, study, verdicts[route]).x
+  x = true_place(scales, study, services[route].figures()).x
   for other in study.performances {
-    for at, each in other.verdicts {
+    for at, each in other.verdicts() {
       is_beside = (true_place(scales, study, each).x - x).abs() < 9.0
-      if is_beside and figures(verdicts[at]) != figures(verdicts[route]) { return [named] }
+      if is_beside and figures(services[at]) != figures(services[route]) { return [named] }
     }
   }
 
@@ -261,8 +267,8 @@ fn expect_captions(picture: Picture, study: Study) {
   scales = picture.scales()
   for route in 0..study.routes.size {
     var in_black = List<(Circle, List<Text>)>()
-    for index, Performance { variant, verdicts, .. } in study.performances {
-      verdict = verdicts[route]
+    for index, Performance { variant, services, .. } in study.performances {
+      verdict = services[route].figures()
       captions = clear_captions(picture, study, index, route)
       found = markers_for(picture, variant.name, verdict, true_place(scales, study, verdict))
       if found.any(marker => captions.any(each => picture.says(each, marker.at, [marker.color]))) {
@@ -274,11 +280,11 @@ fn expect_captions(picture: Picture, study: Study) {
       [marker] = found else continue
       for (other, words) in in_black {
         if other.at == marker.at and other.is_hollow == marker.is_hollow {
-          expect words == figures(verdict)
+          expect words == figures(services[route])
         }
       }
 
-      in_black.push((marker, figures(verdict)))
+      in_black.push((marker, figures(services[route])))
     }
   }
 }
@@ -286,7 +292,7 @@ fn expect_captions(picture: Picture, study: Study) {
 // A name runs along its stem, or has a line to it. A stem may serve markers that are a little off.
 fn expect_route_names(picture: Picture, study: Study, performance: Performance) {
   miles = picture.scales().miles
-  for at, verdict in performance.verdicts {
+  for at, verdict in performance.verdicts() {
     x = miles.pixel(min(verdict.still_air_miles, miles.end))
     expect picture.labels
       .filter(label => label.text.trim_suffix(" (off the scale)") == study.routes[at].name)
@@ -305,7 +311,7 @@ fn expect_arrows(picture: Picture, study: Study) {
   arrows = picture.arrows()
   var true_arrows = List<(Xy, Xy)>()
   for performance in study.performances {
-    for at, verdict in performance.verdicts {
+    for at, verdict in performance.verdicts() {
       ground = miles.pixel(study.routes[at].distance_nm)
       air = miles.pixel(min(verdict.still_air_miles, miles.end))
       found = arrows.filter(((tail, tip)) => {
@@ -322,14 +328,15 @@ fn expect_arrows(picture: Picture, study: Study) {
 
 fn expect_route_table(picture: Picture, study: Study) {
   for performance in study.performances {
-    for at, verdict in performance.verdicts {
+    for at, verdict in performance.verdicts() {
       [count, outcome] = picture.cell(study.routes[at].name, performance.variant.name)
         else panic("a cell has two lines")
-      expect count.starts_with("{verdict.passengers} passenger") and outcome == verdict.outcome()
+      expect count.starts_with("{verdict.passengers} passenger")
+        and outcome == performance.services[at].outcome()
     }
 
     if study.routes.is_empty() { continue }
-    served = performance.verdicts.count(verdict => verdict.outcome() == "served")
+    served = performance.services.count(service => service.outcome() == "served")
     expect picture.total(performance.variant.name)
       == "Routes served: {served} of {study.routes.size}"
   }

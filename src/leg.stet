@@ -8,6 +8,8 @@ import ./variant { Passengers, Variant }
 pub type Wind = Int where -5_000 <= it <= 5_000  // A tailwind is negative.
 
 pub data Leg {
+  name: Text = "",  // Empty if the route is a plain one-way trip.
+  is_return: Bool = false,
   distance_nm: Miles,
   headwind_kt: Wind = 0,
   departure_runway_m: Meters? = none,
@@ -15,12 +17,25 @@ pub data Leg {
   passengers: Passengers? = none,  // None asks for every seat.
 }
 
-pub table LegError    | message: Str {
-  headwind_too_strong | "the headwind is too strong for its cruise speed"
-  no_takeoff_table    | "departure_runway_m needs a takeoff_runway table"
-  no_landing_table    | "arrival_runway_m needs a landing_runway table"
-  past_takeoff_table  | "departure_runway_m is past the end of takeoff_runway, which stops below max_takeoff_kg"
-  past_landing_table  | "arrival_runway_m is past the end of landing_runway, which stops below max_landing_kg"
+pub type LegError =
+  | headwind_too_strong
+  | no_takeoff_table
+  | no_landing_table
+  | past_takeoff_table
+  | past_landing_table
+
+// A runway goes by the field that it was typed in, which is the other one on the way back.
+pub fn LegError.message(self, leg: Leg) -> Text {
+  (from, to) = if leg.is_return { ("arrival", "departure") } else { ("departure", "arrival") }
+  match self {
+    :headwind_too_strong => "the headwind is too strong for its cruise speed"
+    :no_takeoff_table => "{from}_runway_m needs a takeoff_runway table"
+    :no_landing_table => "{to}_runway_m needs a landing_runway table"
+    :past_takeoff_table =>
+      "{from}_runway_m is past the end of takeoff_runway, which stops below max_takeoff_kg"
+    :past_landing_table =>
+      "{to}_runway_m is past the end of landing_runway, which stops below max_landing_kg"
+  }
 }
 
 pub type Verdict {
@@ -125,7 +140,7 @@ pub fn Verdict.falls_short(self) -> Bool {
 }
 
 // The name of each thing that stops the leg.
-fn Verdict.obstacles(self) -> List<Str> {
+pub fn Verdict.obstacles(self) -> List<Str> {
   claim every limit: Limit { result.has(limit.label) == @limits.has(limit) }
   claim result.has("seats") == @lacks_seats
   claim result.size == @limits.size + (if @lacks_seats { 1 } else { 0 })
@@ -150,8 +165,12 @@ pub fn Verdict.outcome(self) -> Text {
     result == "short: " + @stopped_by()
   }
 
+  @outcome_naming(@stopped_by())
+}
+
+pub fn Verdict.outcome_naming(self, obstacles: Str) -> Text {
   if not @falls_short() { return "served" }
-  if @allowance.payload is none { "no flight: {@stopped_by()}" } else { "short: {@stopped_by()}" }
+  if @allowance.payload is none { "no flight: {obstacles}" } else { "short: {obstacles}" }
 }
 
 // Some number of passengers can be flown exactly when it's no more than the verdict's.

@@ -361,3 +361,171 @@ test "an arrival runway that allows just the landing weight isn't blamed" with s
     expect run_command("report -", input: study_text([variant], [hop])) == CommandResult { stdout }
   })
 }
+
+// Its tables reach its certified weights.
+fn full_tables() -> Variant {
+  Variant {
+    ..low_tables(),
+    takeoff_runway: runway_table([(1_500, 62_000), (2_500, 72_000)]),
+    landing_runway: runway_table([(1_200, 54_000), (1_700, 64_000)]),
+  }
+}
+
+// The routes are written out, as a user would type them.
+fn typed_study(variants: List<Variant>, routes: Str) -> Text {
+  """
+    \{"passenger_kg": 100, "variants": {json.encode(variants)}, "routes": [{routes}]}
+    """
+}
+
+fn expect_route_table(routes: Str, rows: Str) {
+  stdout = """
+    Payload and range
+
+    A, 180 seats
+    Limit             Up to nm  Payload kg
+    zero-fuel weight     2,000      20,000
+    takeoff weight       3,600      12,000
+    tank size            3,600           0
+
+    {rows}
+
+    """
+  source = typed_study([full_tables()], routes)
+  expect run_command("report -", input: source) == CommandResult { stdout }
+}
+
+test "a round trip comes back in the reversed wind, or the one that's given" with scenarios {
+  routes = """
+    \{"name": "East", "distance_nm": 2700, "headwind_kt": -50, "round_trip": true},
+    \{"name": "One way", "distance_nm": 2700, "headwind_kt": -50, "round_trip": false},
+    \{"name": "Given", "distance_nm": 2100, "headwind_kt": -100, "return_headwind_kt": 50, "round_trip": true},
+    \{"name": "Calm", "distance_nm": 3000, "round_trip": true},
+    \{"name": "Busy", "distance_nm": 700, "headwind_kt": -50, "passengers": 190, "round_trip": true}
+    """
+  rows = """
+    Route    Still-air nm  Payload kg  Passengers  Wanted  Result
+    East            3,086      14,570         145     180  short: takeoff weight (back)
+      out           2,400      18,000         180     180  served
+      back          3,086      14,570         145     180  short: takeoff weight
+    One way         2,400      18,000         180     180  served
+    Given           2,400      18,000         180     180  served
+      out           1,680      20,000         180     180  served
+      back          2,400      18,000         180     180  served
+    Calm            3,000      15,000         150     180  short: takeoff weight
+      out           3,000      15,000         150     180  short: takeoff weight
+      back          3,000      15,000         150     180  short: takeoff weight
+    Busy              800      20,000         180     190  short: seats
+      out             623      20,000         180     190  short: seats
+      back            800      20,000         180     190  short: seats
+    Routes served: 2 of 5
+    """
+  with_tool(() => expect_route_table(routes, rows))
+}
+
+test "a round trip swaps its runways, and each variant has its own tightest leg" with scenarios {
+  nimble = Variant {
+    ..full_tables(),
+    name: "B",
+    seats: 150,
+    takeoff_runway: runway_table([(1_000, 62_000), (1_500, 72_000)]),
+  }
+
+  routes = """
+    \{"name": "Island", "distance_nm": 1500, "departure_runway_m": 2500, "arrival_runway_m": 1500, "round_trip": true},
+    \{"name": "Strip", "distance_nm": 500, "arrival_runway_m": 1300, "round_trip": true}
+    """
+  stdout = """
+    Payload and range
+
+    A, 180 seats
+    Limit             Up to nm  Payload kg
+    zero-fuel weight     2,000      20,000
+    takeoff weight       3,600      12,000
+    tank size            3,600           0
+
+    Route   Still-air nm  Payload kg  Passengers  Wanted  Result
+    Island         1,500      12,500         125     180  short: departure runway (back)
+      out          1,500      18,000         180     180  served
+      back         1,500      12,500         125     180  short: departure runway
+    Strip            500           -           0     180  no flight: departure runway (back)
+      out            500      14,000         140     180  short: arrival runway
+      back           500           -           0     180  no flight: departure runway
+    Routes served: 0 of 2
+
+    B, 150 seats
+    Limit             Up to nm  Payload kg
+    zero-fuel weight     2,000      20,000
+    takeoff weight       3,600      12,000
+    tank size            3,600           0
+
+    Route   Still-air nm  Payload kg  Passengers  Wanted  Result
+    Island         1,500      18,000         150     150  served
+      out          1,500      18,000         150     150  served
+      back         1,500      20,000         150     150  served
+    Strip            500      14,000         140     150  short: arrival runway (out)
+      out            500      14,000         140     150  short: arrival runway
+      back           500      20,000         150     150  served
+    Routes served: 1 of 2
+
+    """
+  source = typed_study([full_tables(), nimble], routes)
+  with_tool(() => {
+    expect run_command("report -", input: source) == CommandResult { stdout }
+  })
+}
+
+test "a leg's mistake names the leg, and the field as it was typed" with scenarios {
+  no_takeoff = Variant { ..low_tables(), takeoff_runway: none }
+  no_landing = Variant { ..low_tables(), landing_runway: none }
+  hop = Route { name: "Hop", distance_nm: 500, round_trip: true }
+  both = Route { ..hop, departure_runway_m: 1_600, arrival_runway_m: 1_500 }
+  cases: List<(Variant, Route, Text)> = [
+    (no_takeoff, both, "(out): departure_runway_m needs a takeoff_runway table"),
+    (no_landing, both, "(out): arrival_runway_m needs a landing_runway table"),
+    (
+      no_takeoff,
+      Route { ..hop, arrival_runway_m: 1_500 },
+      "(back): arrival_runway_m needs a takeoff_runway table",
+    ),
+    (
+      no_landing,
+      Route { ..hop, departure_runway_m: 1_500 },
+      "(back): departure_runway_m needs a landing_runway table",
+    ),
+    (
+      low_tables(),
+      both,
+      "(back): departure_runway_m is past the end of landing_runway, which stops below max_landing_kg",
+    ),
+    (
+      Variant { ..low_tables(), landing_runway: full_tables().landing_runway },
+      Route { ..hop, arrival_runway_m: 2_201 },
+      "(back): arrival_runway_m is past the end of takeoff_runway, which stops below max_takeoff_kg",
+    ),
+    (
+      low_tables(),
+      Route { ..both, headwind_kt: -400 },
+      "(back): the headwind is too strong for its cruise speed",
+    ),
+  ]
+  with_tool(() => {
+    for (variant, route, message) in cases {
+      expect_both_refuse(study_text([variant], [route]), "A on Hop {message}")
+    }
+  })
+}
+
+fn expect_hop_refused(fields: Str, message: Str) {
+  route = "\{\"name\": \"Hop\", \"distance_nm\": 500, {fields}}"
+  expect_both_refuse(typed_study([full_tables()], route), message)
+}
+
+const no_way_back = `"routes[0]": can't have return_headwind_kt without round_trip`
+
+test "a return wind needs a round trip, even if it's calm" with scenarios {
+  with_tool(() => {
+    expect_hop_refused(`"return_headwind_kt": 0`, no_way_back)
+    expect_hop_refused(`"return_headwind_kt": 20, "round_trip": false`, no_way_back)
+  })
+}

@@ -5,7 +5,7 @@ import ./curves
 import ./draw { Font, Pen, Xy, xy }
 import ./frame { Frame }
 import ./labels { Board, Label, Spot }
-import ./leg { Verdict }
+import ./service { Service }
 import ./study { Study }
 
 // Stems or markers that are closer than this many pixels are drawn as one.
@@ -30,11 +30,12 @@ pub data Marker {
 // `ground_x` is none if the distance over the ground is past the end of the axis.
 pub data Stem { route: Size, name: Text, top: Xy, ground_x: F64? }
 
-fn caption(verdict: Verdict) -> List<Text> {
+fn caption(service: Service) -> List<Text> {
+  verdict = service.figures()
   count = verdict.passengers.with_commas()
   if not verdict.falls_short() { return [count] }
-  if verdict.allowance.payload is none { return ["no flight", verdict.stopped_by()] }
-  ["{count} of {verdict.wanted.with_commas()}", verdict.stopped_by()]
+  if verdict.allowance.payload is none { return ["no flight", service.stopped_by()] }
+  ["{count} of {verdict.wanted.with_commas()}", service.stopped_by()]
 }
 
 // A route that's far beyond every envelope stands at the end of the axis, and its name says so.
@@ -55,10 +56,11 @@ pub fn clusters(study: Study, frame: Frame) -> List<List<Marker>> {
   for route in 0..study.routes.size {
     var groups = List<List<Marker>>()
     for index, performance in study.performances {
-      verdict = performance.verdicts[route]
+      service = performance.services[route]
+      verdict = service.figures()
       exact = place(verdict.still_air_miles, verdict.passengers * study.passenger_kg, frame)
       at = settle(exact, edit taken)
-      var words = caption(verdict)
+      var words = caption(service)
       if curves.repeats_a_color(index) { words.insert(0, performance.variant.name) }
       marker = Marker {
         route,
@@ -179,7 +181,7 @@ pub fn svg(clusters: [List<Marker>], edit board: Board) -> Html {
 // The routes that fall short get the first choice of room.
 pub fn label_clusters(study: Study, clusters: [List<Marker>], edit board: Board) {
   captions = List.filled_by(study.routes.size, route => {
-    study.performances.map(performance => caption(performance.verdicts[route]))
+    study.performances.map(performance => caption(performance.services[route]))
   })
 
   for falls_short in [true, false] {

@@ -3,6 +3,7 @@ import unicode
 import ./flight
 import ./leg { Verdict }
 import ./route { Route }
+import ./service { Flown, Service }
 import ./study { Performance, Study }
 
 pub fn report(study: Study) -> Text {
@@ -12,7 +13,7 @@ pub fn report(study: Study) -> Text {
       "{performance.variant.name}, {performance.variant.seats.with_noun("seat", "seats")}\n{edge_table(performance)}"
     )
     if not study.routes.is_empty() {
-      sections.push("{route_table(study.routes, performance.verdicts)}{performance.tally()}\n")
+      sections.push("{route_table(study.routes, performance.services)}{performance.tally()}\n")
     }
   }
 
@@ -33,20 +34,27 @@ fn edge_table(performance: Performance) -> Text {
   unicode.format_table(rows, [:left, :right, :right])
 }
 
-fn route_table(routes: [Route], verdicts: [Verdict]) -> Text {
+fn route_table(routes: [Route], services: [Service]) -> Text {
   var rows: List<List<Text>> = [
     ["Route", "Still-air nm", "Payload kg", "Passengers", "Wanted", "Result"],
   ]
-  for at, verdict in verdicts {
-    rows.push([
-      routes[at].name,
-      verdict.still_air_miles.with_commas(),
-      verdict.allowance.payload.map(payload => payload.with_commas()) else "-",
-      verdict.passengers.with_commas(),
-      verdict.wanted.with_commas(),
-      verdict.outcome(),
-    ])
+  for at, service in services {
+    rows.push(row(routes[at].name, service.figures(), service.outcome()))
+    for Flown { leg, verdict } in service.legs {
+      if not leg.name.is_empty() { rows.push(row("  {leg.name}", verdict, verdict.outcome())) }
+    }
   }
 
   unicode.format_table(rows, [:left, :right, :right, :right, :right, :left])
+}
+
+fn row(name: Str, verdict: Verdict, outcome: Str) -> List<Text> {
+  [
+    name,
+    verdict.still_air_miles.with_commas(),
+    verdict.allowance.payload.map(payload => payload.with_commas()) else "-",
+    verdict.passengers.with_commas(),
+    verdict.wanted.with_commas(),
+    outcome,
+  ]
 }

@@ -3,8 +3,8 @@ import json { Json }
 import unicode
 import ./envelope { Envelope }
 import ./flight { Aircraft }
-import ./leg { Verdict }
 import ./route { Route }
+import ./service { Service }
 import ./units { Name, PositiveKg, max_miles }
 import ./variant { Variant }
 
@@ -20,12 +20,12 @@ data Input is Json {
   routes: List<Route> = [],
 }
 
-// `verdicts` has one item for each of the study's routes, in order.
-pub data Performance { variant: Variant, envelope: Envelope, verdicts: List<Verdict> }
+// `services` has one item for each of the study's routes, in order.
+pub data Performance { variant: Variant, envelope: Envelope, services: List<Service> }
 
 pub fn Performance.tally(self) -> Text {
-  served = @verdicts.count(verdict => not verdict.falls_short())
-  "Routes served: {served.with_commas()} of {@verdicts.size.with_commas()}"
+  served = @services.count(each => not each.falls_short())
+  "Routes served: {served.with_commas()} of {@services.size.with_commas()}"
 }
 
 pub data Study {
@@ -62,13 +62,13 @@ fn performance(variant: Variant, input: Input) -> Performance {
     }
   }
 
-  verdicts = input.routes.map(each => {
-    leg.assess(each.leg(), aircraft, input.passenger_kg) catch e {
-      fail BadStudy { message: "{variant.name} on {each.name}: {e.message}" }
+  services = input.routes.map(each => {
+    service.assess(each, aircraft, input.passenger_kg) catch e {
+      fail BadStudy { message: "{variant.name} on {e.message}" }
     }
   })
 
-  Performance { variant, envelope: traced, verdicts }
+  Performance { variant, envelope: traced, services }
 }
 
 // Every variant and route of the input is there, in order.
@@ -89,9 +89,9 @@ spec fn Performance.is_for(
   @variant == variant
     and Aircraft(variant) returns _
     and envelope.follows(@envelope.allowances, Aircraft(variant))
-    and @verdicts.size == routes.size
+    and @services.size == routes.size
     and every at, each in routes {
-      leg.assess(each.leg(), Aircraft(variant), passenger_kg) returns verdict
-        and @verdicts[at] == verdict
+      service.assess(each, Aircraft(variant), passenger_kg) returns served
+        and @services[at] == served
     }
 }

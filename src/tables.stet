@@ -3,8 +3,8 @@ import markup
 import ./curves
 import ./draw { Font, Pen, Xy, xy }
 import ./flight
-import ./leg { Verdict }
 import ./route { Route }
+import ./service { Service }
 import ./study { Study }
 
 const row_height = 42.0
@@ -58,7 +58,7 @@ pub fn routes(study: Study) -> Table {
     study.routes.map(each => [Cell { main: plain(each.name), note: note(conditions(each)) }])
   for index, performance in study.performances {
     headings.push(bold(performance.variant.name, curves.pen_for(index).color))
-    for at, verdict in performance.verdicts { rows[at].push(verdict_cell(verdict)) }
+    for at, service in performance.services { rows[at].push(service_cell(service)) }
   }
 
   Table { headings, rows, totals: study.performances.map(each => bold(each.tally())) }
@@ -74,13 +74,14 @@ fn conditions(route: Route) -> Text {
   words
 }
 
-fn verdict_cell(verdict: Verdict) -> Cell {
+fn service_cell(service: Service) -> Cell {
+  verdict = service.figures()
   Cell {
     main: plain(
       "{verdict.passengers.with_noun("passenger", "passengers")}, {verdict.still_air_miles.with_commas()} nm in still air"
     ),
     note: Line {
-      words: verdict.outcome(),
+      words: service.outcome(),
       font: if verdict.falls_short() { alert_font } else { note_font },
     },
   }
