@@ -3,7 +3,7 @@ import json
 import tasks
 import server/scenarios { CommandResult, read_file, run_command, write_file }
 import ./burn
-import ./route { Route }
+import ./route { Route, Season }
 import ./runway
 import ./samples
 import ./units { PositiveKg }
@@ -527,5 +527,68 @@ test "a return wind needs a round trip, even if it's calm" with scenarios {
   with_tool(() => {
     expect_hop_refused(`"return_headwind_kt": 0`, no_way_back)
     expect_hop_refused(`"return_headwind_kt": 20, "round_trip": false`, no_way_back)
+    expect_hop_refused(`"seasons": [{"name": "winter", "return_headwind_kt": 20}]`, no_way_back)
+    expect_hop_refused(
+      `"seasons": [{"name": "wet"}, {"name": "dry", "return_headwind_kt": 0}]`,
+      no_way_back,
+    )
+  })
+}
+
+test "a route's result names each limit with the legs where it stops the next passenger"
+    with scenarios {
+  routes = """
+    \{"name": "Tie", "distance_nm": 2625, "round_trip": true, "seasons": [\{"name": "winter", "headwind_kt": 50, "return_headwind_kt": 50}, \{"name": "summer", "departure_runway_m": 2318}]},
+    \{"name": "Kept", "distance_nm": 2100, "headwind_kt": 50, "return_headwind_kt": -20, "arrival_runway_m": 2500, "round_trip": true, "seasons": [\{"name": "winter", "headwind_kt": 100}, \{"name": "summer", "arrival_runway_m": 2200}]},
+    \{"name": "Ferry", "distance_nm": 3300, "passengers": 0, "seasons": [\{"name": "wet", "headwind_kt": 70}, \{"name": "dry"}]}
+    """
+  rows = """
+    Route          Still-air nm  Payload kg  Passengers  Wanted  Result
+    Tie                   3,000      15,000         150     180  short: takeoff weight (winter out, winter back) + departure runway (summer out)
+      winter out          3,000      15,000         150     180  short: takeoff weight
+      winter back         3,000      15,000         150     180  short: takeoff weight
+      summer out          2,625      15,055         150     180  short: departure runway
+      summer back         2,625      16,875         168     180  short: takeoff weight
+    Kept                  2,800      16,000         160     180  short: takeoff weight (winter out)
+      winter out          2,800      16,000         160     180  short: takeoff weight
+      winter back         2,000      20,000         180     180  served
+      summer out          2,400      18,000         180     180  served
+      summer back         2,000      17,000         170     180  short: departure runway
+    Ferry                 4,000           -           0       0  no flight: tank size (wet)
+      wet                 4,000           -           0       0  no flight: tank size
+      dry                 3,300      13,500         135       0  served
+    Routes served: 0 of 3
+    """
+  with_tool(() => expect_route_table(routes, rows))
+}
+
+test "a route's seasons can't be empty, or share a name" with scenarios {
+  with_tool(() => {
+    expect_hop_refused(`"seasons": []`, `"routes[0].seasons": needs at least one season`)
+    for (first, second) in [("Winter", "winter"), ("été", "ÉTÉ")] {
+      expect_hop_refused(
+        `"seasons": [{"name": "A"}, {"name": "dry"}, {"name": "B"}]`
+          .replace("A", first)
+          .replace("B", second),
+        `"routes[0].seasons": can't have two seasons with the same name`,
+      )
+    }
+  })
+}
+
+test "the first leg's mistake is reported, season by season and out before back" with scenarios {
+  calm = Season { name: "calm" }
+  gale = Season { name: "gale", headwind_kt: 400 }
+  long = Season { name: "long", departure_runway_m: 1_501 }
+  hop = Route { name: "Hop", distance_nm: 500, seasons: [calm, long, gale] }
+  with_tool(() => {
+    expect_both_refuse(
+      study_text([low_tables()], [hop]),
+      "A on Hop (gale): the headwind is too strong for its cruise speed",
+    )
+    expect_both_refuse(
+      study_text([low_tables()], [Route { ..hop, round_trip: true }]),
+      "A on Hop (long back): {past_landing_table.replace("arrival", "departure")}",
+    )
   })
 }

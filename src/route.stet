@@ -1,9 +1,24 @@
 // A customer's route, and the legs that it's flown in.
 import json { Json }
+import unicode
 import ./leg { Leg, Wind }
 import ./runway { Meters }
 import ./units { Miles, Name }
 import ./variant { Passengers }
+
+// What a season omits is taken from its route.
+pub data Season is Json {
+  name: Name,
+  headwind_kt: Wind? = none,
+  return_headwind_kt: Wind? = none,
+  departure_runway_m: Meters? = none,
+  arrival_runway_m: Meters? = none,
+}
+
+type Seasons = List<Season>
+  where it.size > 0, "needs at least one season",
+    Set.of(it.map(each => unicode.name_key(each.name))).size == it.size,
+    "can't have two seasons with the same name"
 
 pub data Route is Json {
   name: Name,
@@ -13,27 +28,43 @@ pub data Route is Json {
   arrival_runway_m: Meters? = none,
   passengers: Passengers? = none,  // None asks for every seat.
   round_trip: Bool = false,
-  return_headwind_kt: Wind? = none,  // None reverses the outbound wind.
-} where round_trip or return_headwind_kt is none, "can't have return_headwind_kt without round_trip"
+  return_headwind_kt: Wind? = none,  // None reverses each season's outbound wind.
+  seasons: Seasons? = none,
+}
+  where round_trip or not has_return_wind(return_headwind_kt, seasons),
+    "can't have return_headwind_kt without round_trip"
 
+fn has_return_wind(wind: Wind?, seasons: Seasons?) -> Bool {
+  wind is not none
+    or (seasons is some(all) and all.any(each => each.return_headwind_kt is not none))
+}
+
+// Season by season, out before back.
 pub fn Route.legs(self) -> List<Leg> {
+  seasons = @seasons else return @legs_in(none)
+  seasons.flat_map(season => @legs_in(season))
+}
+
+fn Route.legs_in(self, season: Season?) -> List<Leg> {
   out = Leg {
+    name: season?.name else "",
     distance_nm: @distance_nm,
-    headwind_kt: @headwind_kt,
-    departure_runway_m: @departure_runway_m,
-    arrival_runway_m: @arrival_runway_m,
+    headwind_kt: season?.headwind_kt else @headwind_kt,
+    departure_runway_m: season?.departure_runway_m else @departure_runway_m,
+    arrival_runway_m: season?.arrival_runway_m else @arrival_runway_m,
     passengers: @passengers,
   }
 
   if not @round_trip { return [out] }
+  prefix = if season is some(known) { "{known.name} " } else { "" }
   back = Leg {
     ..out,
-    name: "back",
+    name: "{prefix}back",
     is_return: true,
-    headwind_kt: @return_headwind_kt else -out.headwind_kt,
+    headwind_kt: season?.return_headwind_kt else @return_headwind_kt else -out.headwind_kt,
     departure_runway_m: out.arrival_runway_m,
     arrival_runway_m: out.departure_runway_m,
   }
 
-  [Leg { ..out, name: "out" }, back]
+  [Leg { ..out, name: "{prefix}out" }, back]
 }

@@ -1,0 +1,196 @@
+// Compares routes with a plain model, which types each leg as a one-way route and tries every load.
+import ./flight { RunwayWeights }
+import ./route { Season }
+import ./runway { Meters }
+import ./samples { steady }
+import ./variant { Passengers, Variant }
+
+fn aircraft() -> Aircraft {
+  Aircraft(Variant {
+    ..steady(),
+    takeoff_runway: [
+      runway.Row { length_m: 1_500, weight_kg: 62_000 },
+      runway.Row { length_m: 2_500, weight_kg: 72_000 },
+    ],
+    landing_runway: [
+      runway.Row { length_m: 1_200, weight_kg: 54_000 },
+      runway.Row { length_m: 1_700, weight_kg: 64_000 },
+    ],
+  })
+}
+
+// There are few choices, so that legs often tie.
+table Gust | kt: Int {
+  tail     | -50
+  calm     | 0
+  breath   | 1
+  head     | 50
+}
+
+table Strip | m: Int {
+  tiny      | 1_100
+  short     | 1_300
+  fair      | 1_500
+  good      | 2_318
+  long      | 2_500
+}
+
+table Reach | nm: Int {
+  hop       | 500
+  middle    | 2_400
+  far       | 2_625
+  edge      | 3_150
+  beyond    | 7_000
+}
+
+table Party  | count: Int {
+  nobody     | 0
+  some_seats | 150
+  too_many   | 181
+}
+
+data Weather { out: Gust?, back: Gust?, departure: Strip?, arrival: Strip? }
+type Year = List<Weather> where it.size <= 3
+data Plan { reach: Reach, party: Party?, round_trip: Bool, usual: Weather, year: Year }
+
+fn Weather.season(self, name: Str, round_trip: Bool) -> Season {
+  Season {
+    name,
+    headwind_kt: @out?.kt,
+    return_headwind_kt: if round_trip { @back?.kt } else { none },
+    departure_runway_m: @departure?.m,
+    arrival_runway_m: @arrival?.m,
+  }
+}
+
+fn Plan.route(self) -> Route {
+  usual = @usual.season("usual", @round_trip)
+  seasons = List.filled_by(@year.size, at => @year[at].season("S{at}", @round_trip))
+  Route {
+    name: "Trip",
+    distance_nm: @reach.nm,
+    passengers: @party?.count,
+    round_trip: @round_trip,
+    headwind_kt: usual.headwind_kt else 0,
+    return_headwind_kt: usual.return_headwind_kt,
+    departure_runway_m: usual.departure_runway_m,
+    arrival_runway_m: usual.arrival_runway_m,
+    seasons: if seasons.is_empty() { none } else { seasons },
+  }
+}
+
+// Each leg's name, and the route that would have been typed for it.
+fn Plan.one_way_routes(self) -> List<(Text, Route)> {
+  var routes = List<(Text, Route)>()
+  for at in 0..max(@year.size, 1) {
+    (name, weather) = if @year.is_empty() { ("", @usual) } else { ("S{at}", @year[at]) }
+    wind = (weather.out else @usual.out)?.kt else 0
+    wind_back = (weather.back else @usual.back)?.kt else -wind
+    home = (weather.departure else @usual.departure)?.m
+    away = (weather.arrival else @usual.arrival)?.m
+    trip = Route { name: "Trip", distance_nm: @reach.nm, passengers: @party?.count }
+    out = Route { ..trip, headwind_kt: wind, departure_runway_m: home, arrival_runway_m: away }
+    back = Route {
+      ..trip,
+      headwind_kt: wind_back,
+      departure_runway_m: away,
+      arrival_runway_m: home,
+    }
+
+    if @round_trip {
+      routes.push(("{name} out".trim(), out))
+      routes.push(("{name} back".trim(), back))
+    } else {
+      routes.push((name, out))
+    }
+  }
+
+  routes
+}
+
+// What keeps `count` passengers off a one-way route.
+fn obstacles(route: Route, count: Int) -> List<Text> {
+  plane = aircraft()
+  variant = plane.variant
+  takeoff = variant.takeoff_runway else panic("no table")
+  landing = variant.landing_runway else panic("no table")
+  runways = RunwayWeights {
+    takeoff: route.departure_runway_m.map(length => Int(runway.allowed_weight(takeoff, length))),
+    landing: route.arrival_runway_m.map(length => Int(runway.allowed_weight(landing, length))),
+  }
+
+  miles = (route.distance_nm * 400).ceil_div(400 - route.headwind_kt)
+  broken = plane.plan(count * 100, miles).broken_limits(variant, runways)
+  var labels: List<Text> = broken.map(limit => copy limit.label)
+  if count > variant.seats { labels.push("seats") }
+  labels
+}
+
+const in_order: List<Text> = [
+  "zero-fuel weight",
+  "landing weight",
+  "takeoff weight",
+  "tank size",
+  "departure runway",
+  "arrival runway",
+  "seats",
+]
+
+// Boards one passenger at a time, until some leg can't take them.
+fn modeled_result(legs: [(Text, Route)], wanted: Int) -> Text {
+  for count in 0..=wanted {
+    stops = legs.map(((name, route)) => (copy name, obstacles(route, count)))
+    var parts = List<Text>()
+    for label in in_order {
+      names = stops.filter(each => each.1.has(label)).map(each => copy each.0)
+      if names.size == legs.size {
+        parts.push(label)
+      } else if names.size > 0 {
+        parts.push("{label} ({names.join(", ")})")
+      }
+    }
+
+    if parts.size > 0 {
+      return (if count == 0 { "no flight: " } else { "short: " }) + parts.join(" + ")
+    }
+  }
+
+  "served"
+}
+
+test "a route is judged as if each leg had been typed as a one-way route" (plan: Plan) {
+  service = assess(plan.route(), aircraft(), 100)
+  legs = plan.one_way_routes()
+  expect service.legs.map(each => copy each.leg.name) == legs.map(each => copy each.0)
+
+  var tightest = 0
+  for at, (_, route) in legs {
+    alone = assess(route, aircraft(), 100)
+    verdict = service.legs[at].verdict
+    expect verdict == alone.figures() and verdict.outcome() == alone.outcome()
+    expect service.figures().passengers <= verdict.passengers
+
+    best = service.legs[tightest].verdict
+    (payload, least) = (verdict.allowance.payload else -1, best.allowance.payload else -1)
+    if payload < least or (payload == least and verdict.still_air_miles > best.still_air_miles) {
+      tightest = at
+    }
+  }
+
+  expect service.tightest() == service.legs[tightest]
+  expect service.figures() == service.legs[tightest].verdict
+  expect service.outcome() == modeled_result(legs, plan.party?.count else 180)
+}
+
+test "a leg with no flight is tighter than one that flies empty, and alone is named" {
+  // The dry runway allows a kilogram less than one passenger, so neither leg carries anybody.
+  seasons: List<Season> = [
+    Season { name: "dry", arrival_runway_m: 1_200, headwind_kt: 50 },
+    Season { name: "wet", arrival_runway_m: 1_199 },
+  ]
+  service = assess(Route { name: "Strip", distance_nm: 500, seasons }, aircraft(), 12_001)
+  expect service.legs.map(each => each.verdict.outcome())
+    == ["short: arrival runway", "no flight: arrival runway"]
+  expect service.tightest().leg.name == "wet"
+  expect service.outcome() == "no flight: arrival runway (wet)"
+}
