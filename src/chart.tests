@@ -3,7 +3,8 @@ import ./envelope { Envelope }
 import ./picture { Circle, Picture, Scales, Shape, rounding }
 import ./leg { Verdict }
 import ./route { Route }
-import ./samples { Sketch, steady, study_of }
+import ./runway
+import ./samples { Sketch, monthly_route, steady, study_of, tied_route, with_runways }
 import ./service { Service }
 import ./study { Performance }
 import ./units { Miles }
@@ -575,4 +576,63 @@ test "markers in a heap can all be read" (fleet: Fleet, rivals: Rivals) {
   picture = Picture.read(chart(study))
   expect_markers(picture, study)
   expect_captions(picture, study)
+}
+
+test "a round trip has one marker for each variant, with its tightest leg's stem and wind" {
+  // A lacks the runway to come back in the tailwind. B has it, and is held down by the headwind
+  // out.
+  first = Variant { ..with_runways(), name: "A" }
+  second = Variant {
+    ..first,
+    name: "B",
+    takeoff_runway: [runway.Row { length_m: 1_500, weight_kg: 72_000 }],
+  }
+
+  island = Route {
+    name: "Island",
+    distance_nm: 2_400,
+    headwind_kt: 80,
+    arrival_runway_m: 1_700,
+    round_trip: true,
+  }
+
+  picture = Picture.read(chart(study_of([first, second], [island])))
+  scales = picture.scales()
+  expect picture.arrows().size == 2
+  for (variant, miles, caption) in [
+    ("A", 2_000, ["120 of 180", "departure runway (back)"]),
+    ("B", 3_000, ["150 of 180", "takeoff weight (out)"]),
+  ] {
+    [marker] = markers_of(picture, variant) else panic("no one marker")
+    expect marker.is_hollow
+      and is_at(marker.at, scales.at(miles, if variant == "A" { 12_000 } else { 15_000 }))
+    expect picture.says(caption.map(line => copy line), marker.at, [marker.color])
+    expect picture.arrows().any(((tail, tip)) => {
+      (tail.x - scales.miles.pixel(2_400)).abs() <= rounding and tip.x == marker.at.x
+    })
+  }
+}
+
+test "a caption names the limits and legs as the result does, on as many lines as that takes" {
+  labels = plot_labels(study_of([with_runways()], [tied_route()])).join("\n")
+  expect labels.contains(
+    "150 of 180\ntakeoff weight (winter out, winter back)\n+ departure runway (summer out)\n"
+  )
+
+  months = List.filled_by(11, at => "Month {at + 1} out").join(", ")
+  expect plot_labels(study_of([steady()], [monthly_route()]))
+    .join(" ")
+    .contains("no flight tank size ({months})")
+}
+
+test "a plain route's caption stays on one line, however long it is" {
+  nowhere = Route {
+    name: "Nowhere",
+    distance_nm: 7_000,
+    departure_runway_m: 1,
+    arrival_runway_m: 1,
+  }
+
+  expect plot_labels(study_of([with_runways()], [nowhere]))
+    .has("takeoff weight + tank size + departure runway + arrival runway")
 }

@@ -82,6 +82,29 @@ pub fn Font.width(self, words: Str) -> F64 {
   ems * @size * if @is_bold { 1.08 } else { 1.0 }
 }
 
+// Breaks words that are wider than `most` before each " + ", and after a comma where a line is
+// full.
+pub fn Font.wrap(self, words: Str, most: F64) -> List<Text> {
+  if @width(words) <= most { return [words] }
+  var lines = List<Text>()
+  for part in words.replace(" + ", "\n+ ").lines() {
+    var line = ""
+    for piece in part.replace(", ", ",\n").lines() {
+      if line.is_empty() {
+        line = piece
+      } else if @width("{line} {piece}") <= most {
+        line += " {piece}"
+      } else {
+        lines.push(replace(edit line, piece))
+      }
+    }
+
+    lines.push(line)
+  }
+
+  lines
+}
+
 pub fn document(title: Str, width: F64, height: F64, body: Html) -> Text {
   page: Html = """
     <svg xmlns="http://www.w3.org/2000/svg" width="{px(width)}" height="{px(height)}" viewBox="0 0 {px(width)} {px(height)}" font-family="Helvetica, Arial, sans-serif" stroke-linejoin="round">
@@ -95,4 +118,11 @@ pub fn document(title: Str, width: F64, height: F64, body: Html) -> Text {
 
 test "words can't become markup" {
   expect text(xy(0.0, 0.0), "<b> & co", Font {}).text().contains(">&lt;b&gt; &amp; co</text>")
+}
+
+test "a long result is broken between its limits, and then between its legs" {
+  result = "tank size (wet out, wet back, dry out) + seats"
+  expect Font {}.wrap(result, 300.0) == [result]
+  expect Font {}.wrap(result, 210.0) == ["tank size (wet out, wet back, dry out)", "+ seats"]
+  expect Font {}.wrap(result, 110.0) == ["tank size (wet out,", "wet back, dry out)", "+ seats"]
 }

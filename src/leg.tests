@@ -1,19 +1,5 @@
 import ./burn
-import ./samples { Sketch, steady }
-
-fn with_runways() -> Variant {
-  Variant {
-    ..steady(),
-    takeoff_runway: [
-      runway.Row { length_m: 1_500, weight_kg: 62_000 },
-      runway.Row { length_m: 2_500, weight_kg: 72_000 },
-    ],
-    landing_runway: [
-      runway.Row { length_m: 1_200, weight_kg: 54_000 },
-      runway.Row { length_m: 1_700, weight_kg: 64_000 },
-    ],
-  }
-}
+import ./samples { Sketch, steady, with_runways }
 
 fn leg(distance_nm: Miles) -> Leg { Leg { distance_nm } }
 

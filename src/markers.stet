@@ -17,6 +17,8 @@ const stem_room = 20.0
 const ring_spacing = 3.0  // Any closer, and the rings' lines would leave no gap to look hollow.
 const stem_pen = Pen { color: "#98a2af" }
 const name_font = Font { size: 12.5 }
+const caption_font = Font { size: 11.5 }
+const caption_width = 240.0  // A list of legs is wrapped at this many pixels.
 
 pub data Marker {
   route: Size,
@@ -34,8 +36,15 @@ fn caption(service: Service) -> List<Text> {
   verdict = service.figures()
   count = verdict.passengers.with_commas()
   if not verdict.falls_short() { return [count] }
-  if verdict.allowance.payload is none { return ["no flight", service.stopped_by()] }
-  ["{count} of {verdict.wanted.with_commas()}", service.stopped_by()]
+  var lines: List<Text> = if service.has_named_legs() {
+    caption_font.wrap(service.stopped_by(), caption_width)
+  } else {
+    [service.stopped_by()]
+  }
+
+  is_flown = verdict.allowance.payload is not none
+  lines.insert(0, if is_flown { "{count} of {verdict.wanted.with_commas()}" } else { "no flight" })
+  lines
 }
 
 // A route that's far beyond every envelope stands at the end of the axis, and its name says so.
@@ -216,6 +225,6 @@ fn label_together(markers: [Marker], edit board: Board) {
 }
 
 fn Marker.label(self, color: Str, edit board: Board) {
-  label = Label { lines: @caption, font: Font { size: 11.5, color } }
+  label = Label { lines: @caption, font: Font { ..caption_font, color } }
   _ = board.place(label, label.spots_around(@at), @at)
 }

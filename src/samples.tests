@@ -1,7 +1,8 @@
 // Aircraft and studies for the tests.
 import json
 import ./burn { Row }
-import ./route { Route }
+import ./route { Route, Season }
+import ./runway
 import ./study { Study }
 import ./variant { Reserves, Variant }
 
@@ -19,6 +20,40 @@ pub fn steady() -> Variant {
     reserves: Reserves { fixed_kg: 2_000 },
     burn: [Row { weight_kg: 72_000, kg_per_hour: 2_000 }],
   }
+}
+
+pub fn with_runways() -> Variant {
+  Variant {
+    ..steady(),
+    takeoff_runway: [
+      runway.Row { length_m: 1_500, weight_kg: 62_000 },
+      runway.Row { length_m: 2_500, weight_kg: 72_000 },
+    ],
+    landing_runway: [
+      runway.Row { length_m: 1_200, weight_kg: 54_000 },
+      runway.Row { length_m: 1_700, weight_kg: 64_000 },
+    ],
+  }
+}
+
+// The wind stops the 151st passenger both ways in winter, and a runway does on the way out in
+// summer.
+pub fn tied_route() -> Route {
+  seasons: List<Season> = [
+    Season { name: "winter", headwind_kt: 50, return_headwind_kt: 50 },
+    Season { name: "summer", departure_runway_m: 2_318 },
+  ]
+  Route { name: "Tie", distance_nm: 2_625, round_trip: true, seasons }
+}
+
+// A round trip that's too far for the tanks in every month but the last.
+pub fn monthly_route() -> Route {
+  seasons = List.filled_by(12, at => Season {
+    name: "Month {at + 1}",
+    headwind_kt: if at < 11 { 80 } else { 0 },
+  })
+
+  Route { name: "Monthly", distance_nm: 3_000, round_trip: true, seasons }
 }
 
 type Share = Int where 0 <= it <= 40

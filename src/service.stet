@@ -61,4 +61,7 @@ pub fn Service.stopped_by(self) -> Text {
   labels.filter_map(label => @obstacle(label)).join(" + ")
 }
 
+// Whether the route is a round trip or has seasons.
+pub fn Service.has_named_legs(self) -> Bool { not @tightest().leg.name.is_empty() }
+
 pub fn Service.outcome(self) -> Text { @figures().outcome_naming(@stopped_by()) }

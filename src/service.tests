@@ -1,23 +1,10 @@
 // Compares routes with a plain model, which types each leg as a one-way route and tries every load.
 import ./flight { RunwayWeights }
 import ./route { Season }
-import ./runway { Meters }
-import ./samples { steady }
-import ./variant { Passengers, Variant }
+import ./runway
+import ./samples { with_runways }
 
-fn aircraft() -> Aircraft {
-  Aircraft(Variant {
-    ..steady(),
-    takeoff_runway: [
-      runway.Row { length_m: 1_500, weight_kg: 62_000 },
-      runway.Row { length_m: 2_500, weight_kg: 72_000 },
-    ],
-    landing_runway: [
-      runway.Row { length_m: 1_200, weight_kg: 54_000 },
-      runway.Row { length_m: 1_700, weight_kg: 64_000 },
-    ],
-  })
-}
+fn aircraft() -> Aircraft { Aircraft(with_runways()) }
 
 // There are few choices, so that legs often tie.
 table Gust | kt: Int {
