@@ -2,7 +2,7 @@ import ./burn { Row }
 import ./envelope { Envelope }
 import ./picture { Circle, Picture, Scales, Shape, rounding }
 import ./leg { Verdict }
-import ./route { Route }
+import ./route { Route, Season }
 import ./runway
 import ./samples { Sketch, monthly_route, steady, study_of, tied_route, with_runways }
 import ./service { Service }
@@ -330,10 +330,15 @@ fn expect_arrows(picture: Picture, study: Study) {
 fn expect_route_table(picture: Picture, study: Study) {
   for performance in study.performances {
     for at, verdict in performance.verdicts() {
-      [count, outcome] = picture.cell(study.routes[at].name, performance.variant.name)
-        else panic("a cell has two lines")
-      expect count.starts_with("{verdict.passengers} passenger")
-        and outcome == performance.services[at].outcome()
+      service = performance.services[at]
+      var lines = picture.cell(study.routes[at].name, performance.variant.name)
+      expect lines.remove(0).starts_with("{verdict.passengers} passenger")
+      if study.routes[at].round_trip or study.routes[at].seasons is not none {
+        expect lines.pop() == "tightest leg: {service.tightest().leg.name}"
+        expect lines.join(" ") == service.outcome()
+      } else {
+        expect lines == [service.outcome()]
+      }
     }
 
     if study.routes.is_empty() { continue }
@@ -635,4 +640,30 @@ test "a plain route's caption stays on one line, however long it is" {
 
   expect plot_labels(study_of([with_runways()], [nowhere]))
     .has("takeoff weight + tank size + departure runway + arrival runway")
+}
+
+test "nothing in the table of routes runs into the next column or row, or off the page" {
+  wordy = Season { name: "The long, wet season ".repeat(each(1, 12)).trim(), headwind_kt: 80 }
+  routes: List<Route> = [
+    tied_route(),
+    monthly_route(),
+    Route { ..route_to(3_000), round_trip: true, seasons: [wordy, Season { name: "dry" }] },
+    route_to(500),
+  ]
+  study =
+    study_of([with_runways(), Variant { ..with_runways(), name: "Small", seats: 100 }], routes)
+  picture = Picture.read(chart(study))
+  expect_route_table(picture, study)
+  expect picture.cell("Monthly", "Route").size == 14
+
+  heading = picture.words.last_where(each => each.text == "Route") else panic("no table")
+  in_table = picture.words.filter(each => each.at.y >= heading.at.y)
+  for words in in_table {
+    next_column =
+      in_table.map(other => other.at.x).filter(x => x > words.at.x).min() else picture.page.x
+    next_line =
+      in_table.map(other => other.at.y).filter(y => y > words.at.y).min() else picture.page.y
+    expect words.at.x + words.font.width(words.text) + 20.0 <= next_column
+    expect words.at.y + words.font.size <= next_line
+  }
 }

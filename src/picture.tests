@@ -1,16 +1,17 @@
 // Reads a finished SVG as a person would. Its scales come from the numbers on its axes, and its
 // colors from the legend, so none of the chart's own arithmetic is used to judge it.
-import ./draw { Xy, muted, xy }
+import ./draw { Font, Xy, muted, xy }
 
 // Positions are written to a tenth of a pixel, and so are the ticks that they're measured against.
 pub const rounding = 0.2
 
 pub data Shape { points: List<Xy>, color: Text, width: F64 }
 pub data Circle { at: Xy, radius: F64, stroke: F64, color: Text, is_hollow: Bool }
-pub data Words { at: Xy, text: Text, anchor: Text, color: Text }
+pub data Words { at: Xy, text: Text, anchor: Text, color: Text, font: Font }
 
 // Each list is in the order that it's painted.
 pub data Picture {
+  page: Xy = Xy { x: 0.0, y: 0.0 },  // Its bottom right corner.
   lines: List<Shape> = [],
   solids: List<Shape> = [],
   circles: List<Circle> = [],
@@ -53,6 +54,10 @@ fn words(element: Str) -> Words {
     text: (element.cut('>').1 else panic("no text")).trim_suffix("</text>"),
     anchor: attribute(element, "text-anchor"),
     color: attribute(element, "fill"),
+    font: Font {
+      size: number(attribute(element, "font-size")),
+      is_bold: attribute(element, "font-weight") == "700",
+    },
   }
 }
 
@@ -60,6 +65,8 @@ pub fn Picture.read(svg: Str) -> Picture {
   var picture = Picture {}, has_halo = false
   for element in svg.lines() {
     match element.cut(' ').0 {
+      "<svg" =>
+        picture.page = xy(number(attribute(element, "width")), number(attribute(element, "height")))
       "<polyline" => picture.lines.push(shape(element, "stroke"))
       "<polygon" => if attribute(element, "fill-opacity") == "1.000" {
         picture.solids.push(shape(element, "fill"))
@@ -209,9 +216,10 @@ pub fn Picture.total(self, column: Str) -> Text {
   (@words.filter(each => each.at.x == x).max_by(each => each.at.y) else panic("no lines")).text
 }
 
-// The lines in the last table's cell that's level with `row` and under `column`.
+// The lines in the last table's cell that's level with `row` and under `column`. A rule ends it.
 pub fn Picture.cell(self, row: Str, column: Str) -> List<Text> {
   y = (@words.last_where(each => each.text == row) else panic("no {row}")).at.y
   x = (@words.last_where(each => each.text == column) else panic("no {column}")).at.x
-  @words.filter(each => each.at.x == x and 0.0 <= each.at.y - y < 20.0).map(each => each.text)
+  rule = @lines.map(line => line.points[0].y).filter(below => below > y).min() else panic("no rule")
+  @words.filter(each => each.at.x == x and y <= each.at.y < rule).map(each => each.text)
 }

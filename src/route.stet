@@ -45,7 +45,7 @@ pub fn Route.legs(self) -> List<Leg> {
   seasons.flat_map(season => @legs_in(season))
 }
 
-fn Route.legs_in(self, season: Season?) -> List<Leg> {
+pub fn Route.legs_in(self, season: Season?) -> List<Leg> {
   out = Leg {
     name: season?.name else "",
     distance_nm: @distance_nm,

@@ -3,18 +3,21 @@ import markup
 import ./curves
 import ./draw { Font, Pen, Xy, xy }
 import ./flight
+import ./leg { Leg, Wind }
 import ./route { Route }
 import ./service { Service }
 import ./study { Study }
 
-const row_height = 42.0
+const main_height = 26.0
+const note_height = 16.0
 const heading_height = 32.0
 const gap = 36.0
+const result_width = 480.0  // A list of legs is wrapped at this many pixels.
 const note_font = Font { color: draw.muted }
 const alert_font = Font { color: "#b3261e", is_bold: true }
 
 data Line { words: Text, font: Font }
-data Cell { main: Line, note: Line }
+data Cell { main: Line, notes: List<Line> }
 
 // `totals` go under the columns after the first. They're short, so they never widen one.
 pub type Table { headings: List<Line>, rows: List<List<Cell>>, totals: List<Line> = [] }
@@ -35,14 +38,14 @@ pub fn edges(study: Study) -> Table {
     var row: List<Cell> = [
       Cell {
         main: bold(variant.name, curves.pen_for(index).color),
-        note: note("{variant.seats.with_noun("seat", "seats")}, {variant.cruise_kt} kt"),
+        notes: [note("{variant.seats.with_noun("seat", "seats")}, {variant.cruise_kt} kt")],
       },
     ]
     for edge in performance.envelope.edges {
       corner = performance.envelope.corner(edge)
       row.push(Cell {
         main: plain(flight.describe(edge.limits)),
-        note: note("to {corner.miles.with_commas()} nm with {corner.payload.with_commas()} kg"),
+        notes: [note("to {corner.miles.with_commas()} nm with {corner.payload.with_commas()} kg")],
       })
     }
 
@@ -54,8 +57,7 @@ pub fn edges(study: Study) -> Table {
 
 pub fn routes(study: Study) -> Table {
   var headings: List<Line> = [bold("Route")]
-  var rows: List<List<Cell>> =
-    study.routes.map(each => [Cell { main: plain(each.name), note: note(conditions(each)) }])
+  var rows: List<List<Cell>> = study.routes.map(each => [route_cell(each)])
   for index, performance in study.performances {
     headings.push(bold(performance.variant.name, curves.pen_for(index).color))
     for at, service in performance.services { rows[at].push(service_cell(service)) }
@@ -64,36 +66,75 @@ pub fn routes(study: Study) -> Table {
   Table { headings, rows, totals: study.performances.map(each => bold(each.tally())) }
 }
 
-fn conditions(route: Route) -> Text {
-  var words = "{route.distance_nm.with_commas()} nm"
-  if route.headwind_kt > 0 { words += ", {route.headwind_kt} kt headwind" }
-  if route.headwind_kt < 0 { words += ", {-route.headwind_kt} kt tailwind" }
-  if route.departure_runway_m is some(length) { words += ", takes off in {length.with_commas()} m" }
-  if route.arrival_runway_m is some(length) { words += ", lands in {length.with_commas()} m" }
-  if route.passengers is some(wanted) { words += ", wants {wanted.with_commas()}" }
-  words
+// Each season has a line of its own, with what it takes from the route filled in.
+fn route_cell(route: Route) -> Cell {
+  var facts: List<Text> = ["{route.distance_nm.with_commas()} nm"]
+  if route.round_trip {
+    facts.push("round trip")
+  } else if route.seasons is not none {
+    facts.push("one way")
+  }
+
+  if route.seasons is none { facts.append(conditions(route.legs())) }
+  if route.passengers is some(wanted) { facts.push("wants {wanted.with_commas()}") }
+  var notes: List<Line> = [note(facts.join(", "))]
+  if route.seasons is some(seasons) {
+    for season in seasons {
+      words = conditions(route.legs_in(season)).join(", ")
+      notes.push(note("{season.name}: {if words.is_empty() { wind(0) } else { words }}"))
+    }
+  }
+
+  Cell { main: plain(route.name), notes }
+}
+
+// `legs` are the way out and any way back, in one season.
+fn conditions(legs: [Leg]) -> List<Text> {
+  out = legs[0]
+  var facts = List<Text>()
+  if out.headwind_kt != 0 { facts.push(wind(out.headwind_kt)) }
+  if out.departure_runway_m is some(length) { facts.push("takes off in {length.with_commas()} m") }
+  if out.arrival_runway_m is some(length) { facts.push("lands in {length.with_commas()} m") }
+  if legs is [_, back] and legs.any(each => each.headwind_kt != 0) {
+    facts.push("{wind(back.headwind_kt)} back")
+  }
+
+  facts
+}
+
+fn wind(headwind_kt: Wind) -> Text {
+  if headwind_kt == 0 { return "no wind" }
+  if headwind_kt > 0 { "{headwind_kt} kt headwind" } else { "{-headwind_kt} kt tailwind" }
 }
 
 fn service_cell(service: Service) -> Cell {
   verdict = service.figures()
-  Cell {
-    main: plain(
-      "{verdict.passengers.with_noun("passenger", "passengers")}, {verdict.still_air_miles.with_commas()} nm in still air"
-    ),
-    note: Line {
-      words: service.outcome(),
-      font: if verdict.falls_short() { alert_font } else { note_font },
-    },
+  main = plain(
+    "{verdict.passengers.with_noun("passenger", "passengers")}, {verdict.still_air_miles.with_commas()} nm in still air"
+  )
+  font = if service.falls_short() { alert_font } else { note_font }
+  if not service.has_named_legs() {
+    return Cell { main, notes: [Line { words: service.outcome(), font }] }
   }
+
+  var notes = font.wrap(service.outcome(), result_width).map(words => Line { words, font })
+  notes.push(note("tightest leg: {service.tightest().leg.name}"))
+  Cell { main, notes }
+}
+
+fn Cell.width(self) -> F64 {
+  max(@main.width(), @notes.map(line => line.width()).max() else 0.0)
+}
+
+fn row_height(row: [Cell]) -> F64 {
+  main_height + note_height * F64(row.map(cell => cell.notes.size).max() else 0)
 }
 
 fn Table.column_widths(self) -> List<F64> {
   var widths = @headings.map(heading => heading.width() + gap)
   for row in @rows {
     widths.grow_to(row.size, 0.0)
-    for at, cell in row {
-      widths[at] = max(widths[at], max(cell.main.width(), cell.note.width()) + gap)
-    }
+    for at, cell in row { widths[at] = max(widths[at], cell.width() + gap) }
   }
 
   widths
@@ -103,7 +144,7 @@ pub fn Table.width(self) -> F64 { @column_widths().sum() }
 
 pub fn Table.height(self) -> F64 {
   heading_height
-    + row_height * F64(@rows.size)
+    + @rows.sum(row => row_height(row))
     + if @totals.is_empty() { 0.0 } else { heading_height }
 }
 
@@ -118,18 +159,23 @@ pub fn Table.svg(self, origin: Xy, width: F64) -> Html {
     svg.add(draw.text(xy(starts[at], origin.y + 16.0), heading.words, heading.font))
   }
 
+  var y = origin.y + heading_height
   for index, row in @rows {
-    y = origin.y + heading_height + row_height * F64(index)
     rule = Pen { color: if index == 0 { draw.muted } else { draw.faint } }
     svg.add(draw.line([xy(origin.x, y), xy(origin.x + width, y)], rule))
     for at, cell in row {
       svg.add(draw.text(xy(starts[at], y + 13.0), cell.main.words, cell.main.font))
-      svg.add(draw.text(xy(starts[at], y + 29.0), cell.note.words, cell.note.font))
+      for below, line in cell.notes {
+        svg.add(
+          draw.text(xy(starts[at], y + 29.0 + note_height * F64(below)), line.words, line.font)
+        )
+      }
     }
+
+    y += row_height(row)
   }
 
   if @totals.is_empty() { return svg }
-  y = origin.y + @height() - heading_height
   svg.add(draw.line([xy(origin.x, y), xy(origin.x + width, y)], Pen { color: draw.faint }))
   for at, total in @totals {
     svg.add(draw.text(xy(starts[at + 1], y + 16.0), total.words, total.font))

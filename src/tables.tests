@@ -1,6 +1,11 @@
+import ./route { Season }
+import ./samples { study_of, tied_route, with_runways }
+
 const example: [u8] = embed "../examples/kestrel.json"
 
-fn words(row: [Cell]) -> List<Text> { row.map(cell => "{cell.main.words} | {cell.note.words}") }
+fn words(row: [Cell]) -> List<Text> {
+  row.map(cell => "{cell.main.words} | {cell.notes.map(line => line.words[..]).join(" | ")}")
+}
 
 test "a variant's row names each edge, and the corner where it ends" {
   expect words(edges(Study.read(example)).rows[0]) == [
@@ -19,7 +24,48 @@ test "a route's row has each variant's passengers, and what stops it" {
     "0 passengers, 3,645 nm in still air | no flight: tank size",
     "168 passengers, 3,645 nm in still air | served",
   ]
-  expect rows[0][0].note.words == "300 nm, lands in 1,350 m"
-  expect rows[2][0].note.words == "1,530 nm, 30 kt headwind, takes off in 1,750 m"
-  expect rows[3][0].note.words == "2,600 nm, 45 kt tailwind"
+  expect rows[0][0].notes[0].words == "300 nm, lands in 1,350 m"
+  expect rows[2][0].notes[0].words == "1,530 nm, 30 kt headwind, takes off in 1,750 m"
+  expect rows[3][0].notes[0].words == "2,600 nm, 45 kt tailwind"
+}
+
+test "a row says whether its route is a round trip, and gives its seasons and tightest leg" {
+  island = Route {
+    name: "Island",
+    distance_nm: 1_500,
+    headwind_kt: -20,
+    arrival_runway_m: 1_500,
+    round_trip: true,
+  }
+
+  ski = Route {
+    name: "Ski",
+    distance_nm: 500,
+    headwind_kt: 30,
+    passengers: 150,
+    seasons: [
+      Season { name: "winter", arrival_runway_m: 1_300 },
+      Season { name: "spring", headwind_kt: 0 },
+    ],
+  }
+
+  given = Route {
+    name: "Given",
+    distance_nm: 2_100,
+    headwind_kt: 50,
+    return_headwind_kt: 0,
+    round_trip: true,
+  }
+
+  rows = routes(study_of([with_runways()], [tied_route(), island, ski, given])).rows
+  expect rows.flat_map(row => words(row)) == [
+    "Tie | 2,625 nm, round trip | winter: 50 kt headwind, 50 kt headwind back | summer: takes off in 2,318 m",
+    "150 passengers, 3,000 nm in still air | short: takeoff weight (winter out, winter back) + departure runway (summer out) | tightest leg: winter out",
+    "Island | 1,500 nm, round trip, 20 kt tailwind, lands in 1,500 m, 20 kt headwind back",
+    "121 passengers, 1,579 nm in still air | short: departure runway (back) | tightest leg: back",
+    "Ski | 500 nm, one way, wants 150 | winter: 30 kt headwind, lands in 1,300 m | spring: no wind",
+    "140 passengers, 541 nm in still air | short: arrival runway (winter) | tightest leg: winter",
+    "Given | 2,100 nm, round trip, 50 kt headwind, no wind back",
+    "180 passengers, 2,400 nm in still air | served | tightest leg: out",
+  ]
 }
