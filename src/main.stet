@@ -1,28 +1,34 @@
-// payload-range chart STUDY [-o FILE]
-// payload-range report STUDY [-o FILE]
+// payload-range chart STUDY [-o FILE] [--season NAME]
+// payload-range report STUDY [-o FILE] [--season NAME]
 import cli
 import io
 import system
 import ./chart
 import ./report
-import ./study { Study }
+import ./study { BadStudy, Study }
+import ./units { Name }
 
 // Shows how much an aircraft can carry over each distance, and which routes it can serve.
 type Command =
-  | chart(Files)   // draw the envelopes and the routes as SVG
-  | report(Files)  // list the corners and the routes as text
+  | chart(Options)   // draw the envelopes and the routes as SVG
+  | report(Options)  // list the corners and the routes as text
 
-data Files {
+data Options {
   study: cli.FileOrDash,  // the variants and routes as JSON, or - for standard input
   out: cli.File?,         // save to this file instead of printing
+  season: Name?,          // show only this season of the routes that have seasons
 }
 
 Command is cli.Cli
-Files is cli.Cli { study as "STUDY", out as "-o --out FILE" }
+
+Options is cli.Cli {
+  study as "STUDY", out as "-o --out FILE", season as "--season NAME"
+}
 
 table Failure | exit_code: u8 {
   bad_study   | 1
   bad_file    | 2
+  bad_season  | 2
   lost_output | 3
 }
 
@@ -53,15 +59,30 @@ fn overwrites(source: Source, out: cli.File?) -> Bool {
   existing.size == source.bytes.size and io.read(path) == source.bytes
 }
 
-fn run(files: Files, render: fn(Study) -> Text) -> u8 {
-  source = read_source(files.study.path()) catch e { return complain(:bad_file, "{e}") }
-  is_overwritten = overwrites(source, files.out) catch e { return complain(:lost_output, "{e}") }
+data NoSuchSeason { name: Text }
+
+// The whole study is checked, even if only one season is wanted.
+fn read_study(source: Source, season: Name?) -> Study {
+  whole = Study.read(source.bytes)
+  name = season else return whole
+  whole.in_season(name) else fail NoSuchSeason { name }
+}
+
+fn run(options: Options, render: fn(Study) -> Text) -> u8 {
+  source = read_source(options.study.path()) catch e { return complain(:bad_file, "{e}") }
+  is_overwritten = overwrites(source, options.out) catch e { return complain(:lost_output, "{e}") }
   if is_overwritten {
     return complain(:bad_file, "--out would overwrite the study")
   }
 
-  output = render(Study.read(source.bytes)) catch e { return complain(:bad_study, e.message) }
-  io.save_or_print(files.out?.path(), add => add(output)) catch e {
+  output = render(read_study(source, options.season)) catch e {
+    return match e {
+      BadStudy(mistake) => complain(:bad_study, mistake.message)
+      NoSuchSeason(season) => complain(:bad_season, "no route has a season named {season.name}")
+    }
+  }
+
+  io.save_or_print(options.out?.path(), add => add(output)) catch e {
     return complain(:lost_output, "{e}")
   }
 
@@ -71,7 +92,7 @@ fn run(files: Files, render: fn(Study) -> Text) -> u8 {
 fn main() -> u8 {
   command = cli.read<Command>("payload-range") catch e { return cli.report(e) }
   match command {
-    :chart(files) => run(files, study => chart.chart(study))
-    :report(files) => run(files, study => report.report(study))
+    :chart(options) => run(options, study => chart.chart(study))
+    :report(options) => run(options, study => report.report(study))
   }
 }

@@ -146,7 +146,7 @@ test "a damaged study is read or refused, and never hangs" (position: u16, new_b
   index = Int(position) % input.size
   if new_byte is some(byte) { input[index] = byte } else { input.truncate(index) }
   _ = tasks.isolated(limits: tasks.Limits { cpu: :total(10s), memory: 1 << 28 }, () => {
-    report.report(Study.read(input)).size catch study.BadStudy(_) { 0 }
+    report.report(Study.read(input)).size catch BadStudy(_) { 0 }
   })
 }
 
@@ -590,5 +590,86 @@ test "the first leg's mistake is reported, season by season and out before back"
       study_text([low_tables()], [Route { ..hop, round_trip: true }]),
       "A on Hop (long back): {past_landing_table.replace("arrival", "departure")}",
     )
+  })
+}
+
+fn seasonal_study() -> Text {
+  routes = """
+    \{"name": "Ocean", "distance_nm": 2100, "round_trip": true, "seasons": [\{"name": "winter", "headwind_kt": 100}, \{"name": "Summer", "headwind_kt": 50}]},
+    \{"name": "Ski", "distance_nm": 500, "seasons": [\{"name": "winter", "arrival_runway_m": 1300}]},
+    \{"name": "Plain", "distance_nm": 3000}
+    """
+  typed_study([full_tables()], routes)
+}
+
+test "one season keeps its own legs and the routes without seasons, and titles them as typed"
+    with scenarios {
+  stdout = """
+    Payload and range (summer)
+
+    A, 180 seats
+    Limit             Up to nm  Payload kg
+    zero-fuel weight     2,000      20,000
+    takeoff weight       3,600      12,000
+    tank size            3,600           0
+
+    Route          Still-air nm  Payload kg  Passengers  Wanted  Result
+    Ocean                 2,400      18,000         180     180  served
+      Summer out          2,400      18,000         180     180  served
+      Summer back         1,867      20,000         180     180  served
+    Plain                 3,000      15,000         150     180  short: takeoff weight
+    Routes served: 1 of 2
+
+    """
+  with_tool(() => {
+    expect run_command("report - --season summer", input: seasonal_study())
+      == CommandResult { stdout }
+    svg = run_command("chart - --season SUMMER", input: seasonal_study()).stdout
+    expect svg.count(">Payload and range (SUMMER)<") == 2
+      and svg.contains(">Routes served: 1 of 2<")
+    expect svg.contains(">tightest leg: Summer out<") and svg.contains(">Plain<")
+    expect not svg.contains("winter") and not svg.contains("Ski")
+  })
+}
+
+test "a limit that stops all of one season's legs needs no brackets" with scenarios {
+  source = study_text([full_tables()], [samples.tied_route()])
+  with_tool(() => {
+    for (season, result) in [
+      ("winter", "takeoff weight"),
+      ("summer", "departure runway (summer out)"),
+    ] {
+      row = run_command("report - --season {season}", input: source).stdout.lines()[9]
+      expect row.starts_with("Tie ") and row.ends_with("150     180  short: {result}")
+    }
+  })
+}
+
+test "a season that no route has is refused, and nothing is written" with scenarios {
+  with_tool(() => {
+    write_file("out", "as it was")
+    for command in ["report -", "chart -", "report - -o out", "chart - -o out"] {
+      for source in [seasonal_study(), steady, typed_study([full_tables()], "")] {
+        expect run_command("{command} --season spring", input: source)
+          == refusal(2, "no route has a season named spring")
+        expect read_file("out") == "as it was"
+      }
+    }
+  })
+}
+
+test "the whole study is checked before a season is picked" with scenarios {
+  variant = Variant { ..low_tables(), landing_runway: full_tables().landing_runway }
+  routes = """
+    \{"name": "Hop", "distance_nm": 500, "round_trip": true, "seasons": [\{"name": "summer", "arrival_runway_m": 2200}, \{"name": "winter", "arrival_runway_m": 2201}]}
+    """
+  with_tool(() => {
+    for season in ["summer", "spring"] {
+      expect run_command("report - --season {season}", input: typed_study([variant], routes))
+        == refusal(
+          1,
+          "A on Hop (winter back): {past_takeoff_table.replace("departure", "arrival")}",
+        )
+    }
   })
 }

@@ -39,6 +39,16 @@ fn has_return_wind(wind: Wind?, seasons: Seasons?) -> Bool {
     or (seasons is some(all) and all.any(each => each.return_headwind_kt is not none))
 }
 
+pub fn Route.season(self, name: Str) -> Season? {
+  (try @seasons).first_where(each => unicode.name_key(each.name) == unicode.name_key(name))
+}
+
+// The route with just that season, or none if it lacks it. One without seasons is flown all year.
+pub fn Route.in_season(self, name: Str) -> Route? {
+  if @seasons is none { return self }
+  Route { ..self, seasons: [try @season(name)] }
+}
+
 // Season by season, out before back.
 pub fn Route.legs(self) -> List<Leg> {
   seasons = @seasons else return @legs_in(none)

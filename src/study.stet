@@ -62,13 +62,32 @@ fn performance(variant: Variant, input: Input) -> Performance {
     }
   }
 
-  services = input.routes.map(each => {
-    service.assess(each, aircraft, input.passenger_kg) catch e {
-      fail BadStudy { message: "{variant.name} on {e.message}" }
+  Performance {
+    variant,
+    envelope: traced,
+    services: assess(input.routes, aircraft, input.passenger_kg),
+  }
+}
+
+fn assess(routes: [Route], aircraft: Aircraft, passenger_kg: PositiveKg) -> List<Service> {
+  routes.map(each => {
+    service.assess(each, aircraft, passenger_kg) catch e {
+      fail BadStudy { message: "{aircraft.variant.name} on {e.message}" }
     }
   })
+}
 
-  Performance { variant, envelope: traced, services }
+// The study of one season alone, or none if no route has it.
+pub fn Study.in_season(self, name: Name) -> Study? {
+  if @routes.all(each => each.season(name) is none) { return none }
+  routes = @routes.filter_map(each => each.in_season(name))
+  performances = @performances.map(each => Performance {
+    variant: each.variant,
+    envelope: each.envelope,
+    services: assess(routes, Aircraft(each.variant), @passenger_kg),
+  })
+
+  Study { title: "{@title} ({name})", passenger_kg: @passenger_kg, routes, performances }
 }
 
 // Every variant and route of the input is there, in order.
