@@ -6,11 +6,12 @@ places customers' routes against it, with the passengers that each variant could
     stet build -o tmp/payload-range
     tmp/payload-range chart examples/kestrel.json -o tmp/kestrel.svg
     tmp/payload-range report examples/kestrel.json
+    tmp/payload-range report examples/kestrel.json --season summer
 
 `chart` makes an SVG, and `report` gives the same figures as text. Both print unless `-o` names a
 file, and read standard input if the study is `-`. The exit code is 1 for a mistake in the study, 2
-for a bad command line or a file that can't be read, and 3 if the output couldn't be written. A
-route that falls short isn't an error.
+for a bad command line, a file that can't be read or a season that no route has, and 3 if the output
+couldn't be written. A route that falls short isn't an error.
 
 ## The study
 
@@ -48,6 +49,12 @@ examples/kestrel.json is a full one, for a made-up family of aircraft. This is a
 | `headwind_kt` | Optional. A tailwind is negative. |
 | `departure_runway_m`, `arrival_runway_m` | Optional. Each needs a table that covers it in every variant, as below. |
 | `passengers` | Optional. How many the customer wants to carry. The default is every seat. |
+| `round_trip` | Optional. If true, it's also flown back, with the same distance and passengers, and the runways swapped. |
+| `return_headwind_kt` | Optional, and only for a round trip. The wind coming back. Without it, each season's outbound wind is reversed. |
+| `seasons` | Optional. One or more, with names that differ in more than case. |
+| **Each of `seasons`** | |
+| `name` | |
+| `headwind_kt`, `return_headwind_kt`, `departure_runway_m`, `arrival_runway_m` | Optional. A season takes what it omits from its route. |
 
 A study is refused if a route's runway is longer than the last row of any variant's table, and that
 row allows less than the variant's certified weight: `max_takeoff_kg` for a departure, or
@@ -62,6 +69,51 @@ with a longer row of the same weight: after `{"length_m": 2200, "weight_kg": 690
 A table's first row is the shortest runway that the variant may use. A shorter one isn't a mistake
 in the study: the route gets "no flight", and the runway is named.
 
+## Round trips and seasons
+
+This route of the example is flown both ways, in two seasons. The far runway is worth less in
+summer's heat:
+
+```json
+{
+  "name": "Belfast – Larnaca", "distance_nm": 2100, "passengers": 140,
+  "round_trip": true, "departure_runway_m": 1830,
+  "seasons": [
+    {"name": "winter", "headwind_kt": -40, "return_headwind_kt": 55},
+    {"name": "summer", "headwind_kt": -15, "arrival_runway_m": 1700}
+  ]
+}
+```
+
+Its legs go season by season, out before back, and each is judged as a one-way route would be. The
+report gives each a row, and counts the routes that are served. This is the end of the K-300LR's:
+
+    Route                   Still-air nm  Payload kg  Passengers  Wanted  Result
+    Dublin – Florence                900      13,076         130     172  short: departure runway (back)
+      out                            900      17,369         172     172  served
+      back                           900      13,076         130     172  short: departure runway
+    Belfast – Larnaca              2,173      11,444         114     140  short: departure runway (summer back)
+      winter out                   1,929      15,013         150     140  served
+      winter back                  2,393      20,200         172     140  served
+      summer out                   2,033      14,518         145     140  served
+      summer back                  2,173      11,444         114     140  short: departure runway
+    Routes served: 4 of 9
+
+A route has the figures of its tightest leg: the one with the least payload, no flight being least
+of all. Ties go to the longest still-air distance, then the earliest leg. Its result names every
+limit that stops its next passenger on any leg. If some leg has no flight, it names every limit that
+stops the empty aircraft instead. Unless a limit does this on every leg, those legs follow in
+brackets.
+
+A result's "departure runway" is the one that the leg leaves from, so on the way back it's the
+route's `arrival_runway_m`. A refusal names the leg, and the field as it was typed:
+
+    payload-range: A on Hop (winter back): arrival_runway_m needs a takeoff_runway table
+
+Both commands take `--season NAME`, in any case, and add it to the title. Routes with seasons then
+have only that season's legs, and are left out if they lack it. Routes without seasons stay. The
+whole study is still checked first.
+
 ## Reading the chart
 
 Each line is a variant's boundary in still air, on long runways, with a diamond at each corner. A
@@ -72,6 +124,11 @@ weight, tank size, departure runway, arrival runway or seats. Markers in one pla
 rings, and a caption names its route or variant where the stem or the color wouldn't tell. The
 tables below the plot have every edge and route, even when the plot is too crowded for all its
 labels.
+
+A round trip, or a route with seasons, still has one marker for each variant. It's on the stem of
+that variant's tightest leg, with that leg's wind arrow, and its caption names the limits and legs
+as the result does. The route's row in the table says whether it's a round trip, and gives its
+seasons and each variant's tightest leg. The last line counts the routes that each variant serves.
 
 ## What's proved, and what's tested
 

@@ -91,6 +91,18 @@
     { "name": "Boston – Dublin", "distance_nm": 2600, "headwind_kt": -45 },
     { "name": "Dublin – Boston", "distance_nm": 2600, "headwind_kt": 60 },
     { "name": "Dublin – Minneapolis", "distance_nm": 3240, "headwind_kt": 50, "passengers": 140 },
-    { "name": "Dublin – Seattle", "distance_nm": 3940, "headwind_kt": 35, "passengers": 140 }
+    { "name": "Dublin – Seattle", "distance_nm": 3940, "headwind_kt": 35, "passengers": 140 },
+    { "name": "Dublin – Florence", "distance_nm": 900, "arrival_runway_m": 1500, "round_trip": true },
+    {
+      "name": "Belfast – Larnaca",
+      "distance_nm": 2100,
+      "passengers": 140,
+      "round_trip": true,
+      "departure_runway_m": 1830,
+      "seasons": [
+        { "name": "winter", "headwind_kt": -40, "return_headwind_kt": 55 },
+        { "name": "summer", "headwind_kt": -15, "arrival_runway_m": 1700 }
+      ]
+    }
   ]
 }

@@ -69,3 +69,10 @@ test "a row says whether its route is a round trip, and gives its seasons and ti
     "180 passengers, 2,400 nm in still air | served | tightest leg: out",
   ]
 }
+
+test "the example's K-300LR takes every seat to Florence, but can't bring them all home" {
+  study = Study.read(example)
+  expect study.performances[2].services[7].legs.map(each => each.verdict.passengers) == [172, 130]
+  expect words(routes(study).rows[7])[3]
+    == "130 passengers, 900 nm in still air | short: departure runway (back) | tightest leg: back"
+}
