@@ -233,9 +233,13 @@ fn expect_edge_labels(picture: Picture, variant: Str, envelope: Envelope) {
 
 fn figures(service: Service) -> List<Text> {
   verdict = service.figures()
-  if verdict.allowance.payload is none { return ["no flight", service.stopped_by()] }
-  if verdict.passengers >= verdict.wanted { return ["{verdict.passengers}"] }
-  ["{verdict.passengers} of {verdict.wanted}", service.stopped_by()]
+  is_flown = verdict.allowance.payload is not none
+  if is_flown and verdict.passengers >= verdict.wanted { return ["{verdict.passengers}"] }
+  count: List<Text> = [
+    if is_flown { "{verdict.passengers} of {verdict.wanted}" } else { "no flight" },
+  ]
+  width = if service.has_named_legs() { 240.0 } else { F64.infinity() }
+  count + Font { size: 11.5 }.wrap(service.stopped_by(), width)
 }
 
 // The captions that would do. One has to name its variant if an earlier one has that color, and its
@@ -666,4 +670,36 @@ test "nothing in the table of routes runs into the next column or row, or off th
     expect words.at.x + words.font.width(words.text) + 20.0 <= next_column
     expect words.at.y + words.font.size <= next_line
   }
+}
+
+type Tours = List<(Hop, Bool, (Breeze, Breeze)?)> where it.size <= 2
+
+test "any study of round trips and seasons is true to its axes" (
+  sketches: (Sketch, Sketch),
+  tours: Tours,
+  passenger_kg: Build,
+) {
+  variants: List<Variant> = [
+    Variant { ..sketches.0.variant(), name: "First" },
+    Variant { ..sketches.1.variant(), name: "Second", cruise_kt: 150 },
+  ]
+  var routes = List<Route>()
+  for at, (distance_nm, round_trip, winds) in tours {
+    var route = Route { name: "Tour {at}", distance_nm, headwind_kt: -20, round_trip }
+    if winds is some((wet, dry)) {
+      route.seasons = [
+        Season { name: "wet", headwind_kt: wet },
+        Season { name: "dry", headwind_kt: dry },
+      ]
+    }
+
+    routes.push(route)
+  }
+
+  study = study_of(variants, routes, passenger_kg) catch e {
+    if e.message.contains("can't fly at all") { return }
+    fail e
+  }
+
+  expect_true_to_its_axes(study)
 }
