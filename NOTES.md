@@ -1,7 +1,7 @@
 # Notes
 
 ## Open questions about the spec
-None.
+- **Should a plain route stop naming seats when it has no flight?** This only comes up for a variant with no seats, on a route that asks for passengers. It says "no flight: tank size + seats", as it always has, and so does a leg's own row. The result of a round trip or a route with seasons names only what stops the empty aircraft, so it leaves seats out.
 
 ## Rules that must always hold
 1. No load that we promise breaks a weight limit, the tanks or a runway's limit.

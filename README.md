@@ -135,7 +135,15 @@ seasons and each variant's tightest leg. The last line counts the routes that ea
 These are proved of the calculation, for every study that's accepted:
 
 - Each variant and route in the study gets its own figures, in order, at the study's passenger
-  weight.
+  weight. With `--season`, so does each route that's kept.
+- A route's legs go season by season, out before back, with the route's distance and passengers and
+  that season's winds and runways. Each gets the figures that it would get by itself. A plain route
+  is one leg.
+- A route has the figures of its tightest leg. Some number of passengers can be flown on every leg
+  exactly when it's no more than the route's, and the route is served exactly when all its legs are.
+- A route that falls short names a limit for a leg exactly when the route's next passenger would
+  break it there, or the empty aircraft would if some leg has no flight. The limit stands alone
+  exactly when that's so on every leg.
 - A variant burns fuel at the rates in its own table, read in straight lines between the rows. Each
   kilogram is priced at its heavier end, and below the first row at that row's rate.
 - Reserve fuel is never spent. The fuel that's burned before landing covers the distance, and what's
@@ -143,17 +151,17 @@ These are proved of the calculation, for every study that's accepted:
   in whole microseconds.
 - A runway allows the weight that's read from its own table, rounded down: nothing if it's shorter
   than the first row, and never more than the last. A longer runway never allows less.
-- No route's figures or label rest on a runway that's longer than its table, unless that table
+- No leg's figures or label rest on a runway that's longer than its table, unless that table
   reaches the certified weight.
-- A runway that allows the certified weight is never named as what stops a route, at either end.
+- A runway that allows the certified weight is never named as what stops a leg, at either end.
 - A load can be flown within the weight limits, the tanks and the runways' weights exactly when it's
   no more than the allowed payload.
 - Allowed payload never rises with distance.
-- A route's passengers are the most whole passengers that fit both the allowed payload and the
+- A leg's passengers are the most whole passengers that fit both the allowed payload and the
   seats, at the first whole still-air mile that covers its wind.
-- A route is called "served" exactly when it can be flown with the passengers that it asks for.
-  Otherwise it's "short" or "no flight", followed by what stops it, which is never blank.
-- If a route falls short, the limits named are exactly those that one more passenger would break,
+- A leg or a route is called "served" exactly when it can be flown with the passengers that it asks
+  for. Otherwise it's "short" or "no flight", followed by what stops it, which is never blank.
+- If a leg falls short, the limits named are exactly those that one more passenger would break,
   or that the empty aircraft breaks if there's no flight. The load that was asked for breaks them
   too. Seats are named exactly when they're all filled and more are wanted.
 - The edges cover the whole boundary. Each has just the limits that apply all along it, and ends
@@ -168,6 +176,10 @@ These are only tested:
 
 - Reading the study, which studies are refused and for which mistake, and that `-o` never replaces
   it.
+- The legs' names, the lists of them in brackets and the order of a route's limits. Generated routes
+  are compared with a model that types each leg as a one-way route, and boards one passenger at a
+  time.
+- Which routes and season `--season` keeps, and the count of routes served.
 - That leaving off a runway table's last rows gets a route refused, or changes nothing.
 - That the fuel figures match physics. They're compared with Breguet's range equation, and with a
   model that flies each flight forward.
@@ -178,7 +190,8 @@ These are only tested:
 - The SVG. Tests read finished charts, of chosen and generated studies, by the numbers on their three
   axes. They check each corner, marker and wind arrow, that a marker is hollow just when its route
   falls short, that a filled one never covers the center of such a place, that the line is within a
-  pixel of the boundary at every mile, and that each cell of the route table is in its place. With
+  pixel of the boundary at every mile, and that each cell of the route table is in its place. That
+  no cell runs into the next column is checked on long results, by an estimate of text's width. With
   two variants and up to four routes, every edge, corner, stem and marker has to have its label
   nearby or on a line. With up to eight variants, each caption has to say whose it is. The stems
   themselves are checked on chosen studies.

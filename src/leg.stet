@@ -48,6 +48,7 @@ pub type Verdict {
 }
   claim (@lacks_seats or not @limits.is_empty())
     == (@allowance.payload is none or @passengers < @wanted)
+  claim if @allowance.payload is none { not @limits.is_empty() }
 
 // The distance in calm air that takes as long as the leg does in its wind, rounded up.
 fn still_air_miles(leg: Leg, speed: Knots) -> Miles {
@@ -63,7 +64,7 @@ fn still_air_miles(leg: Leg, speed: Knots) -> Miles {
 
 // A runway with no table to read it by is refused, since ignoring it could oversell the leg.
 // So is one that its table doesn't cover, since the last row could undersell it.
-fn runway_weights(leg: Leg, variant: Variant) -> RunwayWeights {
+pub fn runway_weights(leg: Leg, variant: Variant) -> RunwayWeights {
   claim succeeds == has_tables(variant, leg)
   claim if succeeds {
     is_runway_weight(result.takeoff, variant.takeoff_runway, leg.departure_runway_m)

@@ -51,8 +51,17 @@ pub fn Route.in_season(self, name: Str) -> Route? {
 
 // Season by season, out before back.
 pub fn Route.legs(self) -> List<Leg> {
+  claim @is_flown_in(result, @season_count())
+
   seasons = @seasons else return @legs_in(none)
-  seasons.flat_map(season => @legs_in(season))
+  var legs = List<Leg>()
+  for at, season in seasons {
+    invariant @is_flown_in(legs, at)
+
+    legs.append(@legs_in(season))
+  }
+
+  legs
 }
 
 pub fn Route.legs_in(self, season: Season?) -> List<Leg> {
@@ -77,4 +86,47 @@ pub fn Route.legs_in(self, season: Season?) -> List<Leg> {
   }
 
   [Leg { ..out, name: "{prefix}out" }, back]
+}
+
+// A route without seasons is flown as if it had one, which gives nothing of its own.
+spec fn Route.season_count(self) -> Int {
+  if @seasons is some(all) { all.size } else { 1 }
+}
+
+spec fn Route.season_at(self, at: Int) -> Season {
+  if @seasons is some(all) and 0 <= at < all.size { all[at] } else { Season { name: "all year" } }
+}
+
+// `legs` are those of the first `count` seasons.
+spec fn Route.is_flown_in(self, legs: [Leg], count: Int) -> Bool {
+  if legs.size != (if @round_trip { 2 * count } else { count }) { return false }
+  every at, each in legs {
+    each.distance_nm == @distance_nm
+      and each.passengers == @passengers
+      and if not @round_trip {
+        @is_way_out(each, at)
+      } else if at % 2 == 0 {
+        @is_way_out(each, at / 2)
+      } else {
+        @is_way_back(each, legs[at - 1], at / 2)
+      }
+  }
+}
+
+spec fn Route.is_way_out(self, leg: Leg, at: Int) -> Bool {
+  season = @season_at(at)
+  leg.headwind_kt == (season.headwind_kt else @headwind_kt)
+    and leg.departure_runway_m == (season.departure_runway_m else @departure_runway_m)
+    and leg.arrival_runway_m == (season.arrival_runway_m else @arrival_runway_m)
+}
+
+spec fn Route.is_way_back(self, leg: Leg, out: Leg, at: Int) -> Bool {
+  given = @season_at(at).return_headwind_kt else @return_headwind_kt
+  (if given is some(wind) {
+    leg.headwind_kt == wind
+  } else {
+    leg.headwind_kt + out.headwind_kt == 0
+  })
+    and leg.departure_runway_m == out.arrival_runway_m
+    and leg.arrival_runway_m == out.departure_runway_m
 }

@@ -1,17 +1,23 @@
 // How well a variant serves a route, which is only as well as it flies the route's tightest leg.
+import ./allowance
 import ./flight { Aircraft, Limit }
 import ./leg { Leg, Verdict }
 import ./route { Route }
-import ./units { PositiveKg }
+import ./units { Load, PositiveKg }
+import ./variant { Passengers }
 
 pub data Flown { leg: Leg, verdict: Verdict }
 
 pub type Service { pub readonly legs: List<Flown>, tightest_at: Size }
-  claim @tightest_at < @legs.size
+  claim is_tightest(@tightest_at, @legs)
 
 pub data BadLeg { message: Text }
 
 pub fn assess(route: Route, aircraft: Aircraft, passenger_kg: PositiveKg) -> Service {
+  claim succeeds
+    == every each in route.legs() { leg.assess(each, aircraft, passenger_kg) returns _ }
+  claim if succeeds { result.is_for(route, aircraft, passenger_kg) }
+
   legs = route.legs().map(each => {
     verdict = leg.assess(each, aircraft, passenger_kg) catch e {
       place = if each.name.is_empty() { "{route.name}" } else { "{route.name} ({each.name})" }
@@ -26,6 +32,8 @@ pub fn assess(route: Route, aircraft: Aircraft, passenger_kg: PositiveKg) -> Ser
 
 // The least payload, then the longest still-air distance, then the earliest.
 fn find_tightest(legs: [Flown]) -> Size {
+  claim is_tightest(result, legs)
+
   legs.find_min_by(each => (each.verdict.allowance.payload else -1, -each.verdict.still_air_miles))
     else panic("a route has a leg")
 }
@@ -41,27 +49,174 @@ pub fn Service.falls_short(self) -> Bool { @figures().falls_short() }
 // Whether `label` names something that stops the route's next passenger, or else its empty flight,
 // on a leg. One with more room than the tightest can take that load, whatever it would meet later.
 fn Service.stops(self, label: Str, verdict: Verdict) -> Bool {
+  is_grounded = @figures().allowance.payload is none
+
+  // Seats don't stop an empty aircraft, though a plain route names them if the variant has none.
+  if label == "seats" and is_grounded and @has_named_legs() { return false }
   verdict.passengers == @figures().passengers
-    and (verdict.allowance.payload is none) == (@figures().allowance.payload is none)
+    and (verdict.allowance.payload is none) == is_grounded
     and verdict.obstacles().has(label)
 }
 
 // The label, with the legs that it stops unless that's all of them.
 fn Service.obstacle(self, label: Str) -> Text? {
+  claim (result is not none) == @legs.any(each => @stops(label, each.verdict))
+  claim if result is some(words) {
+    words.starts_with(label) and (words == label) == @legs.all(each => @stops(label, each.verdict))
+  }
+
   stopped = @legs.filter(each => @stops(label, each.verdict))
   if stopped.is_empty() { return none }
   if stopped.size == @legs.size { return label }
   "{label} ({stopped.map(each => each.leg.name).join(", ")})"
 }
 
+// All that could stop a route, in the order that a result names them.
+fn labels() -> List<Str> {
+  claim every limit: Limit { result.has(limit.label) }
+  claim result.has("seats") and result.size == Limit.all.size + 1
+
+  var all: List<Str> = Limit.all.map(limit => limit.label)
+  all.push("seats")
+  all
+}
+
 // What stops the route, in words. It's empty if the route is served.
 pub fn Service.stopped_by(self) -> Text {
-  var labels: List<Str> = Limit.all.map(limit => limit.label)
-  labels.push("seats")
-  labels.filter_map(label => @obstacle(label)).join(" + ")
+  claim result == labels().filter_map(label => @obstacle(label)).join(" + ")
+  claim if @falls_short() { not result.is_empty() }
+
+  named = labels().filter_map(label => @obstacle(label))
+  spec first = @figures().obstacles().first() else ""
+  prove if @falls_short() {
+    labels().has(first) and @stops(first, @legs[@tightest_at].verdict)
+  }
+
+  prove if @falls_short() {
+    @obstacle(first) is some(words) and not words.is_empty() and named.has(words)
+  }
+
+  named.join(" + ")
 }
 
 // Whether the route is a round trip or has seasons.
 pub fn Service.has_named_legs(self) -> Bool { not @tightest().leg.name.is_empty() }
 
-pub fn Service.outcome(self) -> Text { @figures().outcome_naming(@stopped_by()) }
+pub fn Service.outcome(self) -> Text {
+  claim (result == "served") == not @falls_short()
+  claim if @figures().allowance.payload is none { result == "no flight: " + @stopped_by() }
+  claim if @figures().allowance.payload is not none and @falls_short() {
+    result == "short: " + @stopped_by()
+  }
+
+  @figures().outcome_naming(@stopped_by())
+}
+
+// A route promises no more than any leg can carry, and is served exactly when all of them are.
+pub proof fn is_as_good_as_its_worst_leg(
+  route: Route,
+  aircraft: Aircraft,
+  passenger_kg: PositiveKg,
+) {
+  require assess(route, aircraft, passenger_kg) returns _
+
+  spec service = assess(route, aircraft, passenger_kg)
+  claim every each in service.legs { service.figures().passengers <= each.verdict.passengers }
+  claim service.falls_short() == service.legs.any(each => each.verdict.falls_short())
+  claim (service.figures().allowance.payload is none)
+    == service.legs.any(each => each.verdict.allowance.payload is none)
+}
+
+// Some number of passengers can be flown on every leg exactly when it's no more than the route's.
+pub proof fn passengers_are_just_those_that_can_fly_every_leg(
+  route: Route,
+  aircraft: Aircraft,
+  passenger_kg: PositiveKg,
+  count: Passengers,
+  load: Load,
+) {
+  require load == count * passenger_kg
+  require assess(route, aircraft, passenger_kg) returns _
+
+  spec service = assess(route, aircraft, passenger_kg)
+  spec fits = count <= aircraft.variant.seats
+    and every each in service.legs { each.can_lift(load, aircraft) }
+  claim fits
+    == (service.figures().allowance.payload is not none and count <= service.figures().passengers)
+
+  prove every each in service.legs {
+    (count <= aircraft.variant.seats and each.can_lift(load, aircraft))
+      == (each.verdict.allowance.payload is not none and count <= each.verdict.passengers)
+  } by {
+    leg.passengers_are_just_those_that_can_fly(each.leg, aircraft, passenger_kg, count, load)
+  }
+
+  is_as_good_as_its_worst_leg(route, aircraft, passenger_kg)
+}
+
+// A limit is named for a leg exactly when the route's next passenger would break it there. If some
+// leg has no flight, it's the empty aircraft that has to break it.
+pub proof fn what_is_named_stops_the_next_passenger(
+  route: Route,
+  aircraft: Aircraft,
+  passenger_kg: PositiveKg,
+  count: Int,
+  load: Load,
+  at: Size,
+  limit: Limit,
+) {
+  require assess(route, aircraft, passenger_kg) returns _
+
+  spec service = assess(route, aircraft, passenger_kg)
+  spec figures = service.figures()
+
+  require service.falls_short(), at < service.legs.size
+  require count == if figures.allowance.payload is none { 0 } else { figures.passengers + 1 }
+  require load == count * passenger_kg
+
+  spec flown = service.legs[at]
+  claim if count > 0 or service.has_named_legs() {
+    service.stops("seats", flown.verdict) == (count > aircraft.variant.seats)
+  }
+
+  claim service.stops(limit.label, flown.verdict)
+    == aircraft.plan(load, flown.verdict.still_air_miles)
+      .breaks(limit, aircraft.variant, leg.runway_weights(flown.leg, aircraft.variant))
+
+  is_as_good_as_its_worst_leg(route, aircraft, passenger_kg)
+  allowance.allows_just_what_can_fly(
+    aircraft,
+    leg.runway_weights(flown.leg, aircraft.variant),
+    flown.verdict.still_air_miles,
+    load,
+  )
+}
+
+spec fn Flown.can_lift(self, load: Load, aircraft: Aircraft) -> Bool {
+  leg.runway_weights(@leg, aircraft.variant) returns runways
+    and aircraft.plan(load, @verdict.still_air_miles).is_within(aircraft.variant, runways)
+}
+
+// Each leg is there, in order, with the verdict that it gets by itself.
+spec fn Service.is_for(self, route: Route, aircraft: Aircraft, passenger_kg: PositiveKg) -> Bool {
+  @legs.size == route.legs().size and every at, each in @legs {
+    each.leg == route.legs()[at]
+      and leg.assess(each.leg, aircraft, passenger_kg) returns verdict
+      and each.verdict == verdict
+  }
+}
+
+spec fn is_tightest(chosen: Size, legs: [Flown]) -> Bool {
+  chosen < legs.size and every at, each in legs {
+    not is_tighter(each.verdict, legs[chosen].verdict)
+      and (at >= chosen or is_tighter(legs[chosen].verdict, each.verdict))
+  }
+}
+
+spec fn is_tighter(one: Verdict, other: Verdict) -> Bool {
+  if one.allowance.payload == other.allowance.payload {
+    return one.still_air_miles > other.still_air_miles
+  }
+
+  one.allowance.lightest_refused() < other.allowance.lightest_refused()
+}

@@ -3,6 +3,7 @@ import ./flight { RunwayWeights }
 import ./route { Season }
 import ./runway
 import ./samples { with_runways }
+import ./variant { Variant }
 
 fn aircraft() -> Aircraft { Aircraft(with_runways()) }
 
@@ -180,4 +181,15 @@ test "a leg with no flight is tighter than one that flies empty, and alone is na
     == ["short: arrival runway", "no flight: arrival runway"]
   expect service.tightest().leg.name == "wet"
   expect service.outcome() == "no flight: arrival runway (wet)"
+}
+
+test "seats don't stop an empty aircraft, though a plain route still names them if there are none" {
+  freighter = Aircraft(Variant { ..with_runways(), seats: 0 })
+  far = Route { name: "Far", distance_nm: 3_300, headwind_kt: 70, passengers: 1 }
+  expect assess(far, freighter, 100).outcome() == "no flight: tank size + seats"
+
+  service = assess(Route { ..far, round_trip: true }, freighter, 100)
+  expect service.outcome() == "no flight: tank size (out)"
+  expect service.legs.map(each => each.verdict.outcome())
+    == ["no flight: tank size + seats", "short: seats"]
 }

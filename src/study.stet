@@ -79,6 +79,21 @@ fn assess(routes: [Route], aircraft: Aircraft, passenger_kg: PositiveKg) -> List
 
 // The study of one season alone, or none if no route has it.
 pub fn Study.in_season(self, name: Name) -> Study? {
+  claim if succeeds {
+    (result is not none) == @routes.any(each => each.season(name) is not none)
+  }
+
+  claim if succeeds and result is some(study) {
+    study.passenger_kg == @passenger_kg
+      and study.routes == @routes.filter_map(each => each.in_season(name))
+      and study.performances.size == @performances.size
+      and every at, each in study.performances {
+        each.variant == @performances[at].variant
+          and each.envelope == @performances[at].envelope
+          and each.serves(study.routes, @passenger_kg)
+      }
+  }
+
   if @routes.all(each => each.season(name) is none) { return none }
   routes = @routes.filter_map(each => each.in_season(name))
   performances = @performances.map(each => Performance {
@@ -108,9 +123,12 @@ spec fn Performance.is_for(
   @variant == variant
     and Aircraft(variant) returns _
     and envelope.follows(@envelope.allowances, Aircraft(variant))
-    and @services.size == routes.size
-    and every at, each in routes {
-      service.assess(each, Aircraft(variant), passenger_kg) returns served
-        and @services[at] == served
-    }
+    and @serves(routes, passenger_kg)
+}
+
+spec fn Performance.serves(self, routes: [Route], passenger_kg: PositiveKg) -> Bool {
+  Aircraft(@variant) returns _ and @services.size == routes.size and every at, each in routes {
+    service.assess(each, Aircraft(@variant), passenger_kg) returns served
+      and @services[at] == served
+  }
 }
