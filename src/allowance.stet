@@ -21,8 +21,10 @@ pub fn allowance(aircraft: Aircraft, runways: RunwayWeights, miles: Miles) -> Al
   variant = aircraft.variant
   var allowed = -1, refused = max(variant.max_zero_fuel_kg - variant.empty_kg + 1, 0)
   while refused - allowed > 1 {
-    // The answer stays between a load that can fly and one that can't.
+    // The answer stays between a load that can fly,
     invariant allowed == -1 or aircraft.plan(allowed, miles).is_within(variant, runways)
+
+    // and one that can't.
     invariant not aircraft.plan(refused, miles).is_within(variant, runways)
 
     payload = allowed + (refused - allowed) / 2

@@ -46,7 +46,7 @@ pub fn Burn.new(rows: Rows) -> Burn {
   for i in 1..rows.size {
     invariant lasts.size > 0 and lasts[lasts.size - 1] >= hour / rows[i - 1].kg_per_hour
     invariant is_falling(lasts)
-    invariant lasts.size == rows[i - 1].weight_kg
+    invariant lasts.size == rows[i - 1].weight_kg  // One item for each kilogram so far.
 
     proof heavier_burns_faster(rows[i - 1], rows[i], rows[i - 1].weight_kg)
     for weight in rows[i - 1].weight_kg..rows[i].weight_kg {

@@ -150,8 +150,6 @@ pub proof fn passengers_are_just_those_that_can_fly_every_leg(
   } by {
     leg.passengers_are_just_those_that_can_fly(each.leg, aircraft, passenger_kg, count, load)
   }
-
-  is_as_good_as_its_worst_leg(route, aircraft, passenger_kg)
 }
 
 // A limit is named for a leg exactly when the route's next passenger would break it there. If some
