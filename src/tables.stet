@@ -16,7 +16,7 @@ const result_width = 480.0  // A list of legs is wrapped at this many pixels.
 const note_font = Font { color: draw.muted }
 const alert_font = Font { color: "#b3261e", is_bold: true }
 
-data Line { words: Text, font: Font }
+data Line { words: Text, font: Font, slack: F64 = 0.0 }
 data Cell { main: Line, notes: List<Line> }
 
 // `totals` go under the columns after the first. They're short, so they never widen one.
@@ -29,7 +29,13 @@ fn bold(words: Str, color: Str = draw.ink) -> Line {
 fn plain(words: Str) -> Line { Line { words, font: Font { size: 13.0 } } }
 fn note(words: Str) -> Line { Line { words, font: note_font } }
 
-fn Line.width(self) -> F64 { @font.width(@words) }
+// Season names can fill a whole line. A letter outside ASCII may be wider than it's estimated to
+// be, and that many of them could use up the gap before the next column.
+fn naming_seasons(words: Str, font: Font = note_font) -> Line {
+  Line { words, font, slack: 0.45 * font.size * F64(words.char_list().count(c => Int(c) > 127)) }
+}
+
+fn Line.width(self) -> F64 { @font.width(@words) + @slack }
 
 pub fn edges(study: Study) -> Table {
   var rows = List<List<Cell>>()
@@ -81,7 +87,7 @@ fn route_cell(route: Route) -> Cell {
   if route.seasons is some(seasons) {
     for season in seasons {
       words = conditions(route.legs_in(season)).join(", ")
-      notes.push(note("{season.name}: {if words.is_empty() { wind(0) } else { words }}"))
+      notes.push(naming_seasons("{season.name}: {if words.is_empty() { wind(0) } else { words }}"))
     }
   }
 
@@ -117,8 +123,8 @@ fn service_cell(service: Service) -> Cell {
     return Cell { main, notes: [Line { words: service.outcome(), font }] }
   }
 
-  var notes = font.wrap(service.outcome(), result_width).map(words => Line { words, font })
-  notes.push(note("tightest leg: {service.tightest().leg.name}"))
+  var notes = font.wrap(service.outcome(), result_width).map(words => naming_seasons(words, font))
+  notes.push(naming_seasons("tightest leg: {service.tightest().leg.name}"))
   Cell { main, notes }
 }
 

@@ -76,3 +76,9 @@ test "the example's K-300LR takes every seat to Florence, but can't bring them a
   expect words(routes(study).rows[7])[3]
     == "130 passengers, 900 nm in still air | short: departure runway (back) | tightest leg: back"
 }
+
+test "a column has room for a season's name in letters that are a whole em wide" {
+  seasons: List<Season> = [Season { name: "Щ".repeat(40) }]
+  study = study_of([with_runways()], [Route { name: "Hop", distance_nm: 500, seasons }])
+  expect routes(study).column_widths().all(width => width > 40.0 * note_font.size + gap)
+}
