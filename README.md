@@ -143,7 +143,8 @@ These are proved of the calculation, for every study that's accepted:
   exactly when it's no more than the route's, and the route is served exactly when all its legs are.
 - A route that falls short names a limit for a leg exactly when the route's next passenger would
   break it there, or the empty aircraft would if some leg has no flight. The limit stands alone
-  exactly when that's so on every leg.
+  exactly when that's so on every leg. Seats count as a limit too, except that a plain route with no
+  flight goes by the rule for a leg, below.
 - A variant burns fuel at the rates in its own table, read in straight lines between the rows. Each
   kilogram is priced at its heavier end, and below the first row at that row's rate.
 - Reserve fuel is never spent. The fuel that's burned before landing covers the distance, and what's
