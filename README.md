@@ -143,8 +143,7 @@ These are proved of the calculation, for every study that's accepted:
   exactly when it's no more than the route's, and the route is served exactly when all its legs are.
 - A route that falls short names a limit for a leg exactly when the route's next passenger would
   break it there, or the empty aircraft would if some leg has no flight. The limit stands alone
-  exactly when that's so on every leg. Seats count as a limit too, except that a plain route with no
-  flight goes by the rule for a leg, below.
+  exactly when that's so on every leg. Seats count as a limit too.
 - A variant burns fuel at the rates in its own table, read in straight lines between the rows. Each
   kilogram is priced at its heavier end, and below the first row at that row's rate.
 - Reserve fuel is never spent. The fuel that's burned before landing covers the distance, and what's
@@ -164,7 +163,7 @@ These are proved of the calculation, for every study that's accepted:
   for. Otherwise it's "short" or "no flight", followed by what stops it, which is never blank.
 - If a leg falls short, the limits named are exactly those that one more passenger would break,
   or that the empty aircraft breaks if there's no flight. The load that was asked for breaks them
-  too. Seats are named exactly when they're all filled and more are wanted.
+  too. Seats are named exactly when there's a flight, they're all filled and more are wanted.
 - The edges cover the whole boundary. Each has just the limits that apply all along it, and ends
   only where none of them goes on. A corner is at its edge's last mile, with the payload that's
   allowed there, and the last one is at the ferry range with none.

@@ -48,7 +48,7 @@ pub type Verdict {
 }
   claim (@lacks_seats or not @limits.is_empty())
     == (@allowance.payload is none or @passengers < @wanted)
-  claim if @allowance.payload is none { not @limits.is_empty() }
+  claim if @allowance.payload is none { not @limits.is_empty() and not @lacks_seats }
 
 // The distance in calm air that takes as long as the leg does in its wind, rounded up.
 fn still_air_miles(leg: Leg, speed: Knots) -> Miles {
@@ -128,7 +128,7 @@ pub fn assess(leg: Leg, aircraft: Aircraft, passenger_kg: PositiveKg) -> Verdict
     still_air_miles: miles,
     passengers,
     wanted,
-    lacks_seats: is_short and passengers == variant.seats,
+    lacks_seats: allowed.payload is not none and is_short and passengers == variant.seats,
     limits,
     allowance: allowed,
   }
@@ -211,7 +211,10 @@ pub proof fn what_is_named_stops_the_leg(
   spec verdict = assess(leg, aircraft, passenger_kg)
   spec runways = runway_weights(leg, aircraft.variant)
   spec miles = verdict.still_air_miles
-  claim if verdict.obstacles().has("seats") { wanted > aircraft.variant.seats }
+  claim if verdict.obstacles().has("seats") {
+    wanted > aircraft.variant.seats and verdict.allowance.payload is not none
+  }
+
   claim if verdict.obstacles().has(limit.label) {
     aircraft.plan(load, miles).breaks(limit, aircraft.variant, runways)
   }
@@ -313,9 +316,12 @@ spec fn is_fair(
   seats = aircraft.variant.seats
   count = verdict.passengers
   if verdict.allowance != allowance(aircraft, runways, verdict.still_air_miles) { return false }
+  payload = verdict.allowance.payload
+    else return count == 0
+      and not verdict.lacks_seats
+      and verdict.limits == verdict.allowance.limits
+
   if verdict.lacks_seats != (count < verdict.wanted and count == seats) { return false }
-  payload =
-    verdict.allowance.payload else return count == 0 and verdict.limits == verdict.allowance.limits
   one_more = (count + 1) * passenger_kg
   0 <= count <= seats
     and count * passenger_kg <= payload

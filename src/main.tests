@@ -673,3 +673,35 @@ test "the whole study is checked before a season is picked" with scenarios {
     }
   })
 }
+
+test "no flight never names seats, on a plain route or a leg's row" with scenarios {
+  routes = """
+    \{"name": "Within", "distance_nm": 3000, "passengers": 10},
+    \{"name": "Beyond", "distance_nm": 3700, "passengers": 10},
+    \{"name": "Return", "distance_nm": 3000, "headwind_kt": -100, "passengers": 10, "round_trip": true}
+    """
+  stdout = """
+    Payload and range
+
+    A, 0 seats
+    Limit             Up to nm  Payload kg
+    zero-fuel weight     2,000      20,000
+    takeoff weight       3,600      12,000
+    tank size            3,600           0
+
+    Route   Still-air nm  Payload kg  Passengers  Wanted  Result
+    Within         3,000      15,000           0      10  short: seats
+    Beyond         3,700           -           0      10  no flight: tank size
+    Return         4,000           -           0      10  no flight: tank size (back)
+      out          2,400      18,000           0      10  short: seats
+      back         4,000           -           0      10  no flight: tank size
+    Routes served: 0 of 3
+
+    """
+  source = typed_study([Variant { ..full_tables(), seats: 0 }], routes)
+  with_tool(() => {
+    expect run_command("report -", input: source) == CommandResult { stdout }
+    svg = run_command("chart -", input: source).stdout
+    expect svg.contains(">no flight: tank size<") and not svg.contains("+ seats")
+  })
+}

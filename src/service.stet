@@ -50,9 +50,6 @@ pub fn Service.falls_short(self) -> Bool { @figures().falls_short() }
 // on a leg. One with more room than the tightest can take that load, whatever it would meet later.
 fn Service.stops(self, label: Str, verdict: Verdict) -> Bool {
   is_grounded = @figures().allowance.payload is none
-
-  // Seats don't stop an empty aircraft, though a plain route names them if the variant has none.
-  if label == "seats" and is_grounded and @has_named_legs() { return false }
   verdict.passengers == @figures().passengers
     and (verdict.allowance.payload is none) == is_grounded
     and verdict.obstacles().has(label)
@@ -173,10 +170,7 @@ pub proof fn what_is_named_stops_the_next_passenger(
   require load == count * passenger_kg
 
   spec flown = service.legs[at]
-  claim if count > 0 or service.has_named_legs() {
-    service.stops("seats", flown.verdict) == (count > aircraft.variant.seats)
-  }
-
+  claim service.stops("seats", flown.verdict) == (count > aircraft.variant.seats)
   claim service.stops(limit.label, flown.verdict)
     == aircraft.plan(load, flown.verdict.still_air_miles)
       .breaks(limit, aircraft.variant, leg.runway_weights(flown.leg, aircraft.variant))

@@ -183,13 +183,13 @@ test "a leg with no flight is tighter than one that flies empty, and alone is na
   expect service.outcome() == "no flight: arrival runway (wet)"
 }
 
-test "seats don't stop an empty aircraft, though a plain route still names them if there are none" {
+test "seats don't stop an empty aircraft, even if there are none" {
   freighter = Aircraft(Variant { ..with_runways(), seats: 0 })
   far = Route { name: "Far", distance_nm: 3_300, headwind_kt: 70, passengers: 1 }
-  expect assess(far, freighter, 100).outcome() == "no flight: tank size + seats"
+  expect assess(far, freighter, 100).outcome() == "no flight: tank size"
 
   service = assess(Route { ..far, round_trip: true }, freighter, 100)
   expect service.outcome() == "no flight: tank size (out)"
   expect service.legs.map(each => each.verdict.outcome())
-    == ["no flight: tank size + seats", "short: seats"]
+    == ["no flight: tank size", "short: seats"]
 }
