@@ -156,9 +156,13 @@ fn true_place(scales: Scales, study: Study, verdict: Verdict) -> Xy {
   scales.at(min(verdict.still_air_miles, scales.miles.end), verdict.passengers * study.passenger_kg)
 }
 
-// The circles that could stand for a verdict. A marker that nearly meets another is drawn with it.
-fn markers_for(picture: Picture, variant: Str, verdict: Verdict, place: Xy) -> List<Circle> {
-  is_short = verdict.allowance.payload is none or verdict.passengers < verdict.wanted
+fn is_met(verdict: Verdict) -> Bool {
+  verdict.allowance.payload is not none and verdict.passengers >= verdict.wanted
+}
+
+// The circles that could stand for a route. A marker that nearly meets another is drawn with it.
+fn markers_for(picture: Picture, variant: Str, service: Service, place: Xy) -> List<Circle> {
+  is_short = not service.legs.all(each => is_met(each.verdict))
   markers_of(picture, variant)
     .filter(marker => marker.is_hollow == is_short and marker.at.distance(place) <= 5.0 + rounding)
 }
@@ -168,11 +172,12 @@ fn expect_markers(picture: Picture, study: Study) {
   scales = picture.scales()
   var places = List<Xy>(), accounted_for = List<Circle>()
   for performance in study.performances {
-    for verdict in performance.verdicts() {
+    for service in performance.services {
+      verdict = service.figures()
       place = true_place(scales, study, verdict)
       expect (place.y - scales.passengers.pixel(verdict.passengers)).abs() <= 2.0 * rounding
 
-      found = markers_for(picture, performance.variant.name, verdict, place)
+      found = markers_for(picture, performance.variant.name, service, place)
       expect found.any(marker => picture.shows(marker))
       places.push(place)
       accounted_for.append(found)
@@ -234,10 +239,11 @@ fn expect_edge_labels(picture: Picture, variant: Str, envelope: Envelope) {
 fn figures(service: Service) -> List<Text> {
   verdict = service.figures()
   is_flown = verdict.allowance.payload is not none
-  if is_flown and verdict.passengers >= verdict.wanted { return ["{verdict.passengers}"] }
-  count: List<Text> = [
+  if service.legs.all(each => is_met(each.verdict)) { return ["{verdict.passengers}"] }
+  var count: List<Text> = [
     if is_flown { "{verdict.passengers} of {verdict.wanted}" } else { "no flight" },
   ]
+  if is_met(verdict) { count = ["{verdict.passengers}, short on another leg"] }
   width = if service.has_named_legs() { 240.0 } else { F64.infinity() }
   count + Font { size: 11.5 }.wrap(service.stopped_by(), width)
 }
@@ -273,9 +279,9 @@ fn expect_captions(picture: Picture, study: Study) {
   for route in 0..study.routes.size {
     var in_black = List<(Circle, List<Text>)>()
     for index, Performance { variant, services, .. } in study.performances {
-      verdict = services[route].figures()
+      place = true_place(scales, study, services[route].figures())
       captions = clear_captions(picture, study, index, route)
-      found = markers_for(picture, variant.name, verdict, true_place(scales, study, verdict))
+      found = markers_for(picture, variant.name, services[route], place)
       if found.any(marker => captions.any(each => picture.says(each, marker.at, [marker.color]))) {
         continue
       }
@@ -634,6 +640,25 @@ test "a caption names the limits and legs as the result does, on as many lines a
     .contains("no flight tank size ({months})")
 }
 
+test "a marker goes by its tightest leg's number, but is hollow if any leg falls short" {
+  // Winter carries 140, and summer 160.
+  for (winter, summer, is_hollow, caption) in [
+    (130, 160, false, "140"),
+    (141, 160, true, "140 of 141|takeoff weight (winter)"),
+    (141, 170, true, "140 of 141|takeoff weight (winter)"),
+    (130, 170, true, "140, short on another leg|takeoff weight (summer)"),
+  ] {
+    seasons: List<Season> = [
+      Season { name: "winter", headwind_kt: 50, passengers: Passengers(winter) },
+      Season { name: "summer", passengers: Passengers(summer) },
+    ]
+    picture = Picture.read(chart(study_of([steady()], [Route { ..route_to(2_800), seasons }])))
+    [marker] = markers_of(picture, "Steady") else panic("no one marker")
+    expect marker.is_hollow == is_hollow and is_at(marker.at, picture.scales().at(3_200, 14_000))
+    expect picture.says(caption.split('|').map(line => copy line), marker.at, [marker.color])
+  }
+}
+
 test "a plain route's caption stays on one line, however long it is" {
   nowhere = Route {
     name: "Nowhere",
@@ -672,7 +697,7 @@ test "nothing in the table of routes runs into the next column or row, or off th
   }
 }
 
-type Tours = List<(Hop, Bool, (Breeze, Breeze)?)> where it.size <= 2
+type Tours = List<(Hop, Bool, (Breeze, Breeze)?, (Party?, Party?))> where it.size <= 2
 
 test "any study of round trips and seasons is true to its axes" (
   sketches: (Sketch, Sketch),
@@ -684,12 +709,12 @@ test "any study of round trips and seasons is true to its axes" (
     Variant { ..sketches.1.variant(), name: "Second", cruise_kt: 150 },
   ]
   var routes = List<Route>()
-  for at, (distance_nm, round_trip, winds) in tours {
+  for at, (distance_nm, round_trip, winds, parties) in tours {
     var route = Route { name: "Tour {at}", distance_nm, headwind_kt: -20, round_trip }
     if winds is some((wet, dry)) {
       route.seasons = [
-        Season { name: "wet", headwind_kt: wet },
-        Season { name: "dry", headwind_kt: dry },
+        Season { name: "wet", headwind_kt: wet, passengers: parties.0 },
+        Season { name: "dry", headwind_kt: dry, passengers: parties.1 },
       ]
     }
 

@@ -705,3 +705,128 @@ test "no flight never names seats, on a plain route or a leg's row" with scenari
     expect svg.contains(">no flight: tank size<") and not svg.contains("+ seats")
   })
 }
+
+test "a season asks for its own passengers, or else its route's" with scenarios {
+  routes = """
+    \{"name": "Coast", "distance_nm": 2400, "passengers": 170, "seasons": [\{"name": "winter", "headwind_kt": 100, "passengers": 130}, \{"name": "summer"}]},
+    \{"name": "All year", "distance_nm": 2400, "passengers": 170, "seasons": [\{"name": "winter", "headwind_kt": 100}, \{"name": "summer"}]}
+    """
+  rows = """
+    Route     Still-air nm  Payload kg  Passengers  Wanted  Result
+    Coast            3,200      14,000         140     130  served
+      winter         3,200      14,000         140     130  served
+      summer         2,400      18,000         180     170  served
+    All year         3,200      14,000         140     170  short: takeoff weight (winter)
+      winter         3,200      14,000         140     170  short: takeoff weight
+      summer         2,400      18,000         180     170  served
+    Routes served: 1 of 2
+    """
+  with_tool(() => expect_route_table(routes, rows))
+}
+
+test "a season's number goes for both ways, and for --season" with scenarios {
+  island = """
+    \{"name": "Island", "distance_nm": 1500, "departure_runway_m": 2500, "round_trip": true, "seasons": [\{"name": "winter", "arrival_runway_m": 2000, "passengers": 175}, \{"name": "summer", "arrival_runway_m": 1500, "passengers": 160}]}
+    """
+  rows = """
+    Route          Still-air nm  Payload kg  Passengers  Wanted  Result
+    Island                1,500      12,500         125     160  short: departure runway (summer back)
+      winter out          1,500      20,000         180     175  served
+      winter back         1,500      17,500         175     175  served
+      summer out          1,500      18,000         180     160  served
+      summer back         1,500      12,500         125     160  short: departure runway
+    Routes served: 0 of 1
+    """
+  stdout = """
+    Payload and range (winter)
+
+    A, 180 seats
+    Limit             Up to nm  Payload kg
+    zero-fuel weight     2,000      20,000
+    takeoff weight       3,600      12,000
+    tank size            3,600           0
+
+    Route          Still-air nm  Payload kg  Passengers  Wanted  Result
+    Island                1,500      17,500         175     175  served
+      winter out          1,500      20,000         180     175  served
+      winter back         1,500      17,500         175     175  served
+    Routes served: 1 of 1
+
+    """
+  with_tool(() => {
+    expect_route_table(island, rows)
+    expect run_command("report - --season winter", input: typed_study([full_tables()], island))
+      == CommandResult { stdout }
+  })
+}
+
+test "a leg that's served isn't named, though it carries no more than one that's short"
+    with scenarios {
+  routes = """
+    \{"name": "Far", "distance_nm": 3000, "seasons": [\{"name": "summer", "passengers": 151}, \{"name": "winter", "passengers": 150}]},
+    \{"name": "Near", "distance_nm": 500, "seasons": [\{"name": "peak", "passengers": 190}, \{"name": "spring", "passengers": null}, \{"name": "closed", "passengers": 0}]}
+    """
+  rows = """
+    Route     Still-air nm  Payload kg  Passengers  Wanted  Result
+    Far              3,000      15,000         150     151  short: takeoff weight (summer)
+      summer         3,000      15,000         150     151  short: takeoff weight
+      winter         3,000      15,000         150     150  served
+    Near               500      20,000         180     190  short: seats (peak)
+      peak             500      20,000         180     190  short: seats
+      spring           500      20,000         180     180  served
+      closed           500      20,000         180       0  served
+    Routes served: 0 of 2
+    """
+  with_tool(() => expect_route_table(routes, rows))
+}
+
+test "a season that asks for nobody still has to be flown" with scenarios {
+  routes = """
+    \{"name": "Ocean", "distance_nm": 3000, "passengers": 150, "seasons": [\{"name": "summer", "passengers": null}, \{"name": "winter", "headwind_kt": 100, "passengers": 0}]}
+    """
+  rows = """
+    Route     Still-air nm  Payload kg  Passengers  Wanted  Result
+    Ocean            4,000           -           0       0  no flight: tank size (winter)
+      summer         3,000      15,000         150     150  served
+      winter         4,000           -           0       0  no flight: tank size
+    Routes served: 0 of 1
+    """
+  with_tool(() => expect_route_table(routes, rows))
+}
+
+test "a route isn't served while a leg falls short, even if its tightest leg is served"
+    with scenarios {
+  routes = """
+    \{"name": "Busy", "distance_nm": 2800, "passengers": 170, "seasons": [\{"name": "winter", "headwind_kt": 50, "passengers": 130}, \{"name": "summer"}]},
+    \{"name": "Tie", "distance_nm": 3000, "seasons": [\{"name": "winter", "passengers": 150}, \{"name": "summer", "passengers": 151}]},
+    \{"name": "Three", "distance_nm": 500, "seasons": [\{"name": "peak", "passengers": 190}, \{"name": "wet", "arrival_runway_m": 1400}, \{"name": "closed", "arrival_runway_m": 1300, "passengers": 0}]}
+    """
+  rows = """
+    Route     Still-air nm  Payload kg  Passengers  Wanted  Result
+    Busy             3,200      14,000         140     130  short: takeoff weight (summer)
+      winter         3,200      14,000         140     130  served
+      summer         2,800      16,000         160     170  short: takeoff weight
+    Tie              3,000      15,000         150     150  short: takeoff weight (summer)
+      winter         3,000      15,000         150     150  served
+      summer         3,000      15,000         150     151  short: takeoff weight
+    Three              500      14,000         140       0  short: arrival runway (wet)
+      peak             500      20,000         180     190  short: seats
+      wet              500      16,000         160     180  short: arrival runway
+      closed           500      14,000         140       0  served
+    Routes served: 0 of 3
+    """
+  with_tool(() => expect_route_table(routes, rows))
+}
+
+test "a season's number is refused just as a route's is" with scenarios {
+  with_tool(() => {
+    for count in ["-1", "100001"] {
+      field = "\"passengers\": {count}"
+      expect_hop_refused(field, `"routes[0].passengers": must be 0 to 100000`)
+      expect_hop_refused(
+        "\"seasons\": [\{\"name\": \"winter\", {field}}]",
+        `"routes[0].seasons[0].passengers": must be 0 to 100000`,
+      )
+    }
+  })
+}

@@ -35,15 +35,22 @@ pub data Stem { route: Size, name: Text, top: Xy, ground_x: F64? }
 fn caption(service: Service) -> List<Text> {
   verdict = service.figures()
   count = verdict.passengers.with_commas()
-  if not verdict.falls_short() { return [count] }
+  if not service.falls_short() { return [count] }
   var lines: List<Text> = if service.has_named_legs() {
     caption_font.wrap(service.stopped_by(), caption_width)
   } else {
     [service.stopped_by()]
   }
 
-  is_flown = verdict.allowance.payload is not none
-  lines.insert(0, if is_flown { "{count} of {verdict.wanted.with_commas()}" } else { "no flight" })
+  heading: Text = if verdict.allowance.payload is none {
+    "no flight"
+  } else if verdict.falls_short() {
+    "{count} of {verdict.wanted.with_commas()}"
+  } else {
+    "{count}, short on another leg"
+  }
+
+  lines.insert(0, heading)
   lines
 }
 
@@ -76,7 +83,7 @@ pub fn clusters(study: Study, frame: Frame) -> List<List<Marker>> {
         color: curves.pen_for(index).color,
         at,
         is_off_scale: verdict.still_air_miles > frame.miles.end,
-        falls_short: verdict.falls_short(),
+        falls_short: service.falls_short(),
         caption: words,
       }
 

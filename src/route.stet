@@ -13,6 +13,7 @@ pub data Season is Json {
   return_headwind_kt: Wind? = none,
   departure_runway_m: Meters? = none,
   arrival_runway_m: Meters? = none,
+  passengers: Passengers? = none,
 }
 
 type Seasons = List<Season>
@@ -71,7 +72,7 @@ pub fn Route.legs_in(self, season: Season?) -> List<Leg> {
     headwind_kt: season?.headwind_kt else @headwind_kt,
     departure_runway_m: season?.departure_runway_m else @departure_runway_m,
     arrival_runway_m: season?.arrival_runway_m else @arrival_runway_m,
-    passengers: @passengers,
+    passengers: season?.passengers else @passengers,
   }
 
   if not @round_trip { return [out] }
@@ -102,7 +103,6 @@ spec fn Route.is_flown_in(self, legs: [Leg], count: Int) -> Bool {
   if legs.size != (if @round_trip { 2 * count } else { count }) { return false }
   every at, each in legs {
     each.distance_nm == @distance_nm
-      and each.passengers == @passengers
       and if not @round_trip {
         @is_way_out(each, at)
       } else if at % 2 == 0 {
@@ -118,6 +118,7 @@ spec fn Route.is_way_out(self, leg: Leg, at: Int) -> Bool {
   leg.headwind_kt == (season.headwind_kt else @headwind_kt)
     and leg.departure_runway_m == (season.departure_runway_m else @departure_runway_m)
     and leg.arrival_runway_m == (season.arrival_runway_m else @arrival_runway_m)
+    and leg.passengers == (season.passengers else @passengers)
 }
 
 spec fn Route.is_way_back(self, leg: Leg, out: Leg, at: Int) -> Bool {
@@ -129,4 +130,5 @@ spec fn Route.is_way_back(self, leg: Leg, out: Leg, at: Int) -> Bool {
   })
     and leg.departure_runway_m == out.arrival_runway_m
     and leg.arrival_runway_m == out.departure_runway_m
+    and leg.passengers == out.passengers
 }

@@ -1,4 +1,4 @@
-// How well a variant serves a route, which is only as well as it flies the route's tightest leg.
+// How well a variant serves a route, which is only as well as it flies each of the route's legs.
 import ./allowance
 import ./flight { Aircraft, Limit }
 import ./leg { Leg, Verdict }
@@ -8,8 +8,9 @@ import ./variant { Passengers }
 
 pub data Flown { leg: Leg, verdict: Verdict }
 
-pub type Service { pub readonly legs: List<Flown>, tightest_at: Size }
+pub type Service { pub readonly legs: List<Flown>, tightest_at: Size, deciding_at: Size }
   claim is_tightest(@tightest_at, @legs)
+  claim is_deciding(@deciding_at, @legs)
 
 pub data BadLeg { message: Text }
 
@@ -27,7 +28,7 @@ pub fn assess(route: Route, aircraft: Aircraft, passenger_kg: PositiveKg) -> Ser
     Flown { leg: each, verdict }
   })
 
-  Service { tightest_at: find_tightest(legs), legs }
+  Service { tightest_at: find_tightest(legs), deciding_at: find_deciding(legs), legs }
 }
 
 // The least payload, then the longest still-air distance, then the earliest.
@@ -38,19 +39,30 @@ fn find_tightest(legs: [Flown]) -> Size {
     else panic("a route has a leg")
 }
 
+// The leg with the least payload of those that fall short, if any do. That needn't be the tightest
+// of all, whose season may ask for fewer passengers than another's.
+fn find_deciding(legs: [Flown]) -> Size {
+  claim is_deciding(result, legs)
+
+  legs.find_min_by(each => (not each.verdict.falls_short(), each.verdict.allowance.payload else -1))
+    else panic("a route has a leg")
+}
+
 pub fn Service.tightest(self) -> read Flown { @legs[@tightest_at] }
 
-// The route's figures are its tightest leg's. That leg's words aren't, since others may stop it
-// too.
+// The route's figures are its tightest leg's. That leg's result isn't, since others may fall short
+// too, or instead.
 pub fn Service.figures(self) -> read Verdict { @legs[@tightest_at].verdict }
 
-pub fn Service.falls_short(self) -> Bool { @figures().falls_short() }
+fn Service.deciding(self) -> read Verdict { @legs[@deciding_at].verdict }
 
-// Whether `label` names something that stops the route's next passenger, or else its empty flight,
-// on a leg. One with more room than the tightest can take that load, whatever it would meet later.
+pub fn Service.falls_short(self) -> Bool { @deciding().falls_short() }
+
+// Whether `label` names something that stops the first passenger who's turned away, or else the
+// empty flight, on a leg. One with more room can take that load, whatever it would meet later.
 fn Service.stops(self, label: Str, verdict: Verdict) -> Bool {
-  is_grounded = @figures().allowance.payload is none
-  verdict.passengers == @figures().passengers
+  is_grounded = @deciding().allowance.payload is none
+  verdict.passengers == @deciding().passengers
     and (verdict.allowance.payload is none) == is_grounded
     and verdict.obstacles().has(label)
 }
@@ -84,9 +96,9 @@ pub fn Service.stopped_by(self) -> Text {
   claim if @falls_short() { not result.is_empty() }
 
   named = labels().filter_map(label => @obstacle(label))
-  spec first = @figures().obstacles().first() else ""
+  spec first = @deciding().obstacles().first() else ""
   prove if @falls_short() {
-    labels().has(first) and @stops(first, @legs[@tightest_at].verdict)
+    labels().has(first) and @stops(first, @legs[@deciding_at].verdict)
   }
 
   prove if @falls_short() {
@@ -106,7 +118,7 @@ pub fn Service.outcome(self) -> Text {
     result == "short: " + @stopped_by()
   }
 
-  @figures().outcome_naming(@stopped_by())
+  @deciding().outcome_naming(@stopped_by())
 }
 
 // A route promises no more than any leg can carry, and is served exactly when all of them are.
@@ -202,6 +214,16 @@ spec fn is_tightest(chosen: Size, legs: [Flown]) -> Bool {
   chosen < legs.size and every at, each in legs {
     not is_tighter(each.verdict, legs[chosen].verdict)
       and (at >= chosen or is_tighter(legs[chosen].verdict, each.verdict))
+  }
+}
+
+spec fn is_deciding(chosen: Size, legs: [Flown]) -> Bool {
+  chosen < legs.size and every each in legs {
+    if each.verdict.falls_short() {
+      legs[chosen].verdict.falls_short()
+        and legs[chosen].verdict.allowance.lightest_refused()
+          <= each.verdict.allowance.lightest_refused()
+    }
   }
 }
 

@@ -33,13 +33,16 @@ table Reach | nm: Int {
 
 table Party  | count: Int {
   nobody     | 0
+  few_seats  | 130
   some_seats | 150
+  one_more   | 151
+  most_seats | 170
   too_many   | 181
 }
 
-data Weather { out: Gust?, back: Gust?, departure: Strip?, arrival: Strip? }
+data Weather { out: Gust?, back: Gust?, departure: Strip?, arrival: Strip?, party: Party? }
 type Year = List<Weather> where it.size <= 3
-data Plan { reach: Reach, party: Party?, round_trip: Bool, usual: Weather, year: Year }
+data Plan { reach: Reach, round_trip: Bool, usual: Weather, year: Year }
 
 fn Weather.season(self, name: Str, round_trip: Bool) -> Season {
   Season {
@@ -48,6 +51,7 @@ fn Weather.season(self, name: Str, round_trip: Bool) -> Season {
     return_headwind_kt: if round_trip { @back?.kt } else { none },
     departure_runway_m: @departure?.m,
     arrival_runway_m: @arrival?.m,
+    passengers: @party?.count,
   }
 }
 
@@ -57,7 +61,7 @@ fn Plan.route(self) -> Route {
   Route {
     name: "Trip",
     distance_nm: @reach.nm,
-    passengers: @party?.count,
+    passengers: usual.passengers,
     round_trip: @round_trip,
     headwind_kt: usual.headwind_kt else 0,
     return_headwind_kt: usual.return_headwind_kt,
@@ -76,7 +80,8 @@ fn Plan.one_way_routes(self) -> List<(Text, Route)> {
     wind_back = (weather.back else @usual.back)?.kt else -wind
     home = (weather.departure else @usual.departure)?.m
     away = (weather.arrival else @usual.arrival)?.m
-    trip = Route { name: "Trip", distance_nm: @reach.nm, passengers: @party?.count }
+    passengers = (weather.party else @usual.party)?.count
+    trip = Route { name: "Trip", distance_nm: @reach.nm, passengers }
     out = Route { ..trip, headwind_kt: wind, departure_runway_m: home, arrival_runway_m: away }
     back = Route {
       ..trip,
@@ -124,10 +129,14 @@ const in_order: List<Text> = [
   "seats",
 ]
 
-// Boards one passenger at a time, until some leg can't take them.
-fn modeled_result(legs: [(Text, Route)], wanted: Int) -> Text {
-  for count in 0..=wanted {
-    stops = legs.map(((name, route)) => (copy name, obstacles(route, count)))
+fn wanted(route: Route) -> Int { route.passengers else 180 }
+
+// Boards one passenger at a time, on each leg that wants more, until some leg can't take them.
+fn modeled_result(legs: [(Text, Route)]) -> Text {
+  for count in 0..=(legs.map(each => wanted(each.1)).max() else 0) {
+    stops = legs
+      .filter(each => count <= wanted(each.1))
+      .map(((name, route)) => (copy name, obstacles(route, count)))
     var parts = List<Text>()
     for label in in_order {
       names = stops.filter(each => each.1.has(label)).map(each => copy each.0)
@@ -167,7 +176,8 @@ test "a route is judged as if each leg had been typed as a one-way route" (plan:
 
   expect service.tightest() == service.legs[tightest]
   expect service.figures() == service.legs[tightest].verdict
-  expect service.outcome() == modeled_result(legs, plan.party?.count else 180)
+  expect service.outcome() == modeled_result(legs)
+  expect service.falls_short() == service.legs.any(each => each.verdict.falls_short())
 }
 
 test "a leg with no flight is tighter than one that flies empty, and alone is named" {
