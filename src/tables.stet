@@ -72,7 +72,8 @@ pub fn routes(study: Study) -> Table {
   Table { headings, rows, totals: study.performances.map(each => bold(each.tally())) }
 }
 
-// Each season has a line of its own, with what it takes from the route filled in.
+// Each season has a line of its own, with the winds and runways that it takes from the route filled
+// in.
 fn route_cell(route: Route) -> Cell {
   var facts: List<Text> = ["{route.distance_nm.with_commas()} nm"]
   if route.round_trip {
@@ -82,17 +83,21 @@ fn route_cell(route: Route) -> Cell {
   }
 
   if route.seasons is none { facts.append(conditions(route.legs())) }
-  if route.passengers is some(wanted) { facts.push("wants {wanted.with_commas()}") }
+  if route.passengers is some(wanted) { facts.push(wants(wanted)) }
   var notes: List<Line> = [note(facts.join(", "))]
   if route.seasons is some(seasons) {
     for season in seasons {
-      words = conditions(route.legs_in(season)).join(", ")
-      notes.push(naming_seasons("{season.name}: {if words.is_empty() { wind(0) } else { words }}"))
+      var words = conditions(route.legs_in(season))
+      if words.is_empty() { words.push(wind(0)) }
+      if season.passengers is some(wanted) { words.push(wants(wanted)) }
+      notes.push(naming_seasons("{season.name}: {words.join(", ")}"))
     }
   }
 
   Cell { main: plain(route.name), notes }
 }
+
+fn wants(passengers: Int) -> Text { "wants {passengers.with_commas()}" }
 
 // `legs` are the way out and any way back, in one season.
 fn conditions(legs: [Leg]) -> List<Text> {

@@ -70,6 +70,34 @@ test "a row says whether its route is a round trip, and gives its seasons and ti
   ]
 }
 
+test "a season's line says what it wants only if it gives a number" {
+  coast = Route {
+    name: "Coast",
+    distance_nm: 2_800,
+    passengers: 170,
+    seasons: [
+      Season { name: "winter", headwind_kt: 50, passengers: 130 },
+      Season { name: "summer" },
+      Season { name: "closed", passengers: 0 },
+    ],
+  }
+
+  fair = Route {
+    name: "Fair",
+    distance_nm: 500,
+    headwind_kt: 20,
+    round_trip: true,
+    seasons: [Season { name: "peak", passengers: 1_200 }],
+  }
+
+  expect routes(study_of([with_runways()], [coast, fair])).rows.flat_map(row => words(row)) == [
+    "Coast | 2,800 nm, one way, wants 170 | winter: 50 kt headwind, wants 130 | summer: no wind | closed: no wind, wants 0",
+    "140 passengers, 3,200 nm in still air | short: takeoff weight (summer) | tightest leg: winter",
+    "Fair | 500 nm, round trip | peak: 20 kt headwind, 20 kt tailwind back, wants 1,200",
+    "180 passengers, 527 nm in still air | short: seats | tightest leg: peak out",
+  ]
+}
+
 test "the example's K-300LR takes every seat to Florence, but can't bring them all home" {
   study = Study.read(example)
   expect study.performances[2].services[7].legs.map(each => each.verdict.passengers) == [172, 130]
