@@ -54,7 +54,7 @@ examples/kestrel.json is a full one, for a made-up family of aircraft. This is a
 | `seasons` | Optional. One or more, with names that differ in more than case. |
 | **Each of `seasons`** | |
 | `name` | |
-| `headwind_kt`, `return_headwind_kt`, `departure_runway_m`, `arrival_runway_m` | Optional. A season takes what it omits from its route. |
+| `headwind_kt`, `return_headwind_kt`, `departure_runway_m`, `arrival_runway_m`, `passengers` | Optional. A season takes what it omits from its route. |
 
 A study is refused if a route's runway is longer than the last row of any variant's table, and that
 row allows less than the variant's certified weight: `max_takeoff_kg` for a departure, or
@@ -86,7 +86,7 @@ summer's heat:
 ```
 
 Its legs go season by season, out before back, and each is judged as a one-way route would be. The
-report gives each a row, and counts the routes that are served. This is the end of the K-300LR's:
+report gives each a row, and counts the routes that are served. These are some of the K-300LR's:
 
     Route                   Still-air nm  Payload kg  Passengers  Wanted  Result
     Dublin – Florence                900      13,076         130     172  short: departure runway (back)
@@ -97,13 +97,33 @@ report gives each a row, and counts the routes that are served. This is the end 
       winter back                  2,393      20,200         172     140  served
       summer out                   2,033      14,518         145     140  served
       summer back                  2,173      11,444         114     140  short: departure runway
-    Routes served: 4 of 9
+    Dublin – Calgary               3,956      14,526         145     130  served
+      winter                       3,956      14,526         145     130  served
+      summer                       3,600      17,063         170     170  served
+    Routes served: 5 of 10
 
-A route has the figures of its tightest leg: the one with the least payload, no flight being least
-of all. Ties go to the longest still-air distance, then the earliest leg. Its result names every
-limit that stops its next passenger on any leg. If some leg has no flight, it names every limit that
-stops the empty aircraft instead. Unless a limit does this on every leg, those legs follow in
-brackets.
+A season can ask for its own number of passengers, out and back. Calgary wants 170, but only 130 in
+winter, so the 145 that winter's wind leaves room for are enough:
+
+```json
+{
+  "name": "Dublin – Calgary", "distance_nm": 3560, "passengers": 170,
+  "seasons": [
+    {"name": "winter", "headwind_kt": 45, "passengers": 130},
+    {"name": "summer", "headwind_kt": 5}
+  ]
+}
+```
+
+A route has the figures of its tightest leg, Wanted among them: the one with the least payload, no
+flight being least of all. Ties go to the longest still-air distance, then the earliest leg.
+
+A route is served only if all its legs are. If summer wanted 171 above, Calgary's row would still
+have winter's 145 and 130, but would say "short: takeoff weight (summer)". The result names every
+limit that stops the first passenger who's turned away, on any leg that wants that many. If some leg
+has no flight, it names every limit that stops the empty aircraft instead, which seats never do.
+Unless a limit does this on every leg, those legs follow in brackets. A leg that's served is never
+among them.
 
 A result's "departure runway" is the one that the leg leaves from, so on the way back it's the
 route's `arrival_runway_m`. A refusal names the leg, and the field as it was typed:
@@ -127,8 +147,10 @@ labels.
 
 A round trip, or a route with seasons, still has one marker for each variant. It's on the stem of
 that variant's tightest leg, with that leg's wind arrow, and its caption names the limits and legs
-as the result does. The route's row in the table says whether it's a round trip, and gives its
-seasons and each variant's tightest leg. The last line counts the routes that each variant serves.
+as the result does. It's hollow if any leg falls short, and says "short on another leg" if the
+tightest one doesn't. The route's row in the table says whether it's a round trip, and gives its
+seasons and each variant's tightest leg. A season with its own number says so there, as in "wants
+130". The last line counts the routes that each variant serves.
 
 ## What's proved, and what's tested
 

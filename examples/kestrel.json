@@ -103,6 +103,15 @@
         { "name": "winter", "headwind_kt": -40, "return_headwind_kt": 55 },
         { "name": "summer", "headwind_kt": -15, "arrival_runway_m": 1700 }
       ]
+    },
+    {
+      "name": "Dublin – Calgary",
+      "distance_nm": 3560,
+      "passengers": 170,
+      "seasons": [
+        { "name": "winter", "headwind_kt": 45, "passengers": 130 },
+        { "name": "summer", "headwind_kt": 5 }
+      ]
     }
   ]
 }

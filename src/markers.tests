@@ -31,5 +31,5 @@ test "a route that can't be flown sits on the axis, and one past its end says so
   expect markers_of(6)[0] == (xy(4_096.0, 0.0), ["no flight", "tank size"])
   study = Study.read(example)
   names = stems(study, clusters(study, plain_frame), plain_frame).map(stem => stem.name)
-  expect names.size == 9 and names[6] == "Dublin – Seattle (off the scale)"
+  expect names.size == 10 and names[6] == "Dublin – Seattle (off the scale)"
 }

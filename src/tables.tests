@@ -105,6 +105,14 @@ test "the example's K-300LR takes every seat to Florence, but can't bring them a
     == "130 passengers, 900 nm in still air | short: departure runway (back) | tightest leg: back"
 }
 
+test "the example's K-300LR serves Calgary, since winter wants fewer than summer" {
+  rows = routes(Study.read(example)).rows
+  expect words(rows[9])[0]
+    == "Dublin – Calgary | 3,560 nm, one way, wants 170 | winter: 45 kt headwind, wants 130 | summer: 5 kt headwind"
+  expect words(rows[9])[3]
+    == "145 passengers, 3,956 nm in still air | served | tightest leg: winter"
+}
+
 test "a column has room for a season's name in letters that are a whole em wide" {
   seasons: List<Season> = [Season { name: "Щ".repeat(40) }]
   study = study_of([with_runways()], [Route { name: "Hop", distance_nm: 500, seasons }])
