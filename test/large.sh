@@ -62,3 +62,13 @@ done
 
 "$PROGRAM" report study.json --season 'season 999' > report.txt
 [ "$(grep -c '^  Season 999 ' report.txt)" = 24 ]
+
+# Now the first season, which has the tightest leg, asks for nobody. The others still fall short.
+sed 's/"Season 0"/&, "passengers": 0/' study.json > quiet.json
+"$PROGRAM" report quiet.json > report.txt
+[ "$(grep -c '^  Season 0 .* 0  served$' report.txt)" = 24 ]
+[ "$(grep -c '^Route [0-9].* 0  short: .*(Season 1 out, .*, Season 999 out)' report.txt)" = 12 ]
+[ "$(grep -c '^Routes served: 1 of 4$' report.txt)" = 4 ]
+
+"$PROGRAM" chart quiet.json -o chart.svg
+[ "$(grep -c '>Season 0: .*, wants 0<' chart.svg)" = 3 ]
