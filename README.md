@@ -158,14 +158,17 @@ These are proved of the calculation, for every study that's accepted:
 
 - Each variant and route in the study gets its own figures, in order, at the study's passenger
   weight. With `--season`, so does each route that's kept.
-- A route's legs go season by season, out before back, with the route's distance and passengers and
-  that season's winds and runways. Each gets the figures that it would get by itself. A plain route
-  is one leg.
+- A route's legs go season by season, out before back, with the route's distance and that season's
+  winds, runways and passengers. Each gets the figures that it would get by itself. A plain route is
+  one leg.
+- What a leg asks for never changes the payload or the passengers that it could carry.
 - A route has the figures of its tightest leg. Some number of passengers can be flown on every leg
   exactly when it's no more than the route's, and the route is served exactly when all its legs are.
-- A route that falls short names a limit for a leg exactly when the route's next passenger would
-  break it there, or the empty aircraft would if some leg has no flight. The limit stands alone
-  exactly when that's so on every leg. Seats count as a limit too.
+  So a route that's served can fly each leg with all that it asks for.
+- A route that falls short names a limit for a leg exactly when the first passenger that any leg
+  turns away is wanted on this one and would break it there, or the empty aircraft would if some leg
+  has no flight. So it names none for a leg that's served. The limit stands alone exactly when it's
+  named for every leg. Seats count as a limit too.
 - A variant burns fuel at the rates in its own table, read in straight lines between the rows. Each
   kilogram is priced at its heavier end, and below the first row at that row's rate.
 - Reserve fuel is never spent. The fuel that's burned before landing covers the distance, and what's
@@ -185,7 +188,8 @@ These are proved of the calculation, for every study that's accepted:
   for. Otherwise it's "short" or "no flight", followed by what stops it, which is never blank.
 - If a leg falls short, the limits named are exactly those that one more passenger would break,
   or that the empty aircraft breaks if there's no flight. The load that was asked for breaks them
-  too. Seats are named exactly when there's a flight, they're all filled and more are wanted.
+  too. Seats are named exactly when there's a flight, they're all filled and more are
+  wanted.
 - The edges cover the whole boundary. Each has just the limits that apply all along it, and ends
   only where none of them goes on. A corner is at its edge's last mile, with the payload that's
   allowed there, and the last one is at the ferry range with none.

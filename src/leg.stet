@@ -195,6 +195,21 @@ pub proof fn passengers_are_just_those_that_can_fly(
   allowance.allows_just_what_can_fly(aircraft, runways, verdict.still_air_miles, load)
 }
 
+// What a leg asks for never changes what it could carry, or whether it's refused.
+pub proof fn asking_changes_no_figure(
+  leg: Leg,
+  aircraft: Aircraft,
+  passenger_kg: PositiveKg,
+  passengers: Passengers?,
+) {
+  claim if assess(leg, aircraft, passenger_kg) returns one {
+    assess(Leg { ..leg, passengers }, aircraft, passenger_kg) returns other
+      and one.allowance == other.allowance
+      and one.passengers == other.passengers
+      and one.still_air_miles == other.still_air_miles
+  }
+}
+
 // Nothing is blamed that the customer's own load wouldn't run into.
 pub proof fn what_is_named_stops_the_leg(
   leg: Leg,

@@ -61,6 +61,8 @@ pub fn Service.falls_short(self) -> Bool { @deciding().falls_short() }
 // Whether `label` names something that stops the first passenger who's turned away, or else the
 // empty flight, on a leg. One with more room can take that load, whatever it would meet later.
 fn Service.stops(self, label: Str, verdict: Verdict) -> Bool {
+  claim if result { verdict.falls_short() }
+
   is_grounded = @deciding().allowance.payload is none
   verdict.passengers == @deciding().passengers
     and (verdict.allowance.payload is none) == is_grounded
@@ -161,8 +163,32 @@ pub proof fn passengers_are_just_those_that_can_fly_every_leg(
   }
 }
 
-// A limit is named for a leg exactly when the route's next passenger would break it there. If some
-// leg has no flight, it's the empty aircraft that has to break it.
+// A customer who's told "served" can fly every leg with all the passengers that it asks for.
+pub proof fn a_served_route_leaves_nobody_behind(
+  route: Route,
+  aircraft: Aircraft,
+  passenger_kg: PositiveKg,
+  load: Load,
+  at: Size,
+) {
+  require assess(route, aircraft, passenger_kg) returns _
+
+  spec service = assess(route, aircraft, passenger_kg)
+
+  require service.outcome() == "served", at < route.legs().size
+
+  spec wanted = route.legs()[at].passengers else aircraft.variant.seats
+
+  require load == wanted * passenger_kg
+
+  claim wanted <= aircraft.variant.seats and service.legs[at].can_lift(load, aircraft)
+
+  leg.passengers_are_just_those_that_can_fly(route.legs()[at], aircraft, passenger_kg, wanted, load)
+}
+
+// A limit is named for a leg exactly when that leg wants the route's first passenger who's turned
+// away, and they would break it there. If some leg has no flight, it's the empty aircraft that has
+// to break it.
 pub proof fn what_is_named_stops_the_next_passenger(
   route: Route,
   aircraft: Aircraft,
@@ -177,15 +203,19 @@ pub proof fn what_is_named_stops_the_next_passenger(
   spec service = assess(route, aircraft, passenger_kg)
   spec figures = service.figures()
 
-  require service.falls_short(), at < service.legs.size
-  require count == if figures.allowance.payload is none { 0 } else { figures.passengers + 1 }
+  require at < service.legs.size
+  require service.legs.any(each => each.first_turned_away() == count)
+  require every each in service.legs { count <= (each.first_turned_away() else count) }
   require load == count * passenger_kg
 
   spec flown = service.legs[at]
-  claim service.stops("seats", flown.verdict) == (count > aircraft.variant.seats)
+  spec is_wanted = count <= flown.verdict.wanted
+  claim if figures.falls_short() { service.tightest().first_turned_away() == count }
+  claim service.stops("seats", flown.verdict) == (is_wanted and count > aircraft.variant.seats)
   claim service.stops(limit.label, flown.verdict)
-    == aircraft.plan(load, flown.verdict.still_air_miles)
-      .breaks(limit, aircraft.variant, leg.runway_weights(flown.leg, aircraft.variant))
+    == (is_wanted
+      and aircraft.plan(load, flown.verdict.still_air_miles)
+        .breaks(limit, aircraft.variant, leg.runway_weights(flown.leg, aircraft.variant)))
 
   is_as_good_as_its_worst_leg(route, aircraft, passenger_kg)
   allowance.allows_just_what_can_fly(
@@ -194,6 +224,12 @@ pub proof fn what_is_named_stops_the_next_passenger(
     flown.verdict.still_air_miles,
     load,
   )
+}
+
+// The fewest passengers that are wanted and can't be flown, which is 0 if there's no flight.
+spec fn Flown.first_turned_away(self) -> Int? {
+  if @verdict.allowance.payload is none { return 0 }
+  if @verdict.passengers < @verdict.wanted { @verdict.passengers + 1 } else { none }
 }
 
 spec fn Flown.can_lift(self, load: Load, aircraft: Aircraft) -> Bool {
