@@ -154,72 +154,84 @@ seasons and each variant's tightest leg. A season with its own number says so th
 
 ## What's proved, and what's tested
 
-These are proved of the calculation, for every study that's accepted:
+The proofs are about the calculation, for every study that's accepted. They start once the study has
+been read, and stop at the figures and each route's result. Printing and drawing are only tested.
 
-- Each variant and route in the study gets its own figures, in order, at the study's passenger
-  weight. With `--season`, so does each route that's kept.
+Proved of fuel and payload:
+
+- Reserve fuel is never spent. The fuel that's burned covers the distance, and what's left covers
+  every part of the reserves. No less fuel would do both. Times are in whole microseconds.
+- A variant burns fuel at the rates in its own table, read in straight lines between the rows. Each
+  kilogram burns at the rate for its heavier end. Below the first row, that row's rate applies.
+- A load fits the weight limits, the tanks and the runways exactly when it's no more than the
+  allowed payload.
+- Allowed payload never rises with distance.
+- A leg's passengers are the most whole passengers that fit both the allowed payload and the seats.
+  Its still-air distance allows for its wind, and is rounded up to a whole mile.
+
+Proved of runways:
+
+- A runway allows the weight that's read from its own table, rounded down. That's nothing if it's
+  shorter than the first row, and never more than the last. A longer runway never allows less.
+- No figure or label rests on a runway that's longer than its table, unless that table reaches the
+  certified weight.
+- A runway that allows the certified weight is never blamed, at either end.
+
+Proved of routes:
+
+- Each variant and route gets its own figures, in order, at the study's passenger weight. With
+  `--season`, so does each route that's kept.
 - A route's legs go season by season, out before back, with the route's distance and that season's
   winds, runways and passengers. Each gets the figures that it would get by itself. A plain route is
   one leg.
 - What a leg asks for never changes the payload or the passengers that it could carry.
-- A route has the figures of its tightest leg. Some number of passengers can be flown on every leg
-  exactly when it's no more than the route's, and the route is served exactly when all its legs are.
-  So a route that's served can fly each leg with all that it asks for.
-- A route that falls short names a limit for a leg exactly when the first passenger that any leg
-  turns away is wanted on this one and would break it there, or the empty aircraft would if some leg
-  has no flight. So it names none for a leg that's served. The limit stands alone exactly when it's
-  named for every leg. Seats count as a limit too.
-- A variant burns fuel at the rates in its own table, read in straight lines between the rows. Each
-  kilogram is priced at its heavier end, and below the first row at that row's rate.
-- Reserve fuel is never spent. The fuel that's burned before landing covers the distance, and what's
-  left covers every part of the reserves. No smaller amount of fuel would do both. Times are counted
-  in whole microseconds.
-- A runway allows the weight that's read from its own table, rounded down: nothing if it's shorter
-  than the first row, and never more than the last. A longer runway never allows less.
-- No leg's figures or label rest on a runway that's longer than its table, unless that table
-  reaches the certified weight.
-- A runway that allows the certified weight is never named as what stops a leg, at either end.
-- A load can be flown within the weight limits, the tanks and the runways' weights exactly when it's
-  no more than the allowed payload.
-- Allowed payload never rises with distance.
-- A leg's passengers are the most whole passengers that fit both the allowed payload and the
-  seats, at the first whole still-air mile that covers its wind.
-- A leg or a route is called "served" exactly when it can be flown with the passengers that it asks
-  for. Otherwise it's "short" or "no flight", followed by what stops it, which is never blank.
-- If a leg falls short, the limits named are exactly those that one more passenger would break,
-  or that the empty aircraft breaks if there's no flight. The load that was asked for breaks them
-  too. Seats are named exactly when there's a flight, they're all filled and more are
-  wanted.
-- The edges cover the whole boundary. Each has just the limits that apply all along it, and ends
-  only where none of them goes on. A corner is at its edge's last mile, with the payload that's
-  allowed there, and the last one is at the ferry range with none.
+- A route has the figures of its tightest leg, so its passengers are the most that every leg can
+  carry.
+- A route is "served" exactly when every leg can be flown with all the passengers that it asks for.
+  Otherwise it's "short" or "no flight", followed by at least one limit. So is each leg by itself.
 
-The proofs start from the decoded JSON, and stop at the figures and a route's outcome in words.
-Above a burn table's last row, its rate stands in. No flight that heavy is allowed, so that only
-affects which limits are named.
+Proved of the limits that are named:
 
-These are only tested:
+- A leg that falls short names just the limits that one more passenger would break. With no flight,
+  it names those that the empty aircraft breaks. The load that was asked for breaks them too.
+- A leg names seats exactly when there's a flight, they're all filled and more are wanted.
+- Of a route's legs that fall short, those that carry the fewest passengers are blamed, no flight
+  being fewest of all. The route names just their limits. A leg that's served is never blamed.
+- A limit has no brackets after it exactly when it's named for every leg.
+- The edges cover the whole boundary. Each names just the limits that apply all along it, and ends
+  only where none of them goes on.
+- A corner is at its edge's last mile, with the payload that's allowed there. The last corner is at
+  the ferry range, with no payload.
 
-- Reading the study, which studies are refused and for which mistake, and that `-o` never replaces
-  it.
-- The legs' names, the lists of them in brackets and the order of a route's limits. Generated routes
-  are compared with a model that types each leg as a one-way route, and boards one passenger at a
-  time.
-- Which routes and season `--season` keeps, and the count of routes served.
+These rules on naming have three gaps:
+
+- It's only tested that each limit goes by the right name. If "takeoff weight" and "landing weight"
+  were swapped, the proofs wouldn't notice. A test checks that lifting the limits that one more
+  kilogram would break gains payload, and that lifting all the others gains none.
+- Which legs are blamed is proved, but the list that's written in brackets is only tested. So are
+  the legs' names and the order of the limits. Generated routes are compared with a model that types
+  each leg as a one-way route, and boards one passenger at a time.
+- Above a burn table's last row, the proofs use that row's rate, which may be too low. No count
+  depends on it, but a route that's over the takeoff weight may not be labeled "tank size" too.
+
+These are only tested as well:
+
+- Reading the study, with its defaults, ranges and order of rows, and which studies are refused for
+  which mistake.
+- That `-o` doesn't replace the study. Through a pipe, the study is known only by its contents, so
+  its file isn't protected if a command such as `sed` changes it on the way.
+- That `--season` keeps the right routes and season, and changes nothing else about them.
 - That leaving off a runway table's last rows gets a route refused, or changes nothing.
 - That the fuel figures match physics. They're compared with Breguet's range equation, and with a
   model that flies each flight forward.
-- That each limit goes by the right name, and so is compared with the right weight. A test checks
-  that lifting the limits that one more kilogram would break gains payload, and that lifting all the
-  others gains none.
-- The report, which is compared with figures that were worked out by hand.
-- The SVG. Tests read finished charts, of chosen and generated studies, by the numbers on their three
-  axes. They check each corner, marker and wind arrow, that a marker is hollow just when its route
-  falls short, that a filled one never covers the center of such a place, that the line is within a
-  pixel of the boundary at every mile, and that each cell of the route table is in its place. That
-  no cell runs into the next column is checked on long results, by an estimate of text's width. With
-  two variants and up to four routes, every edge, corner, stem and marker has to have its label
-  nearby or on a line. With up to eight variants, each caption has to say whose it is. The stems
-  themselves are checked on chosen studies.
+- The report and the count of routes served, against figures that were worked out by hand.
+- The SVG. Tests read finished charts, of chosen and generated studies, by the numbers on their axes:
+  - Each corner, marker, wind arrow and cell of the route table is in its place, and the line is
+    within a pixel of the boundary at every mile. Stems are checked on chosen studies.
+  - A marker is hollow just when its route falls short, and no filled marker covers its center.
+  - With two variants and up to four routes, every edge, corner, stem and marker has its label nearby
+    or on a line.
+  - Where the markers of up to eight variants are in a heap, each caption says whose it is.
+  - Long results don't run into the next column, going by an estimate of the text's width.
 
-The numbers' ranges and the order of each table are checked when the study is read.
+REVIEWS.md has cases that these tests miss.
