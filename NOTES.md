@@ -1,7 +1,7 @@
 # Notes
 
 ## Open questions about the spec
-- **Is a route served if its tightest leg is, but a busier season isn't?** Say winter carries 140 and wants 130, while summer carries 160 and wants 170. The ticket on seasons' passengers has the result go by the tightest leg's number, which would say "served". That breaks rule 9, so here the route is "short: takeoff weight (summer)", with a hollow marker, and isn't counted as served. Its figures and Wanted are still winter's, so its row shows 140 and 130 beside "short". Should that row show the short leg's numbers instead, or should rule 9 give way?
+None.
 
 ## Rules that must always hold
 1. No load that we promise breaks a weight limit, the tanks or a runway's limit.
