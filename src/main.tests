@@ -85,6 +85,29 @@ test "a study that comes through a pipe isn't replaced" with scenarios {
   })
 }
 
+test "a study that's changed on its way through a pipe isn't replaced" with scenarios {
+  changed = steady.replace(`"passenger_kg": 100`, `"passenger_kg": 95`)
+  with_tool(() => {
+    expect run_command("report - -o study.json", input: changed)
+      == refusal(2, "--out would overwrite the study")
+    expect read_file("study.json") == steady
+  })
+}
+
+test "an unfinished study isn't replaced, but a report that begins with a brace is" with scenarios {
+  draft = "\u{feff}\n\{\r\n\t \"passenger_kg\": WEIGHT,\n"
+  with_tool(() => {
+    write_file("draft.json", draft)
+    expect run_command("chart study.json -o draft.json")
+      == refusal(2, "--out would overwrite the study")
+    expect read_file("draft.json") == draft
+
+    write_file("old.txt", steady_report.replace("Payload and range", `{draft} "Coast"`))
+    expect run_command("report study.json -o old.txt") == CommandResult {}
+    expect read_file("old.txt") == steady_report
+  })
+}
+
 fn expect_refused(before: Str, after: Str, message: Str) {
   expect run_command("report -", input: steady.replace(before, after)) == refusal(1, message)
 }
