@@ -15,6 +15,7 @@ None.
 9. A route never promises more passengers than any of its legs can carry, and is served exactly when all of them are.
 10. Each leg gets just the figures and result that it would get as a one-way route that asks for its season's number.
 11. What a season asks for never changes the payload or the passengers that a leg could carry.
+12. `-o` never replaces a study.
 
 ## Other rules
 - A percentage reserve is of the trip's time, not its fuel. All reserves but `fixed_kg` are priced at the cruise burn.
@@ -41,4 +42,5 @@ None.
 - The chart's table says "round trip", or "one way" for a route with seasons. A route with neither has no such words, and no tightest leg. Winds and runways there are those of the way out, unless they say "back". A season's line ends with "wants 130" only if the season gives that number itself.
 - A long result of a route with several legs is wrapped in the chart, between limits and between legs.
 - A label with no room beside what it names goes up to 600 pixels away, on a line. Once one hasn't fit even there, the chart says so, and later labels only get the room nearby.
-- `-o` never replaces the study, whether it's named by a link or read from standard input. If the study comes through a pipe, that means any file with just the same contents.
+- `-o` refuses the file that was read, however it begins, and whether it's named by a link or read from standard input. If the study comes through a pipe, that means any file with just the same contents.
+- In telling how a file begins, white space is any of Unicode's, and a byte-order mark may say that the file is UTF-16. A file that has contents but can't be read might be a study, so `-o` leaves it, with exit code 3.

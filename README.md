@@ -13,6 +13,11 @@ file, and read standard input if the study is `-`. The exit code is 1 for a mist
 for a bad command line, a file that can't be read or a season that no route has, and 3 if the output
 couldn't be written. A route that falls short isn't an error.
 
+`-o` never replaces a study. Wherever the study comes from, it refuses the study's own file, and any
+ordinary file that begins with `{` and then `"`, ignoring white space and a byte-order mark. That
+covers other studies and unfinished ones. The exit code is then 2, and the file is left as it was.
+Other files, pipes and devices are written.
+
 ## The study
 
 A study is a JSON file of whole numbers, in kilograms, nautical miles, knots and meters.
@@ -218,8 +223,7 @@ These are only tested as well:
 
 - Reading the study, with its defaults, ranges and order of rows, and which studies are refused for
   which mistake.
-- That `-o` doesn't replace the study. Through a pipe, the study is known only by its contents, so
-  its file isn't protected if a command such as `sed` changes it on the way.
+- That `-o` doesn't replace a study, and does replace other files.
 - That `--season` keeps the right routes and season, and changes nothing else about them.
 - That leaving off a runway table's last rows gets a route refused, or changes nothing.
 - That the fuel figures match physics. They're compared with Breguet's range equation, and with a

@@ -4,6 +4,7 @@ import cli
 import io
 import system
 import ./chart
+import ./opening
 import ./report
 import ./study { BadStudy, Study }
 import ./units { Name }
@@ -49,10 +50,18 @@ fn read_source(path: Path?) -> Source {
   Source { bytes: redirected.read_all(), file: redirected.stat() }
 }
 
+// Whether `out` is the file that was read, whatever is in it, or holds any other study.
 fn overwrites(source: Source, out: cli.File?) -> Bool {
   path = (out else return false).path()
   existing = io.stat(path) else return false
   if existing.kind is not :file { return false }
+  if is_source(source, path, existing) { return true }
+
+  // An empty file isn't opened, so it can be written even if it can't be read.
+  existing.size > 0 and opening.looks_like_a_study(path)
+}
+
+fn is_source(source: Source, path: Path, existing: io.Stat) -> Bool {
   if source.file is some(study) and study.kind is :file { return existing.is_same_file(study) }
 
   // A pipe doesn't say which file it came from, so only the contents can tell.

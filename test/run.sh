@@ -43,16 +43,34 @@ expect_study_is_kept() {
   cmp "$example" "$1"
 }
 
-for name in study.json link.json twin.json; do for_each_source expect_study_is_kept "$name"; done
+cp study.json copy.json
+for name in study.json link.json twin.json copy.json; do
+  for_each_source expect_study_is_kept "$name"
+done
+
+study=-
+sed 's/"passenger_kg": 100/"passenger_kg": 95/' study.json | expect_study_is_kept study.json
 
 # Any other file is replaced, even one that's as long as the study.
 expect_other_is_replaced() {
-  tr K X < study.json > other.json
+  tr '{' X < study.json > other.json
   expect_exit 0 "$PROGRAM" report "$study" -o other.json
   expect_text other.json 'short: departure runway'
 }
 
 for_each_source expect_other_is_replaced
+
+# A pipe or a device is written without being read first, and so is a stream that's open on a log.
+expect_exit 0 "$PROGRAM" report study.json -o /dev/null
+mkfifo pipe
+timeout 60 cat pipe > piped &
+expect_exit 0 "$PROGRAM" report study.json -o pipe
+wait $!
+expect_text piped 'short: departure runway'
+echo 'An earlier line' > log
+"$PROGRAM" report study.json -o /dev/stdout >> log
+expect_text log 'An earlier line'
+expect_text log 'short: departure runway'
 
 # Output that can't be written is exit code 3.
 ln -s loop loop
