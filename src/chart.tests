@@ -697,6 +697,18 @@ test "nothing in the table of routes runs into the next column or row, or off th
   }
 }
 
+// The example's variants: the K-200, the K-300 and the K-300LR.
+fn kestrels() -> List<Variant> { Study.read(example).performances.map(each => each.variant) }
+
+test "a name in Cyrillic capitals covers no passenger count, and no corner's label" {
+  var variants = kestrels()
+  variants.push(Variant { ..variants[2], name: "K-300XR" })
+  route = Route { name: "МОСКВА (ШЕРЕМЕТЬЕВО) – ЮЖНО-САХАЛИНСК (ХОМУТОВО)", distance_nm: 3_600 }
+  picture = Picture.read(chart(study_of(variants, [route])))
+  expect picture.labels.any(label => label.text == route.name)
+  expect picture.collisions() == []
+}
+
 type Tours = List<(Hop, Bool, (Breeze, Breeze)?, (Party?, Party?))> where it.size <= 2
 
 test "any study of round trips and seasons is true to its axes" (

@@ -1,13 +1,14 @@
 // Reads a finished SVG as a person would. Its scales come from the numbers on its axes, and its
 // colors from the legend, so none of the chart's own arithmetic is used to judge it.
 import ./draw { Font, Xy, muted, xy }
+import ./ruler
 
 // Positions are written to a tenth of a pixel, and so are the ticks that they're measured against.
 pub const rounding = 0.2
 
 pub data Shape { points: List<Xy>, color: Text, width: F64 }
 pub data Circle { at: Xy, radius: F64, stroke: F64, color: Text, is_hollow: Bool }
-pub data Words { at: Xy, text: Text, anchor: Text, color: Text, font: Font }
+pub data Words { at: Xy, degrees: F64, text: Text, anchor: Text, color: Text, font: Font }
 
 // Each list is in the order that it's painted.
 pub data Picture {
@@ -51,6 +52,7 @@ fn circle(element: Str) -> Circle {
 fn words(element: Str) -> Words {
   Words {
     at: pair(attribute(element, "transform").trim_prefix("translate(").cut(')').0, " "),
+    degrees: number(attribute(element, "transform").cut_last('(').1?.trim_suffix(")") else ""),
     text: (element.cut('>').1 else panic("no text")).trim_suffix("</text>"),
     anchor: attribute(element, "text-anchor"),
     color: attribute(element, "fill"),
@@ -177,6 +179,49 @@ pub fn Shape.distance(self, point: Xy) -> F64 {
 pub fn Shape.center(self) -> Xy {
   count = F64(@points.size)
   xy(@points.sum(at => at.x) / count, @points.sum(at => at.y) / count)
+}
+
+// The corners of the room that the words take in Arial, in order around it.
+pub fn Words.corners(self) -> List<Xy> {
+  width = ruler.width(@text, @font)
+  left = if @anchor == "start" { 0.0 } else if @anchor == "end" { -width } else { -width / 2.0 }
+  half = @font.size / 2.0
+  (sine, cosine) = (@degrees.to_radians().sin(), @degrees.to_radians().cos())
+  [xy(left, -half), xy(left + width, -half), xy(left + width, half), xy(left, half)].map(
+    at => @at.moved(at.x * cosine - at.y * sine, at.x * sine + at.y * cosine)
+  )
+}
+
+// Whether all of `points` are beyond one side of a rectangle.
+fn are_outside(points: [Xy], corners: [Xy]) -> Bool {
+  for i, from in corners {
+    to = corners[(i + 1) % corners.size]
+    if points.all(at => (to.x - from.x) * (at.y - from.y) <= (to.y - from.y) * (at.x - from.x)) {
+      return true
+    }
+  }
+
+  false
+}
+
+// The words that run into other words, or off the page.
+pub fn Picture.collisions(self) -> List<Text> {
+  all = @words + @labels
+  boxes = all.map(each => each.corners())
+  var found = List<Text>()
+  for i, box in boxes {
+    if not box.all(at => 0.0 <= at.x <= @page.x and 0.0 <= at.y <= @page.y) {
+      found.push("{all[i].text} is off the page")
+    }
+
+    for j in 0..i {
+      if not are_outside(box, boxes[j]) and not are_outside(boxes[j], box) {
+        found.push("{all[i].text} meets {all[j].text}")
+      }
+    }
+  }
+
+  found
 }
 
 // Allows for about half of the words' width, and a small gap.
