@@ -1,8 +1,10 @@
+import unicode
 import ./burn { Row }
 import ./envelope { Envelope }
 import ./picture { Circle, Picture, Scales, Shape, rounding }
 import ./leg { Verdict }
 import ./route { Route, Season }
+import ./ruler
 import ./runway
 import ./samples { Sketch, monthly_route, steady, study_of, tied_route, with_runways }
 import ./service { Service }
@@ -371,6 +373,7 @@ fn expect_true_to_its_axes(study: Study) {
   expect_captions(picture, study)
   expect_arrows(picture, study)
   expect_route_table(picture, study)
+  expect picture.collisions() == []
   expect not picture.words.any(each => each.text.starts_with("Not every label fits"))
   for performance in study.performances {
     expect_edge_labels(picture, performance.variant.name, performance.envelope)
@@ -707,6 +710,56 @@ test "a name in Cyrillic capitals covers no passenger count, and no corner's lab
   picture = Picture.read(chart(study_of(variants, [route])))
   expect picture.labels.any(label => label.text == route.name)
   expect picture.collisions() == []
+}
+
+test "the chart leaves room for each letter, with its accent joined to it or typed after it" {
+  for font in [Font {}, Font { is_bold: true }] {
+    for letter in ruler.letters() {
+      for words in ["{letter}", unicode.nfd("{letter}")] {
+        expect font.width(words) >= ruler.width(words, font)
+      }
+    }
+  }
+}
+
+type Repeats = Int where 1 <= it <= 30
+
+// Two letters over and over, so that an error in the width of either adds up.
+data Spelling { letters: (u16, u16), repeats: Repeats }
+
+fn Spelling.name(self, prefix: Str) -> Text {
+  all = ruler.letters().filter(letter => unicode.is_letter(letter))
+  (first, second) = (all[Int(@letters.0) % all.size], all[Int(@letters.1) % all.size])
+  prefix + "{first}{second}".repeat(@repeats)
+}
+
+test "no words collide, whatever the names are" (
+  title: Spelling,
+  variant_names: (Spelling, Spelling),
+  route_names: (Spelling, Spelling),
+  season: Spelling,
+) {
+  variants: List<Variant> = [
+    Variant { ..steady(), name: variant_names.0.name("1") },
+    Variant { ..steady(), name: variant_names.1.name("2"), seats: 100 },
+  ]
+  seasons: List<Season> = [Season { name: season.name("1"), headwind_kt: 20 }, Season { name: "2" }]
+  routes: List<Route> = [
+    Route { name: route_names.0.name("1"), distance_nm: 2_900, seasons },
+    Route { name: route_names.1.name("2"), distance_nm: 3_000 },
+  ]
+  study = Study { ..study_of(variants, routes), title: title.name("") }
+  expect Picture.read(chart(study)).collisions() == []
+}
+
+test "the page is wide enough for any title, and any variant's name in the legend" {
+  long = each("W", "Щ", "Ώ").repeat(1_000)
+  for study in [
+    Study { ..study_of([steady()], []), title: long },
+    study_of([Variant { ..steady(), name: long }], []),
+  ] {
+    expect Picture.read(chart(study)).collisions() == []
+  }
 }
 
 type Tours = List<(Hop, Bool, (Breeze, Breeze)?, (Party?, Party?))> where it.size <= 2

@@ -74,6 +74,8 @@ fn read_widths() -> Map<Char, (Int, Int)> {
   all
 }
 
+pub fn letters() -> List<Char> { widths.keys() }
+
 pub fn width(words: Str, font: Font) -> F64 {
   var thousandths = 0
   for letter in unicode.nfc(words).chars {
