@@ -157,6 +157,9 @@ tightest one doesn't. The route's row in the table says whether it's a round tri
 seasons and each variant's tightest leg. A season with its own number says so there, as in "wants
 130". The last line counts the routes that each variant serves.
 
+The chart leaves room for Latin, Greek and Cyrillic names, accented or not, as wide as Arial sets
+them. For other scripts and fonts the width is a guess, so such a name may run into other words.
+
 ## What's proved, and what's tested
 
 The proofs are about the calculation, for every study that's accepted. They start once the study has
@@ -236,6 +239,7 @@ These are only tested as well:
   - With two variants and up to four routes, every edge, corner, stem and marker has its label nearby
     or on a line.
   - Where the markers of up to eight variants are in a heap, each caption says whose it is.
-  - Long results don't run into the next column, going by an estimate of the text's width.
+  - No words run into others or off the page, going by the widths of Liberation Sans, which match
+    Arial's. Rarer letters, such as those of Vietnamese, weren't measured, and get ample room.
 
 REVIEWS.md has cases that these tests miss.

@@ -12,6 +12,7 @@ const margin = 32.0
 const min_width = 1_320.0
 const max_plot_width = 1_800.0  // The tables may make the page wider than this.
 const plot_height = 640.0
+const legend_font = Font { size: 14.0, is_bold: true }
 
 pub fn chart(study: Study) -> Text {
   title_font = Font { size: 24.0, is_bold: true }
@@ -19,6 +20,9 @@ pub fn chart(study: Study) -> Text {
   if not study.routes.is_empty() { below.push(tables.routes(study)) }
   var width = max(min_width, title_font.width(study.title) + 2.0 * margin)
   for each in below { width = max(width, each.width() + 2.0 * margin) }
+  for each in study.performances {
+    width = max(width, legend_width(each.variant.name) + 2.0 * margin)
+  }
 
   var svg = draw.text(xy(margin, 40.0), study.title, title_font)
   frame = frame_for(study, add_legend(edit svg, study, width), width)
@@ -33,13 +37,15 @@ pub fn chart(study: Study) -> Text {
   draw.document(study.title, width, y, svg)
 }
 
+fn legend_width(name: Str) -> F64 { legend_font.width(name) + 36.0 }
+
 // Returns where the legend ends, since it wraps onto as many lines as it needs.
 fn add_legend(edit svg: Html, study: Study, width: F64) -> F64 {
   var at = xy(margin, 76.0)
   for index, performance in study.performances {
     pen = curves.pen_for(index)
-    font = Font { size: 14.0, color: pen.color, is_bold: true }
-    size = font.width(performance.variant.name) + 36.0
+    font = Font { ..legend_font, color: pen.color }
+    size = legend_width(performance.variant.name)
     if at.x > margin and at.x + size > width - margin { at = xy(margin, at.y + 22.0) }
     svg.add(draw.line([at, at.moved(28.0, 0.0)], pen))
     svg.add(draw.text(at.moved(36.0, 0.0), performance.variant.name, font))

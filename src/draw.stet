@@ -1,6 +1,6 @@
 // The few SVG shapes that the chart is made of. Positions are in pixels from the top left.
 import markup
-import unicode
+import ./arial
 
 pub data Xy { x: F64, y: F64 }
 
@@ -66,21 +66,7 @@ pub fn with_halo(words: Html) -> Html {
     """
 }
 
-// An estimate for Helvetica and Arial, since an SVG can't measure its own text.
-pub fn Font.width(self, words: Str) -> F64 {
-  var ems = 0.0
-  for letter in words.chars {
-    ems += match letter {
-      ' ' | ',' | '.' | ':' | 'f' | 'i' | 'j' | 'l' | 't' | 'I' | '·' => 0.28
-      'r' | '-' | '(' | ')' => 0.34
-      'm' | 'w' | 'M' | 'W' | '@' | '%' => 0.9
-      'A'..='Z' | '&' => 0.72
-      else => 0.57 * F64(unicode.char_width(letter))
-    }
-  }
-
-  ems * @size * if @is_bold { 1.08 } else { 1.0 }
-}
+pub fn Font.width(self, words: Str) -> F64 { arial.ems(words, @is_bold) * @size }
 
 // Breaks words that are wider than `most` before each " + ", and after a comma where a line is
 // full.

@@ -29,8 +29,8 @@ fn bold(words: Str, color: Str = draw.ink) -> Line {
 fn plain(words: Str) -> Line { Line { words, font: Font { size: 13.0 } } }
 fn note(words: Str) -> Line { Line { words, font: note_font } }
 
-// Season names can fill a whole line. A letter outside ASCII may be wider than it's estimated to
-// be, and that many of them could use up the gap before the next column.
+// Season names can fill a whole line. Where the width of their letters is a guess, that many could
+// use up the gap before the next column.
 fn naming_seasons(words: Str, font: Font = note_font) -> Line {
   Line { words, font, slack: 0.45 * font.size * F64(words.char_list().count(c => Int(c) > 127)) }
 }
