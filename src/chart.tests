@@ -519,6 +519,32 @@ test "two routes on one stem say which caption is whose" {
   expect labels.contains("Charter\n180 of 200\n") and labels.contains("Scheduled\n180 of 190\n")
 }
 
+// The example's variants: the K-200, the K-300 and the K-300LR.
+fn kestrels() -> List<Variant> { Study.read(example).performances.map(each => each.variant) }
+
+test "a caption isn't written where it reads as its neighbor's" {
+  (alpha, bravo) = each(
+    (
+      Route { name: "Alpha", distance_nm: 3_056, passengers: 190, arrival_runway_m: 1_512 },
+      Route { name: "Bravo", distance_nm: 2_874, passengers: 140 },
+    ),
+    (
+      Route { name: "Alpha", distance_nm: 3_560, passengers: 190 },
+      Route { name: "Bravo", distance_nm: 3_720 },
+    ),
+  )
+  study = study_of([kestrels()[2]], [alpha, bravo])
+  picture = Picture.read(chart(study))
+  for at, service in study.performances[0].services {
+    caption = picture.captions().first_where(each => each.text().has(figures(service)[0]))
+      else panic("no caption")
+    if caption.text().has(study.routes[at].name) { continue }
+    point = caption.led_from else caption.middle()
+    nearest = picture.circles.min_by(circle => circle.at.distance(point)) else panic("no markers")
+    expect is_at(nearest.at, true_place(picture.scales(), study, service.figures()))
+  }
+}
+
 fn seated(seats: [Passengers]) -> List<Variant> {
   List.filled_by(seats.size, n => Variant { ..steady(), name: "Model {n + 1}", seats: seats[n] })
 }
@@ -699,9 +725,6 @@ test "nothing in the table of routes runs into the next column or row, or off th
     expect words.at.y + words.font.size <= next_line
   }
 }
-
-// The example's variants: the K-200, the K-300 and the K-300LR.
-fn kestrels() -> List<Variant> { Study.read(example).performances.map(each => each.variant) }
 
 test "a name in Cyrillic capitals covers no passenger count, and no corner's label" {
   var variants = kestrels()

@@ -255,6 +255,43 @@ pub fn Picture.says(self, lines: [Text], point: Xy, colors: [Text]) -> Bool {
   false
 }
 
+// The lines of one caption, from the top, and the point that a line leads to it from.
+pub data Caption { lines: List<Words>, led_from: Xy? = none }
+
+pub fn Caption.text(self) -> List<Text> { @lines.map(line => line.text) }
+pub fn Caption.color(self) -> Text { @lines[0].color }
+pub fn Caption.middle(self) -> Xy { @lines[0].at.toward(@lines[@lines.size - 1].at, 0.5) }
+
+const caption_size = 11.5  // No other label is in type of this size.
+const caption_spacing = 1.15 * caption_size
+
+// Neighbors are close, so a line is only taken for a caption's if it ends right on the edge of the
+// room that the chart left for it.
+fn Caption.ends_line_at(self, point: Xy) -> Bool {
+  width = (@lines.map(line => line.font.width(line.text)).max() else 0.0) + 4.0
+  across = (point.x - @middle().x).abs() - width / 2.0
+  down = (point.y - @middle().y).abs() - caption_spacing * F64(@lines.size) / 2.0
+  max(across, down).abs() <= rounding
+}
+
+pub fn Picture.captions(self) -> List<Caption> {
+  var all = List<Caption>(), next_line = xy(0.0, 0.0)
+  for line in @labels.filter(label => label.font.size == caption_size) {
+    if line.at.distance(next_line) > rounding { all.push(Caption { lines: [] }) }
+    all[all.size - 1].lines.push(line)
+    next_line = line.at.moved(0.0, caption_spacing)
+  }
+
+  for edit caption in all {
+    caption.led_from = @lines
+      .filter(line => line.width < 1.0 and line.color == caption.color())
+      .first_where(line => caption.ends_line_at(line.points[1]))
+      .map(line => line.points[0])
+  }
+
+  all
+}
+
 // The last table's bottom line under `column`.
 pub fn Picture.total(self, column: Str) -> Text {
   x = (@words.last_where(each => each.text == column) else panic("no {column}")).at.x
