@@ -1,7 +1,7 @@
 import unicode
 import ./burn { Row }
 import ./envelope { Envelope }
-import ./picture { Circle, Picture, Scales, Shape, rounding }
+import ./picture { Caption, Circle, Picture, Scales, Shape, rounding }
 import ./leg { Verdict }
 import ./route { Route, Season }
 import ./ruler
@@ -302,6 +302,63 @@ fn expect_captions(picture: Picture, study: Study) {
   }
 }
 
+// What's true of one variant on one route.
+data Fact { route: Size, variant: Text, color: Text, place: Xy, figures: List<Text> }
+
+fn facts_of(picture: Picture, study: Study) -> List<Fact> {
+  scales = picture.scales()
+  var facts = List<Fact>()
+  for Performance { variant, services, .. } in study.performances {
+    color = picture.color_of(variant.name)
+    for route, service in services {
+      place = true_place(scales, study, service.figures())
+      facts.push(Fact { route, variant: variant.name, color, place, figures: figures(service) })
+    }
+  }
+
+  facts
+}
+
+fn are_alike(study: Study, one: Size, other: Size) -> Bool {
+  study.performances.all(each => figures(each.services[one]) == figures(each.services[other]))
+}
+
+// What a reader takes a caption to say. `variant` is none for one in black.
+data Reading { caption: Caption, route: Size, variant: Text?, figures: List<Text> }
+
+// A caption is for the route that it names, or else for the marker that's at the end of its line
+// or nearest to its middle. It's for the variant that it names, or else the first of its color.
+fn read_caption(caption: Caption, picture: Picture, study: Study, facts: [Fact]) -> Reading {
+  var lines = caption.text()
+  named = study.routes.find_where(each => each.name == lines[0])
+  if named is not none { _ = lines.remove(0) }
+  var variant = facts.first_where(fact => fact.color == caption.color()).map(fact => fact.variant)
+  if facts.any(fact => fact.variant == lines[0]) { variant = lines.remove(0) }
+  if named is some(route) { return Reading { caption, route, variant, figures: lines } }
+
+  point = caption.led_from else caption.middle()
+  markers = picture.circles.filter(circle => circle.color != draw.muted)
+  nearest = markers.min_by(marker => marker.at.distance(point)) else panic("no markers")
+  there = facts.filter(fact => fact.place.distance(nearest.at) <= 5.0 + rounding)
+  expect there.all(fact => are_alike(study, fact.route, there[0].route))
+  Reading { caption, route: there[0].route, variant, figures: lines }
+}
+
+// This starts from the captions, so it holds however many of them are left out.
+fn expect_no_caption_misleads(picture: Picture, study: Study) {
+  facts = facts_of(picture, study)
+  readings = picture.captions().map(each => read_caption(each, picture, study, facts))
+  for Reading { caption, route, variant, figures } in readings {
+    own = facts.filter(fact => are_alike(study, fact.route, route))
+    expect own.any(fact => fact.figures == figures and fact.variant == (variant else fact.variant))
+
+    if caption.led_from is not none or caption.text().has(study.routes[route].name) { continue }
+    for stem in picture.stems().filter(each => caption.crosses(each)) {
+      expect own.any(fact => (fact.place.x - stem.points[0].x).abs() <= 10.0 + rounding)
+    }
+  }
+}
+
 // A name runs along its stem, or has a line to it. A stem may serve markers that are a little off.
 fn expect_route_names(picture: Picture, study: Study, performance: Performance) {
   miles = picture.scales().miles
@@ -371,6 +428,7 @@ fn expect_true_to_its_axes(study: Study) {
 
   expect_markers(picture, study)
   expect_captions(picture, study)
+  expect_no_caption_misleads(picture, study)
   expect_arrows(picture, study)
   expect_route_table(picture, study)
   expect picture.collisions() == []
@@ -620,6 +678,35 @@ test "markers in a heap can all be read" (fleet: Fleet, rivals: Rivals) {
   picture = Picture.read(chart(study))
   expect_markers(picture, study)
   expect_captions(picture, study)
+  expect_no_caption_misleads(picture, study)
+}
+
+type Gap = Int where 0 <= it <= 400
+type Crowd = Int where 130 <= it <= 200
+type Strip = Int where 1_200 <= it <= 1_700
+type Neighbors = List<(Gap, Crowd, Strip?)> where 2 <= it.size <= 4
+
+// Their stems are up to 110 pixels apart, which is about the width of a caption.
+fn neighboring_routes(neighbors: [(Gap, Crowd, Strip?)]) -> List<Route> {
+  var routes = List<Route>(), miles = 2_000
+  for at, (gap, passengers, arrival_runway_m) in neighbors {
+    miles += gap
+    routes.push(Route { name: "Trip {at}", distance_nm: miles, passengers, arrival_runway_m })
+  }
+
+  routes
+}
+
+test "no caption reads as a neighboring route's" (neighbors: Neighbors, has_rival: Bool) {
+  var variants: List<Variant> = [with_runways()]
+  if has_rival {
+    variants.push(Variant { ..with_runways(), name: "Small", seats: 150 })
+  }
+
+  study = study_of(variants, neighboring_routes(neighbors))
+  picture = Picture.read(chart(study))
+  expect_captions(picture, study)
+  expect_no_caption_misleads(picture, study)
 }
 
 test "a round trip has one marker for each variant, with its tightest leg's stem and wind" {

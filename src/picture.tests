@@ -1,6 +1,6 @@
 // Reads a finished SVG as a person would. Its scales come from the numbers on its axes, and its
 // colors from the legend, so none of the chart's own arithmetic is used to judge it.
-import ./draw { Font, Xy, muted, xy }
+import ./draw { Font, Xy, faint, muted, xy }
 import ./ruler
 
 // Positions are written to a tenth of a pixel, and so are the ticks that they're measured against.
@@ -119,6 +119,11 @@ pub fn Picture.arrows(self) -> List<(Xy, Xy)> {
     .filter(((_, tip)) => tips.has(tip))
   expect shafts.size == tips.size
   copy shafts[1..]
+}
+
+// The only thin lines that aren't the grid's, an axis's, an arrow's or a label's.
+pub fn Picture.stems(self) -> List<Shape> {
+  @lines.filter(line => line.width == 1.0 and line.color != faint and line.color != muted)
 }
 
 // An axis, by its first tick, which is 0, and its last.
@@ -261,6 +266,14 @@ pub data Caption { lines: List<Words>, led_from: Xy? = none }
 pub fn Caption.text(self) -> List<Text> { @lines.map(line => line.text) }
 pub fn Caption.color(self) -> Text { @lines[0].color }
 pub fn Caption.middle(self) -> Xy { @lines[0].at.toward(@lines[@lines.size - 1].at, 0.5) }
+
+// Whether an upright line runs through the words.
+pub fn Caption.crosses(self, stem: Shape) -> Bool {
+  corners = @lines.flat_map(line => line.corners())
+  (foot, top) = (stem.points[0], stem.points[1])
+  corners.any(at => at.x < foot.x) and corners.any(at => at.x > foot.x)
+    and corners.any(at => at.y > top.y)
+}
 
 const caption_size = 11.5  // No other label is in type of this size.
 const caption_spacing = 1.15 * caption_size
