@@ -16,6 +16,7 @@ None.
 10. Each leg gets just the figures and result that it would get as a one-way route that asks for its season's number.
 11. What a season asks for never changes the payload or the passengers that a leg could carry.
 12. `-o` never replaces a study.
+13. No caption credits a route or a variant with a count or a limit that isn't its own.
 
 ## Other rules
 - A percentage reserve is of the trip's time, not its fuel. All reserves but `fixed_kg` are priced at the cruise burn.
@@ -38,9 +39,10 @@ None.
 - A variant's line is drawn within a pixel of its boundary, so a sheer drop or a light aircraft's whole-kilogram steps show as they are.
 - A marker that's within 5 pixels of an earlier one, of any route, is drawn with it as rings, the hollow ones innermost. Markers there of one color and fill share a ring. Neighbors can still overlap, but a place where a route falls short always has a hollow center. Their captions have the exact counts.
 - A caption begins with its route's name if a route with different captions has a stem within 20 pixels, and with its variant's from the seventh on, where colors repeat. One in black is for all of that route's rings there, hollow or filled, that have none in their own color.
+- A caption with neither its route's name nor a line has its middle at least 3 pixels nearer to its own marker than to any other route's. It crosses no other route's stem, and doesn't sit within 20 pixels above one. Routes with the same captions needn't be told apart.
 - If a route falls short though its tightest leg is served, its caption begins "140, short on another leg", and not "140 of 130".
 - The chart's table says "round trip", or "one way" for a route with seasons. A route with neither has no such words, and no tightest leg. Winds and runways there are those of the way out, unless they say "back". A season's line ends with "wants 130" only if the season gives that number itself.
 - A long result of a route with several legs is wrapped in the chart, between limits and between legs.
-- A label with no room beside what it names goes up to 600 pixels away, on a line. Once one hasn't fit even there, the chart says so, and later labels only get the room nearby.
+- A label with no room beside what it names goes up to 600 pixels away, on a line. So may a caption that would lie across a variant's line or an arrow. Once one hasn't fit even there, the chart says so, and later labels only get the room nearby.
 - `-o` refuses the file that was read, however it begins, and whether it's named by a link or read from standard input. If the study comes through a pipe, that means any file with just the same contents.
 - In telling how a file begins, white space is any of Unicode's, and a byte-order mark may say that the file is UTF-16. A file that has contents but can't be read might be a study, so `-o` leaves it, with exit code 3.

@@ -146,9 +146,9 @@ route is a stem at the still-air distance that its wind makes it worth. Each var
 the stem, at the weight of the passengers that it could carry. The marker is hollow if the route
 falls short, and is then labeled with what stops it: zero-fuel weight, landing weight, takeoff
 weight, tank size, departure runway, arrival runway or seats. Markers in one place are drawn as
-rings, and a caption names its route or variant where the stem or the color wouldn't tell. The
-tables below the plot have every edge and route, even when the plot is too crowded for all its
-labels.
+rings, and a caption names its route or variant where the stem or the color wouldn't tell. One
+that could be taken for a neighbor's has a line to its own marker. The tables below the plot have
+every edge and route, even when the plot is too crowded for all its labels.
 
 A round trip, or a route with seasons, still has one marker for each variant. It's on the stem of
 that variant's tightest leg, with that leg's wind arrow, and its caption names the limits and legs
@@ -239,6 +239,8 @@ These are only tested as well:
   - With two variants and up to four routes, every edge, corner, stem and marker has its label nearby
     or on a line.
   - Where the markers of up to eight variants are in a heap, each caption says whose it is.
+  - Each caption is true of the route that it names, or that its line leads to, or else whose marker
+    is nearest. One with no name or line crosses no stem of a route with other captions.
   - No words run into others or off the page, going by the widths of Liberation Sans, which match
     Arial's. Rarer letters, such as those of Vietnamese, weren't measured, and get ample room.
 

@@ -117,7 +117,7 @@ fn plot(study: Study, frame: Frame) -> Html {
   }
 
   for stem in stems { stem.label(frame, edit board) }
-  markers.label_clusters(study, clusters, edit board)
+  markers.label_clusters(study, clusters, stems, edit board)
   for index, performance in study.performances {
     curves.label_corners(performance.envelope, curves.pen_for(index), frame, edit board)
   }

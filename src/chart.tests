@@ -441,6 +441,21 @@ fn expect_true_to_its_axes(study: Study) {
 
 test "the example is true to its axes" { expect_true_to_its_axes(Study.read(example)) }
 
+test "the example's captions need no names, and few are on a line or across a boundary" {
+  study = Study.read(example)
+  picture = Picture.read(chart(study))
+  captions = picture.captions()
+  expect captions.all(caption => study.routes.all(route => not caption.text().has(route.name)))
+  expect captions.size == 28 and captions.count(caption => caption.led_from is not none) <= 9
+
+  boundaries = study.performances.map(each => picture.boundary_of(each.variant.name))
+  crossed = captions.filter(caption => {
+    caption.lines.any(words => boundaries.any(line => words.is_crossed_by(line)))
+  })
+
+  expect crossed.size <= 1
+}
+
 test "the line follows a sheer drop in the middle of an edge" {
   // Where the burn doesn't change with weight, leaving payload behind gains no range on full tanks.
   burn: List<Row> = [

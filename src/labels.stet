@@ -142,13 +142,14 @@ fn Board.leader_cost(self, line: (Xy, Xy)?) -> F64 {
   cost
 }
 
-fn Board.cheapest(self, label: Label, spots: [Spot]) -> Spot? {
+// A spot with no line only counts if `is_clear` accepts its center.
+fn Board.cheapest(self, label: Label, spots: [Spot], is_clear: fn(Xy) -> Bool) -> Spot? {
   var best: Spot? = none, lowest = F64.infinity()
   for spot in spots {
     if spot.cost + @cost_at(spot.center) >= lowest { continue }
     area = samples(spot, label.width(), label.height())
     cost = spot.cost + area.sum(at => @cost_at(at)) + @leader_cost(leader(spot, area))
-    if cost < lowest {
+    if cost < lowest and (spot.subject is not none or is_clear(spot.center)) {
       best = spot
       lowest = cost
     }
@@ -160,13 +161,30 @@ fn Board.cheapest(self, label: Label, spots: [Spot]) -> Spot? {
 // Writes the label at the cheapest spot, and returns that. If none is free, it goes farther off,
 // with a line to `subject`. Once even that has failed, the plot is too full for more such lines.
 pub fn Board.place(edit self, label: Label, spots: [Spot], subject: Xy? = none) -> Spot? {
-  var best = @cheapest(label, spots)
+  var best = @cheapest(label, spots, _ => true)
   if best is none and not @is_crowded and subject is some(point) {
-    best = @cheapest(label, label.spots_far_around(point))
+    best = @cheapest(label, label.spots_far_around(point), _ => true)
   }
 
   if best is some(spot) { @write(label, spot) } else { @is_crowded = true }
   best
+}
+
+// Like `place`, around a marker. A caption only goes without a line where `is_clear` accepts its
+// center, and it looks farther off before it's written across a curve.
+pub fn Board.place_caption(edit self, label: Label, marker: Xy, is_clear: fn(Xy) -> Bool) -> Spot? {
+  near = label.spots_around(marker)
+  var best = @cheapest(label, near, is_clear)
+  if not @is_crowded and not (best is some(spot) and @is_off_the_curves(label, spot)) {
+    best = @cheapest(label, near + label.spots_far_around(marker), is_clear)
+  }
+
+  if best is some(spot) { @write(label, spot) } else { @is_crowded = true }
+  best
+}
+
+fn Board.is_off_the_curves(self, label: Label, spot: Spot) -> Bool {
+  samples(spot, label.width(), label.height()).all(at => @cost_at(at) < Obstacle.curve.cost)
 }
 
 fn Board.write(edit self, label: Label, spot: Spot) {

@@ -14,6 +14,9 @@ const closeness = 5.0
 // A name stands 10 pixels from its stem, so it could be taken for that of another within this many.
 const stem_room = 20.0
 
+// A caption with no line has to be this many pixels nearer to its own marker than to a rival.
+const clear_lead = 3.0
+
 const ring_spacing = 3.0  // Any closer, and the rings' lines would leave no gap to look hollow.
 const stem_pen = Pen { color: "#98a2af" }
 const name_font = Font { size: 12.5 }
@@ -194,44 +197,73 @@ pub fn svg(clusters: [List<Marker>], edit board: Board) -> Html {
   circles
 }
 
+// All that a caption could be taken for. `captions` has each route's, variant by variant.
+type Scene {
+  study: read Study,
+  clusters: [List<Marker>],
+  stems: [Stem],
+  captions: List<List<List<Text>>>,
+}
+
+// Routes with the same captions needn't be told apart.
+fn Scene.differ(self, route: Size, other: Size) -> Bool { @captions[route] != @captions[other] }
+
+fn Scene.needs_name(self, marker: Marker) -> Bool {
+  @clusters.any(other => {
+    (other[0].at.x - marker.at.x).abs() < stem_room and @differ(marker.route, other[0].route)
+  })
+}
+
+// Whether a caption at `center`, with no name or line, could be taken for another route's.
+fn Scene.suggests_another_route(self, marker: Marker, label: Label, center: Xy) -> Bool {
+  reach = center.distance(marker.at) + clear_lead
+  is_near_another = @clusters.any(other => {
+    center.distance(other[0].at) < reach and @differ(marker.route, other[0].route)
+  })
+
+  is_near_another
+    or @stems.any(stem => stem.meets(label, center) and @differ(marker.route, stem.route))
+}
+
+// Whether a label lies across the stem, or sits just over its top.
+fn Stem.meets(self, label: Label, center: Xy) -> Bool {
+  (@top.x - center.x).abs() <= label.width() / 2.0
+    and @top.y - stem_room <= center.y + label.height() / 2.0
+}
+
 // The routes that fall short get the first choice of room.
-pub fn label_clusters(study: Study, clusters: [List<Marker>], edit board: Board) {
+pub fn label_clusters(study: Study, clusters: [List<Marker>], stems: [Stem], edit board: Board) {
   captions = List.filled_by(study.routes.size, route => {
     study.performances.map(performance => caption(performance.services[route]))
   })
 
+  scene = Scene { study, clusters, stems, captions }
   for falls_short in [true, false] {
     for cluster in clusters {
-      var markers = cluster.filter(marker => marker.falls_short == falls_short)
-      if markers.is_empty() { continue }
-      Marker { route, at, .. } = cluster[0]
-      is_in_doubt = clusters.any(other => {
-        (other[0].at.x - at.x).abs() < stem_room and captions[other[0].route] != captions[route]
-      })
-
-      if is_in_doubt {
-        for edit marker in markers { marker.caption.insert(0, study.routes[route].name) }
-      }
-
-      label_together(markers, edit board)
+      markers = cluster.filter(marker => marker.falls_short == falls_short)
+      if not markers.is_empty() { scene.label_together(markers, edit board) }
     }
   }
 }
 
 // The caption that most of the markers share is written once, in black. The rest are each in their
 // own color, since a second black one wouldn't say whose it was.
-fn label_together(markers: [Marker], edit board: Board) {
+fn Scene.label_together(self, markers: [Marker], edit board: Board) {
+  is_named = @needs_name(markers[0])
   groups = markers.group_by(marker => marker.caption).values().sorted_by(group => -group.size)
   for index, group in groups {
     if index == 0 and group.size > 1 {
-      group[0].label(draw.ink, edit board)
+      @label(group[0], draw.ink, is_named, edit board)
     } else {
-      for marker in group { marker.label(marker.color, edit board) }
+      for marker in group { @label(marker, marker.color, is_named, edit board) }
     }
   }
 }
 
-fn Marker.label(self, color: Str, edit board: Board) {
-  label = Label { lines: @caption, font: Font { ..caption_font, color } }
-  _ = board.place(label, label.spots_around(@at), @at)
+fn Scene.label(self, marker: Marker, color: Str, is_named: Bool, edit board: Board) {
+  var label = Label { lines: marker.caption, font: Font { ..caption_font, color } }
+  if is_named { label.lines.insert(0, @study.routes[marker.route].name) }
+  _ = board.place_caption(label, marker.at, center => {
+    is_named or not @suggests_another_route(marker, label, center)
+  })
 }

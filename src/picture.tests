@@ -197,6 +197,16 @@ pub fn Words.corners(self) -> List<Xy> {
   )
 }
 
+pub fn Words.is_crossed_by(self, line: Shape) -> Bool {
+  corners = @corners()
+  (left, right) = (corners[0].toward(corners[3], 0.5), corners[1].toward(corners[2], 0.5))
+  for step in 0..=50 {
+    if line.distance(left.toward(right, F64(step) / 50.0)) <= line.width { return true }
+  }
+
+  false
+}
+
 // Whether all of `points` are beyond one side of a rectangle.
 fn are_outside(points: [Xy], corners: [Xy]) -> Bool {
   for i, from in corners {
@@ -271,7 +281,8 @@ pub fn Caption.middle(self) -> Xy { @lines[0].at.toward(@lines[@lines.size - 1].
 pub fn Caption.crosses(self, stem: Shape) -> Bool {
   corners = @lines.flat_map(line => line.corners())
   (foot, top) = (stem.points[0], stem.points[1])
-  corners.any(at => at.x < foot.x) and corners.any(at => at.x > foot.x)
+  corners.any(at => at.x < foot.x)
+    and corners.any(at => at.x > foot.x)
     and corners.any(at => at.y > top.y)
 }
 
