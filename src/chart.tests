@@ -634,6 +634,23 @@ test "two pairs of variants in one place don't both get a black caption" {
   expect black.size <= 1
 }
 
+test "on a crowded plot, a black caption doesn't blame the K-300LR's tanks" {
+  routes = List.filled_by(30, at => Route {
+    name: "Dublin – {at + 1}",
+    distance_nm: Miles(3_000 + 30 * at),
+    departure_runway_m: 1_250,
+  })
+
+  picture = Picture.read(chart(study_of(kestrels(), routes)))
+  expect picture.words.any(each => each.text.starts_with("Not every label fits"))
+  for route in routes {
+    captions = picture.captions().filter(each => each.text()[0] == route.name)
+    in_black = captions.filter(each => each.color() == draw.ink).flat_map(each => each.text())
+    expect not in_black.has("tank size + departure runway")
+      or captions.any(each => each.color() == picture.color_of("K-300LR"))
+  }
+}
+
 type Hop = Int where 0 <= it <= 900
 type Breeze = Int where -60 <= it <= 60
 type Party = Int where 0 <= it <= 5
