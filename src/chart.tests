@@ -319,6 +319,13 @@ fn facts_of(picture: Picture, study: Study) -> List<Fact> {
   facts
 }
 
+// The places of the markers that could be this one.
+fn Fact.drawn_at(self, picture: Picture) -> List<Xy> {
+  picture.circles
+    .filter(circle => circle.color == @color and circle.at.distance(@place) <= 5.0 + rounding)
+    .map(circle => circle.at)
+}
+
 fn are_alike(study: Study, one: Size, other: Size) -> Bool {
   study.performances.all(each => figures(each.services[one]) == figures(each.services[other]))
 }
@@ -344,10 +351,30 @@ fn read_caption(caption: Caption, picture: Picture, study: Study, facts: [Fact])
   Reading { caption, route: there[0].route, variant, figures: lines }
 }
 
+// A caption in black speaks for its route's rings, in the place that its line leads to or that it's
+// nearest to, unless they have their own. A marker that could be in two places isn't judged.
+fn spoken_for(black: Reading, others: [Reading], picture: Picture, facts: [Fact]) -> List<Fact> {
+  own = facts.filter(fact => fact.route == black.route)
+  point = black.caption.led_from else black.caption.middle()
+  place = own.flat_map(fact => fact.drawn_at(picture)).min_by(at => at.distance(point))
+    else panic("no markers")
+  own.filter(fact => {
+    fact.drawn_at(picture).all(at => at == place)
+      and not others.any(each => each.variant == fact.variant)
+  })
+}
+
 // This starts from the captions, so it holds however many of them are left out.
 fn expect_no_caption_misleads(picture: Picture, study: Study) {
   facts = facts_of(picture, study)
   readings = picture.captions().map(each => read_caption(each, picture, study, facts))
+  for black in readings.filter(each => each.variant is none) {
+    same_route = readings.filter(each => are_alike(study, each.route, black.route))
+    for fact in spoken_for(black, same_route, picture, facts) {
+      expect fact.figures == black.figures
+    }
+  }
+
   for Reading { caption, route, variant, figures } in readings {
     own = facts.filter(fact => are_alike(study, fact.route, route))
     expect own.any(fact => fact.figures == figures and fact.variant == (variant else fact.variant))
@@ -641,7 +668,8 @@ test "on a crowded plot, a black caption doesn't blame the K-300LR's tanks" {
     departure_runway_m: 1_250,
   })
 
-  picture = Picture.read(chart(study_of(kestrels(), routes)))
+  study = study_of(kestrels(), routes)
+  picture = Picture.read(chart(study))
   expect picture.words.any(each => each.text.starts_with("Not every label fits"))
   for route in routes {
     captions = picture.captions().filter(each => each.text()[0] == route.name)
@@ -649,6 +677,8 @@ test "on a crowded plot, a black caption doesn't blame the K-300LR's tanks" {
     expect not in_black.has("tank size + departure runway")
       or captions.any(each => each.color() == picture.color_of("K-300LR"))
   }
+
+  expect_no_caption_misleads(picture, study)
 }
 
 type Hop = Int where 0 <= it <= 900
@@ -739,6 +769,44 @@ test "no caption reads as a neighboring route's" (neighbors: Neighbors, has_riva
   picture = Picture.read(chart(study))
   expect_captions(picture, study)
   expect_no_caption_misleads(picture, study)
+}
+
+type Side = Int where 120 <= it <= 320
+type Cabin = Int where 144 <= it <= 156
+type Models = List<(Cabin, Bool)> where 3 <= it.size <= 8
+type Reach = Int where 0 <= it <= 12
+type Network = List<(Reach, Cabin)> where 1 <= it.size <= 5
+
+// A few routes are enough to crowd a plot that's this small.
+fn small_chart(study: Study, size: Xy) -> Picture {
+  var svg: Html = ""
+  whole = frame_for(study, add_legend(edit svg, study, min_width), min_width)
+  frame = Frame { ..whole, right: whole.left + size.x, bottom: whole.top + size.y }
+  svg.add(frame.axes(study.passenger_kg))
+  svg.add(plot(study, frame))
+  Picture.read(draw.document(study.title, min_width, frame.bottom + 70.0, svg))
+}
+
+test "however crowded the plot, a caption is true of every ring that it speaks for" (
+  models: Models,
+  network: Network,
+  size: (Side, Side),
+) {
+  variants = List.filled_by(models.size, at => Variant {
+    ..steady(),
+    name: "Model {at}",
+    seats: models[at].0 / 6 * 6,
+    max_takeoff_kg: if models[at].1 { 62_000 } else { 72_000 },
+  })
+
+  routes = List.filled_by(network.size, at => Route {
+    name: "Trip {at}",
+    distance_nm: 400 * network[at].0,
+    passengers: network[at].1,
+  })
+
+  study = study_of(variants, routes)
+  expect_no_caption_misleads(small_chart(study, xy(F64(size.0), F64(size.1))), study)
 }
 
 test "a round trip has one marker for each variant, with its tightest leg's stem and wind" {
