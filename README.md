@@ -241,6 +241,7 @@ These are only tested as well:
   - Where the markers of up to eight variants are in a heap, each caption says whose it is.
   - Each caption is true of the route that it names, or that its line leads to, or else whose marker
     is nearest. One with no name or line crosses no stem of a route with other captions.
+  - A black caption is true of every ring that it speaks for, even when others are left out.
   - No words run into others or off the page, going by the widths of Liberation Sans, which match
     Arial's. Rarer letters, such as those of Vietnamese, weren't measured, and get ample room.
 

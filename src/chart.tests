@@ -743,6 +743,15 @@ test "markers in a heap can all be read" (fleet: Fleet, rivals: Rivals) {
   expect_no_caption_misleads(picture, study)
 }
 
+test "routes with the same captions are named if different variants' rings share their place" {
+  // The second route's third marker is just too far off to be drawn with the rest.
+  study = study_of(seated([180, 180, 179]), [route_to(1_000), route_to(1_015)])
+  picture = Picture.read(chart(study))
+  expect markers_of(picture, "Model 1").size == 1 and markers_of(picture, "Model 3").size == 2
+  in_black = picture.captions().filter(each => each.color() == draw.ink)
+  expect in_black.map(each => each.text()) == [["To 1000", "180"], ["To 1015", "180"]]
+}
+
 type Gap = Int where 0 <= it <= 400
 type Crowd = Int where 130 <= it <= 200
 type Strip = Int where 1_200 <= it <= 1_700

@@ -25,6 +25,7 @@ const caption_width = 240.0  // A list of legs is wrapped at this many pixels.
 
 pub data Marker {
   route: Size,
+  variant: Size,
   color: Text,
   at: Xy,
   is_off_scale: Bool,
@@ -83,6 +84,7 @@ pub fn clusters(study: Study, frame: Frame) -> List<List<Marker>> {
       if curves.repeats_a_color(index) { words.insert(0, performance.variant.name) }
       marker = Marker {
         route,
+        variant: index,
         color: curves.pen_for(index).color,
         at,
         is_off_scale: verdict.still_air_miles > frame.miles.end,
@@ -208,21 +210,40 @@ type Scene {
 // Routes with the same captions needn't be told apart.
 fn Scene.differ(self, route: Size, other: Size) -> Bool { @captions[route] != @captions[other] }
 
-fn Scene.needs_name(self, marker: Marker) -> Bool {
+// Routes with the same captions are named too if they share a place, but not for the same variants,
+// since a black caption would seem to speak for the rings of both.
+fn Scene.needs_name(self, cluster: [Marker]) -> Bool {
+  Marker { route, at, .. } = cluster[0]
   @clusters.any(other => {
-    (other[0].at.x - marker.at.x).abs() < stem_room and @differ(marker.route, other[0].route)
+    (other[0].at.x - at.x).abs() < stem_room
+      and (@differ(route, other[0].route)
+        or (other[0].at == at and not have_same_variants(cluster, other)))
   })
 }
 
-// Whether a caption at `center`, with no name or line, could be taken for another route's.
-fn Scene.suggests_another_route(self, marker: Marker, label: Label, center: Xy) -> Bool {
-  reach = center.distance(marker.at) + clear_lead
-  is_near_another = @clusters.any(other => {
-    center.distance(other[0].at) < reach and @differ(marker.route, other[0].route)
-  })
+fn have_same_variants(one: [Marker], other: [Marker]) -> Bool {
+  one.map(marker => marker.variant) == other.map(marker => marker.variant)
+}
 
-  is_near_another
-    or @stems.any(stem => stem.meets(label, center) and @differ(marker.route, stem.route))
+// Whether a caption at `center`, with no line, can't be taken for another route's or variant's.
+fn Scene.is_clear(self, marker: Marker, label: Label, is_named: Bool, center: Xy) -> Bool {
+  reach = center.distance(marker.at) + clear_lead
+  for other in @clusters {
+    Marker { route, at, .. } = other[0]
+    if at == marker.at or center.distance(at) >= reach { continue }
+    if is_named and route != marker.route { continue }
+    if @differ(route, marker.route) or other.any(each => each.is_misrepresented_by(label, marker)) {
+      return false
+    }
+  }
+
+  is_named
+    or not @stems.any(stem => stem.meets(label, center) and @differ(stem.route, marker.route))
+}
+
+// Whether `owner`'s label is wrong for this marker, and its color doesn't say so.
+fn Marker.is_misrepresented_by(self, label: Label, owner: Marker) -> Bool {
+  @caption != owner.caption and (label.font.color == draw.ink or label.font.color == @color)
 }
 
 // Whether a label lies across the stem, or sits just over its top.
@@ -240,30 +261,36 @@ pub fn label_clusters(study: Study, clusters: [List<Marker>], stems: [Stem], edi
   scene = Scene { study, clusters, stems, captions }
   for falls_short in [true, false] {
     for cluster in clusters {
-      markers = cluster.filter(marker => marker.falls_short == falls_short)
-      if not markers.is_empty() { scene.label_together(markers, edit board) }
+      if cluster.any(marker => marker.falls_short) == falls_short {
+        scene.label_cluster(cluster, edit board)
+      }
     }
   }
 }
 
-// The caption that most of the markers share is written once, in black. The rest are each in their
-// own color, since a second black one wouldn't say whose it was.
-fn Scene.label_together(self, markers: [Marker], edit board: Board) {
-  is_named = @needs_name(markers[0])
-  groups = markers.group_by(marker => marker.caption).values().sorted_by(group => -group.size)
-  for index, group in groups {
-    if index == 0 and group.size > 1 {
-      @label(group[0], draw.ink, is_named, edit board)
-    } else {
-      for marker in group { @label(marker, marker.color, is_named, edit board) }
-    }
+// The caption that most of the markers share is written once, in black. That speaks for every ring
+// with none in its own color, so it comes last, and only if all the others found room.
+fn Scene.label_cluster(self, cluster: [Marker], edit board: Board) {
+  is_named = @needs_name(cluster)
+  markers = cluster.sorted_by(marker => not marker.falls_short)
+  groups = markers.group_by(marker => marker.caption).values().filter(group => group.size > 1)
+  sharing = groups.min_by(group => -group.size) else []
+  var others_have_theirs = true
+  for marker in markers.filter(each => not sharing.has(each)) {
+    if not @label(marker, marker.color, is_named, edit board) { others_have_theirs = false }
+  }
+
+  if others_have_theirs and sharing.first() is some(marker) {
+    _ = @label(marker, draw.ink, is_named, edit board)
+  } else {
+    for marker in sharing { _ = @label(marker, marker.color, is_named, edit board) }
   }
 }
 
-fn Scene.label(self, marker: Marker, color: Str, is_named: Bool, edit board: Board) {
+// Returns whether there was room.
+fn Scene.label(self, marker: Marker, color: Str, is_named: Bool, edit board: Board) -> Bool {
   var label = Label { lines: marker.caption, font: Font { ..caption_font, color } }
   if is_named { label.lines.insert(0, @study.routes[marker.route].name) }
-  _ = board.place_caption(label, marker.at, center => {
-    is_named or not @suggests_another_route(marker, label, center)
-  })
+  spot = board.place_caption(label, marker.at, center => @is_clear(marker, label, is_named, center))
+  spot is not none
 }
