@@ -6,7 +6,7 @@ import ./burn
 import ./route { Route, Season }
 import ./runway
 import ./samples
-import ./units { PositiveKg }
+import ./units { Name, PositiveKg }
 import ./variant { Variant }
 
 const steady = """
@@ -911,5 +911,88 @@ test "a season's number is refused just as a route's is" with scenarios {
         `"routes[0].seasons[0].passengers": must be 0 to 100000`,
       )
     }
+  })
+}
+
+// Right-to-left names are kept out of the expected text, where an editor would reorder it.
+const winter = "חורף"
+const summer = "קיץ"
+const dubai = "دبي – لندن"
+
+fn between_marks(name: Str) -> Text { "\u{200e}{name}\u{200e}" }
+
+test "a right-to-left name has a mark at each end, which takes up no column" with scenarios {
+  routes = """
+    \{"name": "Tel Aviv", "distance_nm": 2400, "passengers": 170, "round_trip": true, "seasons": [\{"name": "{winter}", "headwind_kt": 100}, \{"name": "{summer}"}]},
+    \{"name": "{dubai}", "distance_nm": 3000},
+    \{"name": "МОСКВА", "distance_nm": 1000}
+    """
+  rows = """
+    Route        Still-air nm  Payload kg  Passengers  Wanted  Result
+    Tel Aviv            3,200      14,000         140     170  short: takeoff weight (WWWW out)
+      WWWW out          3,200      14,000         140     170  short: takeoff weight
+      WWWW back         1,920      20,000         180     170  served
+      SSS out           2,400      18,000         180     170  served
+      SSS back          2,400      18,000         180     170  served
+    DDDDDDDDDD          3,000      15,000         150     180  short: takeoff weight
+    МОСКВА              1,000      20,000         180     180  served
+    Routes served: 1 of 3
+    """
+  marked = rows
+    .replace("WWWW", between_marks(winter))
+    .replace("SSS", between_marks(summer))
+    .replace("DDDDDDDDDD", between_marks(dubai))
+  with_tool(() => {
+    expect_route_table(routes, marked)
+    svg = run_command("chart -", input: typed_study([full_tables()], routes)).stdout
+    expect svg.contains(">{between_marks(winter)}: 100 kt headwind, ")
+  })
+}
+
+test "a title, the season after it, a variant and a route each have their own marks"
+    with scenarios {
+  title = "רשת"
+  model = "דגם 7"
+  eilat = "TLV – אילת 2"
+  routes = """
+    \{"name": "{eilat}", "distance_nm": 2400, "seasons": [\{"name": "{winter}", "headwind_kt": 100}, \{"name": "{summer}"}]}
+    """
+  source = typed_study([Variant { ..full_tables(), name: Name(model) }], routes)
+    .replace(`{"passenger_kg"`, "\{\"title\": \"{title}\", \"passenger_kg\"")
+  stdout = """
+    {between_marks(title)} ({between_marks(summer)})
+
+    {between_marks(model)}, 180 seats
+    Limit             Up to nm  Payload kg
+    zero-fuel weight     2,000      20,000
+    takeoff weight       3,600      12,000
+    tank size            3,600           0
+
+    Route         Still-air nm  Payload kg  Passengers  Wanted  Result
+    {between_marks(eilat)}         2,400      18,000         180     180  served
+      {between_marks(summer)}                2,400      18,000         180     180  served
+    Routes served: 1 of 1
+
+    """
+  with_tool(() => {
+    expect run_command("report - --season {summer}", input: source) == CommandResult { stdout }
+  })
+}
+
+test "a refusal has no marks, and a study can't have them" with scenarios {
+  gale = Season { name: winter, headwind_kt: 400 }
+  route = Route { name: dubai, distance_nm: 500, round_trip: true, seasons: [gale] }
+  source = study_text([full_tables()], [route])
+  with_tool(() => {
+    expect_both_refuse(
+      source,
+      "A on {dubai} ({winter} out): the headwind is too strong for its cruise speed",
+    )
+    expect_both_refuse(
+      source.replace(dubai, between_marks(dubai)),
+      `"routes[0].name": can't have control characters`,
+    )
+    expect run_command("report study.json --season {summer}")
+      == refusal(2, "no route has a season named {summer}")
   })
 }
