@@ -46,5 +46,6 @@ None.
 - The chart's table says "round trip", or "one way" for a route with seasons. A route with neither has no such words, and no tightest leg. Winds and runways there are those of the way out, unless they say "back". A season's line ends with "wants 130" only if the season gives that number itself.
 - A long result of a route with several legs is wrapped in the chart, between limits and between legs.
 - A label with no room beside what it names goes up to 600 pixels away, on a line. So may a caption that would lie across a variant's line or an arrow. Once one hasn't fit even there, the chart says so, and later labels only get the room nearby.
+- A right-to-left letter is one of any such script, not just Hebrew and Arabic. Their digits and punctuation alone get a name no marks. The title and the season after it are marked separately. The chart uses the same marks, wherever a name shares its line.
 - `-o` refuses the file that was read, however it begins, and whether it's named by a link or read from standard input. If the study comes through a pipe, that means any file with just the same contents.
 - In telling how a file begins, white space is any of Unicode's, and a byte-order mark may say that the file is UTF-16. A file that has contents but can't be read might be a study, so `-o` leaves it, with exit code 3.

@@ -18,6 +18,11 @@ ordinary file that begins with `{` and then `"`, ignoring white space and a byte
 covers other studies and unfinished ones. The exit code is then 2, and the file is left as it was.
 Other files, pipes and devices are written.
 
+A name or title with a right-to-left letter, such as one in Hebrew or Arabic, could reverse the
+figures after it. So the report writes an invisible mark, U+200E, just before and just after it,
+which takes up no column. The chart keeps its words in order too. Refusals have no such marks, and
+a study can't have them.
+
 ## The study
 
 A study is a JSON file of whole numbers, in kilograms, nautical miles, knots and meters.
@@ -232,6 +237,7 @@ These are only tested as well:
 - That the fuel figures match physics. They're compared with Breguet's range equation, and with a
   model that flies each flight forward.
 - The report and the count of routes served, against figures that were worked out by hand.
+- That right-to-left names have their marks, and change nothing else in the report.
 - The SVG. Tests read finished charts, of chosen and generated studies, by the numbers on their axes:
   - Each corner, marker, wind arrow and cell of the route table is in its place, and the line is
     within a pixel of the boundary at every mile. Stems are checked on chosen studies.
@@ -245,4 +251,5 @@ These are only tested as well:
   - No words run into others or off the page, going by the widths of Liberation Sans, which match
     Arial's. Rarer letters, such as those of Vietnamese, weren't measured, and get ample room.
 
-REVIEWS.md has cases that these tests miss.
+REVIEWS.md records the reviews. Their bugs are fixed, and `-o` now refuses any study. Their other
+cases still apply.

@@ -18,13 +18,13 @@ pub fn chart(study: Study) -> Text {
   title_font = Font { size: 24.0, is_bold: true }
   var below: List<Table> = [tables.edges(study)]
   if not study.routes.is_empty() { below.push(tables.routes(study)) }
-  var width = max(min_width, title_font.width(study.title) + 2.0 * margin)
+  var width = max(min_width, title_font.width(study.heading()) + 2.0 * margin)
   for each in below { width = max(width, each.width() + 2.0 * margin) }
   for each in study.performances {
     width = max(width, legend_width(each.variant.name) + 2.0 * margin)
   }
 
-  var svg = draw.text(xy(margin, 40.0), study.title, title_font)
+  var svg = draw.text(xy(margin, 40.0), study.heading(), title_font)
   frame = frame_for(study, add_legend(edit svg, study, width), width)
   svg.add(frame.axes(study.passenger_kg))
   svg.add(plot(study, frame))
@@ -34,7 +34,7 @@ pub fn chart(study: Study) -> Text {
     y += each.height() + 20.0
   }
 
-  draw.document(study.title, width, y, svg)
+  draw.document(study.heading(), width, y, svg)
 }
 
 fn legend_width(name: Str) -> F64 { legend_font.width(name) + 36.0 }

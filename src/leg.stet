@@ -8,7 +8,7 @@ import ./variant { Passengers, Variant }
 pub type Wind = Int where -5_000 <= it <= 5_000  // A tailwind is negative.
 
 pub data Leg {
-  name: Text = "",  // Empty if the route is a plain one-way trip.
+  name: Text = "",  // With any direction marks. Empty if the route is a plain one-way trip.
   is_return: Bool = false,
   distance_nm: Miles,
   headwind_kt: Wind = 0,

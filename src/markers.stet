@@ -1,6 +1,7 @@
 // Puts the routes on the plot. Each is a stem at its still-air distance, with a marker for each
 // variant at the weight of the passengers that it could carry.
 import markup
+import ./bidi
 import ./curves
 import ./draw { Font, Pen, Xy, xy }
 import ./frame { Frame }
@@ -112,7 +113,7 @@ pub fn stems(study: Study, clusters: [List<Marker>], frame: Frame) -> List<Stem>
     Marker { route, at, .. } = cluster[0]
     var name: Text = study.routes[route].name
     is_off_scale = cluster.any(marker => marker.is_off_scale)
-    if is_off_scale { name += " (off the scale)" }
+    if is_off_scale { name = "{bidi.marked(name)} (off the scale)" }
     beside_name = max(frame.bottom - name_font.width(name) - 60.0, frame.top)
     top = xy(at.x, min(at.y, beside_name))
     if edit all.last_where(stem => stem.route == route and (stem.top.x - at.x).abs() < closeness)

@@ -1,5 +1,6 @@
 // A study's figures as plain text.
 import unicode
+import ./bidi
 import ./flight
 import ./leg { Verdict }
 import ./route { Route }
@@ -7,11 +8,10 @@ import ./service { Flown, Service }
 import ./study { Performance, Study }
 
 pub fn report(study: Study) -> Text {
-  var sections: List<Text> = ["{study.title}\n"]
+  var sections: List<Text> = ["{study.heading()}\n"]
   for performance in study.performances {
-    sections.push(
-      "{performance.variant.name}, {performance.variant.seats.with_noun("seat", "seats")}\n{edge_table(performance)}"
-    )
+    seats = performance.variant.seats.with_noun("seat", "seats")
+    sections.push("{bidi.marked(performance.variant.name)}, {seats}\n{edge_table(performance)}")
     if not study.routes.is_empty() {
       sections.push("{route_table(study.routes, performance.services)}{performance.tally()}\n")
     }
@@ -31,7 +31,7 @@ fn edge_table(performance: Performance) -> Text {
     ])
   }
 
-  unicode.format_table(rows, [:left, :right, :right])
+  columns(rows, [:left, :right, :right])
 }
 
 fn route_table(routes: [Route], services: [Service]) -> Text {
@@ -39,13 +39,13 @@ fn route_table(routes: [Route], services: [Service]) -> Text {
     ["Route", "Still-air nm", "Payload kg", "Passengers", "Wanted", "Result"],
   ]
   for at, service in services {
-    rows.push(row(routes[at].name, service.figures(), service.outcome()))
+    rows.push(row(bidi.marked(routes[at].name), service.figures(), service.outcome()))
     for Flown { leg, verdict } in service.legs {
       if not leg.name.is_empty() { rows.push(row("  {leg.name}", verdict, verdict.outcome())) }
     }
   }
 
-  unicode.format_table(rows, [:left, :right, :right, :right, :right, :left])
+  columns(rows, [:left, :right, :right, :right, :right, :left])
 }
 
 fn row(name: Str, verdict: Verdict, outcome: Str) -> List<Text> {
@@ -57,4 +57,23 @@ fn row(name: Str, verdict: Verdict, outcome: Str) -> List<Text> {
     verdict.wanted.with_commas(),
     outcome,
   ]
+}
+
+// Lines the cells up, two spaces apart. `unicode.format_table` would drop the names' marks.
+fn columns(rows: [List<Text>], alignments: [unicode.Align]) -> Text {
+  var widths = List.filled(alignments.size, 0), text = ""
+  for cells in rows {
+    for at, cell in cells { widths[at] = max(widths[at], unicode.display_width(cell)) }
+  }
+
+  for cells in rows {
+    padded = List.filled_by(cells.size, at => match alignments[at] {
+      :left => unicode.pad_end(cells[at], widths[at])
+      :right => unicode.pad_start(cells[at], widths[at])
+    })
+
+    text.add("{padded.join("  ").trim_end()}\n")
+  }
+
+  text
 }

@@ -1,4 +1,5 @@
 import ./samples { steady, study_of }
+import ./units { Name }
 import ./variant { Variant }
 
 // Thirsty burns 8 kg a mile, and is slower, so the wind costs it more.
@@ -37,4 +38,9 @@ test "each variant is reported with its own figures, at the study's passenger we
     Route { name: "Windy", distance_nm: 1_800, headwind_kt: 100 },
   ]
   expect report(study_of([steady(), thirsty], routes, 120)) == two_variants
+}
+
+test "names without marks are lined up just as the library would" (names: List<Name>) {
+  rows: List<List<Text>> = names.map(name => ["  {name}", "{name.size}", "short: ({name})"])
+  expect columns(rows, [:left, :right, :left]) == unicode.format_table(rows, [:left, :right, :left])
 }

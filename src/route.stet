@@ -1,6 +1,7 @@
 // A customer's route, and the legs that it's flown in.
 import json { Json }
 import unicode
+import ./bidi
 import ./leg { Leg, Wind }
 import ./runway { Meters }
 import ./units { Miles, Name }
@@ -67,7 +68,7 @@ pub fn Route.legs(self) -> List<Leg> {
 
 pub fn Route.legs_in(self, season: Season?) -> List<Leg> {
   out = Leg {
-    name: season?.name else "",
+    name: bidi.marked(season?.name else ""),
     distance_nm: @distance_nm,
     headwind_kt: season?.headwind_kt else @headwind_kt,
     departure_runway_m: season?.departure_runway_m else @departure_runway_m,
@@ -76,7 +77,7 @@ pub fn Route.legs_in(self, season: Season?) -> List<Leg> {
   }
 
   if not @round_trip { return [out] }
-  prefix = if season is some(known) { "{known.name} " } else { "" }
+  prefix = if season is not none { "{out.name} " } else { "" }
   back = Leg {
     ..out,
     name: "{prefix}back",

@@ -1,5 +1,6 @@
 // How well a variant serves a route, which is only as well as it flies each of the route's legs.
 import ./allowance
+import ./bidi
 import ./flight { Aircraft, Limit }
 import ./leg { Leg, Verdict }
 import ./route { Route }
@@ -21,7 +22,8 @@ pub fn assess(route: Route, aircraft: Aircraft, passenger_kg: PositiveKg) -> Ser
 
   legs = route.legs().map(each => {
     verdict = leg.assess(each, aircraft, passenger_kg) catch e {
-      place = if each.name.is_empty() { "{route.name}" } else { "{route.name} ({each.name})" }
+      name = bidi.unmarked(each.name)
+      place = if name.is_empty() { "{route.name}" } else { "{route.name} ({name})" }
       fail BadLeg { message: "{place}: {e.message(each)}" }
     }
 

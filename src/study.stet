@@ -1,6 +1,7 @@
 // Reads a study, and works out all that the report and the chart show.
 import json { Json }
 import unicode
+import ./bidi
 import ./envelope { Envelope }
 import ./flight { Aircraft }
 import ./route { Route }
@@ -30,9 +31,15 @@ pub fn Performance.tally(self) -> Text {
 
 pub data Study {
   title: Text,
+  season: Text? = none,  // The one that was picked, as it was typed.
   passenger_kg: PositiveKg,
   routes: List<Route>,
   performances: List<Performance>,
+}
+
+pub fn Study.heading(self) -> Text {
+  title = bidi.marked(@title)
+  if @season is some(name) { "{title} ({bidi.marked(name)})" } else { title }
 }
 
 pub data BadStudy { message: Text }
@@ -102,7 +109,7 @@ pub fn Study.in_season(self, name: Name) -> Study? {
     services: assess(routes, Aircraft(each.variant), @passenger_kg),
   })
 
-  Study { title: "{@title} ({name})", passenger_kg: @passenger_kg, routes, performances }
+  Study { title: @title, season: name, passenger_kg: @passenger_kg, routes, performances }
 }
 
 // Every variant and route of the input is there, in order.

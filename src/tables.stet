@@ -1,5 +1,6 @@
 // The tables below the plot. They have every edge and every route, however crowded the plot is.
 import markup
+import ./bidi
 import ./curves
 import ./draw { Font, Pen, Xy, xy }
 import ./flight
@@ -90,7 +91,7 @@ fn route_cell(route: Route) -> Cell {
       var words = conditions(route.legs_in(season))
       if words.is_empty() { words.push(wind(0)) }
       if season.passengers is some(wanted) { words.push(wants(wanted)) }
-      notes.push(naming_seasons("{season.name}: {words.join(", ")}"))
+      notes.push(naming_seasons("{bidi.marked(season.name)}: {words.join(", ")}"))
     }
   }
 
