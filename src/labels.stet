@@ -23,10 +23,11 @@ pub fn Label.height(self) -> F64 { @font.size * line_spacing * F64(@lines.size) 
 
 // Spots in rings around a point, nearest first.
 pub fn Label.spots_around(self, subject: Xy) -> List<Spot> {
+  size = xy(@width(), @height())
   var spots = List<Spot>()
   for reach in [9.0, 13.0, 22.0, 34.0, 50.0, 70.0, 100.0] {
     for degrees in [0.0, 180.0, 315.0, 45.0, 225.0, 135.0, 270.0, 90.0] {
-      spots.push(@spot_from(subject, reach, degrees))
+      spots.push(spot_from(subject, size, reach, degrees))
     }
   }
 
@@ -35,19 +36,22 @@ pub fn Label.spots_around(self, subject: Xy) -> List<Spot> {
 
 // More and wider rings, which take longer to search.
 fn Label.spots_far_around(self, subject: Xy) -> List<Spot> {
+  size = xy(@width(), @height())
   var spots = List<Spot>()
   for reach in 20..=600 by 20 {
-    for degrees in 0..360 by 10 { spots.push(@spot_from(subject, F64(reach), F64(degrees))) }
+    for degrees in 0..360 by 10 {
+      spots.push(spot_from(subject, size, F64(reach), F64(degrees)))
+    }
   }
 
   spots
 }
 
-fn Label.spot_from(self, subject: Xy, reach: F64, degrees: F64) -> Spot {
+fn spot_from(subject: Xy, size: Xy, reach: F64, degrees: F64) -> Spot {
   way = xy(degrees.to_radians().cos(), degrees.to_radians().sin())
   center = subject.moved(
-    way.x * reach + way.x.round() * @width() / 2.0,
-    way.y * reach + way.y.round() * @height() / 2.0,
+    way.x * reach + way.x.round() * size.x / 2.0,
+    way.y * reach + way.y.round() * size.y / 2.0,
   )
   Spot { center, cost: reach, subject: if reach > 13.0 { subject } else { none } }
 }

@@ -223,7 +223,7 @@ fn Scene.needs_name(self, cluster: [Marker]) -> Bool {
 }
 
 fn have_same_variants(one: [Marker], other: [Marker]) -> Bool {
-  one.map(marker => marker.variant) == other.map(marker => marker.variant)
+  one.size == other.size and one.all(marker => other.any(each => each.variant == marker.variant))
 }
 
 // Whether a caption at `center`, with no line, can't be taken for another route's or variant's.

@@ -67,12 +67,16 @@ fn columns(rows: [List<Text>], alignments: [unicode.Align]) -> Text {
   }
 
   for cells in rows {
-    padded = List.filled_by(cells.size, at => match alignments[at] {
-      :left => unicode.pad_end(cells[at], widths[at])
-      :right => unicode.pad_start(cells[at], widths[at])
-    })
+    for at, cell in cells {
+      is_last = at == cells.size - 1
+      match alignments[at] {
+        :left if is_last => text.add(cell)
+        :left => text.add(unicode.pad_end(cell, widths[at]))
+        :right => text.add(unicode.pad_start(cell, widths[at]))
+      }
 
-    text.add("{padded.join("  ").trim_end()}\n")
+      text.add(if is_last { "\n" } else { "  " })
+    }
   }
 
   text
