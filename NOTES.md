@@ -38,10 +38,10 @@ None.
 - The distance axis stretches to a third past the longest ferry range for a route's tightest leg, in still air or over the ground. One that's past the end of the axis stands there, marked "off the scale". Variants that share a stem share that mark. There's no wind arrow if the distance over the ground is past the end.
 - A variant's line is drawn within a pixel of its boundary, so a sheer drop or a light aircraft's whole-kilogram steps show as they are.
 - A marker that's within 5 pixels of an earlier one, of any route, is drawn with it as rings, the hollow ones innermost. Markers there of one color and fill share a ring. Neighbors can still overlap, but a place where a route falls short always has a hollow center. Their captions have the exact counts.
-- A caption begins with its route's name if a route with different captions has a stem within 20 pixels, and with its variant's from the seventh on, where colors repeat. It's named too if a route with the same captions has other variants' rings in that very place.
+- A caption begins with its route's name if a route with different captions has a stem within 20 pixels, and with its variant's from the seventh on, where colors repeat. It has its route's name too if a route with the same captions has other variants' rings in that very place.
 - A caption in black is for all of that route's rings there, hollow or filled, that have none in their own color. So a route has at most one in a place. If one of its other captions there is left out, each ring's is in its own color instead, where there's room.
-- A caption with no line is also 3 pixels nearer to its own marker than to its route's others that say something else, unless its color tells them apart.
 - A caption with neither its route's name nor a line has its middle at least 3 pixels nearer to its own marker than to any other route's. It crosses no other route's stem, and doesn't sit within 20 pixels above one. Routes with the same captions needn't be told apart.
+- A caption with no line is also 3 pixels nearer to its own marker than to its route's others that say something else, unless its color tells them apart.
 - If a route falls short though its tightest leg is served, its caption begins "140, short on another leg", and not "140 of 130".
 - The chart's table says "round trip", or "one way" for a route with seasons. A route with neither has no such words, and no tightest leg. Winds and runways there are those of the way out, unless they say "back". A season's line ends with "wants 130" only if the season gives that number itself.
 - A long result of a route with several legs is wrapped in the chart, between limits and between legs.
