@@ -66,6 +66,10 @@ examples/kestrel.json is a full one, for a made-up family of aircraft. This is a
 | `name` | |
 | `headwind_kt`, `return_headwind_kt`, `departure_runway_m`, `arrival_runway_m`, `passengers` | Optional. A season takes what it omits from its route. |
 
+Tables are read in straight lines between their rows. Below a burn table's first row, that row's rate
+applies. The program knows nothing of an airport's height or heat, so give a runway a length that's
+already corrected for them.
+
 A study is refused if a route's runway is longer than the last row of any variant's table, and that
 row allows less than the variant's certified weight: `max_takeoff_kg` for a departure, or
 `max_landing_kg` for an arrival. The table can't say what such a runway allows, so that holds even
@@ -157,8 +161,8 @@ every edge and route, even when the plot is too crowded for all its labels.
 
 A round trip, or a route with seasons, still has one marker for each variant. It's on the stem of
 that variant's tightest leg, with that leg's wind arrow, and its caption names the limits and legs
-as the result does. It's hollow if any leg falls short, and says "short on another leg" if the
-tightest one doesn't. The route's row in the table says whether it's a round trip, and gives its
+as the result does. It's hollow if any leg falls short, and its caption begins as in "140, short on
+another leg" if the tightest one doesn't. The route's row in the table says whether it's a round trip, and gives its
 seasons and each variant's tightest leg. A season with its own number says so there, as in "wants
 130". The last line counts the routes that each variant serves.
 
