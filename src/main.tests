@@ -7,7 +7,7 @@ import ./route { Route, Season }
 import ./runway
 import ./samples
 import ./units { Name, PositiveKg }
-import ./variant { Variant }
+import ./variant { Reserves, Variant }
 
 const steady = """
   \{"passenger_kg": 100,
@@ -994,5 +994,165 @@ test "a refusal has no marks, and a study can't have them" with scenarios {
     )
     expect run_command("report study.json --season {summer}")
       == refusal(2, "no route has a season named {summer}")
+  })
+}
+
+test "limits that tie share an edge, and a variant's last edge needn't be its tanks"
+    with scenarios {
+  tied = Variant { ..samples.steady(), name: "A", max_landing_kg: 62_000, seats: 1 }
+  roomy = Variant { ..samples.steady(), name: "B", tank_kg: 50_000 }
+  source = study_text([tied, roomy], [])
+    .replace(`{"passenger_kg"`, `{"title": "Two tanks", "passenger_kg"`)
+  stdout = """
+    Two tanks
+
+    A, 1 seat
+    Limit                              Up to nm  Payload kg
+    zero-fuel weight + landing weight     2,000      20,000
+    takeoff weight                        3,600      12,000
+    tank size                             3,600           0
+
+    B, 180 seats
+    Limit             Up to nm  Payload kg
+    zero-fuel weight     2,000      20,000
+    takeoff weight       6,000           0
+
+    """
+  with_tool(() => {
+    expect run_command("report -", input: source) == CommandResult { stdout }
+  })
+}
+
+test "every reserve, the taxi and the climb count, up to the last mile that can be flown"
+    with scenarios {
+  variant = Variant {
+    ..samples.steady(),
+    name: "A",
+    max_landing_kg: 62_800,
+    seats: 210,
+    reserves: Reserves { fixed_kg: 300, minutes: 30, alternate_nm: 200, trip_percent: 10 },
+    taxi_kg: 200,
+    climb_kg: 700,
+  }
+
+  routes: List<Route> = [
+    Route { name: "Near", distance_nm: 1_000 },
+    Route { name: "Middle", distance_nm: 1_401 },
+    Route { name: "Last", distance_nm: 3_054, passengers: 128 },
+    Route { name: "Past", distance_nm: 3_055, passengers: 128 },
+  ]
+  source = study_text([variant], routes).replace(`"passenger_kg": 100`, `"passenger_kg": 95`)
+  stdout = """
+    Payload and range
+
+    A, 210 seats
+    Limit             Up to nm  Payload kg
+    zero-fuel weight     1,000      20,000
+    landing weight       1,700      19,650
+    takeoff weight       3,054      12,203
+    tank size            3,054           0
+
+    Route   Still-air nm  Payload kg  Passengers  Wanted  Result
+    Near           1,000      20,000         210     210  served
+    Middle         1,401      19,799         208     210  short: landing weight
+    Last           3,054      12,203         128     128  served
+    Past           3,055           -           0     128  no flight: tank size
+    Routes served: 2 of 4
+
+    """
+  with_tool(() => {
+    expect run_command("report -", input: source) == CommandResult { stdout }
+  })
+}
+
+test "a result names its limits in order, with seats last" with scenarios {
+  routes = """
+    \{"name": "Full", "distance_nm": 2400, "passengers": 181},
+    \{"name": "Close", "distance_nm": 3001, "departure_runway_m": 2499},
+    \{"name": "Nowhere", "distance_nm": 7000, "departure_runway_m": 1499, "arrival_runway_m": 1199},
+    \{"name": "Mixed", "distance_nm": 2000, "headwind_kt": -100, "return_headwind_kt": 0, "arrival_runway_m": 2050, "passengers": 200, "round_trip": true}
+    """
+  rows = """
+    Route    Still-air nm  Payload kg  Passengers  Wanted  Result
+    Full            2,400      18,000         180     181  short: takeoff weight + seats
+    Close           3,001      14,985         149     180  short: takeoff weight + departure runway
+    Nowhere         7,000           -           0     180  no flight: takeoff weight + tank size + departure runway + arrival runway
+    Mixed           2,000      15,500         155     200  short: departure runway (back)
+      out           1,600      20,000         180     200  short: seats
+      back          2,000      15,500         155     200  short: departure runway
+    Routes served: 0 of 4
+    """
+  with_tool(() => expect_route_table(routes, rows))
+}
+
+test "names are lined up by their width on the screen, and two routes may share one"
+    with scenarios {
+  routes = """
+    \{"name": "東京 – 札幌", "distance_nm": 500},
+    \{"name": "Ma\u{301}laga", "distance_nm": 1000},
+    \{"name": "Gate \u{667}", "distance_nm": 2000},
+    \{"name": "Twin", "distance_nm": 3000},
+    \{"name": "Twin", "distance_nm": 3000, "passengers": 150}
+    """
+  rows = """
+    Route        Still-air nm  Payload kg  Passengers  Wanted  Result
+    東京 – 札幌           500      20,000         180     180  served
+    Ma\u{301}laga              1,000      20,000         180     180  served
+    Gate \u{667}              2,000      20,000         180     180  served
+    Twin                3,000      15,000         150     180  short: takeoff weight
+    Twin                3,000      15,000         150     150  served
+    Routes served: 4 of 5
+    """
+  with_tool(() => expect_route_table(routes, rows))
+}
+
+test "a leg is named by its season and its way, even if a season is called back" with scenarios {
+  routes = """
+    \{"name": "Odd", "distance_nm": 2400, "seasons": [\{"name": "back", "departure_runway_m": 2000}, \{"name": "out"}]},
+    \{"name": "Lone", "distance_nm": 3000, "seasons": [\{"name": "hot, high"}]},
+    \{"name": "Busy", "distance_nm": 2100, "headwind_kt": 50, "passengers": 190, "round_trip": true}
+    """
+  rows = """
+    Route        Still-air nm  Payload kg  Passengers  Wanted  Result
+    Odd                 2,400      13,000         130     180  short: departure runway (back)
+      back              2,400      13,000         130     180  short: departure runway
+      out               2,400      18,000         180     180  served
+    Lone                3,000      15,000         150     180  short: takeoff weight
+      hot, high         3,000      15,000         150     180  short: takeoff weight
+    Busy                2,400      18,000         180     190  short: takeoff weight (out) + seats
+      out               2,400      18,000         180     190  short: takeoff weight + seats
+      back              1,867      20,000         180     190  short: seats
+    Routes served: 0 of 3
+    """
+  with_tool(() => expect_route_table(routes, rows))
+}
+
+test "a refusal names a right-to-left season on the way back without marks" with scenarios {
+  gale = Season { name: winter, headwind_kt: -400 }
+  hop = Route { name: "Hop", distance_nm: 500, round_trip: true, seasons: [gale] }
+  with_tool(() => {
+    expect_both_refuse(
+      study_text([full_tables()], [hop]),
+      "A on Hop ({winter} back): the headwind is too strong for its cruise speed",
+    )
+  })
+}
+
+test "a later variant that can't fly gets the whole study refused" with scenarios {
+  grounded = Variant { ..samples.steady(), name: "B", tank_kg: 1_999 }
+  with_tool(() => {
+    expect_both_refuse(
+      study_text([samples.steady(), grounded], []),
+      "B can't fly at all, even with no payload: tank size",
+    )
+  })
+}
+
+test "the file that's read isn't replaced, even if it doesn't begin as a study does"
+    with scenarios {
+  with_tool(() => {
+    write_file("s.json", "passenger_kg: 100\n")
+    expect run_command("report s.json -o s.json") == refusal(2, "--out would overwrite the study")
+    expect read_file("s.json") == "passenger_kg: 100\n"
   })
 }
