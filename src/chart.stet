@@ -1,10 +1,12 @@
 // Lays out the whole picture.
 import markup
+import ./captions
 import ./curves
 import ./draw { Font, Xy, xy }
 import ./frame { Axis, Frame }
 import ./labels { Board }
 import ./markers
+import ./stems
 import ./study { Study }
 import ./tables { Table }
 
@@ -64,7 +66,7 @@ fn route_key(at: Xy) -> Html {
     draw.text(at.moved(18.0, 0.0), "route served, with the passengers it could carry", font),
     markers.dot(at.moved(306.0, 0.0), 4.2, draw.muted, true),
     draw.text(at.moved(318.0, 0.0), "route falls short, with the limit that stops it", font),
-    markers.wind_arrow(at.moved(576.0, 0.0), at.moved(600.0, 0.0)),
+    stems.wind_arrow(at.moved(576.0, 0.0), at.moved(600.0, 0.0)),
     draw.text(at.moved(608.0, 0.0), "wind, from the distance over the ground", font),
   ])
 }
@@ -107,8 +109,8 @@ fn plot(study: Study, frame: Frame) -> Html {
   }
 
   clusters = markers.clusters(study, frame)
-  stems = markers.stems(study, clusters, frame)
-  for stem in stems { behind.add(stem.svg(frame, edit board)) }
+  route_stems = stems.stems(study, clusters, frame)
+  for stem in route_stems { behind.add(stem.svg(frame, edit board)) }
   in_front.add(markers.svg(clusters, edit board))
 
   // The labels that matter most get the first choice of room.
@@ -116,8 +118,8 @@ fn plot(study: Study, frame: Frame) -> Html {
     curves.label_edges(performance.envelope, curves.pen_for(index), frame, edit board)
   }
 
-  for stem in stems { stem.label(frame, edit board) }
-  markers.label_clusters(study, clusters, stems, edit board)
+  for stem in route_stems { stem.label(frame, edit board) }
+  captions.label_clusters(study, clusters, route_stems, edit board)
   for index, performance in study.performances {
     curves.label_corners(performance.envelope, curves.pen_for(index), frame, edit board)
   }

@@ -1,4 +1,6 @@
+import ./draw { xy }
 import ./frame { Axis }
+import ./stems { stems }
 
 const example: [u8] = embed "../examples/kestrel.json"
 
