@@ -1,8 +1,9 @@
 // Writes beside each marker what its variant could carry, and what stops the route. A caption
 // mustn't be taken for another route's or variant's, so most of this is about whose it seems to be.
+import ./curves
 import ./draw { Font, Xy }
 import ./labels { Board, Label }
-import ./markers { Marker }
+import ./markers { Cluster, Marker }
 import ./service { Service }
 import ./stems { Stem }
 import ./study { Study }
@@ -16,7 +17,11 @@ const clear_lead = 3.0
 const caption_font = Font { size: 11.5 }
 const caption_width = 240.0  // A list of legs is wrapped at this many pixels.
 
-pub fn caption(service: Service) -> List<Text> {
+// The lines of a caption, apart from its route's name, which depends on the route's neighbors.
+pub type Wording = List<Text>
+
+// The count of passengers, and below it whatever stops the route.
+fn service_lines(service: Service) -> List<Text> {
   verdict = service.figures()
   count = verdict.passengers.with_commas()
   if not service.falls_short() { return [count] }
@@ -38,70 +43,30 @@ pub fn caption(service: Service) -> List<Text> {
   lines
 }
 
-// All that a caption could be taken for. `captions` has each route's, variant by variant.
-type Scene {
-  study: read Study,
-  clusters: [List<Marker>],
-  stems: [Stem],
-  captions: List<List<List<Text>>>,
+pub fn wording_for(study: Study, route: Size, variant: Size) -> Wording {
+  performance = study.performances[variant]
+  var lines = service_lines(performance.services[route])
+  if curves.repeats_a_color(variant) { lines.insert(0, performance.variant.name) }
+  lines
 }
 
-// Routes with the same captions needn't be told apart.
-fn Scene.differ(self, route: Size, other: Size) -> Bool { @captions[route] != @captions[other] }
+// All that a caption could be taken for. `wordings` has each route's, variant by variant.
+type Scene { study: read Study, clusters: [Cluster], stems: [Stem], wordings: List<List<Wording>> }
 
-// Routes with the same captions are named too if they share a place, but not for the same variants,
-// since a black caption would seem to speak for the rings of both.
-fn Scene.needs_name(self, cluster: [Marker]) -> Bool {
-  Marker { route, at, .. } = cluster[0]
-  @clusters.any(other => {
-    (other[0].at.x - at.x).abs() < stem_room
-      and (@differ(route, other[0].route)
-        or (other[0].at == at and not have_same_variants(cluster, other)))
-  })
-}
-
-fn have_same_variants(one: [Marker], other: [Marker]) -> Bool {
-  one.size == other.size and one.all(marker => other.any(each => each.variant == marker.variant))
-}
-
-// Whether a caption at `center`, with no line, can't be taken for another route's or variant's.
-fn Scene.is_clear(self, marker: Marker, label: Label, is_named: Bool, center: Xy) -> Bool {
-  reach = center.distance(marker.at) + clear_lead
-  for other in @clusters {
-    Marker { route, at, .. } = other[0]
-    if at == marker.at or center.distance(at) >= reach { continue }
-    if is_named and route != marker.route { continue }
-    if @differ(route, marker.route) or other.any(each => is_misrepresented(each, label, marker)) {
-      return false
-    }
-  }
-
-  is_named
-    or not @stems.any(stem => meets(stem, label, center) and @differ(stem.route, marker.route))
-}
-
-// Whether `owner`'s label is wrong for this marker, and its color doesn't say so.
-fn is_misrepresented(marker: Marker, label: Label, owner: Marker) -> Bool {
-  marker.caption != owner.caption
-    and (label.font.color == draw.ink or label.font.color == marker.color)
-}
-
-// Whether a label lies across the stem, or sits just over its top.
-fn meets(stem: Stem, label: Label, center: Xy) -> Bool {
-  (stem.top.x - center.x).abs() <= label.width() / 2.0
-    and stem.top.y - stem_room <= center.y + label.height() / 2.0
-}
+// A caption that's looking for room. `is_named` says whether its label begins with its route's
+// name.
+type Caption { cluster: read Cluster, wording: [Text], label: Label, is_named: Bool }
 
 // The routes that fall short get the first choice of room.
-pub fn label_clusters(study: Study, clusters: [List<Marker>], stems: [Stem], edit board: Board) {
-  captions = List.filled_by(study.routes.size, route => {
-    study.performances.map(performance => caption(performance.services[route]))
+pub fn label_clusters(study: Study, clusters: [Cluster], stems: [Stem], edit board: Board) {
+  wordings = List.filled_by(study.routes.size, route => {
+    List.filled_by(study.performances.size, variant => wording_for(study, route, variant))
   })
 
-  scene = Scene { study, clusters, stems, captions }
+  scene = Scene { study, clusters, stems, wordings }
   for falls_short in [true, false] {
     for cluster in clusters {
-      if cluster.any(marker => marker.falls_short) == falls_short {
+      if cluster.markers.any(marker => marker.falls_short) == falls_short {
         scene.label_cluster(cluster, edit board)
       }
     }
@@ -110,27 +75,103 @@ pub fn label_clusters(study: Study, clusters: [List<Marker>], stems: [Stem], edi
 
 // The caption that most of the markers share is written once, in black. That speaks for every ring
 // with none in its own color, so it comes last, and only if all the others found room.
-fn Scene.label_cluster(self, cluster: [Marker], edit board: Board) {
+fn Scene.label_cluster(self, cluster: Cluster, edit board: Board) {
   is_named = @needs_name(cluster)
-  markers = cluster.sorted_by(marker => not marker.falls_short)
-  groups = markers.group_by(marker => marker.caption).values().filter(group => group.size > 1)
-  sharing = groups.min_by(group => -group.size) else []
+  markers = cluster.markers.sorted_by(marker => not marker.falls_short)
+  groups = markers.group_by(marker => @wording(cluster, marker)).values()
+  sharing = groups.filter(group => group.size > 1).min_by(group => -group.size) else []
   var others_have_theirs = true
   for marker in markers.filter(each => not sharing.has(each)) {
-    if not @label(marker, marker.color, is_named, edit board) { others_have_theirs = false }
+    if not @write(cluster, marker, marker.color, is_named, edit board) {
+      others_have_theirs = false
+    }
   }
 
   if others_have_theirs and sharing.first() is some(marker) {
-    _ = @label(marker, draw.ink, is_named, edit board)
+    _ = @write(cluster, marker, draw.ink, is_named, edit board)
   } else {
-    for marker in sharing { _ = @label(marker, marker.color, is_named, edit board) }
+    for marker in sharing {
+      _ = @write(cluster, marker, marker.color, is_named, edit board)
+    }
   }
 }
 
 // Returns whether there was room.
-fn Scene.label(self, marker: Marker, color: Str, is_named: Bool, edit board: Board) -> Bool {
-  var label = Label { lines: marker.caption, font: Font { ..caption_font, color } }
-  if is_named { label.lines.insert(0, @study.routes[marker.route].name) }
-  spot = board.place_caption(label, marker.at, center => @is_clear(marker, label, is_named, center))
-  spot is not none
+fn Scene.write(
+  self,
+  cluster: Cluster,
+  marker: Marker,
+  color: Str,
+  is_named: Bool,
+  edit board: Board,
+) -> Bool {
+  wording = @wording(cluster, marker)
+  var label = Label { lines: wording, font: Font { ..caption_font, color } }
+  if is_named { label.lines.insert(0, @study.routes[cluster.route].name) }
+  caption = Caption { cluster, wording, label, is_named }
+  board.place_caption(caption.label, cluster.at, center => @is_clear(caption, center)) is not none
+}
+
+fn Scene.wording(self, cluster: Cluster, marker: Marker) -> [Text] {
+  @wordings[cluster.route][marker.variant]
+}
+
+// Routes with the same captions needn't be told apart.
+fn Scene.differ(self, route: Size, other: Size) -> Bool { @wordings[route] != @wordings[other] }
+
+// Routes with the same captions are named too if they share a place, but not for the same variants,
+// since a black caption would seem to speak for the rings of both.
+fn Scene.needs_name(self, cluster: Cluster) -> Bool {
+  @clusters.any(other => {
+    (other.at.x - cluster.at.x).abs() < stem_room
+      and (@differ(cluster.route, other.route)
+        or (other.at == cluster.at and not have_same_variants(cluster, other)))
+  })
+}
+
+fn have_same_variants(one: Cluster, other: Cluster) -> Bool {
+  one.markers.size == other.markers.size
+    and one.markers.all(marker => other.markers.any(each => each.variant == marker.variant))
+}
+
+// Whether a caption at `center`, with no line, can't be taken for another route's or variant's.
+fn Scene.is_clear(self, caption: Caption, center: Xy) -> Bool {
+  not @misleads_by_a_marker(caption, center) and not @misleads_by_a_stem(caption, center)
+}
+
+// A reader takes a caption for the nearest marker's, so it has to be true of any that's about as
+// near as its own.
+fn Scene.misleads_by_a_marker(self, caption: Caption, center: Xy) -> Bool {
+  reach = center.distance(caption.cluster.at) + clear_lead
+  @clusters.any(other => {
+    center.distance(other.at) < reach
+      and caption.could_be_meant_for(other)
+      and (@differ(other.route, caption.cluster.route) or @misstates_a_ring(caption, other))
+  })
+}
+
+// A route's name rules out the other routes. For those in its own place, see `needs_name`.
+fn Caption.could_be_meant_for(self, other: Cluster) -> Bool {
+  other.at != @cluster.at and (not @is_named or other.route == @cluster.route)
+}
+
+// Whether the caption is wrong for one of those markers, and its color doesn't say so.
+fn Scene.misstates_a_ring(self, caption: Caption, other: Cluster) -> Bool {
+  color = caption.label.font.color
+  other.markers.any(marker => {
+    (color == draw.ink or color == marker.color) and @wording(other, marker) != caption.wording
+  })
+}
+
+// A caption with no name is taken for the route whose stem it's on.
+fn Scene.misleads_by_a_stem(self, caption: Caption, center: Xy) -> Bool {
+  not caption.is_named and @stems.any(stem => {
+    meets(stem, caption.label, center) and @differ(stem.route, caption.cluster.route)
+  })
+}
+
+// Whether a label lies across the stem, or sits just over its top.
+fn meets(stem: Stem, label: Label, center: Xy) -> Bool {
+  (stem.top.x - center.x).abs() <= label.width() / 2.0
+    and stem.top.y - stem_room <= center.y + label.height() / 2.0
 }

@@ -1,7 +1,6 @@
 // Marks each route on the plot once for each variant, at its still-air distance and at the weight
 // of the passengers that it could carry.
 import markup
-import ./captions { caption }
 import ./curves
 import ./draw { Pen, Xy }
 import ./frame { Frame }
@@ -13,15 +12,10 @@ pub const closeness = 5.0
 
 const ring_spacing = 3.0  // Any closer, and the rings' lines would leave no gap to look hollow.
 
-pub data Marker {
-  route: Size,
-  variant: Size,
-  color: Text,
-  at: Xy,
-  is_off_scale: Bool,
-  falls_short: Bool,
-  caption: List<Text>,
-}
+pub data Marker { variant: Size, color: Text, is_off_scale: Bool, falls_short: Bool }
+
+// The markers of one route that are drawn in one place.
+pub data Cluster { route: Size, at: Xy, markers: List<Marker> }
 
 // A route that's far beyond every envelope stands at the end of the axis, and its name says so.
 fn place(miles: Int, payload: Int, frame: Frame) -> Xy {
@@ -35,36 +29,30 @@ fn settle(at: Xy, edit taken: List<Xy>) -> Xy {
   at
 }
 
-// Returns the markers in groups that share a route and a place.
-pub fn clusters(study: Study, frame: Frame) -> List<List<Marker>> {
-  var all = List<List<Marker>>(), taken = List<Xy>()
+pub fn clusters(study: Study, frame: Frame) -> List<Cluster> {
+  var all = List<Cluster>(), taken = List<Xy>()
   for route in 0..study.routes.size {
-    var groups = List<List<Marker>>()
+    var own = List<Cluster>()
     for index, performance in study.performances {
       service = performance.services[route]
       verdict = service.figures()
       exact = place(verdict.still_air_miles, verdict.passengers * study.passenger_kg, frame)
       at = settle(exact, edit taken)
-      var words = caption(service)
-      if curves.repeats_a_color(index) { words.insert(0, performance.variant.name) }
       marker = Marker {
-        route,
         variant: index,
         color: curves.pen_for(index).color,
-        at,
         is_off_scale: verdict.still_air_miles > frame.miles.end,
         falls_short: service.falls_short(),
-        caption: words,
       }
 
-      if groups.find_where(group => group[0].at == at) is some(near) {
-        groups[near].push(marker)
+      if edit own.first_where(cluster => cluster.at == at) is some(cluster) {
+        cluster.markers.push(marker)
       } else {
-        groups.push([marker])
+        own.push(Cluster { route, at, markers: [marker] })
       }
     }
 
-    all.append(groups)
+    all.append(own)
   }
 
   all
@@ -77,10 +65,12 @@ pub fn dot(at: Xy, radius: F64, color: Str, falls_short: Bool) -> Html {
 data Ring { at: Xy, radius: F64, color: Text, falls_short: Bool }
 
 // Markers in one place are drawn as rings, one around another. Those that look alike share a ring.
-fn rings(clusters: [List<Marker>]) -> List<Ring> {
+fn rings(clusters: [Cluster]) -> List<Ring> {
   var all = List<Ring>()
-  hollow_first = clusters.flat_map(cluster => cluster).sorted_by(marker => not marker.falls_short)
-  for Marker { at, color, falls_short, .. } in hollow_first {
+  hollow_first = clusters
+    .flat_map(cluster => cluster.markers.map(marker => (cluster.at, copy marker)))
+    .sorted_by(((_, marker)) => not marker.falls_short)
+  for (at, Marker { color, falls_short, .. }) in hollow_first {
     inside = all.filter(ring => ring.at == at)
     if inside.any(ring => ring.color == color and ring.falls_short == falls_short) { continue }
     all.push(Ring { at, radius: 4.2 + ring_spacing * F64(inside.size), color, falls_short })
@@ -91,7 +81,7 @@ fn rings(clusters: [List<Marker>]) -> List<Ring> {
 
 // Small rings go on top of large ones, and hollow on top of filled. The hollow ones are innermost,
 // so a place where a route falls short can't be made to look filled.
-pub fn svg(clusters: [List<Marker>], edit board: Board) -> Html {
+pub fn svg(clusters: [Cluster], edit board: Board) -> Html {
   var circles: Html = ""
   for ring in rings(clusters).sorted_by(ring => (-ring.radius, ring.falls_short)) {
     board.mark_dot(ring.at, ring.radius + 1.0)

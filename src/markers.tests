@@ -1,3 +1,4 @@
+import ./captions { wording_for }
 import ./draw { xy }
 import ./frame { Axis }
 import ./stems { stems }
@@ -14,11 +15,11 @@ const plain_frame = Frame {
   payload: Axis { step: 1, end: 32_768 },
 }
 
-fn markers_of(route: Int) -> List<(Xy, List<Text>)> {
-  clusters(Study.read(example), plain_frame)
-    .flat_map(cluster => cluster)
-    .filter(marker => marker.route == route)
-    .map(marker => (marker.at, copy marker.caption))
+fn markers_of(route: Size) -> List<(Xy, List<Text>)> {
+  study = Study.read(example)
+  clusters(study, plain_frame).filter(cluster => cluster.route == route).flat_map(cluster => {
+    cluster.markers.map(marker => (cluster.at, wording_for(study, route, marker.variant)))
+  })
 }
 
 test "a marker stands at the still-air distance, and at the weight of its passengers" {

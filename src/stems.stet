@@ -4,7 +4,7 @@ import ./bidi
 import ./draw { Font, Pen, Xy, xy }
 import ./frame { Frame }
 import ./labels { Board, Label, Spot }
-import ./markers { Marker, closeness }
+import ./markers { Cluster, closeness }
 import ./study { Study }
 
 const stem_pen = Pen { color: "#98a2af" }
@@ -14,12 +14,11 @@ const name_font = Font { size: 12.5 }
 pub data Stem { route: Size, name: Text, top: Xy, ground_x: F64? }
 
 // Wind costs a slow variant more than a fast one, so a route may have several stems.
-pub fn stems(study: Study, clusters: [List<Marker>], frame: Frame) -> List<Stem> {
+pub fn stems(study: Study, clusters: [Cluster], frame: Frame) -> List<Stem> {
   var all = List<Stem>()
-  for cluster in clusters {
-    Marker { route, at, .. } = cluster[0]
+  for Cluster { route, at, markers } in clusters {
     var name: Text = study.routes[route].name
-    is_off_scale = cluster.any(marker => marker.is_off_scale)
+    is_off_scale = markers.any(marker => marker.is_off_scale)
     if is_off_scale { name = "{bidi.marked(name)} (off the scale)" }
     beside_name = max(frame.bottom - name_font.width(name) - 60.0, frame.top)
     top = xy(at.x, min(at.y, beside_name))
