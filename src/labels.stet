@@ -163,24 +163,34 @@ fn Board.cheapest(self, label: Label, spots: [Spot], is_clear: fn(Xy) -> Bool) -
 }
 
 // Writes the label at the cheapest spot, and returns that. If none is free, it goes farther off,
-// with a line to `subject`. Once even that has failed, the plot is too full for more such lines.
+// with a line to `subject`.
 pub fn Board.place(edit self, label: Label, spots: [Spot], subject: Xy? = none) -> Spot? {
-  var best = @cheapest(label, spots, _ => true)
-  if best is none and not @is_crowded and subject is some(point) {
-    best = @cheapest(label, label.spots_far_around(point), _ => true)
-  }
-
-  if best is some(spot) { @write(label, spot) } else { @is_crowded = true }
-  best
+  @place_near_or_far(label, spots, subject, shuns_curves: false, is_clear: _ => true)
 }
 
-// Like `place`, around a marker. A caption only goes without a line where `is_clear` accepts its
-// center, and it looks farther off before it's written across a curve.
+// A caption only goes without a line where `is_clear` accepts its center, and it looks farther off
+// before it's written across a curve.
 pub fn Board.place_caption(edit self, label: Label, marker: Xy, is_clear: fn(Xy) -> Bool) -> Spot? {
-  near = label.spots_around(marker)
+  @place_near_or_far(label, label.spots_around(marker), marker, shuns_curves: true, is_clear)
+}
+
+// Once a label has been left out, the plot is too full to be worth searching far.
+fn Board.place_near_or_far(
+  edit self,
+  label: Label,
+  near: [Spot],
+  subject: Xy?,
+  shuns_curves: Bool,
+  is_clear: fn(Xy) -> Bool,
+) -> Spot? {
   var best = @cheapest(label, near, is_clear)
-  if not @is_crowded and not (best is some(spot) and @is_off_the_curves(label, spot)) {
-    best = @cheapest(label, near + label.spots_far_around(marker), is_clear)
+  if not @is_crowded and subject is some(point) {
+    will_do = best is some(spot) and (not shuns_curves or @is_off_the_curves(label, spot))
+    if not will_do {
+      var spots = label.spots_far_around(point)
+      if best is some(spot) { spots.insert(0, spot) }  // It comes first, so that it wins a tie.
+      best = @cheapest(label, spots, is_clear)
+    }
   }
 
   if best is some(spot) { @write(label, spot) } else { @is_crowded = true }
