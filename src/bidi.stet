@@ -18,6 +18,3 @@ pub fn marked(name: Str) -> Text {
     name
   }
 }
-
-// This gives back just what was typed, since a study can't have the marks.
-pub fn unmarked(words: Str) -> Text { words.replace(left_to_right_mark, "") }

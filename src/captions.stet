@@ -25,10 +25,10 @@ fn service_lines(service: Service) -> List<Text> {
   verdict = service.figures()
   count = verdict.passengers.with_commas()
   if not service.falls_short() { return [count] }
-  var lines: List<Text> = if service.has_named_legs() {
-    caption_font.wrap(service.stopped_by(), caption_width)
-  } else {
+  var lines: List<Text> = if service.is_plain() {
     [service.stopped_by()]
+  } else {
+    caption_font.wrap(service.stopped_by(), caption_width)
   }
 
   heading: Text = if verdict.allowance.payload is none {

@@ -246,7 +246,7 @@ fn figures(service: Service) -> List<Text> {
     if is_flown { "{verdict.passengers} of {verdict.wanted}" } else { "no flight" },
   ]
   if is_met(verdict) { count = ["{verdict.passengers}, short on another leg"] }
-  width = if service.has_named_legs() { 240.0 } else { F64.infinity() }
+  width = if service.is_plain() { F64.infinity() } else { 240.0 }
   count + Font { size: 11.5 }.wrap(service.stopped_by(), width)
 }
 
@@ -430,7 +430,7 @@ fn expect_route_table(picture: Picture, study: Study) {
       var lines = picture.cell(study.routes[at].name, performance.variant.name)
       expect lines.remove(0).starts_with("{verdict.passengers} passenger")
       if study.routes[at].round_trip or study.routes[at].seasons is not none {
-        expect lines.pop() == "tightest leg: {service.tightest().leg.name}"
+        expect lines.pop() == "tightest leg: {service.tightest().leg.marked_name()}"
         expect lines.join(" ") == service.outcome()
       } else {
         expect lines == [service.outcome()]

@@ -1,5 +1,6 @@
 // One flight of a route, and how many passengers a variant can carry on it.
 import ./allowance { Allowance, allowance }
+import ./bidi
 import ./flight { Aircraft, Limit, RunwayWeights }
 import ./runway { Meters }
 import ./units { Knots, Load, Miles, PositiveKg, max_miles }
@@ -7,14 +8,31 @@ import ./variant { Passengers, Variant }
 
 pub type Wind = Int where -5_000 <= it <= 5_000  // A tailwind is negative.
 
+// A round trip is flown `out` and `back`, and any other route `one_way`.
+pub type Direction = one_way | out | back
+
 pub data Leg {
-  name: Text = "",  // With any direction marks. Empty if the route is a plain one-way trip.
-  is_return: Bool = false,
+  season: Text? = none,  // Its name, as it was typed. None if the route has no seasons.
+  direction: Direction = :one_way,
   distance_nm: Miles,
   headwind_kt: Wind = 0,
   departure_runway_m: Meters? = none,
   arrival_runway_m: Meters? = none,
   passengers: Passengers? = none,  // None asks for every seat.
+}
+
+// Whether this is all of its route, which is then neither a round trip nor flown in seasons.
+pub fn Leg.is_whole_route(self) -> Bool { @season is none and @direction is :one_way }
+
+// What tells the leg from its route's others, such as "winter back". This is for a refusal.
+pub fn Leg.name(self) -> Text { name_of(@season, @direction) }
+
+// The same for the report and the chart, where a right-to-left season has to be between marks.
+pub fn Leg.marked_name(self) -> Text { name_of(@season.map(name => bidi.marked(name)), @direction) }
+
+fn name_of(season: Str?, direction: Direction) -> Text {
+  if direction is :one_way { return season else "" }
+  if season is some(name) { "{name} {direction.name}" } else { direction.name }
 }
 
 pub type LegError =
@@ -26,7 +44,12 @@ pub type LegError =
 
 // A runway goes by the field that it was typed in, which is the other one on the way back.
 pub fn LegError.message(self, leg: Leg) -> Text {
-  (from, to) = if leg.is_return { ("arrival", "departure") } else { ("departure", "arrival") }
+  (from, to) = if leg.direction is :back {
+    ("arrival", "departure")
+  } else {
+    ("departure", "arrival")
+  }
+
   match self {
     :headwind_too_strong => "the headwind is too strong for its cruise speed"
     :no_takeoff_table => "{from}_runway_m needs a takeoff_runway table"

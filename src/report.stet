@@ -40,8 +40,9 @@ fn route_table(routes: [Route], services: [Service]) -> Text {
   ]
   for at, service in services {
     rows.push(row(bidi.marked(routes[at].name), service.figures(), service.outcome()))
+    if service.is_plain() { continue }
     for Flown { leg, verdict } in service.legs {
-      if not leg.name.is_empty() { rows.push(row("  {leg.name}", verdict, verdict.outcome())) }
+      rows.push(row("  {leg.marked_name()}", verdict, verdict.outcome()))
     }
   }
 

@@ -1,7 +1,6 @@
 // A customer's route, and the legs that it's flown in.
 import json { Json }
 import unicode
-import ./bidi
 import ./leg { Leg, Wind }
 import ./runway { Meters }
 import ./units { Miles, Name }
@@ -68,7 +67,8 @@ pub fn Route.legs(self) -> List<Leg> {
 
 pub fn Route.legs_in(self, season: Season?) -> List<Leg> {
   out = Leg {
-    name: bidi.marked(season?.name else ""),
+    season: season?.name,
+    direction: if @round_trip { :out } else { :one_way },
     distance_nm: @distance_nm,
     headwind_kt: season?.headwind_kt else @headwind_kt,
     departure_runway_m: season?.departure_runway_m else @departure_runway_m,
@@ -77,17 +77,15 @@ pub fn Route.legs_in(self, season: Season?) -> List<Leg> {
   }
 
   if not @round_trip { return [out] }
-  prefix = if season is not none { "{out.name} " } else { "" }
   back = Leg {
     ..out,
-    name: "{prefix}back",
-    is_return: true,
+    direction: :back,
     headwind_kt: season?.return_headwind_kt else @return_headwind_kt else -out.headwind_kt,
     departure_runway_m: out.arrival_runway_m,
     arrival_runway_m: out.departure_runway_m,
   }
 
-  [Leg { ..out, name: "{prefix}out" }, back]
+  [out, back]
 }
 
 // A route without seasons is flown as if it had one, which gives nothing of its own.

@@ -1,6 +1,5 @@
 // How well a variant serves a route, which is only as well as it flies each of the route's legs.
 import ./allowance
-import ./bidi
 import ./flight { Aircraft, Limit }
 import ./leg { Leg, Verdict }
 import ./route { Route }
@@ -22,8 +21,7 @@ pub fn assess(route: Route, aircraft: Aircraft, passenger_kg: PositiveKg) -> Ser
 
   legs = route.legs().map(each => {
     verdict = leg.assess(each, aircraft, passenger_kg) catch e {
-      name = bidi.unmarked(each.name)
-      place = if name.is_empty() { "{route.name}" } else { "{route.name} ({name})" }
+      place = if each.is_whole_route() { "{route.name}" } else { "{route.name} ({each.name()})" }
       fail BadLeg { message: "{place}: {e.message(each)}" }
     }
 
@@ -81,7 +79,7 @@ fn Service.obstacle(self, label: Str) -> Text? {
   stopped = @legs.filter(each => @stops(label, each.verdict))
   if stopped.is_empty() { return none }
   if stopped.size == @legs.size { return label }
-  "{label} ({stopped.map(each => each.leg.name).join(", ")})"
+  "{label} ({stopped.map(each => each.leg.marked_name()).join(", ")})"
 }
 
 // All that could stop a route, in the order that a result names them.
@@ -112,8 +110,8 @@ pub fn Service.stopped_by(self) -> Text {
   named.join(" + ")
 }
 
-// Whether the route is a round trip or has seasons.
-pub fn Service.has_named_legs(self) -> Bool { not @tightest().leg.name.is_empty() }
+// A plain route isn't a round trip, and has no seasons. So it has one leg, which needs no name.
+pub fn Service.is_plain(self) -> Bool { @tightest().leg.is_whole_route() }
 
 pub fn Service.outcome(self) -> Text {
   claim (result == "served") == not @falls_short()

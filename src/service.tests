@@ -158,7 +158,7 @@ fn modeled_result(legs: [(Text, Route)]) -> Text {
 test "a route is judged as if each leg had been typed as a one-way route" (plan: Plan) {
   service = assess(plan.route(), aircraft(), 100)
   legs = plan.one_way_routes()
-  expect service.legs.map(each => copy each.leg.name) == legs.map(each => copy each.0)
+  expect service.legs.map(each => each.leg.name()) == legs.map(each => copy each.0)
 
   var tightest = 0
   for at, (_, route) in legs {
@@ -189,7 +189,7 @@ test "a leg with no flight is tighter than one that flies empty, and alone is na
   service = assess(Route { name: "Strip", distance_nm: 500, seasons }, aircraft(), 12_001)
   expect service.legs.map(each => each.verdict.outcome())
     == ["short: arrival runway", "no flight: arrival runway"]
-  expect service.tightest().leg.name == "wet"
+  expect service.tightest().leg.name() == "wet"
   expect service.outcome() == "no flight: arrival runway (wet)"
 }
 

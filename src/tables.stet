@@ -125,12 +125,12 @@ fn service_cell(service: Service) -> Cell {
     "{verdict.passengers.with_noun("passenger", "passengers")}, {verdict.still_air_miles.with_commas()} nm in still air"
   )
   font = if service.falls_short() { alert_font } else { note_font }
-  if not service.has_named_legs() {
+  if service.is_plain() {
     return Cell { main, notes: [Line { words: service.outcome(), font }] }
   }
 
   var notes = font.wrap(service.outcome(), result_width).map(words => naming_seasons(words, font))
-  notes.push(naming_seasons("tightest leg: {service.tightest().leg.name}"))
+  notes.push(naming_seasons("tightest leg: {service.tightest().leg.marked_name()}"))
   Cell { main, notes }
 }
 
