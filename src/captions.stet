@@ -50,8 +50,14 @@ pub fn wording_for(study: Study, route: Size, variant: Size) -> Wording {
   lines
 }
 
-// All that a caption could be taken for. `wordings` has each route's, variant by variant.
-type Scene { study: read Study, clusters: [Cluster], stems: [Stem], wordings: List<List<Wording>> }
+// All that a caption could be taken for.
+type Scene {
+  study: read Study,
+  clusters: [Cluster],
+  stems: [Stem],
+  wordings: List<List<Wording>>,  // Each route's, variant by variant.
+  first_alike: List<Size>,        // For each route, the first one that has just the same wordings.
+}
 
 // A caption that's looking for room. `is_named` says whether its label begins with its route's
 // name.
@@ -63,7 +69,9 @@ pub fn label_clusters(study: Study, clusters: [Cluster], stems: [Stem], edit boa
     List.filled_by(study.performances.size, variant => wording_for(study, route, variant))
   })
 
-  scene = Scene { study, clusters, stems, wordings }
+  var firsts = Map<List<Wording>, Size>()
+  first_alike = List.filled_by(wordings.size, route => firsts.get_or_insert(wordings[route], route))
+  scene = Scene { study, clusters, stems, wordings, first_alike }
   for falls_short in [true, false] {
     for cluster in clusters {
       if cluster.markers.any(marker => marker.falls_short) == falls_short {
@@ -117,7 +125,9 @@ fn Scene.wording(self, cluster: Cluster, marker: Marker) -> [Text] {
 }
 
 // Routes with the same captions needn't be told apart.
-fn Scene.differ(self, route: Size, other: Size) -> Bool { @wordings[route] != @wordings[other] }
+fn Scene.differ(self, route: Size, other: Size) -> Bool {
+  @first_alike[route] != @first_alike[other]
+}
 
 // Routes with the same captions are named too if they share a place, but not for the same variants,
 // since a black caption would seem to speak for the rings of both.
