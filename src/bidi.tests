@@ -83,7 +83,7 @@ test "in the chart, a right-to-left name is between marks unless it's by itself"
 ) {
   names = samples_of(pieces)
   picture = Picture.read(chart(named_study(names.map(name => name.typed), is_one_season)))
-  for words in picture.words + picture.labels {
+  for words in picture.all_words() {
     for name in names.filter(each => each.typed != words.text) {
       expect words.text.count(name.shown) == words.text.count(name.typed)
     }

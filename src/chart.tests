@@ -1,7 +1,7 @@
 import unicode
 import ./burn { Row }
 import ./envelope { Envelope }
-import ./picture { Caption, Circle, Picture, Scales, Shape, rounding }
+import ./picture { Circle, Picture, PlotLabel, Scales, Shape, rounding }
 import ./leg { Verdict }
 import ./route { Route, Season }
 import ./ruler
@@ -14,29 +14,22 @@ import ./variant { Passengers, Reserves, Variant }
 
 const example: [u8] = embed "../examples/kestrel.json"
 
-// The plot's labels are the only text with a halo.
-fn plot_labels(study: Study) -> List<Text> {
-  svg = chart(study)
-  group = (svg.cut_text("paint-order").1 else panic("no labels")).cut_text("</g>").0
-  group.lines()
-    .filter_map(line => line.strip_suffix("</text>"))
-    .map(line => copy (line.cut_last('>').1 else ""))
-}
+fn picture_of(study: Study) -> Picture { Picture.read(chart(study)) }
 
 test "the plot names every edge and corner of the example" {
-  labels = plot_labels(Study.read(example))
+  picture = picture_of(Study.read(example))
   for limit in ["zero-fuel weight", "takeoff weight", "tank size"] {
-    expect labels.count(label => label == limit) >= 3
+    expect picture.labels_saying([limit]).size >= 3
   }
 
-  expect labels.has("landing weight") and labels.has("3,120 nm") and labels.has("12,903 kg")
-  expect labels.count(label => label.ends_with(" nm")) == 10
+  expect picture.has_label(["landing weight"]) and picture.has_label(["3,120 nm", "12,903 kg"])
+  expect picture.labels.count(label => label.text()[0].ends_with(" nm")) == 10
 }
 
 test "the plot names each route of the example, and what stops it" {
   study = Study.read(example)
-  labels = plot_labels(study)
-  for route in study.routes { expect labels.has(route.name) }
+  picture = picture_of(study)
+  for route in study.routes { expect picture.has_label([route.name]) }
   for performance in study.performances {
     for service in performance.services.filter(service => service.falls_short()) {
       verdict = service.figures()
@@ -46,7 +39,7 @@ test "the plot names each route of the example, and what stops it" {
         "{verdict.passengers} of {verdict.wanted}"
       }
 
-      expect labels.join("\n").contains("{count}\n{service.stopped_by()}\n")
+      expect picture.has_label([count, service.stopped_by()])
     }
   }
 }
@@ -92,7 +85,7 @@ test "corners and markers can be read off the axes" {
     Route { name: "Windy", distance_nm: 2_400, headwind_kt: 80 },
     Route { name: "Far", distance_nm: 4_200 },
   ]
-  picture = Picture.read(chart(study_of([steady()], routes, 90)))
+  picture = picture_of(study_of([steady()], routes, 90))
   expect_corners(picture, "Steady", [(2_000, 20_000), (3_600, 12_000), (3_600, 0)])
   expect picture.words.any(each => each.text == "Passengers at 90 kg each")
 
@@ -111,14 +104,13 @@ test "a route's name is on its stem, and its wind arrow leads there from the dis
     Route { name: "Tailwind", distance_nm: 1_800, headwind_kt: -80 },
     Route { name: "Headwind", distance_nm: 2_400, headwind_kt: 80 },
   ]
-  picture = Picture.read(chart(study_of([steady()], routes)))
+  picture = picture_of(study_of([steady()], routes))
   scales = picture.scales()
   for at, marker in markers_of(picture, "Steady") {
     foot = scales.at([500, 1_500, 3_000][at], 0)
     expect picture.lines.any(line => is_at(line.points[0], foot) and line.points[1] == marker.at)
-    expect picture.labels.any(label => {
-      label.text == routes[at].name and (label.at.x - foot.x).abs() <= 12.0
-    })
+    expect picture.labels_saying([routes[at].name])
+      .any(label => (label.middle().x - foot.x).abs() <= 12.0)
   }
 
   // The first arrow is the key's.
@@ -137,13 +129,13 @@ test "a route's name is on its stem, and its wind arrow leads there from the dis
 
 test "a tailwind's arrow starts at the distance over the ground, though that's past the ferry range" {
   home = Route { name: "Home", distance_nm: 4_200, headwind_kt: -80 }  // 3,500 nm in still air.
-  picture = Picture.read(chart(study_of([steady()], [home])))
+  picture = picture_of(study_of([steady()], [home]))
   [(tail, _)] = picture.arrows() else panic("no one arrow")
   expect (tail.x - picture.scales().miles.pixel(4_200)).abs() <= rounding
 }
 
 test "the key has a filled marker for a route that's served, and a hollow one for one that isn't" {
-  picture = Picture.read(chart(Study.read(example)))
+  picture = picture_of(Study.read(example))
   for (start, is_hollow) in [("route served", false), ("route falls short", true)] {
     key = picture.words.first_where(each => each.text.starts_with(start)) else panic("no key")
     beside = picture.circles.filter(circle => circle.at.distance(key.at) < 20.0)
@@ -224,17 +216,15 @@ fn expect_edge_labels(picture: Picture, variant: Str, envelope: Envelope) {
     }
 
     name = edge.limits.map(limit => limit.label).join(" + ")
-    expect picture.labels
-      .filter(label => label.text == name and label.color == color)
-      .any(label => {
-        stretch.distance(label.at) <= 20.0
-          or picture.led_from(label).any(start => stretch.distance(start) <= 1.0)
-      })
+    expect picture.labels_saying([name]).filter(label => label.color() == color).any(label => {
+      stretch.distance(label.middle()) <= 20.0
+        or (label.led_from is some(start) and stretch.distance(start) <= 1.0)
+    })
 
     corner = envelope.corner(edge)
     var numbers: List<Text> = ["{corner.miles.with_commas()} nm"]
     if corner.payload > 0 { numbers.push("{corner.payload.with_commas()} kg") }
-    expect picture.says(numbers, scales.at(corner.miles, corner.payload), [color])
+    expect picture.says(numbers, scales.at(corner.miles, corner.payload), color)
   }
 }
 
@@ -284,11 +274,11 @@ fn expect_captions(picture: Picture, study: Study) {
       place = true_place(scales, study, services[route].figures())
       captions = clear_captions(picture, study, index, route)
       found = markers_for(picture, variant.name, services[route], place)
-      if found.any(marker => captions.any(each => picture.says(each, marker.at, [marker.color]))) {
+      if found.any(marker => captions.any(each => picture.says(each, marker.at, marker.color))) {
         continue
       }
 
-      expect found.any(marker => captions.any(each => picture.says(each, marker.at, [draw.ink])))
+      expect found.any(marker => captions.any(each => picture.says(each, marker.at, draw.ink)))
 
       [marker] = found else continue
       for (other, words) in in_black {
@@ -331,11 +321,11 @@ fn are_alike(study: Study, one: Size, other: Size) -> Bool {
 }
 
 // What a reader takes a caption to say. `variant` is none for one in black.
-data Reading { caption: Caption, route: Size, variant: Text?, figures: List<Text> }
+data Reading { caption: PlotLabel, route: Size, variant: Text?, figures: List<Text> }
 
 // A caption is for the route that it names, or else for the marker that's at the end of its line
 // or nearest to its middle. It's for the variant that it names, or else the first of its color.
-fn read_caption(caption: Caption, picture: Picture, study: Study, facts: [Fact]) -> Reading {
+fn read_caption(caption: PlotLabel, picture: Picture, study: Study, facts: [Fact]) -> Reading {
   var lines = caption.text()
   named = study.routes.find_where(each => each.name == lines[0])
   if named is not none { _ = lines.remove(0) }
@@ -391,12 +381,12 @@ fn expect_route_names(picture: Picture, study: Study, performance: Performance) 
   miles = picture.scales().miles
   for at, verdict in performance.verdicts() {
     x = miles.pixel(min(verdict.still_air_miles, miles.end))
-    expect picture.labels
-      .filter(label => label.text.trim_suffix(" (off the scale)") == study.routes[at].name)
-      .any(label => {
-        (label.at.x - x).abs() <= 20.0 + rounding
-          or picture.led_from(label).any(start => (start.x - x).abs() <= 10.0 + rounding)
-      })
+    name = study.routes[at].name
+    names = picture.labels_saying([name]) + picture.labels_saying(["{name} (off the scale)"])
+    expect names.any(label => {
+      (label.middle().x - x).abs() <= 20.0 + rounding
+        or (label.led_from is some(start) and (start.x - x).abs() <= 10.0 + rounding)
+    })
   }
 }
 
@@ -446,7 +436,7 @@ fn expect_route_table(picture: Picture, study: Study) {
 
 // This is for studies of a few variants and routes, which leave room for every label.
 fn expect_true_to_its_axes(study: Study) {
-  picture = Picture.read(chart(study))
+  picture = picture_of(study)
   for Performance { variant, envelope, .. } in study.performances {
     corners = envelope.edges.map(edge => envelope.corner(edge))
     expect_corners(picture, variant.name, corners.map(each => (each.miles, Int(each.payload))))
@@ -470,7 +460,7 @@ test "the example is true to its axes" { expect_true_to_its_axes(Study.read(exam
 
 test "the example's captions need no names, and few are on a line or across a boundary" {
   study = Study.read(example)
-  picture = Picture.read(chart(study))
+  picture = picture_of(study)
   captions = picture.captions()
   expect captions.all(caption => study.routes.all(route => not caption.text().has(route.name)))
   expect captions.size == 28 and captions.count(caption => caption.led_from is not none) <= 9
@@ -540,35 +530,37 @@ fn route_to(distance_nm: Miles) -> Route { Route { name: "To {distance_nm}", dis
 
 test "the distance axis stretches a third past the longest ferry range for a route, and no more" {
   for (miles, end) in [(3_600, 4_000), (4_800, 5_000), (4_801, 4_000)] {
-    picture = Picture.read(chart(study_of([steady()], [route_to(miles)])))
+    picture = picture_of(study_of([steady()], [route_to(miles)]))
     expect picture.scales().miles.end == end
   }
 }
 
 test "a route is marked as off the scale just when it's past the last tick" {
   for miles in [5_000, 5_001] {
-    labels = plot_labels(study_of([steady()], [route_to(4_800), route_to(miles)]))
-    expect labels.has("To 4800")
-    expect labels.has(if miles > 5_000 { "To {miles} (off the scale)" } else { "To {miles}" })
+    picture = picture_of(study_of([steady()], [route_to(4_800), route_to(miles)]))
+    expect picture.has_label(["To 4800"])
+    expect picture.has_label([
+      if miles > 5_000 { "To {miles} (off the scale)" } else { "To {miles}" },
+    ])
   }
 }
 
 test "a stem that variants share is marked if it's off the scale for any of them" {
   slow = Variant { ..steady(), name: "Slow", cruise_kt: 200 }
   windy = Route { name: "Windy", distance_nm: 3_745, headwind_kt: 100 }  // 4,994 or 7,490 nm.
-  labels = plot_labels(study_of([steady(), slow], [route_to(4_800), windy]))
-  expect labels.has("Windy (off the scale)")
+  picture = picture_of(study_of([steady(), slow], [route_to(4_800), windy]))
+  expect picture.has_label(["Windy (off the scale)"])
 }
 
 test "a lone route is named, though its marker is where the name would go" {
   route = Route { name: "Southampton – Tenerife", distance_nm: 1_500 }
-  expect plot_labels(study_of([Variant { ..steady(), seats: 40 }], [route])).has(route.name)
+  expect picture_of(study_of([Variant { ..steady(), seats: 40 }], [route])).has_label([route.name])
 }
 
 test "a lone route in the plot's corner is labeled with what stops it" {
   route = Route { name: "Dublin – Sydney", distance_nm: 9_300 }
-  labels = plot_labels(study_of([Variant { ..steady(), tank_kg: 29_000 }], [route]))
-  expect labels.has("no flight") and labels.has("takeoff weight + tank size")
+  picture = picture_of(study_of([Variant { ..steady(), tank_kg: 29_000 }], [route]))
+  expect picture.has_label(["no flight", "takeoff weight + tank size"])
 }
 
 test "four routes that are off the scale all have room for their long captions" {
@@ -601,12 +593,12 @@ test "a route that's served doesn't hide one that falls short in the same place"
     Route { name: "Charter", distance_nm: 1_000, passengers: 200 },
     Route { name: "Scheduled", distance_nm: 1_000, passengers: 150 },
   ]
-  picture = Picture.read(chart(study_of([steady()], routes)))
+  picture = picture_of(study_of([steady()], routes))
   expect markers_of(picture, "Steady").any(marker => marker.is_hollow and picture.shows(marker))
 }
 
 test "five variants that fall short in one place still look hollow" {
-  picture = Picture.read(chart(study_of(seated([180; 5]), [route_to(3_000)])))
+  picture = picture_of(study_of(seated([180; 5]), [route_to(3_000)]))
   expect picture.circles.all(circle => picture.shows(circle))
 }
 
@@ -615,8 +607,9 @@ test "two routes on one stem say which caption is whose" {
     Route { name: "Charter", distance_nm: 1_000, passengers: 200 },
     Route { name: "Scheduled", distance_nm: 1_000, passengers: 190 },
   ]
-  labels = plot_labels(study_of([steady()], routes)).join("\n")
-  expect labels.contains("Charter\n180 of 200\n") and labels.contains("Scheduled\n180 of 190\n")
+  picture = picture_of(study_of([steady()], routes))
+  expect picture.has_label(["Charter", "180 of 200", "seats"])
+  expect picture.has_label(["Scheduled", "180 of 190", "seats"])
 }
 
 // The example's variants: the K-200, the K-300 and the K-300LR.
@@ -634,7 +627,7 @@ test "a caption isn't written where it reads as its neighbor's" {
     ),
   )
   study = study_of([kestrels()[2]], [alpha, bravo])
-  picture = Picture.read(chart(study))
+  picture = picture_of(study)
   for at, service in study.performances[0].services {
     caption = picture.captions().first_where(each => each.text().has(figures(service)[0]))
       else panic("no caption")
@@ -651,14 +644,12 @@ fn seated(seats: [Passengers]) -> List<Variant> {
 
 test "a seventh variant's caption can't be taken for the first's, whose color it has" {
   study = study_of(seated([180, 160, 140, 120, 100, 80, 60]), [route_to(1_000)])
-  expect plot_labels(study).join("\n").contains("Model 7\n60\n")
+  expect picture_of(study).has_label(["Model 7", "60"])
 }
 
 test "two pairs of variants in one place don't both get a black caption" {
-  picture = Picture.read(chart(study_of(seated([180, 180, 179, 179]), [route_to(1_000)])))
-  black =
-    picture.labels.filter(label => label.color == draw.ink and label.text.to_int() is not none)
-  expect black.size <= 1
+  picture = picture_of(study_of(seated([180, 180, 179, 179]), [route_to(1_000)]))
+  expect picture.captions().count(caption => caption.color() == draw.ink) <= 1
 }
 
 test "on a crowded plot, a black caption doesn't blame the K-300LR's tanks" {
@@ -669,7 +660,7 @@ test "on a crowded plot, a black caption doesn't blame the K-300LR's tanks" {
   })
 
   study = study_of(kestrels(), routes)
-  picture = Picture.read(chart(study))
+  picture = picture_of(study)
   expect picture.words.any(each => each.text.starts_with("Not every label fits"))
   for route in routes {
     captions = picture.captions().filter(each => each.text()[0] == route.name)
@@ -737,7 +728,7 @@ fn heap(fleet: Fleet, rivals: Rivals) -> Study {
 
 test "markers in a heap can all be read" (fleet: Fleet, rivals: Rivals) {
   study = heap(fleet, rivals)
-  picture = Picture.read(chart(study))
+  picture = picture_of(study)
   expect_markers(picture, study)
   expect_captions(picture, study)
   expect_no_caption_misleads(picture, study)
@@ -746,7 +737,7 @@ test "markers in a heap can all be read" (fleet: Fleet, rivals: Rivals) {
 test "routes with the same captions are named if different variants' rings share their place" {
   // The second route's third marker is just too far off to be drawn with the rest.
   study = study_of(seated([180, 180, 179]), [route_to(1_000), route_to(1_015)])
-  picture = Picture.read(chart(study))
+  picture = picture_of(study)
   expect markers_of(picture, "Model 1").size == 1 and markers_of(picture, "Model 3").size == 2
   in_black = picture.captions().filter(each => each.color() == draw.ink)
   expect in_black.map(each => each.text()) == [["To 1000", "180"], ["To 1015", "180"]]
@@ -775,7 +766,7 @@ test "no caption reads as a neighboring route's" (neighbors: Neighbors, has_riva
   }
 
   study = study_of(variants, neighboring_routes(neighbors))
-  picture = Picture.read(chart(study))
+  picture = picture_of(study)
   expect_captions(picture, study)
   expect_no_caption_misleads(picture, study)
 }
@@ -836,7 +827,7 @@ test "a round trip has one marker for each variant, with its tightest leg's stem
     round_trip: true,
   }
 
-  picture = Picture.read(chart(study_of([first, second], [island])))
+  picture = picture_of(study_of([first, second], [island]))
   scales = picture.scales()
   expect picture.arrows().size == 2
   for (variant, miles, caption) in [
@@ -846,7 +837,7 @@ test "a round trip has one marker for each variant, with its tightest leg's stem
     [marker] = markers_of(picture, variant) else panic("no one marker")
     expect marker.is_hollow
       and is_at(marker.at, scales.at(miles, if variant == "A" { 12_000 } else { 15_000 }))
-    expect picture.says(caption.map(line => copy line), marker.at, [marker.color])
+    expect picture.says(caption.map(line => copy line), marker.at, marker.color)
     expect picture.arrows().any(((tail, tip)) => {
       (tail.x - scales.miles.pixel(2_400)).abs() <= rounding and tip.x == marker.at.x
     })
@@ -854,15 +845,15 @@ test "a round trip has one marker for each variant, with its tightest leg's stem
 }
 
 test "a caption names the limits and legs as the result does, on as many lines as that takes" {
-  labels = plot_labels(study_of([with_runways()], [tied_route()])).join("\n")
-  expect labels.contains(
-    "150 of 180\ntakeoff weight (winter out, winter back)\n+ departure runway (summer out)\n"
-  )
+  expect picture_of(study_of([with_runways()], [tied_route()])).has_label([
+    "150 of 180",
+    "takeoff weight (winter out, winter back)",
+    "+ departure runway (summer out)",
+  ])
 
   months = List.filled_by(11, at => "Month {at + 1} out").join(", ")
-  expect plot_labels(study_of([steady()], [monthly_route()]))
-    .join(" ")
-    .contains("no flight tank size ({months})")
+  captions = picture_of(study_of([steady()], [monthly_route()])).captions()
+  expect captions.map(caption => caption.text().join(" ")) == ["no flight tank size ({months})"]
 }
 
 test "a marker goes by its tightest leg's number, but is hollow if any leg falls short" {
@@ -877,10 +868,10 @@ test "a marker goes by its tightest leg's number, but is hollow if any leg falls
       Season { name: "winter", headwind_kt: 50, passengers: Passengers(winter) },
       Season { name: "summer", passengers: Passengers(summer) },
     ]
-    picture = Picture.read(chart(study_of([steady()], [Route { ..route_to(2_800), seasons }])))
+    picture = picture_of(study_of([steady()], [Route { ..route_to(2_800), seasons }]))
     [marker] = markers_of(picture, "Steady") else panic("no one marker")
     expect marker.is_hollow == is_hollow and is_at(marker.at, picture.scales().at(3_200, 14_000))
-    expect picture.says(caption.split('|').map(line => copy line), marker.at, [marker.color])
+    expect picture.says(caption.split('|').map(line => copy line), marker.at, marker.color)
   }
 }
 
@@ -892,8 +883,8 @@ test "a plain route's caption stays on one line, however long it is" {
     arrival_runway_m: 1,
   }
 
-  expect plot_labels(study_of([with_runways()], [nowhere]))
-    .has("takeoff weight + tank size + departure runway + arrival runway")
+  expect picture_of(study_of([with_runways()], [nowhere]))
+    .has_label(["no flight", "takeoff weight + tank size + departure runway + arrival runway"])
 }
 
 test "nothing in the table of routes runs into the next column or row, or off the page" {
@@ -906,7 +897,7 @@ test "nothing in the table of routes runs into the next column or row, or off th
   ]
   study =
     study_of([with_runways(), Variant { ..with_runways(), name: "Small", seats: 100 }], routes)
-  picture = Picture.read(chart(study))
+  picture = picture_of(study)
   expect_route_table(picture, study)
   expect picture.cell("Monthly", "Route").size == 14
 
@@ -926,8 +917,8 @@ test "a name in Cyrillic capitals covers no passenger count, and no corner's lab
   var variants = kestrels()
   variants.push(Variant { ..variants[2], name: "K-300XR" })
   route = Route { name: "МОСКВА (ШЕРЕМЕТЬЕВО) – ЮЖНО-САХАЛИНСК (ХОМУТОВО)", distance_nm: 3_600 }
-  picture = Picture.read(chart(study_of(variants, [route])))
-  expect picture.labels.any(label => label.text == route.name)
+  picture = picture_of(study_of(variants, [route]))
+  expect picture.has_label([route.name])
   expect picture.collisions() == []
 }
 
@@ -968,7 +959,7 @@ test "no words collide, whatever the names are" (
     Route { name: route_names.1.name("2"), distance_nm: 3_000 },
   ]
   study = Study { ..study_of(variants, routes), title: title.name("") }
-  expect Picture.read(chart(study)).collisions() == []
+  expect picture_of(study).collisions() == []
 }
 
 test "the page is wide enough for any title, and any variant's name in the legend" {
@@ -977,7 +968,7 @@ test "the page is wide enough for any title, and any variant's name in the legen
     Study { ..study_of([steady()], []), title: long },
     study_of([Variant { ..steady(), name: long }], []),
   ] {
-    expect Picture.read(chart(study)).collisions() == []
+    expect picture_of(study).collisions() == []
   }
 }
 

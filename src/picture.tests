@@ -6,9 +6,15 @@ import ./ruler
 // Positions are written to a tenth of a pixel, and so are the ticks that they're measured against.
 pub const rounding = 0.2
 
+const line_spacing = 1.15
+const caption_size = 11.5  // No other label is in type of this size.
+
 pub data Shape { points: List<Xy>, color: Text, width: F64 }
 pub data Circle { at: Xy, radius: F64, stroke: F64, color: Text, is_hollow: Bool }
 pub data Words { at: Xy, degrees: F64, text: Text, anchor: Text, color: Text, font: Font }
+
+// The lines of one label on the plot, from the top, and the point that a line leads to it from.
+pub data PlotLabel { lines: List<Words>, led_from: Xy? = none }
 
 // Each list is in the order that it's painted.
 pub data Picture {
@@ -16,8 +22,8 @@ pub data Picture {
   lines: List<Shape> = [],
   solids: List<Shape> = [],
   circles: List<Circle> = [],
-  words: List<Words> = [],
-  labels: List<Words> = [],  // The words on the plot itself, which have a halo.
+  words: List<Words> = [],       // All but those of the labels.
+  labels: List<PlotLabel> = [],  // These are on the plot itself, and have a halo.
 }
 
 fn attribute(element: Str, name: Str) -> Text {
@@ -74,7 +80,7 @@ pub fn Picture.read(svg: Str) -> Picture {
         picture.solids.push(shape(element, "fill"))
       }
       "<circle" => picture.circles.push(circle(element))
-      "<text" if has_halo => picture.labels.push(words(element))
+      "<text" if has_halo => picture.add_to_labels(words(element))
       "<text" => picture.words.push(words(element))
       "<g" => has_halo = true
       "</g>" => has_halo = false
@@ -82,8 +88,32 @@ pub fn Picture.read(svg: Str) -> Picture {
     }
   }
 
+  for edit label in picture.labels {
+    label.led_from = picture.lines
+      .filter(line => line.width < 1.0 and line.color == label.color())
+      .first_where(line => label.ends_line_at(line.points[1]))
+      .map(line => line.points[0])
+  }
+
   picture
 }
+
+// Words go on the last label if they're right below it, and otherwise begin another.
+fn Picture.add_to_labels(edit self, line: Words) {
+  if edit @labels.last() is some(label) and line.is_next_line_after(label.last_line()) {
+    label.lines.push(line)
+  } else {
+    @labels.push(PlotLabel { lines: [line] })
+  }
+}
+
+fn Words.is_next_line_after(self, above: Words) -> Bool {
+  @font == above.font
+    and @color == above.color
+    and @at.distance(above.at.moved(0.0, line_spacing * @font.size)) <= rounding
+}
+
+pub fn Picture.all_words(self) -> List<Words> { @words + @labels.flat_map(label => label.lines) }
 
 // The legend comes first.
 pub fn Picture.color_of(self, variant: Str) -> Text {
@@ -221,7 +251,7 @@ fn are_outside(points: [Xy], corners: [Xy]) -> Bool {
 
 // The words that run into other words, or off the page.
 pub fn Picture.collisions(self) -> List<Text> {
-  all = @words + @labels
+  all = @all_words()
   boxes = all.map(each => each.corners())
   var found = List<Text>()
   for i, box in boxes {
@@ -239,46 +269,34 @@ pub fn Picture.collisions(self) -> List<Text> {
   found
 }
 
-// Allows for about half of the words' width, and a small gap.
-pub fn Words.is_beside(self, point: Xy) -> Bool {
-  (@at.x - point.x).abs() <= 18.0 + 3.6 * F64(@text.size) and (@at.y - point.y).abs() <= 36.0
+pub fn PlotLabel.text(self) -> List<Text> { @lines.map(line => line.text) }
+pub fn PlotLabel.color(self) -> Text { @lines[0].color }
+pub fn PlotLabel.middle(self) -> Xy { @lines[0].at.toward(@last_line().at, 0.5) }
+fn PlotLabel.last_line(self) -> read Words { @lines[@lines.size - 1] }
+
+// How far a point is outside a level label that's `width` wide, or less than 0 if it's inside.
+fn PlotLabel.gap_to(self, point: Xy, width: F64) -> F64 {
+  height = line_spacing * @lines[0].font.size * F64(@lines.size)
+  max((point.x - @middle().x).abs() - width / 2.0, (point.y - @middle().y).abs() - height / 2.0)
 }
 
-// Where the lines start that lead to a label.
-pub fn Picture.led_from(self, label: Words) -> List<Xy> {
-  @lines
-    .filter(line => line.color == label.color and line.width < 1.0)
-    .filter(line => label.is_beside(line.points[1]))
-    .map(line => line.points[0])
+// Neighbors are close, so a line is only taken for a label's if it ends right on the edge of the
+// room that the chart left for it. Nothing else here goes by the chart's own widths.
+fn PlotLabel.ends_line_at(self, point: Xy) -> Bool {
+  room = (@lines.map(line => line.font.width(line.text)).max() else 0.0) + 4.0
+  @gap_to(point, room).abs() <= rounding
 }
 
-// Whether the plot says `lines` about a point, in one of `colors`.
-pub fn Picture.says(self, lines: [Text], point: Xy, colors: [Text]) -> Bool {
-  for at in 0..@labels.size + 1 - lines.size {
-    found = @labels[at..at + lines.size]
-    if found.map(label => label.text) != lines or not colors.has(found[0].color) { continue }
-
-    // A label is a block, which is as wide as its longest line.
-    longest = lines.max_by(line => line.size) else panic("no lines")
-    for line in found {
-      label = Words { ..line, text: longest }
-      if label.is_beside(point) { return true }
-      if @led_from(label).any(start => start.distance(point) < 1.0) { return true }
-    }
-  }
-
-  false
+// Whether the label is beside a point, or has a line from it. Words may take a tenth less room than
+// was left for them.
+fn PlotLabel.is_about(self, point: Xy) -> Bool {
+  if @led_from is some(start) { return start.distance(point) < 1.0 }
+  width = @lines.map(line => ruler.width(line.text, line.font)).max() else 0.0
+  @gap_to(point, 1.1 * width) <= 15.0 + rounding
 }
-
-// The lines of one caption, from the top, and the point that a line leads to it from.
-pub data Caption { lines: List<Words>, led_from: Xy? = none }
-
-pub fn Caption.text(self) -> List<Text> { @lines.map(line => line.text) }
-pub fn Caption.color(self) -> Text { @lines[0].color }
-pub fn Caption.middle(self) -> Xy { @lines[0].at.toward(@lines[@lines.size - 1].at, 0.5) }
 
 // Whether an upright line runs through the words.
-pub fn Caption.crosses(self, stem: Shape) -> Bool {
+pub fn PlotLabel.crosses(self, stem: Shape) -> Bool {
   corners = @lines.flat_map(line => line.corners())
   (foot, top) = (stem.points[0], stem.points[1])
   corners.any(at => at.x < foot.x)
@@ -286,34 +304,20 @@ pub fn Caption.crosses(self, stem: Shape) -> Bool {
     and corners.any(at => at.y > top.y)
 }
 
-const caption_size = 11.5  // No other label is in type of this size.
-const caption_spacing = 1.15 * caption_size
-
-// Neighbors are close, so a line is only taken for a caption's if it ends right on the edge of the
-// room that the chart left for it.
-fn Caption.ends_line_at(self, point: Xy) -> Bool {
-  width = (@lines.map(line => line.font.width(line.text)).max() else 0.0) + 4.0
-  across = (point.x - @middle().x).abs() - width / 2.0
-  down = (point.y - @middle().y).abs() - caption_spacing * F64(@lines.size) / 2.0
-  max(across, down).abs() <= rounding
+pub fn Picture.captions(self) -> List<PlotLabel> {
+  @labels.filter(label => label.lines[0].font.size == caption_size)
 }
 
-pub fn Picture.captions(self) -> List<Caption> {
-  var all = List<Caption>(), next_line = xy(0.0, 0.0)
-  for line in @labels.filter(label => label.font.size == caption_size) {
-    if line.at.distance(next_line) > rounding { all.push(Caption { lines: [] }) }
-    all[all.size - 1].lines.push(line)
-    next_line = line.at.moved(0.0, caption_spacing)
-  }
+// The labels that have just these lines.
+pub fn Picture.labels_saying(self, lines: [Text]) -> List<PlotLabel> {
+  @labels.filter(label => label.text() == lines)
+}
 
-  for edit caption in all {
-    caption.led_from = @lines
-      .filter(line => line.width < 1.0 and line.color == caption.color())
-      .first_where(line => caption.ends_line_at(line.points[1]))
-      .map(line => line.points[0])
-  }
+pub fn Picture.has_label(self, lines: [Text]) -> Bool { not @labels_saying(lines).is_empty() }
 
-  all
+// Whether the plot says `lines` about a point, in `color`.
+pub fn Picture.says(self, lines: [Text], point: Xy, color: Str) -> Bool {
+  @labels_saying(lines).any(label => label.color() == color and label.is_about(point))
 }
 
 // The last table's bottom line under `column`.
