@@ -1,20 +1,19 @@
 import unicode
 import ./burn { Row }
-import ./envelope { Envelope }
-import ./picture { Circle, Picture, PlotLabel, Scales, Shape, rounding }
-import ./leg { Verdict }
+import ./caption_checks { caption_lines, expect_captions, expect_no_caption_misleads }
+import ./chart_checks {
+  expect_corners, expect_markers, expect_route_table, expect_true_to_its_axes, is_at, markers_of,
+  picture_of, true_place,
+}
+import ./picture { Picture, rounding }
 import ./route { Route, Season }
 import ./ruler
 import ./runway
 import ./samples { Sketch, monthly_route, steady, study_of, tied_route, with_runways }
-import ./service { Service }
-import ./study { Performance }
 import ./units { Miles }
 import ./variant { Passengers, Reserves, Variant }
 
 const example: [u8] = embed "../examples/kestrel.json"
-
-fn picture_of(study: Study) -> Picture { Picture.read(chart(study)) }
 
 test "the plot names every edge and corner of the example" {
   picture = picture_of(Study.read(example))
@@ -56,27 +55,6 @@ test "a crowded plot says so, and the table still has every route that falls sho
   svg = chart(study)
   expect svg.contains("Not every label fits")
   expect svg.count(">no flight: tank size<") == 120 and svg.count(">short: tank size<") == 60
-}
-
-fn is_at(found: Xy, wanted: Xy) -> Bool {
-  (found.x - wanted.x).abs() <= rounding and (found.y - wanted.y).abs() <= rounding
-}
-
-fn expect_corners(picture: Picture, variant: Str, corners: [(Int, Int)]) {
-  scales = picture.scales()
-  color = picture.color_of(variant)
-  diamonds = picture.solids.filter(solid => solid.color == color)
-  expect diamonds.size == corners.size
-  for at, (miles, payload) in corners {
-    expect miles <= scales.miles.end and payload <= scales.payload.end
-    expect is_at(diamonds[at].center(), scales.at(miles, payload))
-  }
-}
-
-// A variant's markers, from left to right.
-fn markers_of(picture: Picture, variant: Str) -> List<Circle> {
-  color = picture.color_of(variant)
-  picture.circles.filter(circle => circle.color == color).sorted_by(circle => circle.at.x)
 }
 
 test "corners and markers can be read off the axes" {
@@ -140,319 +118,6 @@ test "the key has a filled marker for a route that's served, and a hollow one fo
     key = picture.words.first_where(each => each.text.starts_with(start)) else panic("no key")
     beside = picture.circles.filter(circle => circle.at.distance(key.at) < 20.0)
     expect beside.map(circle => circle.is_hollow) == [is_hollow]
-  }
-}
-
-// The verdict on each route's tightest leg.
-fn Performance.verdicts(self) -> List<Verdict> { @services.map(service => service.figures()) }
-
-fn true_place(scales: Scales, study: Study, verdict: Verdict) -> Xy {
-  scales.at(min(verdict.still_air_miles, scales.miles.end), verdict.passengers * study.passenger_kg)
-}
-
-fn is_met(verdict: Verdict) -> Bool {
-  verdict.allowance.payload is not none and verdict.passengers >= verdict.wanted
-}
-
-// The circles that could stand for a route. A marker that nearly meets another is drawn with it.
-fn markers_for(picture: Picture, variant: Str, service: Service, place: Xy) -> List<Circle> {
-  is_short = not service.legs.all(each => is_met(each.verdict))
-  markers_of(picture, variant)
-    .filter(marker => marker.is_hollow == is_short and marker.at.distance(place) <= 5.0 + rounding)
-}
-
-// Each verdict has a ring that can be told from the others there, at some verdict's very place.
-fn expect_markers(picture: Picture, study: Study) {
-  scales = picture.scales()
-  var places = List<Xy>(), accounted_for = List<Circle>()
-  for performance in study.performances {
-    for service in performance.services {
-      verdict = service.figures()
-      place = true_place(scales, study, verdict)
-      expect (place.y - scales.passengers.pixel(verdict.passengers)).abs() <= 2.0 * rounding
-
-      found = markers_for(picture, performance.variant.name, service, place)
-      expect found.any(marker => picture.shows(marker))
-      places.push(place)
-      accounted_for.append(found)
-    }
-  }
-
-  for marker in picture.circles.filter(circle => circle.color != draw.muted) {
-    expect accounted_for.has(marker) and places.any(place => is_at(marker.at, place))
-    if not marker.is_hollow { continue }
-
-    // Neighbors may overlap, but a place where a route falls short never looks filled.
-    expect picture.circles.any(center => {
-      center.at == marker.at and center.is_hollow and picture.painted_after(center).all(other => {
-        other.is_hollow or other.at.distance(center.at) >= other.radius + center.radius
-      })
-    })
-  }
-}
-
-// The line passes within a pixel of the allowed payload at every mile, and only bends on it.
-fn expect_boundary(picture: Picture, variant: Str, envelope: Envelope) {
-  scales = picture.scales()
-  exact = envelope.allowances.filter_map(each => each.payload)
-  var points = List.filled_by(exact.size, miles => scales.at(miles, exact[miles]))
-  points.push(scales.at(exact.size - 1, 0))
-
-  line = picture.boundary_of(variant)
-  expect is_at(line.points[0], points[0])
-  expect is_at(line.points[line.points.size - 1], points[points.size - 1])
-  for bend in line.points { expect points.any(point => is_at(bend, point)) }
-  for point in points { expect line.distance(point) <= 1.0 }
-}
-
-fn expect_edge_labels(picture: Picture, variant: Str, envelope: Envelope) {
-  scales = picture.scales()
-  color = picture.color_of(variant)
-  for edge in envelope.edges {
-    var stretch = Shape { points: [], color, width: 0.0 }
-    for miles in max(edge.start - 1, 0)..edge.end {
-      point = envelope.point(miles)
-      stretch.points.push(scales.at(point.miles, point.payload))
-    }
-
-    name = edge.limits.map(limit => limit.label).join(" + ")
-    expect picture.labels_saying([name]).filter(label => label.color() == color).any(label => {
-      stretch.distance(label.middle()) <= 20.0
-        or (label.led_from is some(start) and stretch.distance(start) <= 1.0)
-    })
-
-    corner = envelope.corner(edge)
-    var numbers: List<Text> = ["{corner.miles.with_commas()} nm"]
-    if corner.payload > 0 { numbers.push("{corner.payload.with_commas()} kg") }
-    expect picture.says(numbers, scales.at(corner.miles, corner.payload), color)
-  }
-}
-
-fn figures(service: Service) -> List<Text> {
-  verdict = service.figures()
-  is_flown = verdict.allowance.payload is not none
-  if service.legs.all(each => is_met(each.verdict)) { return ["{verdict.passengers}"] }
-  var count: List<Text> = [
-    if is_flown { "{verdict.passengers} of {verdict.wanted}" } else { "no flight" },
-  ]
-  if is_met(verdict) { count = ["{verdict.passengers}, short on another leg"] }
-  width = if service.is_plain() { F64.infinity() } else { 240.0 }
-  count + Font { size: 11.5 }.wrap(service.stopped_by(), width)
-}
-
-// The captions that would do. One has to name its variant if an earlier one has that color, and its
-// route if it's right beside the stem of another, for which the variant's figures differ.
-fn clear_captions(picture: Picture, study: Study, index: Size, route: Size) -> List<List<Text>> {
-  Performance { variant, services, .. } = study.performances[index]
-  var lines = figures(services[route])
-  color = picture.color_of(variant.name)
-  if study.performances[..index].any(earlier => picture.color_of(earlier.variant.name) == color) {
-    lines.insert(0, variant.name)
-  }
-
-  var named = copy lines
-  named.insert(0, study.routes[route].name)
-  scales = picture.scales()
-  x = true_place(scales, study, services[route].figures()).x
-  for other in study.performances {
-    for at, each in other.verdicts() {
-      is_beside = (true_place(scales, study, each).x - x).abs() < 9.0
-      if is_beside and figures(services[at]) != figures(services[route]) { return [named] }
-    }
-  }
-
-  [named, lines]
-}
-
-// Each marker has its caption. One in black is for the rings that have none in their own color, so
-// those have to agree.
-fn expect_captions(picture: Picture, study: Study) {
-  scales = picture.scales()
-  for route in 0..study.routes.size {
-    var in_black = List<(Circle, List<Text>)>()
-    for index, Performance { variant, services, .. } in study.performances {
-      place = true_place(scales, study, services[route].figures())
-      captions = clear_captions(picture, study, index, route)
-      found = markers_for(picture, variant.name, services[route], place)
-      if found.any(marker => captions.any(each => picture.says(each, marker.at, marker.color))) {
-        continue
-      }
-
-      expect found.any(marker => captions.any(each => picture.says(each, marker.at, draw.ink)))
-
-      [marker] = found else continue
-      for (other, words) in in_black {
-        if other.at == marker.at and other.is_hollow == marker.is_hollow {
-          expect words == figures(services[route])
-        }
-      }
-
-      in_black.push((marker, figures(services[route])))
-    }
-  }
-}
-
-// What's true of one variant on one route.
-data Fact { route: Size, variant: Text, color: Text, place: Xy, figures: List<Text> }
-
-fn facts_of(picture: Picture, study: Study) -> List<Fact> {
-  scales = picture.scales()
-  var facts = List<Fact>()
-  for Performance { variant, services, .. } in study.performances {
-    color = picture.color_of(variant.name)
-    for route, service in services {
-      place = true_place(scales, study, service.figures())
-      facts.push(Fact { route, variant: variant.name, color, place, figures: figures(service) })
-    }
-  }
-
-  facts
-}
-
-// The places of the markers that could be this one.
-fn Fact.drawn_at(self, picture: Picture) -> List<Xy> {
-  picture.circles
-    .filter(circle => circle.color == @color and circle.at.distance(@place) <= 5.0 + rounding)
-    .map(circle => circle.at)
-}
-
-fn are_alike(study: Study, one: Size, other: Size) -> Bool {
-  study.performances.all(each => figures(each.services[one]) == figures(each.services[other]))
-}
-
-// What a reader takes a caption to say. `variant` is none for one in black.
-data Reading { caption: PlotLabel, route: Size, variant: Text?, figures: List<Text> }
-
-// A caption is for the route that it names, or else for the marker that's at the end of its line
-// or nearest to its middle. It's for the variant that it names, or else the first of its color.
-fn read_caption(caption: PlotLabel, picture: Picture, study: Study, facts: [Fact]) -> Reading {
-  var lines = caption.text()
-  named = study.routes.find_where(each => each.name == lines[0])
-  if named is not none { _ = lines.remove(0) }
-  var variant = facts.first_where(fact => fact.color == caption.color()).map(fact => fact.variant)
-  if facts.any(fact => fact.variant == lines[0]) { variant = lines.remove(0) }
-  if named is some(route) { return Reading { caption, route, variant, figures: lines } }
-
-  point = caption.led_from else caption.middle()
-  markers = picture.circles.filter(circle => circle.color != draw.muted)
-  nearest = markers.min_by(marker => marker.at.distance(point)) else panic("no markers")
-  there = facts.filter(fact => fact.place.distance(nearest.at) <= 5.0 + rounding)
-  expect there.all(fact => are_alike(study, fact.route, there[0].route))
-  Reading { caption, route: there[0].route, variant, figures: lines }
-}
-
-// A caption in black speaks for its route's rings, in the place that its line leads to or that it's
-// nearest to, unless they have their own. A marker that could be in two places isn't judged.
-fn spoken_for(black: Reading, others: [Reading], picture: Picture, facts: [Fact]) -> List<Fact> {
-  own = facts.filter(fact => fact.route == black.route)
-  point = black.caption.led_from else black.caption.middle()
-  place = own.flat_map(fact => fact.drawn_at(picture)).min_by(at => at.distance(point))
-    else panic("no markers")
-  own.filter(fact => {
-    fact.drawn_at(picture).all(at => at == place)
-      and not others.any(each => each.variant == fact.variant)
-  })
-}
-
-// This starts from the captions, so it holds however many of them are left out.
-fn expect_no_caption_misleads(picture: Picture, study: Study) {
-  facts = facts_of(picture, study)
-  readings = picture.captions().map(each => read_caption(each, picture, study, facts))
-  for black in readings.filter(each => each.variant is none) {
-    same_route = readings.filter(each => are_alike(study, each.route, black.route))
-    for fact in spoken_for(black, same_route, picture, facts) {
-      expect fact.figures == black.figures
-    }
-  }
-
-  for Reading { caption, route, variant, figures } in readings {
-    own = facts.filter(fact => are_alike(study, fact.route, route))
-    expect own.any(fact => fact.figures == figures and fact.variant == (variant else fact.variant))
-
-    if caption.led_from is not none or caption.text().has(study.routes[route].name) { continue }
-    for stem in picture.stems().filter(each => caption.crosses(each)) {
-      expect own.any(fact => (fact.place.x - stem.points[0].x).abs() <= 10.0 + rounding)
-    }
-  }
-}
-
-// A name runs along its stem, or has a line to it. A stem may serve markers that are a little off.
-fn expect_route_names(picture: Picture, study: Study, performance: Performance) {
-  miles = picture.scales().miles
-  for at, verdict in performance.verdicts() {
-    x = miles.pixel(min(verdict.still_air_miles, miles.end))
-    name = study.routes[at].name
-    names = picture.labels_saying([name]) + picture.labels_saying(["{name} (off the scale)"])
-    expect names.any(label => {
-      (label.middle().x - x).abs() <= 20.0 + rounding
-        or (label.led_from is some(start) and (start.x - x).abs() <= 10.0 + rounding)
-    })
-  }
-}
-
-// Each arrow leads from some route's distance over the ground to one of its markers' distances. A
-// route that the axis has room for has an arrow, unless the wind hardly moves it.
-fn expect_arrows(picture: Picture, study: Study) {
-  if study.routes.is_empty() { return }
-  miles = picture.scales().miles
-  arrows = picture.arrows()
-  var true_arrows = List<(Xy, Xy)>()
-  for performance in study.performances {
-    for at, verdict in performance.verdicts() {
-      ground = miles.pixel(study.routes[at].distance_nm)
-      air = miles.pixel(min(verdict.still_air_miles, miles.end))
-      found = arrows.filter(((tail, tip)) => {
-        (tail.x - ground).abs() <= rounding and (tip.x - air).abs() <= 10.0 + rounding
-      })
-
-      if ground <= miles.far and (air - ground).abs() > 18.0 { expect not found.is_empty() }
-      true_arrows.append(found)
-    }
-  }
-
-  for arrow in arrows { expect true_arrows.has(arrow) }
-}
-
-fn expect_route_table(picture: Picture, study: Study) {
-  for performance in study.performances {
-    for at, verdict in performance.verdicts() {
-      service = performance.services[at]
-      var lines = picture.cell(study.routes[at].name, performance.variant.name)
-      expect lines.remove(0).starts_with("{verdict.passengers} passenger")
-      if study.routes[at].round_trip or study.routes[at].seasons is not none {
-        expect lines.pop() == "tightest leg: {service.tightest().leg.marked_name()}"
-        expect lines.join(" ") == service.outcome()
-      } else {
-        expect lines == [service.outcome()]
-      }
-    }
-
-    if study.routes.is_empty() { continue }
-    served = performance.services.count(service => service.outcome() == "served")
-    expect picture.total(performance.variant.name)
-      == "Routes served: {served} of {study.routes.size}"
-  }
-}
-
-// This is for studies of a few variants and routes, which leave room for every label.
-fn expect_true_to_its_axes(study: Study) {
-  picture = picture_of(study)
-  for Performance { variant, envelope, .. } in study.performances {
-    corners = envelope.edges.map(edge => envelope.corner(edge))
-    expect_corners(picture, variant.name, corners.map(each => (each.miles, Int(each.payload))))
-    expect_boundary(picture, variant.name, envelope)
-  }
-
-  expect_markers(picture, study)
-  expect_captions(picture, study)
-  expect_no_caption_misleads(picture, study)
-  expect_arrows(picture, study)
-  expect_route_table(picture, study)
-  expect picture.collisions() == []
-  expect not picture.words.any(each => each.text.starts_with("Not every label fits"))
-  for performance in study.performances {
-    expect_edge_labels(picture, performance.variant.name, performance.envelope)
-    expect_route_names(picture, study, performance)
   }
 }
 
@@ -629,7 +294,7 @@ test "a caption isn't written where it reads as its neighbor's" {
   study = study_of([kestrels()[2]], [alpha, bravo])
   picture = picture_of(study)
   for at, service in study.performances[0].services {
-    caption = picture.captions().first_where(each => each.text().has(figures(service)[0]))
+    caption = picture.captions().first_where(each => each.text().has(caption_lines(service)[0]))
       else panic("no caption")
     if caption.text().has(study.routes[at].name) { continue }
     point = caption.led_from else caption.middle()
