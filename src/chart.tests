@@ -5,13 +5,17 @@ import ./chart_checks {
   expect_corners, expect_markers, expect_route_table, expect_true_to_its_axes, is_at, markers_of,
   picture_of, true_place,
 }
+import ./chart_samples {
+  Build, Fleet, Models, Neighbors, Network, Rivals, Side, Spelling, Tours, Trips, crowd, heap,
+  kestrels, neighboring_routes, route_to, seated, sketched_study, tour_routes, trip_routes,
+}
 import ./picture { Picture, rounding }
 import ./route { Route, Season }
 import ./ruler
 import ./runway
 import ./samples { Sketch, monthly_route, steady, study_of, tied_route, with_runways }
 import ./units { Miles }
-import ./variant { Passengers, Reserves, Variant }
+import ./variant { Passengers, Variant }
 
 const example: [u8] = embed "../examples/kestrel.json"
 
@@ -123,6 +127,22 @@ test "the key has a filled marker for a route that's served, and a hollow one fo
 
 test "the example is true to its axes" { expect_true_to_its_axes(Study.read(example)) }
 
+test "any study is true to its axes" (
+  sketches: (Sketch, Sketch),
+  trips: Trips,
+  passenger_kg: Build,
+) {
+  expect_true_to_its_axes(sketched_study(sketches, trip_routes(trips), passenger_kg) else return)
+}
+
+test "any study of round trips and seasons is true to its axes" (
+  sketches: (Sketch, Sketch),
+  tours: Tours,
+  passenger_kg: Build,
+) {
+  expect_true_to_its_axes(sketched_study(sketches, tour_routes(tours), passenger_kg) else return)
+}
+
 test "the example's captions need no names, and few are on a line or across a boundary" {
   study = Study.read(example)
   picture = picture_of(study)
@@ -190,8 +210,6 @@ test "an edge's name doesn't cut across its bends" {
 
   expect_true_to_its_axes(study_of([stepped.variant(), farther], []))
 }
-
-fn route_to(distance_nm: Miles) -> Route { Route { name: "To {distance_nm}", distance_nm } }
 
 test "the distance axis stretches a third past the longest ferry range for a route, and no more" {
   for (miles, end) in [(3_600, 4_000), (4_800, 5_000), (4_801, 4_000)] {
@@ -277,9 +295,6 @@ test "two routes on one stem say which caption is whose" {
   expect picture.has_label(["Scheduled", "180 of 190", "seats"])
 }
 
-// The example's variants: the K-200, the K-300 and the K-300LR.
-fn kestrels() -> List<Variant> { Study.read(example).performances.map(each => each.variant) }
-
 test "a caption isn't written where it reads as its neighbor's" {
   (alpha, bravo) = each(
     (
@@ -301,10 +316,6 @@ test "a caption isn't written where it reads as its neighbor's" {
     nearest = picture.circles.min_by(circle => circle.at.distance(point)) else panic("no markers")
     expect is_at(nearest.at, true_place(picture.scales(), study, service.figures()))
   }
-}
-
-fn seated(seats: [Passengers]) -> List<Variant> {
-  List.filled_by(seats.size, n => Variant { ..steady(), name: "Model {n + 1}", seats: seats[n] })
 }
 
 test "a seventh variant's caption can't be taken for the first's, whose color it has" {
@@ -337,60 +348,6 @@ test "on a crowded plot, a black caption doesn't blame the K-300LR's tanks" {
   expect_no_caption_misleads(picture, study)
 }
 
-type Hop = Int where 0 <= it <= 900
-type Breeze = Int where -60 <= it <= 60
-type Party = Int where 0 <= it <= 5
-type Build = Int where 1 <= it <= 500
-type Trips = List<(Hop, Breeze, Party?)> where it.size <= 4
-
-test "any study is true to its axes" (
-  sketches: (Sketch, Sketch),
-  trips: Trips,
-  passenger_kg: Build,
-) {
-  variants: List<Variant> = [
-    Variant { ..sketches.0.variant(), name: "First" },
-    Variant { ..sketches.1.variant(), name: "Second", cruise_kt: 150 },
-  ]
-  var routes = List<Route>()
-  for at, (distance_nm, headwind_kt, passengers) in trips {
-    routes.push(Route { name: "Trip {at}", distance_nm, headwind_kt, passengers })
-  }
-
-  study = study_of(variants, routes, passenger_kg) catch e {
-    if e.message.contains("can't fly at all") { return }
-    fail e
-  }
-
-  expect_true_to_its_axes(study)
-}
-
-type Seats = Int where 20 <= it <= 26
-type Fleet = List<Seats> where 1 <= it.size <= 8
-type NearHop = Int where 100 <= it <= 112
-type Rivals = List<(NearHop, Seats)> where it.size <= 3
-
-// A passenger is about 4 pixels high and a mile about 3 wide, so the markers are all in a heap.
-fn heap(fleet: Fleet, rivals: Rivals) -> Study {
-  small = Variant {
-    ..steady(),
-    empty_kg: 1_000,
-    max_zero_fuel_kg: 1_400,
-    tank_kg: 400,
-    reserves: Reserves {},
-    burn: [Row { weight_kg: 1_800, kg_per_hour: 450 }],
-    max_takeoff_kg: 1_800,
-  }
-
-  variants =
-    List.filled_by(fleet.size, n => Variant { ..small, name: "Model {n}", seats: fleet[n] })
-  routes = List.filled_by(rivals.size, n => {
-    Route { name: "Trip {n}", distance_nm: rivals[n].0, passengers: rivals[n].1 }
-  })
-
-  study_of(variants, routes, 3)
-}
-
 test "markers in a heap can all be read" (fleet: Fleet, rivals: Rivals) {
   study = heap(fleet, rivals)
   picture = picture_of(study)
@@ -408,22 +365,6 @@ test "routes with the same captions are named if different variants' rings share
   expect in_black.map(each => each.text()) == [["To 1000", "180"], ["To 1015", "180"]]
 }
 
-type Gap = Int where 0 <= it <= 400
-type Crowd = Int where 130 <= it <= 200
-type Strip = Int where 1_200 <= it <= 1_700
-type Neighbors = List<(Gap, Crowd, Strip?)> where 2 <= it.size <= 4
-
-// Their stems are up to 110 pixels apart, which is about the width of a caption.
-fn neighboring_routes(neighbors: [(Gap, Crowd, Strip?)]) -> List<Route> {
-  var routes = List<Route>(), miles = 2_000
-  for at, (gap, passengers, arrival_runway_m) in neighbors {
-    miles += gap
-    routes.push(Route { name: "Trip {at}", distance_nm: miles, passengers, arrival_runway_m })
-  }
-
-  routes
-}
-
 test "no caption reads as a neighboring route's" (neighbors: Neighbors, has_rival: Bool) {
   var variants: List<Variant> = [with_runways()]
   if has_rival {
@@ -435,12 +376,6 @@ test "no caption reads as a neighboring route's" (neighbors: Neighbors, has_riva
   expect_captions(picture, study)
   expect_no_caption_misleads(picture, study)
 }
-
-type Side = Int where 120 <= it <= 320
-type Cabin = Int where 144 <= it <= 156
-type Models = List<(Cabin, Bool)> where 3 <= it.size <= 8
-type Reach = Int where 0 <= it <= 12
-type Network = List<(Reach, Cabin)> where 1 <= it.size <= 5
 
 // A few routes are enough to crowd a plot that's this small.
 fn small_chart(study: Study, size: Xy) -> Picture {
@@ -457,20 +392,7 @@ test "however crowded the plot, a caption is true of every ring that it speaks f
   network: Network,
   size: (Side, Side),
 ) {
-  variants = List.filled_by(models.size, at => Variant {
-    ..steady(),
-    name: "Model {at}",
-    seats: models[at].0 / 6 * 6,
-    max_takeoff_kg: if models[at].1 { 62_000 } else { 72_000 },
-  })
-
-  routes = List.filled_by(network.size, at => Route {
-    name: "Trip {at}",
-    distance_nm: 400 * network[at].0,
-    passengers: network[at].1,
-  })
-
-  study = study_of(variants, routes)
+  study = crowd(models, network)
   expect_no_caption_misleads(small_chart(study, xy(F64(size.0), F64(size.1))), study)
 }
 
@@ -597,17 +519,6 @@ test "the chart leaves room for each letter, with its accent joined to it or typ
   }
 }
 
-type Repeats = Int where 1 <= it <= 30
-
-// Two letters over and over, so that an error in the width of either adds up.
-data Spelling { letters: (u16, u16), repeats: Repeats }
-
-fn Spelling.name(self, prefix: Str) -> Text {
-  all = ruler.letters().filter(letter => unicode.is_letter(letter))
-  (first, second) = (all[Int(@letters.0) % all.size], all[Int(@letters.1) % all.size])
-  prefix + "{first}{second}".repeat(@repeats)
-}
-
 test "no words collide, whatever the names are" (
   title: Spelling,
   variant_names: (Spelling, Spelling),
@@ -635,36 +546,4 @@ test "the page is wide enough for any title, and any variant's name in the legen
   ] {
     expect picture_of(study).collisions() == []
   }
-}
-
-type Tours = List<(Hop, Bool, (Breeze, Breeze)?, (Party?, Party?))> where it.size <= 2
-
-test "any study of round trips and seasons is true to its axes" (
-  sketches: (Sketch, Sketch),
-  tours: Tours,
-  passenger_kg: Build,
-) {
-  variants: List<Variant> = [
-    Variant { ..sketches.0.variant(), name: "First" },
-    Variant { ..sketches.1.variant(), name: "Second", cruise_kt: 150 },
-  ]
-  var routes = List<Route>()
-  for at, (distance_nm, round_trip, winds, parties) in tours {
-    var route = Route { name: "Tour {at}", distance_nm, headwind_kt: -20, round_trip }
-    if winds is some((wet, dry)) {
-      route.seasons = [
-        Season { name: "wet", headwind_kt: wet, passengers: parties.0 },
-        Season { name: "dry", headwind_kt: dry, passengers: parties.1 },
-      ]
-    }
-
-    routes.push(route)
-  }
-
-  study = study_of(variants, routes, passenger_kg) catch e {
-    if e.message.contains("can't fly at all") { return }
-    fail e
-  }
-
-  expect_true_to_its_axes(study)
 }
