@@ -3,12 +3,10 @@ import unicode
 import ./burn { Row }
 import ./route { Route, Season }
 import ./ruler
-import ./samples { Sketch, steady, study_of }
+import ./samples { Sketch, example, steady, study_of }
 import ./study { Study }
 import ./units { Miles }
 import ./variant { Passengers, Reserves, Variant }
-
-const example: [u8] = embed "../examples/kestrel.json"
 
 // The example's variants: the K-200, the K-300 and the K-300LR.
 pub fn kestrels() -> List<Variant> { Study.read(example).performances.map(each => each.variant) }

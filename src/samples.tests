@@ -6,6 +6,8 @@ import ./runway
 import ./study { Study }
 import ./variant { Reserves, Variant }
 
+pub const example: Str = embed "../examples/kestrel.json"
+
 // This burns 5 kg a mile at any weight, so its figures can be checked by hand.
 pub fn steady() -> Variant {
   Variant {

@@ -1,7 +1,8 @@
+import ./chart_checks { expect_route_table, picture_of }
+import ./chart_samples { route_to }
 import ./route { Season }
-import ./samples { study_of, tied_route, with_runways }
-
-const example: [u8] = embed "../examples/kestrel.json"
+import ./samples { example, monthly_route, study_of, tied_route, with_runways }
+import ./variant { Variant }
 
 fn words(row: [Cell]) -> List<Text> {
   row.map(cell => "{cell.main.words} | {cell.notes.map(line => line.words[..]).join(" | ")}")
@@ -117,4 +118,30 @@ test "a column has room for a season's name in letters that are a whole em wide"
   seasons: List<Season> = [Season { name: "Щ".repeat(40) }]
   study = study_of([with_runways()], [Route { name: "Hop", distance_nm: 500, seasons }])
   expect routes(study).column_widths().all(width => width > 40.0 * note_font.size + gap)
+}
+
+test "nothing in the table of routes runs into the next column or row, or off the page" {
+  wordy = Season { name: "The long, wet season ".repeat(each(1, 12)).trim(), headwind_kt: 80 }
+  routes: List<Route> = [
+    tied_route(),
+    monthly_route(),
+    Route { ..route_to(3_000), round_trip: true, seasons: [wordy, Season { name: "dry" }] },
+    route_to(500),
+  ]
+  study =
+    study_of([with_runways(), Variant { ..with_runways(), name: "Small", seats: 100 }], routes)
+  picture = picture_of(study)
+  expect_route_table(picture, study)
+  expect picture.cell("Monthly", "Route").size == 14
+
+  heading = picture.words.last_where(each => each.text == "Route") else panic("no table")
+  in_table = picture.words.filter(each => each.at.y >= heading.at.y)
+  for words in in_table {
+    next_column =
+      in_table.map(other => other.at.x).filter(x => x > words.at.x).min() else picture.page.x
+    next_line =
+      in_table.map(other => other.at.y).filter(y => y > words.at.y).min() else picture.page.y
+    expect words.at.x + words.font.width(words.text) + 20.0 <= next_column
+    expect words.at.y + words.font.size <= next_line
+  }
 }
