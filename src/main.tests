@@ -1,15 +1,14 @@
 // These tests run the real main on a simulated machine.
-import json
 import tasks
 import server/scenarios { CommandResult, read_file, read_file_bytes, run_command, write_file }
 import ./burn
 import ./route { Route, Season }
 import ./runway
-import ./samples
+import ./samples { example, steady, steady_edges, study_text, tied_route, typed, with_runways }
 import ./units { Name, PositiveKg }
 import ./variant { Reserves, Variant }
 
-const steady = """
+const small_study = """
   \{"passenger_kg": 100,
    "variants": [\{
      "name": "Steady", "empty_kg": 40000, "max_zero_fuel_kg": 60000, "max_landing_kg": 64000,
@@ -23,14 +22,11 @@ const steady = """
      \{"name": "Far", "distance_nm": 4000}]}
   """
 
-const steady_report = """
+const small_report = """
   Payload and range
 
   Steady, 180 seats
-  Limit             Up to nm  Payload kg
-  zero-fuel weight     2,000      20,000
-  takeoff weight       3,600      12,000
-  tank size            3,600           0
+  {steady_edges}
 
   Route  Still-air nm  Payload kg  Passengers  Wanted  Result
   Near            500      20,000         180     150  served
@@ -42,7 +38,7 @@ const steady_report = """
   """
 
 fn with_tool(scene: fn()) {
-  scenarios.run(main, autostart: false, files: [("study.json", steady)], scene)
+  scenarios.run(main, autostart: false, files: [("study.json", small_study)], scene)
 }
 
 fn refusal(exit_code: u8, message: Str) -> CommandResult {
@@ -51,9 +47,9 @@ fn refusal(exit_code: u8, message: Str) -> CommandResult {
 
 test "the report is printed or saved" with scenarios {
   with_tool(() => {
-    expect run_command("report study.json") == CommandResult { stdout: steady_report }
-    expect run_command("report - -o out.txt", input: steady) == CommandResult {}
-    expect read_file("out.txt") == steady_report
+    expect run_command("report study.json") == CommandResult { stdout: small_report }
+    expect run_command("report - -o out.txt", input: small_study) == CommandResult {}
+    expect read_file("out.txt") == small_report
   })
 }
 
@@ -73,24 +69,24 @@ test "a file that can't be used is reported" with scenarios {
       == refusal(2, "--out would overwrite the study")
     expect run_command("report study.json -o no/out.txt")
       == refusal(3, `"no/out.txt": no such file or folder`)
-    expect read_file("study.json") == steady
+    expect read_file("study.json") == small_study
   })
 }
 
 test "a study that comes through a pipe isn't replaced" with scenarios {
   with_tool(() => {
-    expect run_command("report - -o study.json", input: steady)
+    expect run_command("report - -o study.json", input: small_study)
       == refusal(2, "--out would overwrite the study")
-    expect read_file("study.json") == steady
+    expect read_file("study.json") == small_study
   })
 }
 
 test "a study that's changed on its way through a pipe isn't replaced" with scenarios {
-  changed = steady.replace(`"passenger_kg": 100`, `"passenger_kg": 95`)
+  changed = small_study.replace(`"passenger_kg": 100`, `"passenger_kg": 95`)
   with_tool(() => {
     expect run_command("report - -o study.json", input: changed)
       == refusal(2, "--out would overwrite the study")
-    expect read_file("study.json") == steady
+    expect read_file("study.json") == small_study
   })
 }
 
@@ -102,9 +98,9 @@ test "an unfinished study isn't replaced, but a report that begins with a brace 
       == refusal(2, "--out would overwrite the study")
     expect read_file("draft.json") == draft
 
-    write_file("old.txt", steady_report.replace("Payload and range", `{draft} "Coast"`))
+    write_file("old.txt", small_report.replace("Payload and range", `{draft} "Coast"`))
     expect run_command("report study.json -o old.txt") == CommandResult {}
-    expect read_file("old.txt") == steady_report
+    expect read_file("old.txt") == small_report
   })
 }
 
@@ -133,16 +129,16 @@ fn encode(text: Str, encoding: Encoding) -> List<u8> {
 }
 
 // What a file begins with, apart from white space.
-table Opening | first: Text | second: Text | is_study: Bool {
-  study       | `{`         | steady[1..]  | true
-  unfinished  | `{`         | `"`          | true
-  brace       | `{`         | ""           | false
-  object      | `{`         | `} "a"`      | false
-  nested      | `{`         | `{"a": 1}}`  | false
-  list        | `[`         | `{"a": 1}]`  | false
-  quoted      | `"`         | `{"`         | false
-  report      | "é"         | `{"a": 1}`   | false
-  blank       | ""          | ""           | false
+table Opening | first: Text | second: Text     | is_study: Bool {
+  study       | `{`         | small_study[1..] | true
+  unfinished  | `{`         | `"`              | true
+  brace       | `{`         | ""               | false
+  object      | `{`         | `} "a"`          | false
+  nested      | `{`         | `{"a": 1}}`      | false
+  list        | `[`         | `{"a": 1}]`      | false
+  quoted      | `"`         | `{"`             | false
+  report      | "é"         | `{"a": 1}`       | false
+  blank       | ""          | ""               | false
 }
 
 test "-o replaces just the files that don't begin as a study does, wherever the study comes from" (
@@ -157,19 +153,19 @@ test "-o replaces just the files that don't begin as a study does, wherever the 
       text = "{before.join("")}{opening.first}{between.join("")}{opening.second}"
       contents = encode(text, encoding)
       write_file("out", contents)
-      result = run_command(command, input: "{steady}\n")
+      result = run_command(command, input: "{small_study}\n")
       if opening.is_study {
         expect result == refusal(2, "--out would overwrite the study")
         expect read_file_bytes("out") == contents
       } else {
-        expect result == CommandResult {} and read_file("out") == steady_report
+        expect result == CommandResult {} and read_file("out") == small_report
       }
     }
   })
 }
 
 fn expect_refused(before: Str, after: Str, message: Str) {
-  expect run_command("report -", input: steady.replace(before, after)) == refusal(1, message)
+  expect run_command("report -", input: small_study.replace(before, after)) == refusal(1, message)
 }
 
 test "a mistake in the study is refused, with its place" with scenarios {
@@ -214,7 +210,8 @@ test "a mistake in the study is refused, with its place" with scenarios {
 }
 
 test "two variants can't share a name" with scenarios {
-  variant = steady.cut_text(`"variants": [`).1?.cut_text("],\n \"routes").0 else panic("no variant")
+  variant =
+    small_study.cut_text(`"variants": [`).1?.cut_text("],\n \"routes").0 else panic("no variant")
   with_tool(() => {
     expect_refused(
       variant,
@@ -225,18 +222,12 @@ test "two variants can't share a name" with scenarios {
 }
 
 test "a damaged study is read or refused, and never hangs" (position: u16, new_byte: u8?) {
-  var input = copy steady.bytes
+  var input = copy small_study.bytes
   index = Int(position) % input.size
   if new_byte is some(byte) { input[index] = byte } else { input.truncate(index) }
   _ = tasks.isolated(limits: tasks.Limits { cpu: :total(10s), memory: 1 << 28 }, () => {
     report.report(Study.read(input)).size catch BadStudy(_) { 0 }
   })
-}
-
-fn study_text(variants: List<Variant>, routes: List<Route>) -> Text {
-  """
-    \{"passenger_kg": 100, "variants": {json.encode(variants)}, "routes": {json.encode(routes)}}
-    """
 }
 
 fn runway_table(rows: [(runway.Meters, PositiveKg)]) -> runway.Rows {
@@ -247,7 +238,7 @@ fn runway_table(rows: [(runway.Meters, PositiveKg)]) -> runway.Rows {
 // Its tables stop below its certified weights, which are 72,000 and 64,000 kg.
 fn low_tables() -> Variant {
   Variant {
-    ..samples.steady(),
+    ..steady(),
     name: "A",
     takeoff_runway: runway_table([(1_500, 62_000), (2_200, 69_000)]),
     landing_runway: runway_table([(1_200, 54_000), (1_500, 60_000)]),
@@ -267,8 +258,6 @@ fn expect_both_refuse(source: Str, message: Str) {
     expect read_file("out") == "as it was"
   }
 }
-
-const example: Str = embed "../examples/kestrel.json"
 
 test "a heavier variant whose takeoff table was forgotten doesn't blame the airport"
     with scenarios {
@@ -291,14 +280,14 @@ test "a runway past the end of a low table is refused, even if the route would b
 
   hop = Route { name: "Hop", distance_nm: 500, arrival_runway_m: 1_701, passengers: 10 }
   with_tool(() => {
-    expect_both_refuse(study_text([departs], [long]), "A on Long: {past_takeoff_table}")
-    expect_both_refuse(study_text([arrives], [hop]), "A on Hop: {past_landing_table}")
+    expect_both_refuse(study_text([departs], typed([long])), "A on Long: {past_takeoff_table}")
+    expect_both_refuse(study_text([arrives], typed([hop])), "A on Hop: {past_landing_table}")
   })
 }
 
 test "each variant's table is held to its own certified weight" with scenarios {
   light = Variant {
-    ..samples.steady(),
+    ..steady(),
     name: "A",
     takeoff_runway: runway_table([(1_500, 62_000), (2_500, 72_000)]),
   }
@@ -312,7 +301,10 @@ test "each variant's table is held to its own certified weight" with scenarios {
 
   long = Route { name: "Long", distance_nm: 2_400, departure_runway_m: 2_501 }
   with_tool(() => {
-    expect_both_refuse(study_text([light, heavy], [long]), "Heavy on Long: {past_takeoff_table}")
+    expect_both_refuse(
+      study_text([light, heavy], typed([long])),
+      "Heavy on Long: {past_takeoff_table}",
+    )
   })
 }
 
@@ -340,27 +332,28 @@ test "the first mistake is reported: by variant, by route, then wind, departure 
   ]
   with_tool(() => {
     for (variants, routes, message) in cases {
-      expect_both_refuse(study_text(variants, routes), message)
+      expect_both_refuse(study_text(variants, typed(routes)), message)
     }
   })
 }
 
-// `rows` are those of the route table, and the count. Runways don't change the envelope above it.
-fn expect_routes(variant: Variant, routes: List<Route>, rows: Str) {
+// `source` comes through a pipe.
+fn expect_report(source: Str, stdout: Str, command: Str = "report -") {
+  expect run_command(command, input: source) == CommandResult { stdout }
+}
+
+// For a variant with the steady one's edges. `rows` are the whole route table, and the count.
+fn expect_routes(variant: Variant, routes: Str, rows: Str) {
   stdout = """
     Payload and range
 
-    A, 180 seats
-    Limit             Up to nm  Payload kg
-    zero-fuel weight     2,000      20,000
-    takeoff weight       3,600      12,000
-    tank size            3,600           0
+    {variant.name}, {variant.seats} seats
+    {steady_edges}
 
-    Route  Still-air nm  Payload kg  Passengers  Wanted  Result
     {rows}
 
     """
-  expect run_command("report -", input: study_text([variant], routes)) == CommandResult { stdout }
+  expect_report(study_text([variant], routes), stdout)
 }
 
 test "a table may stop low if no route goes past its last row" with scenarios {
@@ -370,12 +363,13 @@ test "a table may stop low if no route goes past its last row" with scenarios {
     Route { name: "Open", distance_nm: 2_400 },
   ]
   rows = """
+    Route  Still-air nm  Payload kg  Passengers  Wanted  Result
     Out           2,400      15,000         150     180  short: departure runway
     In              500      18,000         180     180  served
     Open          2,400      18,000         180     180  served
     Routes served: 2 of 3
     """
-  with_tool(() => expect_routes(low_tables(), routes, rows))
+  with_tool(() => expect_routes(low_tables(), typed(routes), rows))
 }
 
 test "a longer row of the same weight says that more length gains nothing" with scenarios {
@@ -387,10 +381,11 @@ test "a longer row of the same weight says that more length gains nothing" with 
 
   flat = Route { name: "Flat", distance_nm: 2_400, departure_runway_m: 3_000 }
   rows = """
+    Route  Still-air nm  Payload kg  Passengers  Wanted  Result
     Flat          2,400      15,000         150     180  short: departure runway
     Routes served: 0 of 1
     """
-  with_tool(() => expect_routes(variant, [flat], rows))
+  with_tool(() => expect_routes(variant, typed([flat]), rows))
 }
 
 test "a table that reaches the certified weight, or more, serves any longer runway" with scenarios {
@@ -409,16 +404,17 @@ test "a table that reaches the certified weight, or more, serves any longer runw
 
   far = Route { ..near, name: "Far", distance_nm: 3_000 }
   rows = """
+    Route  Still-air nm  Payload kg  Passengers  Wanted  Result
     Near          2,400      18,000         180     180  served
     Far           3,000      15,000         150     180  short: takeoff weight
     Routes served: 1 of 2
     """
-  with_tool(() => expect_routes(variant, [near, far], rows))
+  with_tool(() => expect_routes(variant, typed([near, far]), rows))
 }
 
 test "an arrival runway that allows just the landing weight isn't blamed" with scenarios {
   variant = Variant {
-    ..samples.steady(),
+    ..steady(),
     name: "A",
     max_landing_kg: 61_000,
     seats: 200,
@@ -440,42 +436,7 @@ test "an arrival runway that allows just the landing weight isn't blamed" with s
     Routes served: 0 of 1
 
     """
-  with_tool(() => {
-    expect run_command("report -", input: study_text([variant], [hop])) == CommandResult { stdout }
-  })
-}
-
-// Its tables reach its certified weights.
-fn full_tables() -> Variant {
-  Variant {
-    ..low_tables(),
-    takeoff_runway: runway_table([(1_500, 62_000), (2_500, 72_000)]),
-    landing_runway: runway_table([(1_200, 54_000), (1_700, 64_000)]),
-  }
-}
-
-// The routes are written out, as a user would type them.
-fn typed_study(variants: List<Variant>, routes: Str) -> Text {
-  """
-    \{"passenger_kg": 100, "variants": {json.encode(variants)}, "routes": [{routes}]}
-    """
-}
-
-fn expect_route_table(routes: Str, rows: Str) {
-  stdout = """
-    Payload and range
-
-    A, 180 seats
-    Limit             Up to nm  Payload kg
-    zero-fuel weight     2,000      20,000
-    takeoff weight       3,600      12,000
-    tank size            3,600           0
-
-    {rows}
-
-    """
-  source = typed_study([full_tables()], routes)
-  expect run_command("report -", input: source) == CommandResult { stdout }
+  with_tool(() => expect_report(study_text([variant], typed([hop])), stdout))
 }
 
 test "a round trip comes back in the reversed wind, or the one that's given" with scenarios {
@@ -503,12 +464,12 @@ test "a round trip comes back in the reversed wind, or the one that's given" wit
       back            800      20,000         180     190  short: seats
     Routes served: 2 of 5
     """
-  with_tool(() => expect_route_table(routes, rows))
+  with_tool(() => expect_routes(with_runways(), routes, rows))
 }
 
 test "a round trip swaps its runways, and each variant has its own tightest leg" with scenarios {
   nimble = Variant {
-    ..full_tables(),
+    ..with_runways(),
     name: "B",
     seats: 150,
     takeoff_runway: runway_table([(1_000, 62_000), (1_500, 72_000)]),
@@ -521,11 +482,8 @@ test "a round trip swaps its runways, and each variant has its own tightest leg"
   stdout = """
     Payload and range
 
-    A, 180 seats
-    Limit             Up to nm  Payload kg
-    zero-fuel weight     2,000      20,000
-    takeoff weight       3,600      12,000
-    tank size            3,600           0
+    Steady, 180 seats
+    {steady_edges}
 
     Route   Still-air nm  Payload kg  Passengers  Wanted  Result
     Island         1,500      12,500         125     180  short: departure runway (back)
@@ -537,10 +495,7 @@ test "a round trip swaps its runways, and each variant has its own tightest leg"
     Routes served: 0 of 2
 
     B, 150 seats
-    Limit             Up to nm  Payload kg
-    zero-fuel weight     2,000      20,000
-    takeoff weight       3,600      12,000
-    tank size            3,600           0
+    {steady_edges}
 
     Route   Still-air nm  Payload kg  Passengers  Wanted  Result
     Island         1,500      18,000         150     150  served
@@ -552,10 +507,8 @@ test "a round trip swaps its runways, and each variant has its own tightest leg"
     Routes served: 1 of 2
 
     """
-  source = typed_study([full_tables(), nimble], routes)
-  with_tool(() => {
-    expect run_command("report -", input: source) == CommandResult { stdout }
-  })
+  source = study_text([with_runways(), nimble], routes)
+  with_tool(() => expect_report(source, stdout))
 }
 
 test "a leg's mistake names the leg, and the field as it was typed" with scenarios {
@@ -582,7 +535,7 @@ test "a leg's mistake names the leg, and the field as it was typed" with scenari
       "(back): departure_runway_m is past the end of landing_runway, which stops below max_landing_kg",
     ),
     (
-      Variant { ..low_tables(), landing_runway: full_tables().landing_runway },
+      Variant { ..low_tables(), landing_runway: with_runways().landing_runway },
       Route { ..hop, arrival_runway_m: 2_201 },
       "(back): arrival_runway_m is past the end of takeoff_runway, which stops below max_takeoff_kg",
     ),
@@ -594,14 +547,14 @@ test "a leg's mistake names the leg, and the field as it was typed" with scenari
   ]
   with_tool(() => {
     for (variant, route, message) in cases {
-      expect_both_refuse(study_text([variant], [route]), "A on Hop {message}")
+      expect_both_refuse(study_text([variant], typed([route])), "A on Hop {message}")
     }
   })
 }
 
 fn expect_hop_refused(fields: Str, message: Str) {
   route = "\{\"name\": \"Hop\", \"distance_nm\": 500, {fields}}"
-  expect_both_refuse(typed_study([full_tables()], route), message)
+  expect_both_refuse(study_text([with_runways()], route), message)
 }
 
 const no_way_back = `"routes[0]": can't have return_headwind_kt without round_trip`
@@ -642,7 +595,7 @@ test "a route's result names each limit with the legs where it stops the next pa
       dry                 3,300      13,500         135       0  served
     Routes served: 0 of 3
     """
-  with_tool(() => expect_route_table(routes, rows))
+  with_tool(() => expect_routes(with_runways(), routes, rows))
 }
 
 test "a route's seasons can't be empty, or share a name" with scenarios {
@@ -666,11 +619,11 @@ test "the first leg's mistake is reported, season by season and out before back"
   hop = Route { name: "Hop", distance_nm: 500, seasons: [calm, long, gale] }
   with_tool(() => {
     expect_both_refuse(
-      study_text([low_tables()], [hop]),
+      study_text([low_tables()], typed([hop])),
       "A on Hop (gale): the headwind is too strong for its cruise speed",
     )
     expect_both_refuse(
-      study_text([low_tables()], [Route { ..hop, round_trip: true }]),
+      study_text([low_tables()], typed([Route { ..hop, round_trip: true }])),
       "A on Hop (long back): {past_landing_table.replace("arrival", "departure")}",
     )
   })
@@ -682,7 +635,7 @@ fn seasonal_study() -> Text {
     \{"name": "Ski", "distance_nm": 500, "seasons": [\{"name": "winter", "arrival_runway_m": 1300}]},
     \{"name": "Plain", "distance_nm": 3000}
     """
-  typed_study([full_tables()], routes)
+  study_text([with_runways()], routes)
 }
 
 test "one season keeps its own legs and the routes without seasons, and titles them as typed"
@@ -690,11 +643,8 @@ test "one season keeps its own legs and the routes without seasons, and titles t
   stdout = """
     Payload and range (summer)
 
-    A, 180 seats
-    Limit             Up to nm  Payload kg
-    zero-fuel weight     2,000      20,000
-    takeoff weight       3,600      12,000
-    tank size            3,600           0
+    Steady, 180 seats
+    {steady_edges}
 
     Route          Still-air nm  Payload kg  Passengers  Wanted  Result
     Ocean                 2,400      18,000         180     180  served
@@ -705,8 +655,7 @@ test "one season keeps its own legs and the routes without seasons, and titles t
 
     """
   with_tool(() => {
-    expect run_command("report - --season summer", input: seasonal_study())
-      == CommandResult { stdout }
+    expect_report(seasonal_study(), stdout, "report - --season summer")
     svg = run_command("chart - --season SUMMER", input: seasonal_study()).stdout
     expect svg.count(">Payload and range (SUMMER)<") == 2
       and svg.contains(">Routes served: 1 of 2<")
@@ -716,7 +665,7 @@ test "one season keeps its own legs and the routes without seasons, and titles t
 }
 
 test "a limit that stops all of one season's legs needs no brackets" with scenarios {
-  source = study_text([full_tables()], [samples.tied_route()])
+  source = study_text([with_runways()], typed([tied_route()]))
   with_tool(() => {
     for (season, result) in [
       ("winter", "takeoff weight"),
@@ -732,7 +681,7 @@ test "a season that no route has is refused, and nothing is written" with scenar
   with_tool(() => {
     write_file("out", "as it was")
     for command in ["report -", "chart -", "report - -o out", "chart - -o out"] {
-      for source in [seasonal_study(), steady, typed_study([full_tables()], "")] {
+      for source in [seasonal_study(), small_study, study_text([with_runways()], "")] {
         expect run_command("{command} --season spring", input: source)
           == refusal(2, "no route has a season named spring")
         expect read_file("out") == "as it was"
@@ -742,13 +691,13 @@ test "a season that no route has is refused, and nothing is written" with scenar
 }
 
 test "the whole study is checked before a season is picked" with scenarios {
-  variant = Variant { ..low_tables(), landing_runway: full_tables().landing_runway }
+  variant = Variant { ..low_tables(), landing_runway: with_runways().landing_runway }
   routes = """
     \{"name": "Hop", "distance_nm": 500, "round_trip": true, "seasons": [\{"name": "summer", "arrival_runway_m": 2200}, \{"name": "winter", "arrival_runway_m": 2201}]}
     """
   with_tool(() => {
     for season in ["summer", "spring"] {
-      expect run_command("report - --season {season}", input: typed_study([variant], routes))
+      expect run_command("report - --season {season}", input: study_text([variant], routes))
         == refusal(
           1,
           "A on Hop (winter back): {past_takeoff_table.replace("departure", "arrival")}",
@@ -766,11 +715,8 @@ test "no flight never names seats, on a plain route or a leg's row" with scenari
   stdout = """
     Payload and range
 
-    A, 0 seats
-    Limit             Up to nm  Payload kg
-    zero-fuel weight     2,000      20,000
-    takeoff weight       3,600      12,000
-    tank size            3,600           0
+    Steady, 0 seats
+    {steady_edges}
 
     Route   Still-air nm  Payload kg  Passengers  Wanted  Result
     Within         3,000      15,000           0      10  short: seats
@@ -781,9 +727,9 @@ test "no flight never names seats, on a plain route or a leg's row" with scenari
     Routes served: 0 of 3
 
     """
-  source = typed_study([Variant { ..full_tables(), seats: 0 }], routes)
+  source = study_text([Variant { ..with_runways(), seats: 0 }], routes)
   with_tool(() => {
-    expect run_command("report -", input: source) == CommandResult { stdout }
+    expect_report(source, stdout)
     svg = run_command("chart -", input: source).stdout
     expect svg.contains(">no flight: tank size<") and not svg.contains("+ seats")
   })
@@ -804,7 +750,7 @@ test "a season asks for its own passengers, or else its route's" with scenarios 
       summer         2,400      18,000         180     170  served
     Routes served: 1 of 2
     """
-  with_tool(() => expect_route_table(routes, rows))
+  with_tool(() => expect_routes(with_runways(), routes, rows))
 }
 
 test "a season's number goes for both ways, and for --season" with scenarios {
@@ -823,11 +769,8 @@ test "a season's number goes for both ways, and for --season" with scenarios {
   stdout = """
     Payload and range (winter)
 
-    A, 180 seats
-    Limit             Up to nm  Payload kg
-    zero-fuel weight     2,000      20,000
-    takeoff weight       3,600      12,000
-    tank size            3,600           0
+    Steady, 180 seats
+    {steady_edges}
 
     Route          Still-air nm  Payload kg  Passengers  Wanted  Result
     Island                1,500      17,500         175     175  served
@@ -837,9 +780,8 @@ test "a season's number goes for both ways, and for --season" with scenarios {
 
     """
   with_tool(() => {
-    expect_route_table(island, rows)
-    expect run_command("report - --season winter", input: typed_study([full_tables()], island))
-      == CommandResult { stdout }
+    expect_routes(with_runways(), island, rows)
+    expect_report(study_text([with_runways()], island), stdout, "report - --season winter")
   })
 }
 
@@ -860,7 +802,7 @@ test "a leg that's served isn't named, though it carries no more than one that's
       closed           500      20,000         180       0  served
     Routes served: 0 of 2
     """
-  with_tool(() => expect_route_table(routes, rows))
+  with_tool(() => expect_routes(with_runways(), routes, rows))
 }
 
 test "a season that asks for nobody still has to be flown" with scenarios {
@@ -874,7 +816,7 @@ test "a season that asks for nobody still has to be flown" with scenarios {
       winter         4,000           -           0       0  no flight: tank size
     Routes served: 0 of 1
     """
-  with_tool(() => expect_route_table(routes, rows))
+  with_tool(() => expect_routes(with_runways(), routes, rows))
 }
 
 test "a route isn't served while a leg falls short, even if its tightest leg is served"
@@ -898,7 +840,7 @@ test "a route isn't served while a leg falls short, even if its tightest leg is 
       closed           500      14,000         140       0  served
     Routes served: 0 of 3
     """
-  with_tool(() => expect_route_table(routes, rows))
+  with_tool(() => expect_routes(with_runways(), routes, rows))
 }
 
 test "a season's number is refused just as a route's is" with scenarios {
@@ -943,8 +885,8 @@ test "a right-to-left name has a mark at each end, which takes up no column" wit
     .replace("SSS", between_marks(summer))
     .replace("DDDDDDDDDD", between_marks(dubai))
   with_tool(() => {
-    expect_route_table(routes, marked)
-    svg = run_command("chart -", input: typed_study([full_tables()], routes)).stdout
+    expect_routes(with_runways(), routes, marked)
+    svg = run_command("chart -", input: study_text([with_runways()], routes)).stdout
     expect svg.contains(">{between_marks(winter)}: 100 kt headwind, ")
   })
 }
@@ -957,16 +899,12 @@ test "a title, the season after it, a variant and a route each have their own ma
   routes = """
     \{"name": "{eilat}", "distance_nm": 2400, "seasons": [\{"name": "{winter}", "headwind_kt": 100}, \{"name": "{summer}"}]}
     """
-  source = typed_study([Variant { ..full_tables(), name: Name(model) }], routes)
-    .replace(`{"passenger_kg"`, "\{\"title\": \"{title}\", \"passenger_kg\"")
+  source = study_text([Variant { ..with_runways(), name: Name(model) }], routes, title: title)
   stdout = """
     {between_marks(title)} ({between_marks(summer)})
 
     {between_marks(model)}, 180 seats
-    Limit             Up to nm  Payload kg
-    zero-fuel weight     2,000      20,000
-    takeoff weight       3,600      12,000
-    tank size            3,600           0
+    {steady_edges}
 
     Route         Still-air nm  Payload kg  Passengers  Wanted  Result
     {between_marks(eilat)}         2,400      18,000         180     180  served
@@ -974,19 +912,17 @@ test "a title, the season after it, a variant and a route each have their own ma
     Routes served: 1 of 1
 
     """
-  with_tool(() => {
-    expect run_command("report - --season {summer}", input: source) == CommandResult { stdout }
-  })
+  with_tool(() => expect_report(source, stdout, "report - --season {summer}"))
 }
 
 test "a refusal has no marks, and a study can't have them" with scenarios {
   gale = Season { name: winter, headwind_kt: 400 }
   route = Route { name: dubai, distance_nm: 500, round_trip: true, seasons: [gale] }
-  source = study_text([full_tables()], [route])
+  source = study_text([with_runways()], typed([route]))
   with_tool(() => {
     expect_both_refuse(
       source,
-      "A on {dubai} ({winter} out): the headwind is too strong for its cruise speed",
+      "Steady on {dubai} ({winter} out): the headwind is too strong for its cruise speed",
     )
     expect_both_refuse(
       source.replace(dubai, between_marks(dubai)),
@@ -999,10 +935,9 @@ test "a refusal has no marks, and a study can't have them" with scenarios {
 
 test "limits that tie share an edge, and a variant's last edge needn't be its tanks"
     with scenarios {
-  tied = Variant { ..samples.steady(), name: "A", max_landing_kg: 62_000, seats: 1 }
-  roomy = Variant { ..samples.steady(), name: "B", tank_kg: 50_000 }
-  source = study_text([tied, roomy], [])
-    .replace(`{"passenger_kg"`, `{"title": "Two tanks", "passenger_kg"`)
+  tied = Variant { ..steady(), name: "A", max_landing_kg: 62_000, seats: 1 }
+  roomy = Variant { ..steady(), name: "B", tank_kg: 50_000 }
+  source = study_text([tied, roomy], "", title: "Two tanks")
   stdout = """
     Two tanks
 
@@ -1018,15 +953,13 @@ test "limits that tie share an edge, and a variant's last edge needn't be its ta
     takeoff weight       6,000           0
 
     """
-  with_tool(() => {
-    expect run_command("report -", input: source) == CommandResult { stdout }
-  })
+  with_tool(() => expect_report(source, stdout))
 }
 
 test "every reserve, the taxi and the climb count, up to the last mile that can be flown"
     with scenarios {
   variant = Variant {
-    ..samples.steady(),
+    ..steady(),
     name: "A",
     max_landing_kg: 62_800,
     seats: 210,
@@ -1041,7 +974,7 @@ test "every reserve, the taxi and the climb count, up to the last mile that can 
     Route { name: "Last", distance_nm: 3_054, passengers: 128 },
     Route { name: "Past", distance_nm: 3_055, passengers: 128 },
   ]
-  source = study_text([variant], routes).replace(`"passenger_kg": 100`, `"passenger_kg": 95`)
+  source = study_text([variant], typed(routes), passenger_kg: 95)
   stdout = """
     Payload and range
 
@@ -1060,9 +993,7 @@ test "every reserve, the taxi and the climb count, up to the last mile that can 
     Routes served: 2 of 4
 
     """
-  with_tool(() => {
-    expect run_command("report -", input: source) == CommandResult { stdout }
-  })
+  with_tool(() => expect_report(source, stdout))
 }
 
 test "a result names its limits in order, with seats last" with scenarios {
@@ -1082,7 +1013,7 @@ test "a result names its limits in order, with seats last" with scenarios {
       back          2,000      15,500         155     200  short: departure runway
     Routes served: 0 of 4
     """
-  with_tool(() => expect_route_table(routes, rows))
+  with_tool(() => expect_routes(with_runways(), routes, rows))
 }
 
 test "names are lined up by their width on the screen, and two routes may share one"
@@ -1103,7 +1034,7 @@ test "names are lined up by their width on the screen, and two routes may share 
     Twin                3,000      15,000         150     150  served
     Routes served: 4 of 5
     """
-  with_tool(() => expect_route_table(routes, rows))
+  with_tool(() => expect_routes(with_runways(), routes, rows))
 }
 
 test "a leg is named by its season and its way, even if a season is called back" with scenarios {
@@ -1124,7 +1055,7 @@ test "a leg is named by its season and its way, even if a season is called back"
       back              1,867      20,000         180     190  short: seats
     Routes served: 0 of 3
     """
-  with_tool(() => expect_route_table(routes, rows))
+  with_tool(() => expect_routes(with_runways(), routes, rows))
 }
 
 test "a refusal names a right-to-left season on the way back without marks" with scenarios {
@@ -1132,17 +1063,17 @@ test "a refusal names a right-to-left season on the way back without marks" with
   hop = Route { name: "Hop", distance_nm: 500, round_trip: true, seasons: [gale] }
   with_tool(() => {
     expect_both_refuse(
-      study_text([full_tables()], [hop]),
-      "A on Hop ({winter} back): the headwind is too strong for its cruise speed",
+      study_text([with_runways()], typed([hop])),
+      "Steady on Hop ({winter} back): the headwind is too strong for its cruise speed",
     )
   })
 }
 
 test "a later variant that can't fly gets the whole study refused" with scenarios {
-  grounded = Variant { ..samples.steady(), name: "B", tank_kg: 1_999 }
+  grounded = Variant { ..steady(), name: "B", tank_kg: 1_999 }
   with_tool(() => {
     expect_both_refuse(
-      study_text([samples.steady(), grounded], []),
+      study_text([steady(), grounded], ""),
       "B can't fly at all, even with no payload: tank size",
     )
   })

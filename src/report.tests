@@ -1,4 +1,4 @@
-import ./samples { steady, study_of }
+import ./samples { steady, steady_edges, study_of }
 import ./units { Name }
 import ./variant { Variant }
 
@@ -7,10 +7,7 @@ const two_variants = """
   Sample
 
   Steady, 180 seats
-  Limit             Up to nm  Payload kg
-  zero-fuel weight     2,000      20,000
-  takeoff weight       3,600      12,000
-  tank size            3,600           0
+  {steady_edges}
 
   Route  Still-air nm  Payload kg  Passengers  Wanted  Result
   Calm          2,000      20,000         166     140  served

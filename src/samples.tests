@@ -24,6 +24,15 @@ pub fn steady() -> Variant {
   }
 }
 
+// Its edges as the report lists them, which neither seats nor runways change.
+pub const steady_edges = """
+  Limit             Up to nm  Payload kg
+  zero-fuel weight     2,000      20,000
+  takeoff weight       3,600      12,000
+  tank size            3,600           0
+  """
+
+// Its tables reach its certified weights.
 pub fn with_runways() -> Variant {
   Variant {
     ..steady(),
@@ -100,10 +109,23 @@ pub fn Sketch.variant(self) -> Variant {
   }
 }
 
+// `routes` are the items of a JSON list, as a user would type them.
+pub fn study_text(
+  variants: List<Variant>,
+  routes: Str,
+  passenger_kg: Int = 100,
+  title: Str? = none,
+) -> Text {
+  title_field = title.map(words => "\"title\": \"{words}\", ") else ""
+  """
+    \{{title_field}"passenger_kg": {passenger_kg},
+     "variants": {json.encode(variants)}, "routes": [{routes}]}
+    """
+}
+
+pub fn typed(routes: [Route]) -> Text { routes.map(route => json.encode(route)).join(", ") }
+
 // This goes through JSON, as a user's study does.
 pub fn study_of(variants: List<Variant>, routes: List<Route>, passenger_kg: Int = 100) -> Study {
-  Study.read("""
-    \{"title": "Sample", "passenger_kg": {passenger_kg},
-     "variants": {json.encode(variants)}, "routes": {json.encode(routes)}}
-    """)
+  Study.read(study_text(variants, typed(routes), passenger_kg, title: "Sample"))
 }
