@@ -1,14 +1,12 @@
 // These tests run the real main on a simulated machine.
-import tasks
-import server/scenarios { CommandResult, read_file, read_file_bytes, run_command, write_file }
-import ./burn
+import server/scenarios { CommandResult, read_file, run_command, write_file }
 import ./route { Route, Season }
-import ./runway
-import ./samples { example, steady, steady_edges, study_text, tied_route, typed, with_runways }
-import ./units { Name, PositiveKg }
+import ./samples {
+  low_tables, runway_table, steady, steady_edges, study_text, tied_route, typed, with_runways,
+}
 import ./variant { Reserves, Variant }
 
-const small_study = """
+pub const small_study = """
   \{"passenger_kg": 100,
    "variants": [\{
      "name": "Steady", "empty_kg": 40000, "max_zero_fuel_kg": 60000, "max_landing_kg": 64000,
@@ -22,7 +20,7 @@ const small_study = """
      \{"name": "Far", "distance_nm": 4000}]}
   """
 
-const small_report = """
+pub const small_report = """
   Payload and range
 
   Steady, 180 seats
@@ -37,11 +35,11 @@ const small_report = """
 
   """
 
-fn with_tool(scene: fn()) {
+pub fn with_tool(scene: fn()) {
   scenarios.run(main, autostart: false, files: [("study.json", small_study)], scene)
 }
 
-fn refusal(exit_code: u8, message: Str) -> CommandResult {
+pub fn refusal(exit_code: u8, message: Str) -> CommandResult {
   CommandResult { exit_code, stderr: "payload-range: {message}\n" }
 }
 
@@ -73,185 +71,13 @@ test "a file that can't be used is reported" with scenarios {
   })
 }
 
-test "a study that comes through a pipe isn't replaced" with scenarios {
-  with_tool(() => {
-    expect run_command("report - -o study.json", input: small_study)
-      == refusal(2, "--out would overwrite the study")
-    expect read_file("study.json") == small_study
-  })
-}
-
-test "a study that's changed on its way through a pipe isn't replaced" with scenarios {
-  changed = small_study.replace(`"passenger_kg": 100`, `"passenger_kg": 95`)
-  with_tool(() => {
-    expect run_command("report - -o study.json", input: changed)
-      == refusal(2, "--out would overwrite the study")
-    expect read_file("study.json") == small_study
-  })
-}
-
-test "an unfinished study isn't replaced, but a report that begins with a brace is" with scenarios {
-  draft = "\u{feff}\n\{\r\n\t \"passenger_kg\": WEIGHT,\n"
-  with_tool(() => {
-    write_file("draft.json", draft)
-    expect run_command("chart study.json -o draft.json")
-      == refusal(2, "--out would overwrite the study")
-    expect read_file("draft.json") == draft
-
-    write_file("old.txt", small_report.replace("Payload and range", `{draft} "Coast"`))
-    expect run_command("report study.json -o old.txt") == CommandResult {}
-    expect read_file("old.txt") == small_report
-  })
-}
-
-table Blank | text: Text {
-  space     | " "
-  tab       | "\t"
-  line_feed | "\n"
-  crlf      | "\r\n"
-  no_break  | "\u{a0}"
-  page      | "\u{3000}".repeat(5_000)  // This takes more than one read.
-}
-
-type Gap = List<Blank> where it.size <= 3
-type Encoding = utf8 | utf8_with_mark | utf16_little | utf16_big
-
-fn encode(text: Str, encoding: Encoding) -> List<u8> {
-  if encoding is :utf8 { return copy text.bytes }
-  if encoding is :utf8_with_mark { return concat(["\u{feff}", text]) }
-  var units = List<u16>(), bytes = List<u8>()
-  units.extend_utf16("\u{feff}{text}")
-  for unit in units {
-    if encoding is :utf16_big { bytes.put_be16(unit) } else { bytes.put_le16(unit) }
-  }
-
-  bytes
-}
-
-// What a file begins with, apart from white space.
-table Opening | first: Text | second: Text     | is_study: Bool {
-  study       | `{`         | small_study[1..] | true
-  unfinished  | `{`         | `"`              | true
-  brace       | `{`         | ""               | false
-  object      | `{`         | `} "a"`          | false
-  nested      | `{`         | `{"a": 1}}`      | false
-  list        | `[`         | `{"a": 1}]`      | false
-  quoted      | `"`         | `{"`             | false
-  report      | "é"         | `{"a": 1}`       | false
-  blank       | ""          | ""               | false
-}
-
-test "-o replaces just the files that don't begin as a study does, wherever the study comes from" (
-  gaps: (Gap, Gap),
-  encoding: Encoding,
-  is_piped: Bool,
-) with scenarios {
-  (before, between) = (gaps.0.map(blank => blank.text), gaps.1.map(blank => blank.text))
-  command = if is_piped { "report - -o out" } else { "report study.json -o out" }
-  with_tool(() => {
-    for opening in Opening.all {
-      text = "{before.join("")}{opening.first}{between.join("")}{opening.second}"
-      contents = encode(text, encoding)
-      write_file("out", contents)
-      result = run_command(command, input: "{small_study}\n")
-      if opening.is_study {
-        expect result == refusal(2, "--out would overwrite the study")
-        expect read_file_bytes("out") == contents
-      } else {
-        expect result == CommandResult {} and read_file("out") == small_report
-      }
-    }
-  })
-}
-
-fn expect_refused(before: Str, after: Str, message: Str) {
-  expect run_command("report -", input: small_study.replace(before, after)) == refusal(1, message)
-}
-
-test "a mistake in the study is refused, with its place" with scenarios {
-  with_tool(() => {
-    expect_refused(
-      "headwind_kt",
-      "headwind",
-      `"routes[1]": line 9: headwind isn't allowed here. Did you mean headwind_kt?`,
-    )
-    expect_refused(
-      `"tank_kg": 20000`,
-      `"tank_kg": -1`,
-      `"variants[0].tank_kg": must be 1 to 1000000`,
-    )
-    expect_refused(
-      `"weight_kg": 72000`,
-      `"weight_kg": 71999`,
-      `"variants[0]": needs a burn table that reaches max_takeoff_kg`,
-    )
-    expect_refused("Near", `N\u0007`, `"routes[0].name": can't have control characters`)
-    expect_refused(
-      `"fixed_kg": 2000`,
-      `"fixed_kg": 21000`,
-      `Steady can't fly at all, even with no payload: tank size`,
-    )
-    expect_refused(
-      `"kg_per_hour": 2000`,
-      `"kg_per_hour": 2`,
-      `Steady would fly 100,000 nm or more, so check its burn table`,
-    )
-    expect_refused(
-      "departure_",
-      "arrival_",
-      `Steady on Strip: arrival_runway_m needs a landing_runway table`,
-    )
-    expect_refused(
-      `"headwind_kt": 80`,
-      `"headwind_kt": 400`,
-      `Steady on Windy: the headwind is too strong for its cruise speed`,
-    )
-  })
-}
-
-test "two variants can't share a name" with scenarios {
-  variant =
-    small_study.cut_text(`"variants": [`).1?.cut_text("],\n \"routes").0 else panic("no variant")
-  with_tool(() => {
-    expect_refused(
-      variant,
-      "{variant}, {variant.replace("Steady", "STEADY")}",
-      `"variants": can't have two variants with the same name`,
-    )
-  })
-}
-
-test "a damaged study is read or refused, and never hangs" (position: u16, new_byte: u8?) {
-  var input = copy small_study.bytes
-  index = Int(position) % input.size
-  if new_byte is some(byte) { input[index] = byte } else { input.truncate(index) }
-  _ = tasks.isolated(limits: tasks.Limits { cpu: :total(10s), memory: 1 << 28 }, () => {
-    report.report(Study.read(input)).size catch BadStudy(_) { 0 }
-  })
-}
-
-fn runway_table(rows: [(runway.Meters, PositiveKg)]) -> runway.Rows {
-  runway.Rows.of(rows.map(((length_m, weight_kg)) => runway.Row { length_m, weight_kg }))
-    else panic("not a table")
-}
-
-// Its tables stop below its certified weights, which are 72,000 and 64,000 kg.
-fn low_tables() -> Variant {
-  Variant {
-    ..steady(),
-    name: "A",
-    takeoff_runway: runway_table([(1_500, 62_000), (2_200, 69_000)]),
-    landing_runway: runway_table([(1_200, 54_000), (1_500, 60_000)]),
-  }
-}
-
-const past_takeoff_table =
+pub const past_takeoff_table =
   "departure_runway_m is past the end of takeoff_runway, which stops below max_takeoff_kg"
 
-const past_landing_table =
+pub const past_landing_table =
   "arrival_runway_m is past the end of landing_runway, which stops below max_landing_kg"
 
-fn expect_both_refuse(source: Str, message: Str) {
+pub fn expect_both_refuse(source: Str, message: Str) {
   write_file("out", "as it was")
   for command in ["report -", "chart -", "report - -o out", "chart - -o out"] {
     expect run_command(command, input: source) == refusal(1, message)
@@ -259,91 +85,13 @@ fn expect_both_refuse(source: Str, message: Str) {
   }
 }
 
-test "a heavier variant whose takeoff table was forgotten doesn't blame the airport"
-    with scenarios {
-  heavier = example
-    .replace(`"max_takeoff_kg": 79000`, `"max_takeoff_kg": 82000`)
-    .replace(`2560 }`, `2560 }, { "weight_kg": 82000, "kg_per_hour": 2650 }`)
-    .replace(`2600, "headwind_kt": 60`, `2700, "departure_runway_m": 3070`)
-  with_tool(() => expect_both_refuse(heavier, "K-300 on Dublin – Boston: {past_takeoff_table}"))
-}
-
-test "a runway past the end of a low table is refused, even if the route would be served"
-    with scenarios {
-  departs = Variant { ..low_tables(), landing_runway: none }
-  long = Route { name: "Long", distance_nm: 2_400, departure_runway_m: 3_000 }
-  arrives = Variant {
-    ..low_tables(),
-    takeoff_runway: none,
-    landing_runway: runway_table([(1_200, 54_000), (1_700, 63_999)]),
-  }
-
-  hop = Route { name: "Hop", distance_nm: 500, arrival_runway_m: 1_701, passengers: 10 }
-  with_tool(() => {
-    expect_both_refuse(study_text([departs], typed([long])), "A on Long: {past_takeoff_table}")
-    expect_both_refuse(study_text([arrives], typed([hop])), "A on Hop: {past_landing_table}")
-  })
-}
-
-test "each variant's table is held to its own certified weight" with scenarios {
-  light = Variant {
-    ..steady(),
-    name: "A",
-    takeoff_runway: runway_table([(1_500, 62_000), (2_500, 72_000)]),
-  }
-
-  heavy = Variant {
-    ..light,
-    name: "Heavy",
-    max_takeoff_kg: 75_000,
-    burn: [burn.Row { weight_kg: 75_000, kg_per_hour: 2_000 }],
-  }
-
-  long = Route { name: "Long", distance_nm: 2_400, departure_runway_m: 2_501 }
-  with_tool(() => {
-    expect_both_refuse(
-      study_text([light, heavy], typed([long])),
-      "Heavy on Long: {past_takeoff_table}",
-    )
-  })
-}
-
-test "the first mistake is reported: by variant, by route, then wind, departure and arrival"
-    with scenarios {
-  both = Route {
-    name: "Both",
-    distance_nm: 500,
-    departure_runway_m: 3_000,
-    arrival_runway_m: 3_000,
-  }
-
-  windy = Route { ..both, name: "Windy", headwind_kt: 400 }
-  inbound = Route { name: "In", distance_nm: 500, arrival_runway_m: 3_000 }
-  outbound = Route { name: "Out", distance_nm: 2_400, departure_runway_m: 2_200 }
-  no_takeoff = Variant { ..low_tables(), name: "B", takeoff_runway: none }
-  no_landing = Variant { ..low_tables(), name: "C", landing_runway: none }
-  cases: List<(List<Variant>, List<Route>, Text)> = [
-    ([low_tables(), no_takeoff], [outbound, inbound], "A on In: {past_landing_table}"),
-    ([low_tables()], [inbound, windy], "A on In: {past_landing_table}"),
-    ([low_tables()], [windy], "A on Windy: the headwind is too strong for its cruise speed"),
-    ([low_tables()], [both], "A on Both: {past_takeoff_table}"),
-    ([no_takeoff], [both], "B on Both: departure_runway_m needs a takeoff_runway table"),
-    ([no_landing], [both], "C on Both: {past_takeoff_table}"),
-  ]
-  with_tool(() => {
-    for (variants, routes, message) in cases {
-      expect_both_refuse(study_text(variants, typed(routes)), message)
-    }
-  })
-}
-
 // `source` comes through a pipe.
-fn expect_report(source: Str, stdout: Str, command: Str = "report -") {
+pub fn expect_report(source: Str, stdout: Str, command: Str = "report -") {
   expect run_command(command, input: source) == CommandResult { stdout }
 }
 
 // For a variant with the steady one's edges. `rows` are the whole route table, and the count.
-fn expect_routes(variant: Variant, routes: Str, rows: Str) {
+pub fn expect_routes(variant: Variant, routes: Str, rows: Str) {
   stdout = """
     Payload and range
 
@@ -354,89 +102,6 @@ fn expect_routes(variant: Variant, routes: Str, rows: Str) {
 
     """
   expect_report(study_text([variant], routes), stdout)
-}
-
-test "a table may stop low if no route goes past its last row" with scenarios {
-  routes: List<Route> = [
-    Route { name: "Out", distance_nm: 2_400, departure_runway_m: 2_200 },
-    Route { name: "In", distance_nm: 500, arrival_runway_m: 1_500 },
-    Route { name: "Open", distance_nm: 2_400 },
-  ]
-  rows = """
-    Route  Still-air nm  Payload kg  Passengers  Wanted  Result
-    Out           2,400      15,000         150     180  short: departure runway
-    In              500      18,000         180     180  served
-    Open          2,400      18,000         180     180  served
-    Routes served: 2 of 3
-    """
-  with_tool(() => expect_routes(low_tables(), typed(routes), rows))
-}
-
-test "a longer row of the same weight says that more length gains nothing" with scenarios {
-  variant = Variant {
-    ..low_tables(),
-    takeoff_runway: runway_table([(1_500, 62_000), (2_200, 69_000), (5_000, 69_000)]),
-    landing_runway: none,
-  }
-
-  flat = Route { name: "Flat", distance_nm: 2_400, departure_runway_m: 3_000 }
-  rows = """
-    Route  Still-air nm  Payload kg  Passengers  Wanted  Result
-    Flat          2,400      15,000         150     180  short: departure runway
-    Routes served: 0 of 1
-    """
-  with_tool(() => expect_routes(variant, typed([flat]), rows))
-}
-
-test "a table that reaches the certified weight, or more, serves any longer runway" with scenarios {
-  variant = Variant {
-    ..low_tables(),
-    takeoff_runway: runway_table([(1_500, 62_000), (2_500, 72_000)]),
-    landing_runway: runway_table([(1_200, 54_000), (1_700, 65_000)]),
-  }
-
-  near = Route {
-    name: "Near",
-    distance_nm: 2_400,
-    departure_runway_m: 5_000,
-    arrival_runway_m: 5_000,
-  }
-
-  far = Route { ..near, name: "Far", distance_nm: 3_000 }
-  rows = """
-    Route  Still-air nm  Payload kg  Passengers  Wanted  Result
-    Near          2,400      18,000         180     180  served
-    Far           3,000      15,000         150     180  short: takeoff weight
-    Routes served: 1 of 2
-    """
-  with_tool(() => expect_routes(variant, typed([near, far]), rows))
-}
-
-test "an arrival runway that allows just the landing weight isn't blamed" with scenarios {
-  variant = Variant {
-    ..steady(),
-    name: "A",
-    max_landing_kg: 61_000,
-    seats: 200,
-    landing_runway: runway_table([(1_200, 54_000), (1_700, 61_000)]),
-  }
-
-  hop = Route { name: "Hop", distance_nm: 500, arrival_runway_m: 1_700 }
-  stdout = """
-    Payload and range
-
-    A, 200 seats
-    Limit           Up to nm  Payload kg
-    landing weight     2,200      19,000
-    takeoff weight     3,600      12,000
-    tank size          3,600           0
-
-    Route  Still-air nm  Payload kg  Passengers  Wanted  Result
-    Hop             500      19,000         190     200  short: landing weight
-    Routes served: 0 of 1
-
-    """
-  with_tool(() => expect_report(study_text([variant], typed([hop])), stdout))
 }
 
 test "a round trip comes back in the reversed wind, or the one that's given" with scenarios {
@@ -511,66 +176,6 @@ test "a round trip swaps its runways, and each variant has its own tightest leg"
   with_tool(() => expect_report(source, stdout))
 }
 
-test "a leg's mistake names the leg, and the field as it was typed" with scenarios {
-  no_takeoff = Variant { ..low_tables(), takeoff_runway: none }
-  no_landing = Variant { ..low_tables(), landing_runway: none }
-  hop = Route { name: "Hop", distance_nm: 500, round_trip: true }
-  both = Route { ..hop, departure_runway_m: 1_600, arrival_runway_m: 1_500 }
-  cases: List<(Variant, Route, Text)> = [
-    (no_takeoff, both, "(out): departure_runway_m needs a takeoff_runway table"),
-    (no_landing, both, "(out): arrival_runway_m needs a landing_runway table"),
-    (
-      no_takeoff,
-      Route { ..hop, arrival_runway_m: 1_500 },
-      "(back): arrival_runway_m needs a takeoff_runway table",
-    ),
-    (
-      no_landing,
-      Route { ..hop, departure_runway_m: 1_500 },
-      "(back): departure_runway_m needs a landing_runway table",
-    ),
-    (
-      low_tables(),
-      both,
-      "(back): departure_runway_m is past the end of landing_runway, which stops below max_landing_kg",
-    ),
-    (
-      Variant { ..low_tables(), landing_runway: with_runways().landing_runway },
-      Route { ..hop, arrival_runway_m: 2_201 },
-      "(back): arrival_runway_m is past the end of takeoff_runway, which stops below max_takeoff_kg",
-    ),
-    (
-      low_tables(),
-      Route { ..both, headwind_kt: -400 },
-      "(back): the headwind is too strong for its cruise speed",
-    ),
-  ]
-  with_tool(() => {
-    for (variant, route, message) in cases {
-      expect_both_refuse(study_text([variant], typed([route])), "A on Hop {message}")
-    }
-  })
-}
-
-fn expect_hop_refused(fields: Str, message: Str) {
-  route = "\{\"name\": \"Hop\", \"distance_nm\": 500, {fields}}"
-  expect_both_refuse(study_text([with_runways()], route), message)
-}
-
-const no_way_back = `"routes[0]": can't have return_headwind_kt without round_trip`
-
-test "a return wind needs a round trip, even if it's calm" with scenarios {
-  with_tool(() => {
-    expect_hop_refused(`"return_headwind_kt": 0`, no_way_back)
-    expect_hop_refused(`"return_headwind_kt": 20, "round_trip": false`, no_way_back)
-    expect_hop_refused(`"seasons": [{"name": "winter", "return_headwind_kt": 20}]`, no_way_back)
-    expect_hop_refused(
-      `"seasons": [{"name": "wet"}, {"name": "dry", "return_headwind_kt": 0}]`,
-      no_way_back,
-    )
-  })
-}
-
 test "a route's result names each limit with the legs where it stops the next passenger"
     with scenarios {
   routes = """
@@ -596,37 +201,6 @@ test "a route's result names each limit with the legs where it stops the next pa
     Routes served: 0 of 3
     """
   with_tool(() => expect_routes(with_runways(), routes, rows))
-}
-
-test "a route's seasons can't be empty, or share a name" with scenarios {
-  with_tool(() => {
-    expect_hop_refused(`"seasons": []`, `"routes[0].seasons": needs at least one season`)
-    for (first, second) in [("Winter", "winter"), ("été", "ÉTÉ")] {
-      expect_hop_refused(
-        `"seasons": [{"name": "A"}, {"name": "dry"}, {"name": "B"}]`
-          .replace("A", first)
-          .replace("B", second),
-        `"routes[0].seasons": can't have two seasons with the same name`,
-      )
-    }
-  })
-}
-
-test "the first leg's mistake is reported, season by season and out before back" with scenarios {
-  calm = Season { name: "calm" }
-  gale = Season { name: "gale", headwind_kt: 400 }
-  long = Season { name: "long", departure_runway_m: 1_501 }
-  hop = Route { name: "Hop", distance_nm: 500, seasons: [calm, long, gale] }
-  with_tool(() => {
-    expect_both_refuse(
-      study_text([low_tables()], typed([hop])),
-      "A on Hop (gale): the headwind is too strong for its cruise speed",
-    )
-    expect_both_refuse(
-      study_text([low_tables()], typed([Route { ..hop, round_trip: true }])),
-      "A on Hop (long back): {past_landing_table.replace("arrival", "departure")}",
-    )
-  })
 }
 
 fn seasonal_study() -> Text {
@@ -843,19 +417,6 @@ test "a route isn't served while a leg falls short, even if its tightest leg is 
   with_tool(() => expect_routes(with_runways(), routes, rows))
 }
 
-test "a season's number is refused just as a route's is" with scenarios {
-  with_tool(() => {
-    for count in ["-1", "100001"] {
-      field = "\"passengers\": {count}"
-      expect_hop_refused(field, `"routes[0].passengers": must be 0 to 100000`)
-      expect_hop_refused(
-        "\"seasons\": [\{\"name\": \"winter\", {field}}]",
-        `"routes[0].seasons[0].passengers": must be 0 to 100000`,
-      )
-    }
-  })
-}
-
 // Right-to-left names are kept out of the expected text, where an editor would reorder it.
 const winter = "חורף"
 const summer = "קיץ"
@@ -1066,24 +627,5 @@ test "a refusal names a right-to-left season on the way back without marks" with
       study_text([with_runways()], typed([hop])),
       "Steady on Hop ({winter} back): the headwind is too strong for its cruise speed",
     )
-  })
-}
-
-test "a later variant that can't fly gets the whole study refused" with scenarios {
-  grounded = Variant { ..steady(), name: "B", tank_kg: 1_999 }
-  with_tool(() => {
-    expect_both_refuse(
-      study_text([steady(), grounded], ""),
-      "B can't fly at all, even with no payload: tank size",
-    )
-  })
-}
-
-test "the file that's read isn't replaced, even if it doesn't begin as a study does"
-    with scenarios {
-  with_tool(() => {
-    write_file("s.json", "passenger_kg: 100\n")
-    expect run_command("report s.json -o s.json") == refusal(2, "--out would overwrite the study")
-    expect read_file("s.json") == "passenger_kg: 100\n"
   })
 }

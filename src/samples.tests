@@ -4,6 +4,7 @@ import ./burn { Row }
 import ./route { Route, Season }
 import ./runway
 import ./study { Study }
+import ./units { PositiveKg }
 import ./variant { Reserves, Variant }
 
 pub const example: Str = embed "../examples/kestrel.json"
@@ -44,6 +45,21 @@ pub fn with_runways() -> Variant {
       runway.Row { length_m: 1_200, weight_kg: 54_000 },
       runway.Row { length_m: 1_700, weight_kg: 64_000 },
     ],
+  }
+}
+
+pub fn runway_table(rows: [(runway.Meters, PositiveKg)]) -> runway.Rows {
+  runway.Rows.of(rows.map(((length_m, weight_kg)) => runway.Row { length_m, weight_kg }))
+    else panic("not a table")
+}
+
+// Its tables stop below its certified weights, which are 72,000 and 64,000 kg.
+pub fn low_tables() -> Variant {
+  Variant {
+    ..steady(),
+    name: "A",
+    takeoff_runway: runway_table([(1_500, 62_000), (2_200, 69_000)]),
+    landing_runway: runway_table([(1_200, 54_000), (1_500, 60_000)]),
   }
 }
 
