@@ -8,13 +8,13 @@ import ./study { Performance, Study }
 
 // What a caption should say, apart from any names. This is worded here, and not by the chart.
 pub fn caption_lines(service: Service) -> List<Text> {
-  verdict = service.figures()
-  is_flown = verdict.allowance.payload is not none
-  if service.legs.all(each => is_met(each.verdict)) { return ["{verdict.passengers}"] }
+  figures = service.figures()
+  is_flown = figures.allowance.payload is not none
+  if service.legs.all(each => is_met(each.verdict.figures)) { return ["{figures.passengers}"] }
   var count: List<Text> = [
-    if is_flown { "{verdict.passengers} of {verdict.wanted}" } else { "no flight" },
+    if is_flown { "{figures.passengers} of {figures.wanted}" } else { "no flight" },
   ]
-  if is_met(verdict) { count = ["{verdict.passengers}, short on another leg"] }
+  if is_met(figures) { count = ["{figures.passengers}, short on another leg"] }
   width = if service.is_plain() { F64.infinity() } else { 240.0 }
   count + Font { size: 11.5 }.wrap(service.stopped_by(), width)
 }

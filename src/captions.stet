@@ -22,8 +22,8 @@ pub type Wording = List<Text>
 
 // The count of passengers, and below it whatever stops the route.
 fn service_lines(service: Service) -> List<Text> {
-  verdict = service.figures()
-  count = verdict.passengers.with_commas()
+  figures = service.figures()
+  count = figures.passengers.with_commas()
   if not service.falls_short() { return [count] }
   var lines: List<Text> = if service.is_plain() {
     [service.stopped_by()]
@@ -31,10 +31,10 @@ fn service_lines(service: Service) -> List<Text> {
     caption_font.wrap(service.stopped_by(), caption_width)
   }
 
-  heading: Text = if verdict.allowance.payload is none {
+  heading: Text = if figures.allowance.payload is none {
     "no flight"
-  } else if verdict.falls_short() {
-    "{count} of {verdict.wanted.with_commas()}"
+  } else if service.tightest().verdict.falls_short() {
+    "{count} of {figures.wanted.with_commas()}"
   } else {
     "{count}, short on another leg"
   }

@@ -13,11 +13,11 @@ test "the plot names each route of the example, and what stops it" {
   for route in study.routes { expect picture.has_label([route.name]) }
   for performance in study.performances {
     for service in performance.services.filter(service => service.falls_short()) {
-      verdict = service.figures()
-      count = if verdict.allowance.payload is none {
+      figures = service.figures()
+      count = if figures.allowance.payload is none {
         "no flight"
       } else {
-        "{verdict.passengers} of {verdict.wanted}"
+        "{figures.passengers} of {figures.wanted}"
       }
 
       expect picture.has_label([count, service.stopped_by()])

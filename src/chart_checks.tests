@@ -3,7 +3,7 @@ import ./caption_checks { expect_captions, expect_no_caption_misleads }
 import ./chart { chart }
 import ./draw { Xy }
 import ./envelope { Envelope }
-import ./leg { Verdict }
+import ./leg { Figures }
 import ./picture { Circle, Picture, Scales, Shape, rounding }
 import ./service { Service }
 import ./study { Performance, Study }
@@ -68,20 +68,19 @@ pub fn markers_of(picture: Picture, variant: Str) -> List<Circle> {
   picture.circles.filter(circle => circle.color == color).sorted_by(circle => circle.at.x)
 }
 
-// The verdict on each route's tightest leg.
-fn Performance.verdicts(self) -> List<Verdict> { @services.map(service => service.figures()) }
+fn Performance.route_figures(self) -> List<Figures> { @services.map(service => service.figures()) }
 
-pub fn true_place(scales: Scales, study: Study, verdict: Verdict) -> Xy {
-  scales.at(min(verdict.still_air_miles, scales.miles.end), verdict.passengers * study.passenger_kg)
+pub fn true_place(scales: Scales, study: Study, figures: Figures) -> Xy {
+  scales.at(min(figures.still_air_miles, scales.miles.end), figures.passengers * study.passenger_kg)
 }
 
-pub fn is_met(verdict: Verdict) -> Bool {
-  verdict.allowance.payload is not none and verdict.passengers >= verdict.wanted
+pub fn is_met(figures: Figures) -> Bool {
+  figures.allowance.payload is not none and figures.passengers >= figures.wanted
 }
 
 // The circles that could stand for a route. A marker that nearly meets another is drawn with it.
 pub fn markers_for(picture: Picture, variant: Str, service: Service, place: Xy) -> List<Circle> {
-  is_short = not service.legs.all(each => is_met(each.verdict))
+  is_short = not service.legs.all(each => is_met(each.verdict.figures))
   markers_of(picture, variant)
     .filter(marker => marker.is_hollow == is_short and marker.at.distance(place) <= 5.0 + rounding)
 }
@@ -92,9 +91,9 @@ pub fn expect_markers(picture: Picture, study: Study) {
   var places = List<Xy>(), accounted_for = List<Circle>()
   for performance in study.performances {
     for service in performance.services {
-      verdict = service.figures()
-      place = true_place(scales, study, verdict)
-      expect (place.y - scales.passengers.pixel(verdict.passengers)).abs() <= 2.0 * rounding
+      figures = service.figures()
+      place = true_place(scales, study, figures)
+      expect (place.y - scales.passengers.pixel(figures.passengers)).abs() <= 2.0 * rounding
 
       found = markers_for(picture, performance.variant.name, service, place)
       expect found.any(marker => picture.shows(marker))
@@ -119,8 +118,8 @@ pub fn expect_markers(picture: Picture, study: Study) {
 // A name runs along its stem, or has a line to it. A stem may serve markers that are a little off.
 fn expect_route_names(picture: Picture, study: Study, performance: Performance) {
   miles = picture.scales().miles
-  for at, verdict in performance.verdicts() {
-    x = miles.pixel(min(verdict.still_air_miles, miles.end))
+  for at, figures in performance.route_figures() {
+    x = miles.pixel(min(figures.still_air_miles, miles.end))
     name = study.routes[at].name
     names = picture.labels_saying([name]) + picture.labels_saying(["{name} (off the scale)"])
     expect names.any(label => {
@@ -138,9 +137,9 @@ fn expect_arrows(picture: Picture, study: Study) {
   arrows = picture.arrows()
   var true_arrows = List<(Xy, Xy)>()
   for performance in study.performances {
-    for at, verdict in performance.verdicts() {
+    for at, figures in performance.route_figures() {
       ground = miles.pixel(study.routes[at].distance_nm)
-      air = miles.pixel(min(verdict.still_air_miles, miles.end))
+      air = miles.pixel(min(figures.still_air_miles, miles.end))
       found = arrows.filter(((tail, tip)) => {
         (tail.x - ground).abs() <= rounding and (tip.x - air).abs() <= 10.0 + rounding
       })
@@ -155,10 +154,10 @@ fn expect_arrows(picture: Picture, study: Study) {
 
 pub fn expect_route_table(picture: Picture, study: Study) {
   for performance in study.performances {
-    for at, verdict in performance.verdicts() {
+    for at, figures in performance.route_figures() {
       service = performance.services[at]
       var lines = picture.cell(study.routes[at].name, performance.variant.name)
-      expect lines.remove(0).starts_with("{verdict.passengers} passenger")
+      expect lines.remove(0).starts_with("{figures.passengers} passenger")
       if study.routes[at].round_trip or study.routes[at].seasons is not none {
         expect lines.pop() == "tightest leg: {service.tightest().leg.marked_name()}"
         expect lines.join(" ") == service.outcome()

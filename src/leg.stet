@@ -61,17 +61,23 @@ pub fn LegError.message(self, leg: Leg) -> Text {
   }
 }
 
+// The numbers that are shown for a leg or a route. They don't say how it comes out.
+pub data Figures {
+  still_air_miles: Miles,
+  allowance: Allowance,
+  passengers: Int,  // All that it could carry, which may be more than are wanted.
+  wanted: Int,
+}
+
+// How one leg comes out.
 pub type Verdict {
-  pub readonly still_air_miles: Miles,
-  pub readonly allowance: Allowance,
-  pub readonly passengers: Int,  // All that it could carry, which may be more than are wanted.
-  pub readonly wanted: Int,
+  pub readonly figures: Figures,
   lacks_seats: Bool,
   limits: List<Limit>,  // Those that stop the next passenger who's wanted, or else the flight.
 }
   claim (@lacks_seats or not @limits.is_empty())
-    == (@allowance.payload is none or @passengers < @wanted)
-  claim if @allowance.payload is none { not @limits.is_empty() and not @lacks_seats }
+    == (@figures.allowance.payload is none or @figures.passengers < @figures.wanted)
+  claim if @figures.allowance.payload is none { not @limits.is_empty() and not @lacks_seats }
 
 // The distance in calm air that takes as long as the leg does in its wind, rounded up.
 fn still_air_miles(leg: Leg, speed: Knots) -> Miles {
@@ -118,8 +124,8 @@ pub fn assess(leg: Leg, aircraft: Aircraft, passenger_kg: PositiveKg) -> Verdict
       and has_tables(aircraft.variant, leg))
 
   claim if succeeds {
-    covers_leg(result.still_air_miles, leg, aircraft.variant.cruise_kt)
-      and not covers_leg(result.still_air_miles - 1, leg, aircraft.variant.cruise_kt)
+    covers_leg(result.figures.still_air_miles, leg, aircraft.variant.cruise_kt)
+      and not covers_leg(result.figures.still_air_miles - 1, leg, aircraft.variant.cruise_kt)
   }
 
   claim if succeeds {
@@ -128,7 +134,7 @@ pub fn assess(leg: Leg, aircraft: Aircraft, passenger_kg: PositiveKg) -> Verdict
   }
 
   claim if succeeds {
-    result.wanted == (leg.passengers else aircraft.variant.seats)
+    result.figures.wanted == (leg.passengers else aircraft.variant.seats)
   }
 
   variant = aircraft.variant
@@ -148,17 +154,14 @@ pub fn assess(leg: Leg, aircraft: Aircraft, passenger_kg: PositiveKg) -> Verdict
   }
 
   Verdict {
-    still_air_miles: miles,
-    passengers,
-    wanted,
+    figures: Figures { still_air_miles: miles, allowance: allowed, passengers, wanted },
     lacks_seats: allowed.payload is not none and is_short and passengers == variant.seats,
     limits,
-    allowance: allowed,
   }
 }
 
 pub fn Verdict.falls_short(self) -> Bool {
-  claim result == (@allowance.payload is none or @passengers < @wanted)
+  claim result == (@figures.allowance.payload is none or @figures.passengers < @figures.wanted)
 
   @lacks_seats or not @limits.is_empty()
 }
@@ -184,8 +187,8 @@ pub fn Verdict.stopped_by(self) -> Text {
 
 pub fn Verdict.outcome(self) -> Text {
   claim (result == "served") == not @falls_short()
-  claim if @allowance.payload is none { result == "no flight: " + @stopped_by() }
-  claim if @allowance.payload is not none and @passengers < @wanted {
+  claim if @figures.allowance.payload is none { result == "no flight: " + @stopped_by() }
+  claim if @figures.allowance.payload is not none and @figures.passengers < @figures.wanted {
     result == "short: " + @stopped_by()
   }
 
@@ -194,7 +197,7 @@ pub fn Verdict.outcome(self) -> Text {
 
 pub fn Verdict.outcome_naming(self, obstacles: Str) -> Text {
   if not @falls_short() { return "served" }
-  if @allowance.payload is none { "no flight: {obstacles}" } else { "short: {obstacles}" }
+  if @figures.allowance.payload is none { "no flight: {obstacles}" } else { "short: {obstacles}" }
 }
 
 // Some number of passengers can be flown exactly when it's no more than the verdict's.
@@ -211,11 +214,12 @@ pub proof fn passengers_are_just_those_that_can_fly(
   spec verdict = assess(leg, aircraft, passenger_kg)
   spec runways = runway_weights(leg, aircraft.variant)
   spec can_fly = count <= aircraft.variant.seats
-    and aircraft.plan(load, verdict.still_air_miles).is_within(aircraft.variant, runways)
-  claim can_fly == (verdict.allowance.payload is not none and count <= verdict.passengers)
-  claim if count == verdict.wanted { verdict.falls_short() == not can_fly }
+    and aircraft.plan(load, verdict.figures.still_air_miles).is_within(aircraft.variant, runways)
+  claim can_fly
+    == (verdict.figures.allowance.payload is not none and count <= verdict.figures.passengers)
+  claim if count == verdict.figures.wanted { verdict.falls_short() == not can_fly }
 
-  allowance.allows_just_what_can_fly(aircraft, runways, verdict.still_air_miles, load)
+  allowance.allows_just_what_can_fly(aircraft, runways, verdict.figures.still_air_miles, load)
 }
 
 // What a leg asks for never changes what it could carry, or whether it's refused.
@@ -227,9 +231,9 @@ pub proof fn asking_changes_no_figure(
 ) {
   claim if assess(leg, aircraft, passenger_kg) returns one {
     assess(Leg { ..leg, passengers }, aircraft, passenger_kg) returns other
-      and one.allowance == other.allowance
-      and one.passengers == other.passengers
-      and one.still_air_miles == other.still_air_miles
+      and one.figures.allowance == other.figures.allowance
+      and one.figures.passengers == other.figures.passengers
+      and one.figures.still_air_miles == other.figures.still_air_miles
   }
 }
 
@@ -248,9 +252,9 @@ pub proof fn what_is_named_stops_the_leg(
 
   spec verdict = assess(leg, aircraft, passenger_kg)
   spec runways = runway_weights(leg, aircraft.variant)
-  spec miles = verdict.still_air_miles
+  spec miles = verdict.figures.still_air_miles
   claim if verdict.obstacles().has("seats") {
-    wanted > aircraft.variant.seats and verdict.allowance.payload is not none
+    wanted > aircraft.variant.seats and verdict.figures.allowance.payload is not none
   }
 
   claim if verdict.obstacles().has(limit.label) {
@@ -258,10 +262,10 @@ pub proof fn what_is_named_stops_the_leg(
   }
 
   if not verdict.limits.is_empty() {
-    refused = if verdict.allowance.payload is none {
+    refused = if verdict.figures.allowance.payload is none {
       0
     } else {
-      (verdict.passengers + 1) * passenger_kg
+      (verdict.figures.passengers + 1) * passenger_kg
     }
 
     flight.lighter_and_shorter_is_easier(aircraft, refused, miles, load, miles)
@@ -280,12 +284,14 @@ pub proof fn what_is_named_is_all_that_stops_one_more(
 
   spec verdict = assess(leg, aircraft, passenger_kg)
 
-  require verdict.allowance.payload is not none and verdict.passengers < verdict.wanted
-  require load == (verdict.passengers + 1) * passenger_kg
+  require verdict.figures.allowance.payload is not none
+    and verdict.figures.passengers < verdict.figures.wanted
+  require load == (verdict.figures.passengers + 1) * passenger_kg
 
   spec runways = runway_weights(leg, aircraft.variant)
-  spec miles = verdict.still_air_miles
-  claim verdict.obstacles().has("seats") == (verdict.passengers + 1 > aircraft.variant.seats)
+  spec miles = verdict.figures.still_air_miles
+  claim verdict.obstacles().has("seats")
+    == (verdict.figures.passengers + 1 > aircraft.variant.seats)
   claim verdict.obstacles().has(limit.label)
     == aircraft.plan(load, miles).breaks(limit, aircraft.variant, runways)
 }
@@ -352,22 +358,25 @@ spec fn is_fair(
   passenger_kg: PositiveKg,
 ) -> Bool {
   seats = aircraft.variant.seats
-  count = verdict.passengers
-  if verdict.allowance != allowance(aircraft, runways, verdict.still_air_miles) { return false }
-  payload = verdict.allowance.payload
+  count = verdict.figures.passengers
+  if verdict.figures.allowance != allowance(aircraft, runways, verdict.figures.still_air_miles) {
+    return false
+  }
+
+  payload = verdict.figures.allowance.payload
     else return count == 0
       and not verdict.lacks_seats
-      and verdict.limits == verdict.allowance.limits
+      and verdict.limits == verdict.figures.allowance.limits
 
-  if verdict.lacks_seats != (count < verdict.wanted and count == seats) { return false }
+  if verdict.lacks_seats != (count < verdict.figures.wanted and count == seats) { return false }
   one_more = (count + 1) * passenger_kg
   0 <= count <= seats
     and count * passenger_kg <= payload
     and (count == seats or one_more > payload)
     and every limit: Limit {
       verdict.limits.has(limit)
-        == (count < verdict.wanted
-          and aircraft.plan(one_more, verdict.still_air_miles)
+        == (count < verdict.figures.wanted
+          and aircraft.plan(one_more, verdict.figures.still_air_miles)
             .breaks(limit, aircraft.variant, runways))
     }
 }

@@ -6,7 +6,7 @@ fn leg(distance_nm: Miles) -> Leg { Leg { distance_nm } }
 fn outcome(leg: Leg) -> (Int, Text) {
   verdict = assess(leg, Aircraft(with_runways()), 100)
   expect verdict.falls_short() == not verdict.stopped_by().is_empty()
-  (verdict.passengers, verdict.stopped_by())
+  (verdict.figures.passengers, verdict.stopped_by())
 }
 
 test "passengers are rounded down, and never outnumber the seats" {
@@ -100,16 +100,16 @@ test "lifting the named limits helps, and lifting all the others doesn't" (
   }
 
   trip = Leg { ..leg(miles), departure_runway_m: 500, arrival_runway_m: 500 }
-  before = assess(trip, Aircraft(variant), 90).allowance
+  before = assess(trip, Aircraft(variant), 90).figures.allowance
   var helped = copy variant, unhelped = copy variant
   for limit in flight.Limit.all {
     if before.limits.has(limit) { lift(edit helped, limit) } else { lift(edit unhelped, limit) }
   }
 
-  expect assess(trip, Aircraft(unhelped), 90).allowance.payload == before.payload
+  expect assess(trip, Aircraft(unhelped), 90).figures.allowance.payload == before.payload
 
   // Once a certified weight is raised, a runway that allowed it may become the limit.
-  after = assess(trip, Aircraft(helped), 90).allowance
+  after = assess(trip, Aircraft(helped), 90).figures.allowance
   expect (after.payload else -1) > (before.payload else -1)
     or (takeoff >= variant.max_takeoff_kg and after.limits.has(:departure_runway))
     or (landing >= variant.max_landing_kg and after.limits.has(:arrival_runway))

@@ -35,13 +35,13 @@ pub fn clusters(study: Study, frame: Frame) -> List<Cluster> {
     var own = List<Cluster>()
     for index, performance in study.performances {
       service = performance.services[route]
-      verdict = service.figures()
-      exact = place(verdict.still_air_miles, verdict.passengers * study.passenger_kg, frame)
+      figures = service.figures()
+      exact = place(figures.still_air_miles, figures.passengers * study.passenger_kg, frame)
       at = settle(exact, edit taken)
       marker = Marker {
         variant: index,
         color: curves.pen_for(index).color,
-        is_off_scale: verdict.still_air_miles > frame.miles.end,
+        is_off_scale: figures.still_air_miles > frame.miles.end,
         falls_short: service.falls_short(),
       }
 

@@ -2,7 +2,7 @@
 import unicode
 import ./bidi
 import ./flight
-import ./leg { Verdict }
+import ./leg { Figures }
 import ./route { Route }
 import ./service { Flown, Service }
 import ./study { Performance, Study }
@@ -42,20 +42,20 @@ fn route_table(routes: [Route], services: [Service]) -> Text {
     rows.push(row(bidi.marked(routes[at].name), service.figures(), service.outcome()))
     if service.is_plain() { continue }
     for Flown { leg, verdict } in service.legs {
-      rows.push(row("  {leg.marked_name()}", verdict, verdict.outcome()))
+      rows.push(row("  {leg.marked_name()}", verdict.figures, verdict.outcome()))
     }
   }
 
   columns(rows, [:left, :right, :right, :right, :right, :left])
 }
 
-fn row(name: Str, verdict: Verdict, outcome: Str) -> List<Text> {
+fn row(name: Str, figures: Figures, outcome: Str) -> List<Text> {
   [
     name,
-    verdict.still_air_miles.with_commas(),
-    verdict.allowance.payload.map(payload => payload.with_commas()) else "-",
-    verdict.passengers.with_commas(),
-    verdict.wanted.with_commas(),
+    figures.still_air_miles.with_commas(),
+    figures.allowance.payload.map(payload => payload.with_commas()) else "-",
+    figures.passengers.with_commas(),
+    figures.wanted.with_commas(),
     outcome,
   ]
 }

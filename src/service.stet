@@ -1,7 +1,7 @@
 // How well a variant serves a route, which is only as well as it flies each of the route's legs.
 import ./allowance
 import ./flight { Aircraft, Limit }
-import ./leg { Leg, Verdict }
+import ./leg { Figures, Leg, Verdict }
 import ./route { Route }
 import ./units { Load, PositiveKg }
 import ./variant { Passengers }
@@ -35,8 +35,9 @@ pub fn assess(route: Route, aircraft: Aircraft, passenger_kg: PositiveKg) -> Ser
 fn find_tightest(legs: [Flown]) -> Size {
   claim is_tightest(result, legs)
 
-  legs.find_min_by(each => (each.verdict.allowance.payload else -1, -each.verdict.still_air_miles))
-    else panic("a route has a leg")
+  legs.find_min_by(
+    each => (each.verdict.figures.allowance.payload else -1, -each.verdict.figures.still_air_miles)
+  ) else panic("a route has a leg")
 }
 
 // The leg with the least payload of those that fall short, if any do. That needn't be the tightest
@@ -44,15 +45,16 @@ fn find_tightest(legs: [Flown]) -> Size {
 fn find_deciding(legs: [Flown]) -> Size {
   claim is_deciding(result, legs)
 
-  legs.find_min_by(each => (not each.verdict.falls_short(), each.verdict.allowance.payload else -1))
-    else panic("a route has a leg")
+  legs.find_min_by(
+    each => (not each.verdict.falls_short(), each.verdict.figures.allowance.payload else -1)
+  ) else panic("a route has a leg")
 }
 
 pub fn Service.tightest(self) -> read Flown { @legs[@tightest_at] }
 
-// The route's figures are its tightest leg's. That leg's result isn't, since others may fall short
+// The route's figures are its tightest leg's. Its result isn't, since other legs may fall short
 // too, or instead.
-pub fn Service.figures(self) -> read Verdict { @legs[@tightest_at].verdict }
+pub fn Service.figures(self) -> read Figures { @legs[@tightest_at].verdict.figures }
 
 fn Service.deciding(self) -> read Verdict { @legs[@deciding_at].verdict }
 
@@ -63,9 +65,9 @@ pub fn Service.falls_short(self) -> Bool { @deciding().falls_short() }
 fn Service.stops(self, label: Str, verdict: Verdict) -> Bool {
   claim if result { verdict.falls_short() }
 
-  is_grounded = @deciding().allowance.payload is none
-  verdict.passengers == @deciding().passengers
-    and (verdict.allowance.payload is none) == is_grounded
+  is_grounded = @deciding().figures.allowance.payload is none
+  verdict.figures.passengers == @deciding().figures.passengers
+    and (verdict.figures.allowance.payload is none) == is_grounded
     and verdict.obstacles().has(label)
 }
 
@@ -132,10 +134,13 @@ pub proof fn is_as_good_as_its_worst_leg(
   require assess(route, aircraft, passenger_kg) returns _
 
   spec service = assess(route, aircraft, passenger_kg)
-  claim every each in service.legs { service.figures().passengers <= each.verdict.passengers }
+  claim every each in service.legs {
+    service.figures().passengers <= each.verdict.figures.passengers
+  }
+
   claim service.falls_short() == service.legs.any(each => each.verdict.falls_short())
   claim (service.figures().allowance.payload is none)
-    == service.legs.any(each => each.verdict.allowance.payload is none)
+    == service.legs.any(each => each.verdict.figures.allowance.payload is none)
 }
 
 // Some number of passengers can be flown on every leg exactly when it's no more than the route's.
@@ -157,7 +162,8 @@ pub proof fn passengers_are_just_those_that_can_fly_every_leg(
 
   prove every each in service.legs {
     (count <= aircraft.variant.seats and each.can_lift(load, aircraft))
-      == (each.verdict.allowance.payload is not none and count <= each.verdict.passengers)
+      == (each.verdict.figures.allowance.payload is not none
+        and count <= each.verdict.figures.passengers)
   } by {
     leg.passengers_are_just_those_that_can_fly(each.leg, aircraft, passenger_kg, count, load)
   }
@@ -201,7 +207,6 @@ pub proof fn what_is_named_stops_the_next_passenger(
   require assess(route, aircraft, passenger_kg) returns _
 
   spec service = assess(route, aircraft, passenger_kg)
-  spec figures = service.figures()
 
   require at < service.legs.size
   require service.legs.any(each => each.first_turned_away() == count)
@@ -209,32 +214,39 @@ pub proof fn what_is_named_stops_the_next_passenger(
   require load == count * passenger_kg
 
   spec flown = service.legs[at]
-  spec is_wanted = count <= flown.verdict.wanted
-  claim if figures.falls_short() { service.tightest().first_turned_away() == count }
+  spec is_wanted = count <= flown.verdict.figures.wanted
+  claim if service.tightest().verdict.falls_short() {
+    service.tightest().first_turned_away() == count
+  }
+
   claim service.stops("seats", flown.verdict) == (is_wanted and count > aircraft.variant.seats)
   claim service.stops(limit.label, flown.verdict)
     == (is_wanted
-      and aircraft.plan(load, flown.verdict.still_air_miles)
+      and aircraft.plan(load, flown.verdict.figures.still_air_miles)
         .breaks(limit, aircraft.variant, leg.runway_weights(flown.leg, aircraft.variant)))
 
   is_as_good_as_its_worst_leg(route, aircraft, passenger_kg)
   allowance.allows_just_what_can_fly(
     aircraft,
     leg.runway_weights(flown.leg, aircraft.variant),
-    flown.verdict.still_air_miles,
+    flown.verdict.figures.still_air_miles,
     load,
   )
 }
 
 // The fewest passengers that are wanted and can't be flown, which is 0 if there's no flight.
 spec fn Flown.first_turned_away(self) -> Int? {
-  if @verdict.allowance.payload is none { return 0 }
-  if @verdict.passengers < @verdict.wanted { @verdict.passengers + 1 } else { none }
+  if @verdict.figures.allowance.payload is none { return 0 }
+  if @verdict.figures.passengers < @verdict.figures.wanted {
+    @verdict.figures.passengers + 1
+  } else {
+    none
+  }
 }
 
 spec fn Flown.can_lift(self, load: Load, aircraft: Aircraft) -> Bool {
   leg.runway_weights(@leg, aircraft.variant) returns runways
-    and aircraft.plan(load, @verdict.still_air_miles).is_within(aircraft.variant, runways)
+    and aircraft.plan(load, @verdict.figures.still_air_miles).is_within(aircraft.variant, runways)
 }
 
 // Each leg is there, in order, with the verdict that it gets by itself.
@@ -248,8 +260,8 @@ spec fn Service.is_for(self, route: Route, aircraft: Aircraft, passenger_kg: Pos
 
 spec fn is_tightest(chosen: Size, legs: [Flown]) -> Bool {
   chosen < legs.size and every at, each in legs {
-    not is_tighter(each.verdict, legs[chosen].verdict)
-      and (at >= chosen or is_tighter(legs[chosen].verdict, each.verdict))
+    not is_tighter(each.verdict.figures, legs[chosen].verdict.figures)
+      and (at >= chosen or is_tighter(legs[chosen].verdict.figures, each.verdict.figures))
   }
 }
 
@@ -257,13 +269,13 @@ spec fn is_deciding(chosen: Size, legs: [Flown]) -> Bool {
   chosen < legs.size and every each in legs {
     if each.verdict.falls_short() {
       legs[chosen].verdict.falls_short()
-        and legs[chosen].verdict.allowance.lightest_refused()
-          <= each.verdict.allowance.lightest_refused()
+        and legs[chosen].verdict.figures.allowance.lightest_refused()
+          <= each.verdict.figures.allowance.lightest_refused()
     }
   }
 }
 
-spec fn is_tighter(one: Verdict, other: Verdict) -> Bool {
+spec fn is_tighter(one: Figures, other: Figures) -> Bool {
   if one.allowance.payload == other.allowance.payload {
     return one.still_air_miles > other.still_air_miles
   }

@@ -164,18 +164,18 @@ test "a route is judged as if each leg had been typed as a one-way route" (plan:
   for at, (_, route) in legs {
     alone = assess(route, aircraft(), 100)
     verdict = service.legs[at].verdict
-    expect verdict == alone.figures() and verdict.outcome() == alone.outcome()
-    expect service.figures().passengers <= verdict.passengers
+    expect verdict == alone.tightest().verdict and verdict.outcome() == alone.outcome()
+    expect service.figures().passengers <= verdict.figures.passengers
 
-    best = service.legs[tightest].verdict
-    (payload, least) = (verdict.allowance.payload else -1, best.allowance.payload else -1)
-    if payload < least or (payload == least and verdict.still_air_miles > best.still_air_miles) {
+    (figures, best) = (verdict.figures, service.legs[tightest].verdict.figures)
+    (payload, least) = (figures.allowance.payload else -1, best.allowance.payload else -1)
+    if payload < least or (payload == least and figures.still_air_miles > best.still_air_miles) {
       tightest = at
     }
   }
 
   expect service.tightest() == service.legs[tightest]
-  expect service.figures() == service.legs[tightest].verdict
+  expect service.figures() == service.legs[tightest].verdict.figures
   expect service.outcome() == modeled_result(legs)
   expect service.falls_short() == service.legs.any(each => each.verdict.falls_short())
 }

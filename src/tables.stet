@@ -120,9 +120,9 @@ fn wind(headwind_kt: Wind) -> Text {
 }
 
 fn service_cell(service: Service) -> Cell {
-  verdict = service.figures()
+  figures = service.figures()
   main = plain(
-    "{verdict.passengers.with_noun("passenger", "passengers")}, {verdict.still_air_miles.with_commas()} nm in still air"
+    "{figures.passengers.with_noun("passenger", "passengers")}, {figures.still_air_miles.with_commas()} nm in still air"
   )
   font = if service.falls_short() { alert_font } else { note_font }
   if service.is_plain() {

@@ -101,7 +101,8 @@ test "a season's line says what it wants only if it gives a number" {
 
 test "the example's K-300LR takes every seat to Florence, but can't bring them all home" {
   study = Study.read(example)
-  expect study.performances[2].services[7].legs.map(each => each.verdict.passengers) == [172, 130]
+  expect study.performances[2].services[7].legs.map(each => each.verdict.figures.passengers)
+    == [172, 130]
   expect words(routes(study).rows[7])[3]
     == "130 passengers, 900 nm in still air | short: departure runway (back) | tightest leg: back"
 }
