@@ -6,6 +6,19 @@ import ./units { Kg, Load, Miles }
 // lightest refused load would break.
 pub data Allowance { payload: Load?, limits: List<Limit> }
 
+// Stands for no flight among payloads. It's worse than a flight with a payload of 0.
+const no_flight = -1
+
+// Whether the flight can be made at all, if only with no payload.
+pub fn Allowance.has_flight(self) -> Bool {
+  claim result == (@lightest_refused() > 0)
+
+  @payload is not none
+}
+
+// Orders allowances by their payloads, with no flight least of all.
+pub fn Allowance.rank(self) -> Int { @payload else no_flight }
+
 pub fn allowance(aircraft: Aircraft, runways: RunwayWeights, miles: Miles) -> Allowance {
   claim if result.payload is some(payload) {
     aircraft.plan(payload, miles).is_within(aircraft.variant, runways)
@@ -19,10 +32,10 @@ pub fn allowance(aircraft: Aircraft, runways: RunwayWeights, miles: Miles) -> Al
   }
 
   variant = aircraft.variant
-  var allowed = -1, refused = max(variant.max_zero_fuel_kg - variant.empty_kg + 1, 0)
+  var allowed = no_flight, refused = max(variant.max_zero_fuel_kg - variant.empty_kg + 1, 0)
   while refused - allowed > 1 {
     // The answer stays between a load that can fly,
-    invariant allowed == -1 or aircraft.plan(allowed, miles).is_within(variant, runways)
+    invariant allowed == no_flight or aircraft.plan(allowed, miles).is_within(variant, runways)
 
     // and one that can't.
     invariant not aircraft.plan(refused, miles).is_within(variant, runways)
@@ -36,7 +49,7 @@ pub fn allowance(aircraft: Aircraft, runways: RunwayWeights, miles: Miles) -> Al
   }
 
   Allowance {
-    payload: if allowed >= 0 { allowed } else { none },
+    payload: if allowed == no_flight { none } else { allowed },
     limits: aircraft.plan(refused, miles).broken_limits(variant, runways),
   }
 }

@@ -9,10 +9,9 @@ import ./study { Performance, Study }
 // What a caption should say, apart from any names. This is worded here, and not by the chart.
 pub fn caption_lines(service: Service) -> List<Text> {
   figures = service.figures()
-  is_flown = figures.allowance.payload is not none
   if service.legs.all(each => is_met(each.verdict.figures)) { return ["{figures.passengers}"] }
   var count: List<Text> = [
-    if is_flown { "{figures.passengers} of {figures.wanted}" } else { "no flight" },
+    if figures.has_flight() { "{figures.passengers} of {figures.wanted}" } else { "no flight" },
   ]
   if is_met(figures) { count = ["{figures.passengers}, short on another leg"] }
   width = if service.is_plain() { F64.infinity() } else { 240.0 }

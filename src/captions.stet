@@ -31,7 +31,7 @@ fn service_lines(service: Service) -> List<Text> {
     caption_font.wrap(service.stopped_by(), caption_width)
   }
 
-  heading: Text = if figures.allowance.payload is none {
+  heading: Text = if not figures.has_flight() {
     "no flight"
   } else if service.tightest().verdict.falls_short() {
     "{count} of {figures.wanted.with_commas()}"

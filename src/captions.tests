@@ -14,7 +14,7 @@ test "the plot names each route of the example, and what stops it" {
   for performance in study.performances {
     for service in performance.services.filter(service => service.falls_short()) {
       figures = service.figures()
-      count = if figures.allowance.payload is none {
+      count = if not figures.has_flight() {
         "no flight"
       } else {
         "{figures.passengers} of {figures.wanted}"

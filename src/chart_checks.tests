@@ -75,7 +75,7 @@ pub fn true_place(scales: Scales, study: Study, figures: Figures) -> Xy {
 }
 
 pub fn is_met(figures: Figures) -> Bool {
-  figures.allowance.payload is not none and figures.passengers >= figures.wanted
+  figures.has_flight() and figures.passengers >= figures.wanted
 }
 
 // The circles that could stand for a route. A marker that nearly meets another is drawn with it.

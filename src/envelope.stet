@@ -21,7 +21,7 @@ pub fn Envelope.new(aircraft: Aircraft) -> Envelope {
   var allowances = List<Allowance>()
   for miles in 0..max_miles + 1 {
     allowances.push(allowance(aircraft, RunwayWeights {}, miles))
-    if allowances[miles].payload is not none { continue }
+    if allowances[miles].has_flight() { continue }
     proof allowance.payload_never_rises(aircraft, RunwayWeights {}, miles, max_miles)
     if miles == 0 { fail NoEnvelope.grounded(allowances[0].limits) }
     return Envelope { edges: find_edges(allowances), allowances }
@@ -63,7 +63,7 @@ fn edge_from(allowances: [Allowance], start: Size) -> Edge {
 
 // The longest flight, which is made with no payload.
 pub fn Envelope.ferry_miles(self) -> Int {
-  claim @allowances[result].payload is not none and @allowances[result + 1].payload is none
+  claim @allowances[result].has_flight() and not @allowances[result + 1].has_flight()
 
   @allowances.size - 2
 }

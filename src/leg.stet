@@ -69,6 +69,8 @@ pub data Figures {
   wanted: Int,
 }
 
+pub fn Figures.has_flight(self) -> Bool { @allowance.has_flight() }
+
 // How one leg comes out.
 pub type Verdict {
   pub readonly figures: Figures,
@@ -76,8 +78,8 @@ pub type Verdict {
   limits: List<Limit>,  // Those that stop the next passenger who's wanted, or else the flight.
 }
   claim (@lacks_seats or not @limits.is_empty())
-    == (@figures.allowance.payload is none or @figures.passengers < @figures.wanted)
-  claim if @figures.allowance.payload is none { not @limits.is_empty() and not @lacks_seats }
+    == (not @figures.has_flight() or @figures.passengers < @figures.wanted)
+  claim if not @figures.has_flight() { not @limits.is_empty() and not @lacks_seats }
 
 // The distance in calm air that takes as long as the leg does in its wind, rounded up.
 fn still_air_miles(leg: Leg, speed: Knots) -> Miles {
@@ -145,7 +147,7 @@ pub fn assess(leg: Leg, aircraft: Aircraft, passenger_kg: PositiveKg) -> Verdict
   wanted = leg.passengers else variant.seats
   is_short = passengers < wanted
   var limits = List<Limit>()
-  if allowed.payload is none {
+  if not allowed.has_flight() {
     limits = allowed.limits
   } else if is_short {
     one_more = (passengers + 1) * passenger_kg
@@ -155,13 +157,13 @@ pub fn assess(leg: Leg, aircraft: Aircraft, passenger_kg: PositiveKg) -> Verdict
 
   Verdict {
     figures: Figures { still_air_miles: miles, allowance: allowed, passengers, wanted },
-    lacks_seats: allowed.payload is not none and is_short and passengers == variant.seats,
+    lacks_seats: allowed.has_flight() and is_short and passengers == variant.seats,
     limits,
   }
 }
 
 pub fn Verdict.falls_short(self) -> Bool {
-  claim result == (@figures.allowance.payload is none or @figures.passengers < @figures.wanted)
+  claim result == (not @figures.has_flight() or @figures.passengers < @figures.wanted)
 
   @lacks_seats or not @limits.is_empty()
 }
@@ -187,8 +189,8 @@ pub fn Verdict.stopped_by(self) -> Text {
 
 pub fn Verdict.outcome(self) -> Text {
   claim (result == "served") == not @falls_short()
-  claim if @figures.allowance.payload is none { result == "no flight: " + @stopped_by() }
-  claim if @figures.allowance.payload is not none and @figures.passengers < @figures.wanted {
+  claim if not @figures.has_flight() { result == "no flight: " + @stopped_by() }
+  claim if @figures.has_flight() and @figures.passengers < @figures.wanted {
     result == "short: " + @stopped_by()
   }
 
@@ -197,7 +199,7 @@ pub fn Verdict.outcome(self) -> Text {
 
 pub fn Verdict.outcome_naming(self, obstacles: Str) -> Text {
   if not @falls_short() { return "served" }
-  if @figures.allowance.payload is none { "no flight: {obstacles}" } else { "short: {obstacles}" }
+  if not @figures.has_flight() { "no flight: {obstacles}" } else { "short: {obstacles}" }
 }
 
 // Some number of passengers can be flown exactly when it's no more than the verdict's.
@@ -215,8 +217,7 @@ pub proof fn passengers_are_just_those_that_can_fly(
   spec runways = runway_weights(leg, aircraft.variant)
   spec can_fly = count <= aircraft.variant.seats
     and aircraft.plan(load, verdict.figures.still_air_miles).is_within(aircraft.variant, runways)
-  claim can_fly
-    == (verdict.figures.allowance.payload is not none and count <= verdict.figures.passengers)
+  claim can_fly == (verdict.figures.has_flight() and count <= verdict.figures.passengers)
   claim if count == verdict.figures.wanted { verdict.falls_short() == not can_fly }
 
   allowance.allows_just_what_can_fly(aircraft, runways, verdict.figures.still_air_miles, load)
@@ -254,7 +255,7 @@ pub proof fn what_is_named_stops_the_leg(
   spec runways = runway_weights(leg, aircraft.variant)
   spec miles = verdict.figures.still_air_miles
   claim if verdict.obstacles().has("seats") {
-    wanted > aircraft.variant.seats and verdict.figures.allowance.payload is not none
+    wanted > aircraft.variant.seats and verdict.figures.has_flight()
   }
 
   claim if verdict.obstacles().has(limit.label) {
@@ -262,7 +263,7 @@ pub proof fn what_is_named_stops_the_leg(
   }
 
   if not verdict.limits.is_empty() {
-    refused = if verdict.figures.allowance.payload is none {
+    refused = if not verdict.figures.has_flight() {
       0
     } else {
       (verdict.figures.passengers + 1) * passenger_kg
@@ -284,8 +285,7 @@ pub proof fn what_is_named_is_all_that_stops_one_more(
 
   spec verdict = assess(leg, aircraft, passenger_kg)
 
-  require verdict.figures.allowance.payload is not none
-    and verdict.figures.passengers < verdict.figures.wanted
+  require verdict.figures.has_flight() and verdict.figures.passengers < verdict.figures.wanted
   require load == (verdict.figures.passengers + 1) * passenger_kg
 
   spec runways = runway_weights(leg, aircraft.variant)

@@ -110,7 +110,7 @@ test "lifting the named limits helps, and lifting all the others doesn't" (
 
   // Once a certified weight is raised, a runway that allowed it may become the limit.
   after = assess(trip, Aircraft(helped), 90).figures.allowance
-  expect (after.payload else -1) > (before.payload else -1)
+  expect after.rank() > before.rank()
     or (takeoff >= variant.max_takeoff_kg and after.limits.has(:departure_runway))
     or (landing >= variant.max_landing_kg and after.limits.has(:arrival_runway))
 }

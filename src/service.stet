@@ -36,7 +36,7 @@ fn find_tightest(legs: [Flown]) -> Size {
   claim is_tightest(result, legs)
 
   legs.find_min_by(
-    each => (each.verdict.figures.allowance.payload else -1, -each.verdict.figures.still_air_miles)
+    each => (each.verdict.figures.allowance.rank(), -each.verdict.figures.still_air_miles)
   ) else panic("a route has a leg")
 }
 
@@ -45,9 +45,8 @@ fn find_tightest(legs: [Flown]) -> Size {
 fn find_deciding(legs: [Flown]) -> Size {
   claim is_deciding(result, legs)
 
-  legs.find_min_by(
-    each => (not each.verdict.falls_short(), each.verdict.figures.allowance.payload else -1)
-  ) else panic("a route has a leg")
+  legs.find_min_by(each => (not each.verdict.falls_short(), each.verdict.figures.allowance.rank()))
+    else panic("a route has a leg")
 }
 
 pub fn Service.tightest(self) -> read Flown { @legs[@tightest_at] }
@@ -65,9 +64,8 @@ pub fn Service.falls_short(self) -> Bool { @deciding().falls_short() }
 fn Service.stops(self, label: Str, verdict: Verdict) -> Bool {
   claim if result { verdict.falls_short() }
 
-  is_grounded = @deciding().figures.allowance.payload is none
   verdict.figures.passengers == @deciding().figures.passengers
-    and (verdict.figures.allowance.payload is none) == is_grounded
+    and verdict.figures.has_flight() == @deciding().figures.has_flight()
     and verdict.obstacles().has(label)
 }
 
@@ -117,10 +115,8 @@ pub fn Service.is_plain(self) -> Bool { @tightest().leg.is_whole_route() }
 
 pub fn Service.outcome(self) -> Text {
   claim (result == "served") == not @falls_short()
-  claim if @figures().allowance.payload is none { result == "no flight: " + @stopped_by() }
-  claim if @figures().allowance.payload is not none and @falls_short() {
-    result == "short: " + @stopped_by()
-  }
+  claim if not @figures().has_flight() { result == "no flight: " + @stopped_by() }
+  claim if @figures().has_flight() and @falls_short() { result == "short: " + @stopped_by() }
 
   @deciding().outcome_naming(@stopped_by())
 }
@@ -139,8 +135,8 @@ pub proof fn is_as_good_as_its_worst_leg(
   }
 
   claim service.falls_short() == service.legs.any(each => each.verdict.falls_short())
-  claim (service.figures().allowance.payload is none)
-    == service.legs.any(each => each.verdict.figures.allowance.payload is none)
+  claim service.figures().has_flight()
+    == service.legs.all(each => each.verdict.figures.has_flight())
 }
 
 // Some number of passengers can be flown on every leg exactly when it's no more than the route's.
@@ -157,13 +153,11 @@ pub proof fn passengers_are_just_those_that_can_fly_every_leg(
   spec service = assess(route, aircraft, passenger_kg)
   spec fits = count <= aircraft.variant.seats
     and every each in service.legs { each.can_lift(load, aircraft) }
-  claim fits
-    == (service.figures().allowance.payload is not none and count <= service.figures().passengers)
+  claim fits == (service.figures().has_flight() and count <= service.figures().passengers)
 
   prove every each in service.legs {
     (count <= aircraft.variant.seats and each.can_lift(load, aircraft))
-      == (each.verdict.figures.allowance.payload is not none
-        and count <= each.verdict.figures.passengers)
+      == (each.verdict.figures.has_flight() and count <= each.verdict.figures.passengers)
   } by {
     leg.passengers_are_just_those_that_can_fly(each.leg, aircraft, passenger_kg, count, load)
   }

@@ -129,6 +129,9 @@ const in_order: List<Text> = [
   "seats",
 ]
 
+// No flight counts as less than any payload.
+fn modeled_payload(figures: Figures) -> Int { figures.allowance.payload else -1 }
+
 fn wanted(route: Route) -> Int { route.passengers else 180 }
 
 // Boards one passenger at a time, on each leg that wants more, until some leg can't take them.
@@ -168,7 +171,7 @@ test "a route is judged as if each leg had been typed as a one-way route" (plan:
     expect service.figures().passengers <= verdict.figures.passengers
 
     (figures, best) = (verdict.figures, service.legs[tightest].verdict.figures)
-    (payload, least) = (figures.allowance.payload else -1, best.allowance.payload else -1)
+    (payload, least) = (modeled_payload(figures), modeled_payload(best))
     if payload < least or (payload == least and figures.still_air_miles > best.still_air_miles) {
       tightest = at
     }
