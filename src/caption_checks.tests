@@ -15,7 +15,7 @@ pub fn caption_lines(service: Service) -> List<Text> {
   ]
   if is_met(figures) { count = ["{figures.passengers}, short on another leg"] }
   width = if service.is_plain() { F64.infinity() } else { 240.0 }
-  count + Font { size: 11.5 }.wrap(service.stopped_by(), width)
+  count + Font { size: 11.5 }.wrap(service.causes_in_words(), width)
 }
 
 // The captions that would do. One has to name its variant if an earlier one has that color, and its

@@ -26,9 +26,9 @@ fn service_lines(service: Service) -> List<Text> {
   count = figures.passengers.with_commas()
   if not service.falls_short() { return [count] }
   var lines: List<Text> = if service.is_plain() {
-    [service.stopped_by()]
+    [service.causes_in_words()]
   } else {
-    caption_font.wrap(service.stopped_by(), caption_width)
+    caption_font.wrap(service.causes_in_words(), caption_width)
   }
 
   heading: Text = if not figures.has_flight() {

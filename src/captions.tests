@@ -20,7 +20,7 @@ test "the plot names each route of the example, and what stops it" {
         "{figures.passengers} of {figures.wanted}"
       }
 
-      expect picture.has_label([count, service.stopped_by()])
+      expect picture.has_label([count, service.causes_in_words()])
     }
   }
 }

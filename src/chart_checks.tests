@@ -49,7 +49,7 @@ fn expect_edge_labels(picture: Picture, variant: Str, envelope: Envelope) {
       stretch.points.push(scales.at(point.miles, point.payload))
     }
 
-    name = edge.limits.map(limit => limit.label).join(" + ")
+    name = edge.limits.map(limit => limit.words).join(" + ")
     expect picture.labels_saying([name]).filter(label => label.color() == color).any(label => {
       stretch.distance(label.middle()) <= 20.0
         or (label.led_from is some(start) and stretch.distance(start) <= 1.0)

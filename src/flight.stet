@@ -3,7 +3,7 @@ import ./burn { Burn, Time }
 import ./units { Load, Miles, hour }
 import ./variant { Variant }
 
-pub table Limit    | label: Str {
+pub table Limit    | words: Str {
   zero_fuel_weight | "zero-fuel weight"
   landing_weight   | "landing weight"
   takeoff_weight   | "takeoff weight"
@@ -12,7 +12,7 @@ pub table Limit    | label: Str {
   arrival_runway   | "arrival runway"
 }
 
-pub fn describe(limits: [Limit]) -> Text { limits.map(limit => limit.label).join(" + ") }
+pub fn describe(limits: [Limit]) -> Text { limits.map(limit => limit.words).join(" + ") }
 
 // The most that an aircraft may weigh on a route's runways. None is a runway that's long enough.
 pub data RunwayWeights { takeoff: Int? = none, landing: Int? = none }

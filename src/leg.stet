@@ -1,6 +1,7 @@
 // One flight of a route, and how many passengers a variant can carry on it.
 import ./allowance { Allowance, allowance }
 import ./bidi
+import ./cause { Cause, Standing }
 import ./flight { Aircraft, Limit, RunwayWeights }
 import ./runway { Meters }
 import ./units { Knots, Load, Miles, PositiveKg, max_miles }
@@ -71,15 +72,11 @@ pub data Figures {
 
 pub fn Figures.has_flight(self) -> Bool { @allowance.has_flight() }
 
-// How one leg comes out.
-pub type Verdict {
-  pub readonly figures: Figures,
-  lacks_seats: Bool,
-  limits: List<Limit>,  // Those that stop the next passenger who's wanted, or else the flight.
-}
-  claim (@lacks_seats or not @limits.is_empty())
-    == (not @figures.has_flight() or @figures.passengers < @figures.wanted)
-  claim if not @figures.has_flight() { not @limits.is_empty() and not @lacks_seats }
+// How one leg comes out. `causes` are all that stop the next passenger who's wanted, or else the
+// empty flight.
+pub type Verdict { pub readonly figures: Figures, pub readonly causes: List<Cause> }
+  claim @causes.is_empty() == (@figures.has_flight() and @figures.passengers >= @figures.wanted)
+  claim if not @figures.has_flight() { not @causes.has(:seats) }
 
 // The distance in calm air that takes as long as the leg does in its wind, rounded up.
 fn still_air_miles(leg: Leg, speed: Knots) -> Miles {
@@ -145,61 +142,48 @@ pub fn assess(leg: Leg, aircraft: Aircraft, passenger_kg: PositiveKg) -> Verdict
   allowed = allowance(aircraft, runways, miles)
   passengers = min((allowed.payload else 0) / passenger_kg, variant.seats)
   wanted = leg.passengers else variant.seats
-  is_short = passengers < wanted
-  var limits = List<Limit>()
+  var causes = List<Cause>()
   if not allowed.has_flight() {
-    limits = allowed.limits
-  } else if is_short {
+    causes = allowed.limits.map(limit => Cause.limit(limit))
+  } else if passengers < wanted {
     one_more = (passengers + 1) * passenger_kg
     proof allowance.allows_just_what_can_fly(aircraft, runways, miles, one_more)
-    limits = aircraft.plan(one_more, miles).broken_limits(variant, runways)
+    broken = aircraft.plan(one_more, miles).broken_limits(variant, runways)
+    causes = broken.map(limit => Cause.limit(limit))
+    if passengers == variant.seats { causes.push(:seats) }
   }
 
-  Verdict {
-    figures: Figures { still_air_miles: miles, allowance: allowed, passengers, wanted },
-    lacks_seats: allowed.has_flight() and is_short and passengers == variant.seats,
-    limits,
-  }
+  figures = Figures { still_air_miles: miles, allowance: allowed, passengers, wanted }
+  Verdict { figures, causes }
 }
 
 pub fn Verdict.falls_short(self) -> Bool {
   claim result == (not @figures.has_flight() or @figures.passengers < @figures.wanted)
 
-  @lacks_seats or not @limits.is_empty()
+  not @causes.is_empty()
 }
 
-// The name of each thing that stops the leg.
-pub fn Verdict.obstacles(self) -> List<Str> {
-  claim every limit: Limit { result.has(limit.label) == @limits.has(limit) }
-  claim result.has("seats") == @lacks_seats
-  claim result.size == @limits.size + (if @lacks_seats { 1 } else { 0 })
-
-  var labels: List<Str> = @limits.map(limit => limit.label)
-  if @lacks_seats { labels.push("seats") }
-  labels
+pub fn Verdict.standing(self) -> Standing {
+  if not @falls_short() { :served } else if @figures.has_flight() { :short } else { :no_flight }
 }
 
-// What stops the leg, in words. It's empty if the leg is served.
-pub fn Verdict.stopped_by(self) -> Text {
-  claim result == @obstacles().join(" + ")
+// Such as "takeoff weight + seats". It's empty if the leg is served.
+pub fn Verdict.causes_in_words(self) -> Text {
+  claim result == @causes.map(cause => cause.words()).join(" + ")
   claim result.is_empty() == not @falls_short()
 
-  @obstacles().join(" + ")
+  @causes.map(cause => cause.words()).join(" + ")
 }
 
+// The leg's result, as the report gives it.
 pub fn Verdict.outcome(self) -> Text {
   claim (result == "served") == not @falls_short()
-  claim if not @figures.has_flight() { result == "no flight: " + @stopped_by() }
+  claim if not @figures.has_flight() { result == "no flight: " + @causes_in_words() }
   claim if @figures.has_flight() and @figures.passengers < @figures.wanted {
-    result == "short: " + @stopped_by()
+    result == "short: " + @causes_in_words()
   }
 
-  @outcome_naming(@stopped_by())
-}
-
-pub fn Verdict.outcome_naming(self, obstacles: Str) -> Text {
-  if not @falls_short() { return "served" }
-  if not @figures.has_flight() { "no flight: {obstacles}" } else { "short: {obstacles}" }
+  @standing().with_causes(@causes_in_words())
 }
 
 // Some number of passengers can be flown exactly when it's no more than the verdict's.
@@ -254,15 +238,15 @@ pub proof fn what_is_named_stops_the_leg(
   spec verdict = assess(leg, aircraft, passenger_kg)
   spec runways = runway_weights(leg, aircraft.variant)
   spec miles = verdict.figures.still_air_miles
-  claim if verdict.obstacles().has("seats") {
+  claim if verdict.causes.has(:seats) {
     wanted > aircraft.variant.seats and verdict.figures.has_flight()
   }
 
-  claim if verdict.obstacles().has(limit.label) {
+  claim if verdict.causes.has(:limit(limit)) {
     aircraft.plan(load, miles).breaks(limit, aircraft.variant, runways)
   }
 
-  if not verdict.limits.is_empty() {
+  if verdict.causes.has(:limit(limit)) {
     refused = if not verdict.figures.has_flight() {
       0
     } else {
@@ -290,10 +274,27 @@ pub proof fn what_is_named_is_all_that_stops_one_more(
 
   spec runways = runway_weights(leg, aircraft.variant)
   spec miles = verdict.figures.still_air_miles
-  claim verdict.obstacles().has("seats")
-    == (verdict.figures.passengers + 1 > aircraft.variant.seats)
-  claim verdict.obstacles().has(limit.label)
+  claim verdict.causes.has(:seats) == (verdict.figures.passengers + 1 > aircraft.variant.seats)
+  claim verdict.causes.has(:limit(limit))
     == aircraft.plan(load, miles).breaks(limit, aircraft.variant, runways)
+}
+
+// With no flight, just the limits that the empty aircraft breaks are named.
+pub proof fn what_is_named_is_all_that_grounds_it(
+  leg: Leg,
+  aircraft: Aircraft,
+  passenger_kg: PositiveKg,
+  limit: Limit,
+) {
+  require assess(leg, aircraft, passenger_kg) returns _
+
+  spec verdict = assess(leg, aircraft, passenger_kg)
+
+  require not verdict.figures.has_flight()
+
+  spec runways = runway_weights(leg, aircraft.variant)
+  claim verdict.causes.has(:limit(limit))
+    == aircraft.plan(0, verdict.figures.still_air_miles).breaks(limit, aircraft.variant, runways)
 }
 
 // No verdict rests on a runway that its table can't speak for.
@@ -317,14 +318,14 @@ pub proof fn no_ample_runway_is_blamed(leg: Leg, aircraft: Aircraft, passenger_k
   require assess(leg, aircraft, passenger_kg) returns _
 
   spec variant = aircraft.variant
-  spec named = assess(leg, aircraft, passenger_kg).obstacles()
-  claim if named.has("departure runway") {
+  spec named = assess(leg, aircraft, passenger_kg).causes
+  claim if named.has(:limit(:departure_runway)) {
     leg.departure_runway_m is some(length)
       and variant.takeoff_runway is some(rows)
       and runway.allowed_weight(rows, length) < variant.max_takeoff_kg
   }
 
-  claim if named.has("arrival runway") {
+  claim if named.has(:limit(:arrival_runway)) {
     leg.arrival_runway_m is some(length)
       and variant.landing_runway is some(rows)
       and runway.allowed_weight(rows, length) < variant.max_landing_kg
@@ -365,16 +366,18 @@ spec fn is_fair(
 
   payload = verdict.figures.allowance.payload
     else return count == 0
-      and not verdict.lacks_seats
-      and verdict.limits == verdict.figures.allowance.limits
+      and verdict.causes == verdict.figures.allowance.limits.map(limit => Cause.limit(limit))
 
-  if verdict.lacks_seats != (count < verdict.figures.wanted and count == seats) { return false }
+  if verdict.causes.has(:seats) != (count < verdict.figures.wanted and count == seats) {
+    return false
+  }
+
   one_more = (count + 1) * passenger_kg
   0 <= count <= seats
     and count * passenger_kg <= payload
     and (count == seats or one_more > payload)
     and every limit: Limit {
-      verdict.limits.has(limit)
+      verdict.causes.has(:limit(limit))
         == (count < verdict.figures.wanted
           and aircraft.plan(one_more, verdict.figures.still_air_miles)
             .breaks(limit, aircraft.variant, runways))

@@ -5,8 +5,8 @@ fn leg(distance_nm: Miles) -> Leg { Leg { distance_nm } }
 
 fn outcome(leg: Leg) -> (Int, Text) {
   verdict = assess(leg, Aircraft(with_runways()), 100)
-  expect verdict.falls_short() == not verdict.stopped_by().is_empty()
-  (verdict.figures.passengers, verdict.stopped_by())
+  expect verdict.falls_short() == not verdict.causes_in_words().is_empty()
+  (verdict.figures.passengers, verdict.causes_in_words())
 }
 
 test "passengers are rounded down, and never outnumber the seats" {

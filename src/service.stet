@@ -1,5 +1,6 @@
 // How well a variant serves a route, which is only as well as it flies each of the route's legs.
 import ./allowance
+import ./cause { Cause }
 import ./flight { Aircraft, Limit }
 import ./leg { Figures, Leg, Verdict }
 import ./route { Route }
@@ -55,70 +56,65 @@ pub fn Service.tightest(self) -> read Flown { @legs[@tightest_at] }
 // too, or instead.
 pub fn Service.figures(self) -> read Figures { @legs[@tightest_at].verdict.figures }
 
+// A plain route isn't a round trip, and has no seasons. So it has one leg, which needs no name.
+pub fn Service.is_plain(self) -> Bool { @tightest().leg.is_whole_route() }
+
+// The verdict that says whether the route is served, and which passenger is first turned away.
 fn Service.deciding(self) -> read Verdict { @legs[@deciding_at].verdict }
 
 pub fn Service.falls_short(self) -> Bool { @deciding().falls_short() }
 
-// Whether `label` names something that stops the first passenger who's turned away, or else the
-// empty flight, on a leg. One with more room can take that load, whatever it would meet later.
-fn Service.stops(self, label: Str, verdict: Verdict) -> Bool {
+// Whether the route's result names `cause` for a leg. It has to stop the first passenger who's
+// turned away, or else the empty flight. A leg with more room can take that load, whatever it meets
+// later.
+fn Service.blames(self, cause: Cause, verdict: Verdict) -> Bool {
   claim if result { verdict.falls_short() }
 
   verdict.figures.passengers == @deciding().figures.passengers
     and verdict.figures.has_flight() == @deciding().figures.has_flight()
-    and verdict.obstacles().has(label)
+    and verdict.causes.has(cause)
 }
 
-// The label, with the legs that it stops unless that's all of them.
-fn Service.obstacle(self, label: Str) -> Text? {
-  claim (result is not none) == @legs.any(each => @stops(label, each.verdict))
+// One cause, and in brackets the legs that it's blamed for, unless that's all of them. This is none
+// if it's blamed for none.
+fn Service.cause_with_legs(self, cause: Cause) -> Text? {
+  claim (result is not none) == @legs.any(each => @blames(cause, each.verdict))
   claim if result is some(words) {
-    words.starts_with(label) and (words == label) == @legs.all(each => @stops(label, each.verdict))
+    words.starts_with(cause.words())
+      and (words == cause.words()) == @legs.all(each => @blames(cause, each.verdict))
   }
 
-  stopped = @legs.filter(each => @stops(label, each.verdict))
-  if stopped.is_empty() { return none }
-  if stopped.size == @legs.size { return label }
-  "{label} ({stopped.map(each => each.leg.marked_name()).join(", ")})"
+  blamed = @legs.filter(each => @blames(cause, each.verdict))
+  if blamed.is_empty() { return none }
+  if blamed.size == @legs.size { return cause.words() }
+  "{cause.words()} ({blamed.map(each => each.leg.marked_name()).join(", ")})"
 }
 
-// All that could stop a route, in the order that a result names them.
-fn labels() -> List<Str> {
-  claim every limit: Limit { result.has(limit.label) }
-  claim result.has("seats") and result.size == Limit.all.size + 1
-
-  var all: List<Str> = Limit.all.map(limit => limit.label)
-  all.push("seats")
-  all
-}
-
-// What stops the route, in words. It's empty if the route is served.
-pub fn Service.stopped_by(self) -> Text {
-  claim result == labels().filter_map(label => @obstacle(label)).join(" + ")
+// Such as "takeoff weight (out) + seats". It's empty if the route is served.
+pub fn Service.causes_in_words(self) -> Text {
+  claim result == cause.all().filter_map(each => @cause_with_legs(each)).join(" + ")
   claim if @falls_short() { not result.is_empty() }
 
-  named = labels().filter_map(label => @obstacle(label))
-  spec first = @deciding().obstacles().first() else ""
+  named = cause.all().filter_map(each => @cause_with_legs(each))
+  spec first = @deciding().causes.first() else Cause.seats
   prove if @falls_short() {
-    labels().has(first) and @stops(first, @legs[@deciding_at].verdict)
+    cause.all().has(first) and @blames(first, @legs[@deciding_at].verdict)
   }
 
   prove if @falls_short() {
-    @obstacle(first) is some(words) and not words.is_empty() and named.has(words)
+    @cause_with_legs(first) is some(words) and not words.is_empty() and named.has(words)
   }
 
   named.join(" + ")
 }
 
-// A plain route isn't a round trip, and has no seasons. So it has one leg, which needs no name.
-pub fn Service.is_plain(self) -> Bool { @tightest().leg.is_whole_route() }
-
+// The route's result, as the report and the chart's table give it.
 pub fn Service.outcome(self) -> Text {
   claim (result == "served") == not @falls_short()
-  claim if not @figures().has_flight() { result == "no flight: " + @stopped_by() }
-  claim if @figures().has_flight() and @falls_short() { result == "short: " + @stopped_by() }
+  claim if not @figures().has_flight() { result == "no flight: " + @causes_in_words() }
+  claim if @figures().has_flight() and @falls_short() { result == "short: " + @causes_in_words() }
 
-  @deciding().outcome_naming(@stopped_by())
+  @deciding().standing().with_causes(@causes_in_words())
 }
 
 // A route promises no more than any leg can carry, and is served exactly when all of them are.
@@ -213,8 +209,8 @@ pub proof fn what_is_named_stops_the_next_passenger(
     service.tightest().first_turned_away() == count
   }
 
-  claim service.stops("seats", flown.verdict) == (is_wanted and count > aircraft.variant.seats)
-  claim service.stops(limit.label, flown.verdict)
+  claim service.blames(:seats, flown.verdict) == (is_wanted and count > aircraft.variant.seats)
+  claim service.blames(:limit(limit), flown.verdict)
     == (is_wanted
       and aircraft.plan(load, flown.verdict.figures.still_air_miles)
         .breaks(limit, aircraft.variant, leg.runway_weights(flown.leg, aircraft.variant)))
@@ -226,6 +222,24 @@ pub proof fn what_is_named_stops_the_next_passenger(
     flown.verdict.figures.still_air_miles,
     load,
   )
+
+  // The legs that are blamed are those that turn this very passenger away,
+  spec is_first = flown.first_turned_away() == count
+  prove service.blames(:limit(limit), flown.verdict)
+    == (is_first and flown.verdict.causes.has(:limit(limit)))
+
+  // and their causes are what that load breaks.
+  prove if is_first {
+    flown.verdict.causes.has(:limit(limit))
+      == aircraft.plan(load, flown.verdict.figures.still_air_miles)
+        .breaks(limit, aircraft.variant, leg.runway_weights(flown.leg, aircraft.variant))
+  } by {
+    if flown.verdict.figures.has_flight() {
+      leg.what_is_named_is_all_that_stops_one_more(flown.leg, aircraft, passenger_kg, load, limit)
+    } else {
+      leg.what_is_named_is_all_that_grounds_it(flown.leg, aircraft, passenger_kg, limit)
+    }
+  }
 }
 
 // The fewest passengers that are wanted and can't be flown, which is 0 if there's no flight.

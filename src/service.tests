@@ -102,7 +102,7 @@ fn Plan.one_way_routes(self) -> List<(Text, Route)> {
 }
 
 // What keeps `count` passengers off a one-way route.
-fn obstacles(route: Route, count: Int) -> List<Text> {
+fn modeled_causes(route: Route, count: Int) -> List<Text> {
   plane = aircraft()
   variant = plane.variant
   takeoff = variant.takeoff_runway else panic("no table")
@@ -114,9 +114,9 @@ fn obstacles(route: Route, count: Int) -> List<Text> {
 
   miles = (route.distance_nm * 400).ceil_div(400 - route.headwind_kt)
   broken = plane.plan(count * 100, miles).broken_limits(variant, runways)
-  var labels: List<Text> = broken.map(limit => copy limit.label)
-  if count > variant.seats { labels.push("seats") }
-  labels
+  var causes: List<Text> = broken.map(limit => copy limit.words)
+  if count > variant.seats { causes.push("seats") }
+  causes
 }
 
 const in_order: List<Text> = [
@@ -139,14 +139,14 @@ fn modeled_result(legs: [(Text, Route)]) -> Text {
   for count in 0..=(legs.map(each => wanted(each.1)).max() else 0) {
     stops = legs
       .filter(each => count <= wanted(each.1))
-      .map(((name, route)) => (copy name, obstacles(route, count)))
+      .map(((name, route)) => (copy name, modeled_causes(route, count)))
     var parts = List<Text>()
-    for label in in_order {
-      names = stops.filter(each => each.1.has(label)).map(each => copy each.0)
+    for cause in in_order {
+      names = stops.filter(each => each.1.has(cause)).map(each => copy each.0)
       if names.size == legs.size {
-        parts.push(label)
+        parts.push(cause)
       } else if names.size > 0 {
-        parts.push("{label} ({names.join(", ")})")
+        parts.push("{cause} ({names.join(", ")})")
       }
     }
 
