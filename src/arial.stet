@@ -1,4 +1,5 @@
-// How much room to leave for text in Arial, since an SVG can't measure its own.
+// How much room to leave for text in Arial, since an SVG can't measure its own. Every guess at a
+// width is here: `unlisted` for a letter that wasn't measured, and `padding` for a whole line.
 import unicode
 
 // Each character is listed under the narrowest of these widths, in ems, that it fits in. They were
@@ -66,6 +67,13 @@ const bold: Map<Char, F64> = by_character(bold_rows)
 const kerning = 1.02  // Some pairs of letters are set a little apart.
 const widest = 1.4    // Enough for a double letter such as Ǆ.
 
+// A guess for each column that a letter of another script takes in a terminal.
+const regular_column = 0.57
+const bold_column = 0.62
+
+// With a regular column, this makes a little over an em.
+const padding_ems = 0.45
+
 fn by_character(rows: [(F64, Text)]) -> Map<Char, F64> {
   Map.of_pairs(rows.flat_map(((width, letters)) => letters.char_list().map(each => (each, width))))
 }
@@ -92,7 +100,14 @@ fn unlisted(letter: Char, is_bold: Bool) -> F64 {
     return widest
   }
 
-  F64(columns) * if is_bold { 0.62 } else { 0.57 }
+  F64(columns) * if is_bold { bold_column } else { regular_column }
+}
+
+// Pixels to add to a line's width where a guess that's too low could add up. Every character
+// outside ASCII is padded alike, even a letter that was measured, or a mark that takes no room.
+pub fn padding(words: Str, font_size: F64) -> F64 {
+  outside_ascii = words.chars.filter(letter => letter.utf8_size() > 1).size
+  padding_ems * font_size * F64(outside_ascii)
 }
 
 test "a letter that wasn't measured gets more room than any that was" {

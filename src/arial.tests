@@ -10,3 +10,8 @@ test "the chart leaves room for each letter, with its accent joined to it or typ
     }
   }
 }
+
+test "every character outside ASCII is padded alike: guessed at, measured or invisible" {
+  expect padding("winter out ~", 20.0) == 0.0
+  expect padding("a{each("Ա", "Щ", "é", "\u{200e}")}".repeat(3), 20.0) == 27.0
+}

@@ -1,5 +1,6 @@
 // The tables below the plot. They have every edge and every route, however crowded the plot is.
 import markup
+import ./arial
 import ./bidi
 import ./curves
 import ./draw { Font, Pen, Xy, xy }
@@ -17,7 +18,7 @@ const result_width = 480.0  // A list of legs is wrapped at this many pixels.
 const note_font = Font { color: draw.muted }
 const alert_font = Font { color: "#b3261e", is_bold: true }
 
-data Line { words: Text, font: Font, slack: F64 = 0.0 }
+data Line { words: Text, font: Font, padding: F64 = 0.0 }
 data Cell { main: Line, notes: List<Line> }
 
 // `totals` go under the columns after the first. They're short, so they never widen one.
@@ -30,13 +31,13 @@ fn bold(words: Str, color: Str = draw.ink) -> Line {
 fn plain(words: Str) -> Line { Line { words, font: Font { size: 13.0 } } }
 fn note(words: Str) -> Line { Line { words, font: note_font } }
 
-// Season names can fill a whole line. Where the width of their letters is a guess, that many could
-// use up the gap before the next column.
-fn naming_seasons(words: Str, font: Font = note_font) -> Line {
-  Line { words, font, slack: 0.45 * font.size * F64(words.char_list().count(c => Int(c) > 127)) }
+// For a line that names seasons. It may be nothing but their names, so that a small error in each
+// letter's width could use up the gap before the next column.
+fn padded_note(words: Str, font: Font = note_font) -> Line {
+  Line { words, font, padding: arial.padding(words, font.size) }
 }
 
-fn Line.width(self) -> F64 { @font.width(@words) + @slack }
+fn Line.width(self) -> F64 { @font.width(@words) + @padding }
 
 pub fn edges(study: Study) -> Table {
   var rows = List<List<Cell>>()
@@ -91,7 +92,7 @@ fn route_cell(route: Route) -> Cell {
       var words = conditions(route.legs_in(season))
       if words.is_empty() { words.push(wind(0)) }
       if season.passengers is some(wanted) { words.push(wants(wanted)) }
-      notes.push(naming_seasons("{bidi.marked(season.name)}: {words.join(", ")}"))
+      notes.push(padded_note("{bidi.marked(season.name)}: {words.join(", ")}"))
     }
   }
 
@@ -129,8 +130,8 @@ fn service_cell(service: Service) -> Cell {
     return Cell { main, notes: [Line { words: service.outcome(), font }] }
   }
 
-  var notes = font.wrap(service.outcome(), result_width).map(words => naming_seasons(words, font))
-  notes.push(naming_seasons("tightest leg: {service.tightest().leg.marked_name()}"))
+  var notes = font.wrap(service.outcome(), result_width).map(words => padded_note(words, font))
+  notes.push(padded_note("tightest leg: {service.tightest().leg.marked_name()}"))
   Cell { main, notes }
 }
 

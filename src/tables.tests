@@ -115,10 +115,20 @@ test "the example's K-300LR serves Calgary, since winter wants fewer than summer
     == "145 passengers, 3,956 nm in still air | served | tightest leg: winter"
 }
 
-test "a column has room for a season's name in letters that are a whole em wide" {
-  seasons: List<Season> = [Season { name: "Щ".repeat(40) }]
+test "a column has room for a season's name if each letter turns out a whole em wide" {
+  // The Armenian letter's width is only a guess. The Cyrillic one was measured, but is padded too.
+  seasons: List<Season> = [Season { name: each("Ա", "Щ").repeat(40) }]
   study = study_of([with_runways()], [Route { name: "Hop", distance_nm: 500, seasons }])
   expect routes(study).column_widths().all(width => width > 40.0 * note_font.size + gap)
+}
+
+test "only the lines that name seasons are padded" {
+  seasons: List<Season> = [Season { name: "Щ", headwind_kt: 50 }, Season { name: "dry" }]
+  study =
+    study_of([with_runways()], [Route { name: "Щ", distance_nm: 3_500, passengers: 1, seasons }])
+  lines = routes(study).rows[0].flat_map(cell => [cell.main] + cell.notes)
+  expect lines.filter(line => line.padding > 0.0).map(line => line.words)
+    == ["Щ: 50 kt headwind", "no flight: tank size (Щ)", "tightest leg: Щ"]
 }
 
 test "nothing in the table of routes runs into the next column or row, or off the page" {
