@@ -101,10 +101,6 @@ pub fn Service.causes_in_words(self) -> Text {
     cause.all().has(first) and @blames(first, @legs[@deciding_at].verdict)
   }
 
-  prove if @falls_short() {
-    @cause_with_legs(first) is some(words) and not words.is_empty() and named.has(words)
-  }
-
   named.join(" + ")
 }
 
