@@ -1,32 +1,14 @@
 # payload-range
 
-Charts how much an aircraft can carry over each distance, names the limit behind every edge, and
-places customers' routes against it, with the passengers that each variant could carry.
+This is a command for an aircraft builder's sales engineers, who need to show a customer which
+routes a proposed aircraft can serve. You give it a *study*, which is a file with each variant of
+the aircraft and the customer's routes. It works out how much payload a variant can carry over each
+distance, and how many passengers that makes on each route. Where a route falls short, it names the
+limit that stops it. The answer comes as a text report or as an SVG chart.
 
-    stet build -o tmp/payload-range
-    tmp/payload-range chart examples/kestrel.json -o tmp/kestrel.svg
-    tmp/payload-range report examples/kestrel.json
-    tmp/payload-range report examples/kestrel.json --season summer
+## A first study
 
-`chart` makes an SVG, and `report` gives the same figures as text. Both print unless `-o` names a
-file, and read standard input if the study is `-`. The exit code is 1 for a mistake in the study, 2
-for a bad command line, a file that can't be read or a season that no route has, and 3 if the output
-couldn't be written. A route that falls short isn't an error.
-
-`-o` never replaces a study. Wherever the study comes from, it refuses the study's own file, and any
-ordinary file that begins with `{` and then `"`, ignoring white space and a byte-order mark. That
-covers other studies and unfinished ones. The exit code is then 2, and the file is left as it was.
-Other files, pipes and devices are written.
-
-A name or title with a right-to-left letter, such as one in Hebrew or Arabic, could reverse the
-figures after it. So the report writes an invisible mark, U+200E, just before and just after it,
-which takes up no column. The chart keeps its words in order too. Refusals have no such marks, and
-a study can't have them.
-
-## The study
-
-A study is a JSON file of whole numbers, in kilograms, nautical miles, knots and meters.
-examples/kestrel.json is a full one, for a made-up family of aircraft. This is a small one:
+This study is in examples/small.json. It has one variant and three routes:
 
 ```json
 {
@@ -38,9 +20,78 @@ examples/kestrel.json is a full one, for a made-up family of aircraft. This is a
     "reserves": {"minutes": 45},
     "burn": [{"weight_kg": 40000, "kg_per_hour": 1700}, {"weight_kg": 72000, "kg_per_hour": 2400}]
   }],
-  "routes": [{"name": "Dublin – Boston", "distance_nm": 2600, "headwind_kt": 60}]
+  "routes": [
+    {"name": "Dublin – Málaga", "distance_nm": 1010, "passengers": 160},
+    {"name": "Dublin – Boston", "distance_nm": 2600, "headwind_kt": 60},
+    {"name": "Dublin – Los Angeles", "distance_nm": 4500}
+  ]
 }
 ```
+
+From the top of the project, build the program and ask for a report:
+
+```sh
+stet build -o tmp/payload-range
+tmp/payload-range report examples/small.json
+```
+
+The second command prints this:
+
+```text
+Payload and range
+
+Model A, 180 seats
+Limit             Up to nm  Payload kg
+zero-fuel weight     1,999      20,000
+takeoff weight       3,718      11,998
+tank size            4,276           0
+
+Route                 Still-air nm  Payload kg  Passengers  Wanted  Result
+Dublin – Málaga              1,010      20,000         180     160  served
+Dublin – Boston              3,011      15,208         152     180  short: takeoff weight
+Dublin – Los Angeles         4,500           -           0     180  no flight: tank size
+Routes served: 1 of 3
+```
+
+The first table is the variant's boundary of payload against distance. Each row is one edge of it,
+with the limit behind that edge and the corner where it ends. Model A carries its full 20,000 kg as
+far as 1,999 nautical miles. Beyond that, its takeoff weight makes it trade payload for fuel, until
+the tanks are full at 3,718 nm. With no payload it reaches 4,276 nm, which is its *ferry range*.
+Every flight lands with all of its reserve fuel.
+
+The second table has a row for each route. "Still-air nm" is the distance that the wind makes the
+route worth, and "Payload kg" is the most that's allowed on it. "Passengers" is how many the variant
+could carry, rounded down and no more than its seats. "Wanted" is how many the customer asks for.
+
+- Málaga is **served**, since it wants 160 passengers and there's room for 180.
+- Boston is **short**. Its headwind turns 2,600 nm into 3,011, where the takeoff weight leaves room
+  for 152. It gives no number of passengers, so it wants every seat.
+- Los Angeles has **no flight**, since the tanks are too small even for the empty aircraft.
+
+To draw the same figures, save a chart and open it in a browser. examples/kestrel.json is a fuller
+study of a made-up family of three variants, with runways, round trips and seasons.
+
+```sh
+tmp/payload-range chart examples/small.json -o tmp/small.svg
+tmp/payload-range chart examples/kestrel.json -o tmp/kestrel.svg
+```
+
+## Reading the chart
+
+Each line is a variant's boundary in still air, on long runways, with a diamond at each corner. A
+route is a stem at the still-air distance that its wind makes it worth. Each variant has a marker on
+the stem, at the weight of the passengers that it could carry, and a *caption* gives their number.
+The marker is hollow if the route falls short, and its caption then says what stops it: zero-fuel
+weight, landing weight, takeoff weight, tank size, departure runway, arrival runway or seats.
+
+Markers in one place are drawn as rings, and a caption names its route or variant where the stem or
+the color wouldn't tell. One that could be taken for a neighbor's has a line to its own marker. The
+tables below the plot have every edge and route, even when the plot is too crowded for all its
+labels.
+
+## Writing a study
+
+A study is a JSON file of whole numbers, in kilograms, nautical miles, knots and meters.
 
 | Field | Meaning |
 |-|-|
@@ -66,9 +117,9 @@ examples/kestrel.json is a full one, for a made-up family of aircraft. This is a
 | `name` | |
 | `headwind_kt`, `return_headwind_kt`, `departure_runway_m`, `arrival_runway_m`, `passengers` | Optional. A season takes what it omits from its route. |
 
-Tables are read in straight lines between their rows. Below a burn table's first row, that row's rate
-applies. The program knows nothing of an airport's height or heat, so give a runway a length that's
-already corrected for them.
+Tables are read in straight lines between their rows. Below a burn table's first row, that row's
+rate applies. The program knows nothing of an airport's height or heat, so give a runway a length
+that's already corrected for them.
 
 A study is refused if a route's runway is longer than the last row of any variant's table, and that
 row allows less than the variant's certified weight: `max_takeoff_kg` for a departure, or
@@ -85,8 +136,8 @@ in the study: the route gets "no flight", and the runway is named.
 
 ## Round trips and seasons
 
-This route of the example is flown both ways, in two seasons. The far runway is worth less in
-summer's heat:
+This route of examples/kestrel.json is flown both ways, in two seasons. The far runway is worth less
+in summer's heat:
 
 ```json
 {
@@ -99,8 +150,9 @@ summer's heat:
 }
 ```
 
-Its legs go season by season, out before back, and each is judged as a one-way route would be. The
-report gives each a row, and counts the routes that are served. These are some of the K-300LR's:
+Each of its four flights is a *leg*. They go season by season, out before back, and each is judged
+as a one-way route would be. The report gives each a row, and counts the routes that are served.
+These are some of the K-300LR's:
 
     Route                   Still-air nm  Payload kg  Passengers  Wanted  Result
     Dublin – Florence                900      13,076         130     172  short: departure runway (back)
@@ -148,33 +200,57 @@ Both commands take `--season NAME`, in any case, and add it to the title. Routes
 have only that season's legs, and are left out if they lack it. Routes without seasons stay. The
 whole study is still checked first.
 
-## Reading the chart
+In the chart, a round trip or a route with seasons still has one marker for each variant. It's on
+the stem of that variant's tightest leg, with that leg's wind arrow, and its caption names the
+limits and legs as the result does. It's hollow if any leg falls short, and its caption begins as in
+"140, short on another leg" if the tightest one doesn't. The route's row in the table says whether
+it's a round trip, and gives its seasons and each variant's tightest leg. A season with its own
+number says so there, as in "wants 130". The last line counts the routes that each variant serves.
 
-Each line is a variant's boundary in still air, on long runways, with a diamond at each corner. A
-route is a stem at the still-air distance that its wind makes it worth. Each variant has a marker on
-the stem, at the weight of the passengers that it could carry. The marker is hollow if the route
-falls short, and is then labeled with what stops it: zero-fuel weight, landing weight, takeoff
-weight, tank size, departure runway, arrival runway or seats. Markers in one place are drawn as
-rings, and a caption names its route or variant where the stem or the color wouldn't tell. One
-that could be taken for a neighbor's has a line to its own marker. The tables below the plot have
-every edge and route, even when the plot is too crowded for all its labels.
+## What to watch out for
 
-A round trip, or a route with seasons, still has one marker for each variant. It's on the stem of
-that variant's tightest leg, with that leg's wind arrow, and its caption names the limits and legs
-as the result does. It's hollow if any leg falls short, and its caption begins as in "140, short on
-another leg" if the tightest one doesn't. The route's row in the table says whether it's a round trip, and gives its
-seasons and each variant's tightest leg. A season with its own number says so there, as in "wants
-130". The last line counts the routes that each variant serves.
+The program gives no warning of any of these.
+
+- A season that gives only `headwind_kt` still comes home in its route's `return_headwind_kt`, if
+  the route has one. Give such a season its own return wind.
+- `--season` silently leaves out a route whose season is misspelled.
+- A season that wants 0 passengers must still be flown, and can set the route's figures. If a season
+  isn't flown, leave it out.
+- A burn table that starts above the empty weight can undersell, and the tanks may then be named as
+  the limit. Start it at `empty_kg` or below.
+- `"reserves": {}` means no reserves at all, and neither the report nor the chart shows the
+  reserves.
+- Curing the limit that's named may not serve the route, since another can come next.
+- In the chart, a later variant's line hides an earlier one's where they're the same.
+- Two routes may share a name, and then a caption's name doesn't tell them apart.
+
+## Files, exit codes and names
+
+Both commands print their output unless `-o` names a file, and read standard input if the study is
+`-`. The exit code is 1 for a mistake in the study, 2 for a bad command line, a file that can't be
+read or a season that no route has, and 3 if the output couldn't be written. A route that falls
+short isn't an error.
+
+`-o` never replaces a study. Wherever the study comes from, it refuses the study's own file, and any
+ordinary file that begins with `{` and then `"`, ignoring white space and a byte-order mark. That
+covers other studies and unfinished ones. The exit code is then 2, and the file is left as it was.
+Other files, pipes and devices are written.
+
+A name or title with a right-to-left letter, such as one in Hebrew or Arabic, could reverse the
+figures after it. So the report writes an invisible mark, U+200E, just before and just after it,
+which takes up no column. The chart keeps its words in order too. Refusals have no such marks, and
+a study can't have them.
 
 The chart leaves room for Latin, Greek and Cyrillic names, accented or not, as wide as Arial sets
 them. For other scripts and fonts the width is a guess, so such a name may run into other words.
 
 ## What's proved, and what's tested
 
-The proofs are about the calculation, for every study that's accepted. They start once the study has
-been read, and stop at the figures and each route's result. Printing and drawing are only tested.
+What's proved holds for every study that's accepted, while a test only tries some. The proofs are
+about the calculation. They start once the study has been read, and stop at the figures and each
+route's result. Reading, printing and drawing are only tested.
 
-Proved of fuel and payload:
+These are proved of fuel and payload:
 
 - Reserve fuel is never spent. The fuel that's burned covers the distance, and what's left covers
   every part of the reserves. No less fuel would do both. Times are in whole microseconds.
@@ -186,7 +262,7 @@ Proved of fuel and payload:
 - A leg's passengers are the most whole passengers that fit both the allowed payload and the seats.
   Its still-air distance allows for its wind, and is rounded up to a whole mile.
 
-Proved of runways:
+These are proved of runways:
 
 - A runway allows the weight that's read from its own table, rounded down. That's nothing if it's
   shorter than the first row, and never more than the last. A longer runway never allows less.
@@ -194,7 +270,7 @@ Proved of runways:
   certified weight.
 - A runway that allows the certified weight is never blamed, at either end.
 
-Proved of routes:
+These are proved of routes:
 
 - Each variant and route gets its own figures, in order, at the study's passenger weight. With
   `--season`, so does each route that's kept.
@@ -207,7 +283,7 @@ Proved of routes:
 - A route is "served" exactly when every leg can be flown with all the passengers that it asks for.
   Otherwise it's "short" or "no flight", followed by at least one limit. So is each leg by itself.
 
-Proved of the limits that are named:
+These are proved of the limits that are named:
 
 - A leg that falls short names just the limits that one more passenger would break. With no flight,
   it names those that the empty aircraft breaks. The load that was asked for breaks them too.
@@ -231,29 +307,37 @@ These rules on naming have three gaps:
 - Above a burn table's last row, the proofs use that row's rate, which may be too low. No count
   depends on it, but a route that's over the takeoff weight may not be labeled "tank size" too.
 
-These are only tested as well:
+The rest is only tested, on chosen studies and on generated ones:
 
-- Reading the study, with its defaults, ranges and order of rows, and which studies are refused for
-  which mistake.
-- That `-o` doesn't replace a study, and does replace other files.
-- That `--season` keeps the right routes and season, and changes nothing else about them.
-- That leaving off a runway table's last rows gets a route refused, or changes nothing.
-- That the fuel figures match physics. They're compared with Breguet's range equation, and with a
-  model that flies each flight forward.
-- The report and the count of routes served, against figures that were worked out by hand.
-- That right-to-left names have their marks, and change nothing else in the report.
-- The SVG. Tests read finished charts, of chosen and generated studies, by the numbers on their axes:
-  - Each corner, marker, wind arrow and cell of the route table is in its place, and the line is
-    within a pixel of the boundary at every mile. Stems are checked on chosen studies.
-  - A marker is hollow just when its route falls short, and no filled marker covers its center.
-  - With two variants and up to four routes, every edge, corner, stem and marker has its label nearby
-    or on a line.
-  - Where the markers of up to eight variants are in a heap, each caption says whose it is.
-  - Each caption is true of the route that it names, or that its line leads to, or else whose marker
-    is nearest. One with no name or line crosses no stem of a route with other captions.
-  - A black caption is true of every ring that it speaks for, even when others are left out.
-  - No words run into others or off the page, going by the widths of Liberation Sans, which match
-    Arial's. Rarer letters, such as those of Vietnamese, weren't measured, and get ample room.
+- **The physics.** The fuel figures are compared with Breguet's range equation, and with a model
+  that flies each flight forward.
+- **Reading a study.** Tests cover its defaults, ranges and order of rows, and which mistake gets it
+  refused. They check that leaving off a runway table's last rows gets a route refused, or changes
+  nothing.
+- **The command line.** Tests check the exit codes, that `-o` replaces other files but never a
+  study, and that `--season` keeps the right routes and legs.
+- **The report.** It's compared with figures that were worked out by hand, and its names are tried
+  in many scripts.
+- **The chart.** Tests read the finished SVG as a person would, by the numbers on its axes. They
+  check that its corners, markers, arrows and tables match the figures, that each line is within a
+  pixel of its boundary, and that each caption is true of whatever a reader would take it for. That
+  no label is left out is only checked with a few routes, and the stems only on chosen studies.
+- **The room for words.** Tests check that no words collide, going by the widths of Liberation Sans,
+  which match Arial's. Rarer letters, such as those of Vietnamese, weren't measured, and get ample
+  room.
 
-REVIEWS.md records the reviews. Their bugs are fixed, and `-o` now refuses any study. Their other
-cases still apply.
+## Changing the program
+
+SPEC.md is the owner's brief, and NOTES.md has the rules that must always hold and the finer ones.
+Before a change lands, `stet prove --thorough` and `stet test --thorough --scripts` have to pass.
+The code is in src/, where each file begins by saying what it's for.
+
+- study.stet reads a study, and main.stet is the command around it.
+- The calculation builds up from burn.stet through flight.stet to allowance.stet, which finds the
+  payload for one distance. From that, envelope.stet traces the boundary, leg.stet judges one leg,
+  and service.stet judges a whole route.
+- report.stet writes the report. chart.stet lays out the chart, from curves.stet, markers.stet,
+  stems.stet, captions.stet and tables.stet, and labels.stet finds room for their words.
+- A module's tests are beside it, and the main_*.tests files run the whole command. The spec
+  functions, the model in service.tests, ruler.tests and the wording in caption_checks.tests look
+  like copies of the code. They're what it's checked against, so keep them apart from it.

@@ -102,3 +102,14 @@ test "a file that can't be used is reported" with scenarios {
     expect read_file("study.json") == small_study
   })
 }
+
+const readme: Str = embed "../README.md"
+const first_study: Str = embed "../examples/small.json"
+
+test "README.md shows its first study, and just what that prints" with scenarios {
+  expect readme.contains("```json\n{first_study}```")
+  with_tool(() => {
+    printed = run_command("report -", input: first_study).stdout
+    expect readme.contains("```text\n{printed}```")
+  })
+}
